@@ -1,0 +1,56 @@
+// Divides a dictionary's text into blocks of lines, before anything is known about its nesting.
+import unicode
+
+pub data Line { number: Size, text: Text }
+
+// A line that starts with a marker, along with the unmarked lines that it wraps onto. Any other
+// line, such as a blank one, is a block by itself and has no marker.
+pub data Block { marker: Text?, lines: List<Line> } where lines.size > 0
+
+// Lines may end as they do on Unix, on Windows or on an old Mac.
+pub fn numbered_lines(text: Str) -> List<Line> {
+  var lines = List<Line>()
+  for index, line in text.replace("\r\n", "\n").replace("\r", "\n").lines() {
+    lines.push(Line { number: index + 1, text: line })
+  }
+
+  lines
+}
+
+// Files that were joined together may have a byte order mark at the start of any line.
+fn Line.content(self) -> Str { unicode.trim(@text.trim_prefix("\u{feff}")) }
+
+pub fn Line.is_blank(self) -> Bool { @content().is_empty() }
+
+fn Line.marker(self) -> Text? {
+  word = try unicode.words(@content()).first()
+  if word.starts_with(`\`) { word } else { none }
+}
+
+pub fn blocks(lines: [Line]) -> List<Block> {
+  // No line is lost, repeated, changed or reordered.
+  claim result.flat_map(block => block.lines) == lines
+
+  var found = List<Block>()
+  for at, line in lines {
+    invariant found.flat_map(block => block.lines) == lines[..at]
+
+    marker = line.marker()
+    is_plain_text = marker is none and not line.is_blank()
+    if is_plain_text and edit found.last() is some(open) and open.marker is not none {
+      open.lines.push(line)
+    } else {
+      found.push(Block { marker, lines: [line] })
+    }
+  }
+
+  found
+}
+
+pub fn Block.line_number(self) -> Size { @lines[0].number }
+
+// The text after the marker, with a space in place of each line break.
+pub fn Block.value(self) -> Text {
+  joined = @lines.map(line => line.content()).join(" ")
+  unicode.trim(if @marker is some(marker) { joined.trim_prefix(marker) } else { joined })
+}

@@ -1,0 +1,29 @@
+fn summary(text: Str) -> List<Text> {
+  blocks(numbered_lines(text)).map(block => {
+    "{block.line_number()} {block.marker else "-"} [{block.value()}]"
+  })
+}
+
+test "a marked line takes the lines that it wraps onto" {
+  expect summary("\\lx mbʉ́\n\\de a dog\n  that hunts \n\\pl")
+    == [`1 \lx [mbʉ́]`, `2 \de [a dog that hunts]`, `4 \pl []`]
+}
+
+test "text after a blank line or before any marker belongs to no field" {
+  expect summary("Title\n\\lx a\n \nstray\nmore")
+    == ["1 - [Title]", `2 \lx [a]`, "3 - []", "4 - [stray]", "5 - [more]"]
+}
+
+test "any line ending will do" {
+  ending = each("\n", "\r\n", "\r")
+  expect summary("\\lx a{ending}\\ge b{ending}") == [`1 \lx [a]`, `2 \ge [b]`]
+}
+
+test "a marker may follow white space or a byte order mark, which the line keeps" {
+  before = each("  ", "\t", "\u{a0}", "\u{feff}")
+  text = "\\lx a\n{before}\\ge\tb "
+  expect summary(text) == [`1 \lx [a]`, `2 \ge [b]`]
+  expect numbered_lines(text)[1].text == "{before}\\ge\tb "
+}
+
+expect summary("").is_empty()
