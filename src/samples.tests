@@ -1,4 +1,6 @@
 // Input that the tests of several modules share.
+import ./profile { Profile }
+import ./reading { Reading }
 
 pub const profile_text = """
   # The markers are those of MDF.
@@ -12,3 +14,28 @@ pub const profile_text = """
       text        \\xv
       translation \\xe
   """
+
+// A reading on one line, as in "lx sense(ge) | moved sense.meaning at 1". Each field is shown as
+// its first marker, in source order.
+pub fn sketch(layout: Profile, found: Reading) -> Text {
+  repairs = found.repairs.map(repair => match repair.change {
+    :missing(slot) => " | missing {layout.full_name(slot)} at {repair.at}"
+    :moved(slot) => " | moved {layout.full_name(slot)} at {repair.at}"
+    :set_aside => " | set aside {repair.at}"
+  })
+
+  sketch_children(layout, found, reading.root) + repairs.join("")
+}
+
+fn sketch_children(layout: Profile, found: Reading, group: reading.NodeId) -> Text {
+  found.nodes[group].children
+    .map(id => {
+      slot = layout.slots[found.nodes[id].slot]
+      if slot.is_group() {
+        "{slot.name}({sketch_children(layout, found, id)})"
+      } else {
+        "{slot.markers[0][1..]}"
+      }
+    })
+    .join(" ")
+}
