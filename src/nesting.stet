@@ -1,0 +1,160 @@
+// The ways in which one more field can join a partly nested entry, and what each of them costs.
+import ./profile { Profile, SlotId }
+import ./reading { Placement }
+
+// Costs compare field by field, so the later ones only break ties.
+pub data Strain {
+  repairs: Size = 0,
+  set_aside: Size = 0,
+  splits: Size = 0,  // groups that were started though the one before could have gone on
+}
+
+pub Strain is Ordered
+
+pub fn Strain.plus(self, other: Strain) -> Strain {
+  Strain {
+    repairs: @repairs + other.repairs,
+    set_aside: @set_aside + other.set_aside,
+    splits: @splits + other.splits,
+  }
+}
+
+data OpenGroup {
+  slot: SlotId,
+  reached: SlotId,            // the last child that came in order, or at first the group's own slot
+  filled: List<SlotId> = [],  // sorted, and without the slots whose count doesn't matter
+  // A child that started the group out of order. It's never replaced, since setting it aside and
+  // starting the group later gives the same reading.
+  starter: SlotId? = none,
+}
+
+// All that the fields so far mean for those to come. The groups are listed from the entry inward.
+pub type State { open: List<OpenGroup> }
+
+pub data Step {
+  next: State,
+  strain: Strain = Strain {},
+  placement: Placement? = none,
+  // The field takes the place of an earlier one, which is set aside after all.
+  replaces: Bool = false,
+}
+
+pub fn State.after_headword() -> State {
+  State {
+    open: [
+      OpenGroup { slot: profile.entry, reached: profile.headword, filled: [profile.headword] },
+    ],
+  }
+}
+
+fn OpenGroup.is_in_order(self, layout: Profile, child: SlotId) -> Bool {
+  child > @reached or (child == @reached and layout.slots[child].count.repeats)
+}
+
+fn OpenGroup.has_room(self, layout: Profile, child: SlotId) -> Bool {
+  layout.slots[child].count.repeats or not @filled.has(child)
+}
+
+fn OpenGroup.fill(edit self, layout: Profile, child: SlotId) {
+  if layout.slots[child].count is :any_number or @filled.has(child) { return }
+  @filled.insert(@filled.partition_point(slot => slot < child), child)
+}
+
+// What it costs to close every group but the outermost `kept`.
+pub fn State.closing_strain(self, layout: Profile, kept: Size = 0) -> Strain {
+  repairs = @open[kept..].sum(group => {
+    layout.slots[group.slot].children.count(child => {
+      layout.slots[child].count.is_required and not group.filled.has(child)
+    })
+  })
+
+  Strain { repairs }
+}
+
+// Lists the steps for a field that could fill any of `slots`, with the most natural first.
+//
+// A field is only set aside if no open group has room for it. Where it would have been better to
+// leave that room to a later field, the later one replaces it. Trying both at once would double the
+// number of states with each field.
+pub fn State.steps(self, layout: Profile, slots: [SlotId]) -> List<Step> {
+  var steps = List<Step>()
+  for slot in slots {
+    for depth, group in layout.slots[slot].ancestors {
+      if @open.get(depth)?.slot != group { break }
+      steps.append(@steps_from(layout, slot, depth))
+    }
+  }
+
+  if not steps.any(step => step.placement?.new_groups == 0 and not step.replaces) {
+    steps.push(Step { next: self, strain: Strain { repairs: 1, set_aside: 1 } })
+  }
+
+  steps.sort_by(step => step.preference(layout))
+  steps
+}
+
+// The cheapest comes first, then the one that starts the fewest groups, and then the innermost.
+fn Step.preference(self, layout: Profile) -> (Strain, Int, Int) {
+  Placement { slot, new_groups } = @placement else return (@strain, 0, 0)
+  (@strain, new_groups, -layout.slots[slot].ancestors.size)
+}
+
+// The steps that keep the open group at `depth`, and start any that the field needs inside that.
+fn State.steps_from(self, layout: Profile, field: SlotId, depth: Size) -> List<Step> {
+  path = layout.slots[field].ancestors[depth + 1..] + [field]
+  var start = Step { next: self, placement: Placement { slot: field, new_groups: path.size - 1 } }
+  if path.size > 1 and @open.get(depth + 1) is some(before) and before.slot == path[0] {
+    if before.is_in_order(layout, path[1]) { start.strain.splits = 1 }
+  }
+
+  var steps: List<Step> = [start]
+  for below, child in path {
+    var longer = List<Step>()
+    for step in steps {
+      if step.add_in_order(layout, depth + below, child) is some(next) { longer.push(next) }
+      if step.add_moved(layout, depth + below, child, below > 0) is some(next) { longer.push(next) }
+    }
+
+    steps = longer
+  }
+
+  steps
+}
+
+fn Step.add_in_order(self, layout: Profile, depth: Size, child: SlotId) -> Step? {
+  group = @next.open[depth]
+  replaces = not group.has_room(layout, child)
+  if not group.is_in_order(layout, child) { return none }
+  if replaces and (layout.slots[child].is_group() or group.starter == child) { return none }
+
+  // The field that's replaced has already been counted as a repair, when it was moved.
+  var step = Step { ..self, replaces }
+  if replaces { step.strain.set_aside += 1 }
+  step.close_inside(layout, depth)
+  step.next.open[depth].reached = child
+  step.add(layout, depth, child)
+  step
+}
+
+fn Step.add_moved(self, layout: Profile, depth: Size, child: SlotId, is_first: Bool) -> Step? {
+  if not @next.open[depth].has_room(layout, child) { return none }
+
+  var step = self
+  step.strain.repairs += 1
+  if is_first { step.next.open[depth].starter = child }
+
+  // A field can be lifted out of the middle of a group, but two groups never interleave.
+  if layout.slots[child].is_group() { step.close_inside(layout, depth) }
+  step.add(layout, depth, child)
+  step
+}
+
+fn Step.close_inside(edit self, layout: Profile, depth: Size) {
+  @strain = @strain.plus(@next.closing_strain(layout, depth + 1))
+  @next.open.truncate(depth + 1)
+}
+
+fn Step.add(edit self, layout: Profile, depth: Size, child: SlotId) {
+  @next.open[depth].fill(layout, child)
+  if layout.slots[child].is_group() { @next.open.push(OpenGroup { slot: child, reached: child }) }
+}
