@@ -1,3 +1,5 @@
+import random
+import ./model
 import ./samples
 
 fn sketches(
@@ -49,4 +51,81 @@ test "readings that are equally strained are rivals, and the innermost comes fir
 test "many ways to blame a wrong order don't hide a real rival" {
   found = sketches("pl pl" + " ge xe xv".repeat(40), wanted: 3)
   expect found.size == 2
+}
+
+// With so few markers, many of them could fill several slots.
+fn random_marker(edit rng: random.Rng) -> Text { `\` + "{rng.below(5)}" }
+
+fn random_slots(edit rng: random.Rng, depth: Int) -> Text {
+  var text = ""
+  for position in 0..=rng.below(3) {
+    text.add("\n{" ".repeat(depth)}slot{position}{profile.Count.all[rng.below(4)].suffix}")
+    is_group = depth < 3 and rng.below(3) == 0
+    text.add(
+      if is_group { random_slots(edit rng, depth + 1) } else { " " + random_marker(edit rng) }
+    )
+  }
+
+  text
+}
+
+fn random_profile(edit rng: random.Rng) -> Profile {
+  profile.parse(`word \lx` + random_slots(edit rng, 0))
+}
+
+fn items_of(found: Reading) -> List<model.Item> {
+  var items = found.nodes.map(node => model.Item { slot: node.slot, parent: 0, field: node.first })
+  for parent, node in found.nodes {
+    for child in node.children { items[child].parent = parent }
+  }
+
+  items
+}
+
+test "finds the readings that trying every tree does" (seed: u32) {
+  set_time_limit(120s)
+  var rng = random.new(seed)
+  for _ in 0..5 {
+    layout = random_profile(edit rng)
+    used = layout.slots[2..].flat_map(slot => slot.markers)
+    markers = List.filled_by(rng.below(6), _ => used[rng.below(used.size)])
+    solutions = model.best_solutions(layout, markers)
+    found = best_readings(layout, markers, 100_000)
+    for candidate in found {
+      expect candidate.repairs.size == solutions[0].cost.0
+      expect solutions.any(solution => solution.items == items_of(candidate))
+    }
+
+    trees = found.map(candidate => items_of(candidate))
+    for solution in solutions {
+      expect solution.passes_over_a_field or trees.has(solution.items)
+    }
+
+    // Asking for fewer gives the same ones first.
+    expect best_readings(layout, markers, 2) == found.first_items(2)
+  }
+}
+
+// The markers of a group that fits the profile.
+fn fitting_markers(edit rng: random.Rng, layout: Profile, group: SlotId) -> List<Text> {
+  var markers = List<Text>()
+  for id in layout.slots[group].children {
+    slot = layout.slots[id]
+    least = if slot.count.is_required { 1 } else { 0 }
+    most = if slot.count.repeats { 3 } else { 1 }
+    for _ in 0..least + rng.below(most - least + 1) {
+      var inner = slot.markers
+      while inner.is_empty() { inner = fitting_markers(edit rng, layout, id) }
+      markers.append(inner)
+    }
+  }
+
+  markers
+}
+
+test "an entry that fits its profile is never repaired" (seed: u32) {
+  var rng = random.new(seed)
+  layout = random_profile(edit rng)
+  markers = fitting_markers(edit rng, layout, profile.entry)
+  expect best_readings(layout, markers[1..], 3).all(found => found.repairs.is_empty())
 }
