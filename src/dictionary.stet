@@ -1,0 +1,112 @@
+// A whole dictionary: its entries with their readings, and the lines that belong to none of them.
+import ./profile { Profile }
+import ./reading { NodeId, Reading }
+import ./search
+import ./source { Block, Line }
+
+pub data Entry {
+  fields: List<Block>,  // in source order, so the headword is first
+  best: Reading,
+  rivals: List<Reading>,
+  has_more_rivals: Bool,
+}
+
+pub type Dictionary {
+  pub readonly layout: Profile,
+  pub readonly entries: List<Entry>,
+  unattached: List<Block>,
+}
+
+pub table Reason     | explanation: Str {
+  blank              | "it's blank"
+  no_marker          | "it has no marker"
+  before_first_entry | "it comes before the first headword"
+  unknown_marker     | "the profile doesn't have its marker"
+  no_room            | "there's no room for it where it stands"
+}
+
+// `entry_line` is the headword's line, if the block was set aside from an entry.
+pub data Leftover { block: Block, reason: Reason, entry_line: Size? = none }
+
+// Keeps at most `max_rivals` rival readings of each entry.
+pub fn nest(layout: Profile, lines: [Line], max_rivals: u16) -> Dictionary {
+  // Every line is in exactly one field or in the leftovers, as it was typed.
+  claim result.held_lines() == lines
+
+  var records = List<List<Block>>(), unattached = List<Block>()
+  for block in source.blocks(lines) {
+    if block.marker is some(marker) and layout.starts_entry(marker) { records.push([]) }
+    if block.marker is not none and edit records.last() is some(record) {
+      record.push(block)
+    } else {
+      unattached.push(block)
+    }
+  }
+
+  entries = records.map(fields => Entry(layout, fields, max_rivals))
+  nested = Dictionary { layout, entries, unattached }
+  if nested.held_lines() != lines { panic("a line was lost or repeated") }
+  nested
+}
+
+fn Entry.new(layout: Profile, fields: [Block], max_rivals: Size) -> Entry {
+  markers = fields[1..].map(field => field.marker else panic("a field has a marker"))
+
+  // One more than the best and its rivals shows whether any are left out.
+  readings = search.best_readings(layout, markers, max_rivals + 2)
+  Entry {
+    fields,
+    best: readings[0],
+    rivals: readings[1..].first_items(max_rivals),
+    has_more_rivals: readings.size > max_rivals + 1,
+  }
+}
+
+pub fn Entry.line_number(self) -> Size { @fields[0].line_number() }
+
+pub fn Entry.is_doubtful(self) -> Bool { not @rivals.is_empty() or @has_more_rivals }
+
+pub fn Dictionary.reason_set_aside(self, field: Block) -> Reason {
+  is_known = field.marker is some(marker) and not @layout.slots_for(marker).is_empty()
+  if is_known { :no_room } else { :unknown_marker }
+}
+
+// In source order.
+pub fn Dictionary.leftovers(self) -> List<Leftover> {
+  var found = @unattached.map(block => Leftover { block, reason: reason_unattached(block) })
+  for entry in @entries {
+    for repair in entry.best.repairs {
+      if repair.change is not :set_aside { continue }
+      block = entry.fields[repair.at]
+      found.push(Leftover {
+        block,
+        reason: @reason_set_aside(block),
+        entry_line: entry.line_number(),
+      })
+    }
+  }
+
+  found.sort_by(leftover => leftover.block.line_number())
+  found
+}
+
+fn reason_unattached(block: Block) -> Reason {
+  if block.marker is not none { return :before_first_entry }
+  if block.lines[0].is_blank() { :blank } else { :no_marker }
+}
+
+// The lines that can be found by walking down the entries' trees and through the leftovers.
+fn Dictionary.held_lines(self) -> List<Line> {
+  var lines = @leftovers().flat_map(leftover => leftover.block.lines)
+  for entry in @entries {
+    var unvisited: List<NodeId> = [reading.root]
+    while unvisited.pop() is some(id) {
+      node = entry.best.nodes[id]
+      unvisited.extend(node.children)
+      if not @layout.slots[node.slot].is_group() { lines.extend(entry.fields[node.first].lines) }
+    }
+  }
+
+  lines.sort_by(line => line.number)
+  lines
+}

@@ -1,0 +1,34 @@
+import ./samples
+
+fn nest_sample(lines: [Str], max_rivals: u16 = 3) -> Dictionary {
+  nest(profile.parse(samples.profile_text), source.numbered_lines(lines.join("\n")), max_rivals)
+}
+
+test "each headword starts an entry, and blank lines are no repair" {
+  nested = nest_sample([`\lx a`, "", `\ge b`, "", `\lx c`, `\ge d`])
+  expect nested.entries.map(entry => entry.line_number()) == [1, 5]
+  expect nested.entries.all(entry => entry.best.repairs.is_empty() and not entry.is_doubtful())
+}
+
+test "each leftover says why it is one" {
+  nested =
+    nest_sample([`\ge early`, `\lx a`, `\pl b`, `\zz c`, "wrapped", `\ge d`, `\pl e`, "", "f"])
+  expect nested.leftovers().map(left => (left.block.line_number(), left.reason, left.entry_line))
+    == [
+      (1, :before_first_entry, none),
+      (4, :unknown_marker, 2),
+      (7, :no_room, 2),
+      (8, :blank, none),
+      (9, :no_marker, none),
+    ]
+}
+
+test "an entry is doubtful however few of its rivals are kept" {
+  max_rivals = each(u16(0), 1, 2, 3)
+  entry = nest_sample([`\lx a`, `\pl b`, `\pl c`, `\pl d`, `\ge e`], max_rivals).entries[0]
+  expect entry.is_doubtful()
+  expect entry.rivals.size == min(max_rivals, 2)
+  expect entry.has_more_rivals == (max_rivals < 2)
+}
+
+expect nest_sample([]).entries.is_empty()
