@@ -17,6 +17,14 @@ pub fn numbered_lines(text: Str) -> List<Line> {
   lines
 }
 
+pub fn first_line_not_utf8(bytes: [u8]) -> Size {
+  require bytes.utf8() is none
+
+  lines = bytes.replace("\r\n", "\n").replace("\r", "\n")
+  lines.split('\n').list().find_where(line => line.utf8() is none).map(index => index + 1)
+    else panic("invalid bytes are on some line")
+}
+
 // Files that were joined together may have a byte order mark at the start of any line.
 fn Line.content(self) -> Str { unicode.trim(@text.trim_prefix("\u{feff}")) }
 
