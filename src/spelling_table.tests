@@ -1,0 +1,79 @@
+const sample = """
+  # Typed on a French keyboard
+  ng -> ŋ
+  n -> ɲ
+  e -> ə
+  ə -> x
+  aa -> a
+  - ->
+  U+0023 -> ʔ
+  tone 1 -> ◌́
+  tone 2 -> U+0300
+  """
+
+fn standard(typed: Str) -> Text { parse(sample).word(typed).standard }
+
+fn are_same(a: Str, b: Str) -> Bool { parse(sample).word(a).is_same(parse(sample).word(b)) }
+
+test "the longest rule applies, once" {
+  expect standard("ngan") == "ŋaɲ"
+  expect standard("eə") == "əx"
+  expect standard("a-b#  c") == "abʔ c"
+}
+
+test "a rule carries a letter's tone along, but leaves a different letter alone" {
+  expect standard("b\u{e9}") == "bə\u{301}"
+  expect standard("b\u{eb}") == "b\u{eb}"
+}
+
+test "a compiler's signs for tones become tone marks" {
+  expect standard("ba1ba2") == "b\u{e1}b\u{e0}"
+  expect are_same("ba1", "bá")
+}
+
+test "a word is the same however its accents were encoded" {
+  expect are_same("b\u{e1}", "ba\u{301}") and are_same("b\u{e1}", "ba\u{341}")
+  expect are_same("ngá", "ŋá")
+  expect not are_same("Ba", "ba")
+}
+
+test "words that differ only in tone aren't the same" {
+  words = [
+    "ba", "bá", "bà", "bā", "bâ", "bǎ", "ba̍", "ba᷅", "ꜜba", "ba˥", "ba³", "ba3", "ba12", "ba21",
+  ]
+  a = each(0..words.size)
+  for b in 0..words.size { expect are_same(words[a], words[b]) == (a == b) }
+}
+
+test "nor are they when a rule hides where the tone was" {
+  expect standard("báaa") == standard("baáa")
+  expect not are_same("báaa", "baáa")
+}
+
+fn mistake_in(text: Str) -> Text {
+  _ = parse(text) catch mistake { return "{mistake.line}: {mistake.message}" }
+  "none"
+}
+
+test "a table that could merge tones is refused" {
+  expect mistake_in(each("á -> a", "á -> à", "a -> á", "◌̀ ->", "a' -> a\ntone ' -> ◌́"))
+    == "1: this changes a tone, so it could merge different words"
+  expect mistake_in(each("tone 1 ->", "tone 1 -> a", "tone ◌́ -> ◌̀"))
+    == "1: a tone rule turns a sign that isn't a tone mark into one tone mark"
+  expect mistake_in("tone 1 -> ◌́\ntone {each("2 -> ◌́", "1 -> ◌̀")}")
+    == "2: an earlier tone rule has the same sign or the same mark"
+  expect mistake_in("ńg -> ŋ́") == "none"
+}
+
+test "other mistakes are reported with their line" {
+  expect mistake_in(each("a b", "a -> b c", "->", "tone 1"))
+    == "1: expected a rule such as: ng -> ŋ"
+  expect mistake_in("◌ -> a") == "1: there's nothing to replace"
+  expect mistake_in("a -> U+D800") == "1: U+D800 isn't a character"
+  expect mistake_in("a -> b\na -> c") == "2: an earlier rule is for the same letters"
+}
+
+test "any word keeps its tones in the shared spelling" (typed: Text) {
+  word = parse(sample).word(typed)
+  expect tone.melody(decomposed(word.standard)) == tone.melody(word.marked)
+}
