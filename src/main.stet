@@ -1,19 +1,22 @@
-// fieldnest DICTIONARY --profile FILE
+// fieldnest DICTIONARY --profile FILE [--spelling FILE]
 //
 // Turns a flat word list, whose lines start with markers, into nested entries.
 import cli
 import io
 import system
 import ./dictionary
+import ./headwords
 import ./output
 import ./profile
 import ./settings_file { Mistake }
 import ./source
+import ./spelling_table { Table }
 
 // Recovers nested entries from a dictionary that was typed as flat, marked lines.
 data Options {
   dictionary: cli.File,  // the word list, in UTF-8
   profile: cli.File,     // how this dictionary's fields nest
+  spelling: cli.File?,   // how its spelling maps to the shared one
   out: cli.File?,        // write here, and not to standard output
   rivals: u16 = 3,       // show at most N rival readings of an entry
 }
@@ -21,6 +24,7 @@ data Options {
 Options is cli.Cli {
   dictionary as "DICTIONARY",
   profile as "-p --profile FILE",
+  spelling as "-s --spelling FILE",
   out as "-o --out FILE",
   rivals as "--rivals N"
 }
@@ -41,10 +45,22 @@ fn read_text(file: cli.File) -> Text {
   }
 }
 
+fn read_profile(file: cli.File) -> profile.Profile {
+  text = read_text(file)
+  profile.parse(text) catch e { fail located(file, e) }
+}
+
+fn read_spelling(named: cli.File?) -> Table {
+  file = named else return Table.empty()
+  text = read_text(file)
+  spelling_table.parse(text) catch e { fail located(file, e) }
+}
+
 fn overwrites_an_input(options: Options) -> Bool {
   out = options.out else return false
   io.is_same_file(out.path(), options.dictionary.path())
     or io.is_same_file(out.path(), options.profile.path())
+    or (options.spelling is some(file) and io.is_same_file(out.path(), file.path()))
 }
 
 fn run(options: Options) {
@@ -55,11 +71,12 @@ fn run(options: Options) {
   is_unsafe = overwrites_an_input(options) catch e { fail Failure.bad_input("{e}") }
   if is_unsafe { fail Failure.bad_input("--out names one of the input files") }
 
-  profile_text = read_text(options.profile)
-  layout = profile.parse(profile_text) catch e { fail located(options.profile, e) }
+  layout = read_profile(options.profile)
+  spelling = read_spelling(options.spelling)
   lines = source.numbered_lines(read_text(options.dictionary))
   nested = dictionary.nest(layout, lines, options.rivals)
-  text = output.to_json(nested)
+  index = headwords.Index(nested, spelling) catch e { fail located(options.dictionary, e) }
+  text = output.to_json(nested, index.spelling)
   io.save_or_print(options.out?.path(), add => add(text)) catch e {
     fail Failure.write_failed("the output wasn't written: {e}")
   }

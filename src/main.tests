@@ -23,7 +23,7 @@ test "writes nested entries, their repairs and the leftovers" with scenarios {
       \{"entries": [\{
         "line": 2,
         "fields": \{
-          "headword": \{"value": "mbʉ́", "line": 2, "source": ["\\\\lx mbʉ́"]},
+          "headword": \{"value": "mbʉ́", "standard": "mbʉ́", "line": 2, "source": ["\\\\lx mbʉ́"]},
           "plural": \{"value": "bə", "line": 6, "source": ["\\\\pl bə"]},
           "sense": [\{
             "meaning": [\{"value": "dog, hound", "line": 3, "source": ["\\\\ge dog,", " hound"]}],
@@ -50,6 +50,20 @@ test "a doubtful entry has its rivals" with scenarios {
         .items()
         .map(rival => rival.at("fields").at("plural").at("value").text())
       == ["c"]
+  })
+}
+
+test "the shared spelling is written beside what was typed, for vernacular fields" with scenarios {
+  with_words([`\lx nga1`, "\\pl be\u{301}", `\ge engine`], () => {
+    write_file("profile", samples.linked_profile_text)
+    write_file("table", "ng -> ŋ\ne -> ə\ntone 1 -> ◌́")
+    doc = run_json("words -p profile -s table")
+    fields = doc.at("entries").item(0).at("fields")
+    expect fields.at("headword").at("value").text() == "nga1"
+    expect fields.at("headword").at("standard").text() == "ŋá"
+    expect fields.at("plural").at("value").text() == "be\u{301}"
+    expect fields.at("plural").at("standard").text() == "bə\u{301}"
+    expect fields.at("sense").item(0).at("meaning").get("standard") is none
   })
 }
 
@@ -101,6 +115,9 @@ test "bad input is refused, with its file and line" with scenarios {
     expect run_command("absent -p profile") == refusal(`"absent": no such file or folder`)
     write_file("bad", "word \\lx\nmeaning ge")
     expect run_command("words -p bad") == refusal("bad:2: ge isn't a marker")
+    write_file("table", "á -> a")
+    expect run_command("words -p profile -s table")
+      == refusal("table:1: this changes a tone, so it could merge different words")
     write_file("latin", concat(["\\lx a\r\n\\ge caf", [0xe9]]))
     expect run_command("latin -p profile")
       == refusal("latin:2: this isn't UTF-8, so convert the file first")
@@ -109,9 +126,11 @@ test "bad input is refused, with its file and line" with scenarios {
 
 test "an input is never overwritten" with scenarios {
   with_words([`\lx a`], () => {
-    expect run_command("words -p profile -o {each("words", "./profile")}")
+    write_file("table", "e -> ə")
+    expect run_command("words -p profile -s table -o {each("words", "./profile", "table")}")
       == refusal("--out names one of the input files")
     expect read_file("words") == "\\lx a\n" and read_file("profile") == samples.profile_text
+    expect read_file("table") == "e -> ə"
   })
 }
 

@@ -1,21 +1,26 @@
 // Writes a nested dictionary as JSON, with the profile's names as keys.
 import json { Encoder, Json }
 import ./dictionary { Dictionary, Entry, Leftover }
+import ./profile { Slot }
 import ./reading { NodeId, Reading, Repair }
 import ./source { Block }
+import ./spelling_table { Table }
 
-data FieldJson is Json { value: Text, line: Size, source: List<Text> }
+data FieldJson is Json { value: Text, standard: Text?, line: Size, source: List<Text> }
 
 data RepairJson is Json { kind: Text, slot: Text? = none, line: Size }
 
 data LeftoverJson is Json { reason: Text, entry: Size?, line: Size, source: List<Text> }
 
-pub fn to_json(nested: Dictionary) -> Text {
+// What's needed to write any part of an entry.
+data Context { nested: read Dictionary, spelling: read Table, entry: read Entry }
+
+pub fn to_json(nested: Dictionary, spelling: Table) -> Text {
   var out = Encoder.new()
   out.open_object()
   out.add_name("entries")
   out.open_list()
-  for entry in nested.entries { write_entry(edit out, nested, entry) }
+  for entry in nested.entries { write_entry(edit out, Context { nested, spelling, entry }) }
   out.close_list()
   write_member(edit out, "leftovers", nested.leftovers().map(left => leftover_json(left)))
   out.close_object()
@@ -31,17 +36,18 @@ fn write_member<T: Json>(edit out: Encoder, name: Str, value: T) {
   write_value(edit out, value)
 }
 
-fn write_entry(edit out: Encoder, nested: Dictionary, entry: Entry) {
+fn write_entry(edit out: Encoder, context: Context) {
+  entry = context.entry
   out.open_object()
   write_member(edit out, "line", entry.line_number())
-  write_reading(edit out, nested, entry, entry.best)
+  write_reading(edit out, context, entry.best)
   write_member(edit out, "doubtful", entry.is_doubtful())
   if entry.is_doubtful() {
     out.add_name("rivals")
     out.open_list()
     for rival in entry.rivals {
       out.open_object()
-      write_reading(edit out, nested, entry, rival)
+      write_reading(edit out, context, rival)
       out.close_object()
     }
 
@@ -52,18 +58,18 @@ fn write_entry(edit out: Encoder, nested: Dictionary, entry: Entry) {
   out.close_object()
 }
 
-fn write_reading(edit out: Encoder, nested: Dictionary, entry: Entry, found: Reading) {
+fn write_reading(edit out: Encoder, context: Context, found: Reading) {
   out.add_name("fields")
-  write_node(edit out, nested, entry, found, reading.root)
-  write_member(edit out, "repairs", found.repairs.map(repair => repair_json(nested, entry, repair)))
+  write_node(edit out, context, found, reading.root)
+  write_member(edit out, "repairs", found.repairs.map(repair => repair_json(context, repair)))
 }
 
 // A group's members are in the profile's order, and a slot that may repeat is always a list.
-fn write_node(edit out: Encoder, nested: Dictionary, entry: Entry, found: Reading, id: NodeId) {
+fn write_node(edit out: Encoder, context: Context, found: Reading, id: NodeId) {
   node = found.nodes[id]
-  slots = nested.layout.slots
+  slots = context.nested.layout.slots
   if not slots[node.slot].is_group() {
-    return write_value(edit out, field_json(entry.fields[node.first]))
+    return write_value(edit out, field_json(context, slots[node.slot], node.first))
   }
 
   out.open_object()
@@ -73,7 +79,7 @@ fn write_node(edit out: Encoder, nested: Dictionary, entry: Entry, found: Readin
 
     out.add_name(slots[slot].name)
     if slots[slot].count.repeats { out.open_list() }
-    for member in members { write_node(edit out, nested, entry, found, member) }
+    for member in members { write_node(edit out, context, found, member) }
     if slots[slot].count.repeats { out.close_list() }
   }
 
@@ -82,15 +88,19 @@ fn write_node(edit out: Encoder, nested: Dictionary, entry: Entry, found: Readin
 
 fn source_of(block: Block) -> List<Text> { block.lines.map(line => line.text) }
 
-fn field_json(field: Block) -> FieldJson {
-  FieldJson { value: field.value(), line: field.line_number(), source: source_of(field) }
+fn field_json(context: Context, slot: Slot, at: Size) -> FieldJson {
+  field = context.entry.fields[at]
+  value = field.value()
+  standard = if slot.role.is_respelled { context.spelling.word(value).standard } else { none }
+  FieldJson { value, standard, line: field.line_number(), source: source_of(field) }
 }
 
-fn repair_json(nested: Dictionary, entry: Entry, repair: Repair) -> RepairJson {
-  line = entry.fields[repair.at].line_number()
+fn repair_json(context: Context, repair: Repair) -> RepairJson {
+  layout = context.nested.layout
+  line = context.entry.fields[repair.at].line_number()
   match repair.change {
-    :missing(slot) => RepairJson { kind: "missing", slot: nested.layout.full_name(slot), line }
-    :moved(slot) => RepairJson { kind: "moved", slot: nested.layout.full_name(slot), line }
+    :missing(slot) => RepairJson { kind: "missing", slot: layout.full_name(slot), line }
+    :moved(slot) => RepairJson { kind: "moved", slot: layout.full_name(slot), line }
     :set_aside => RepairJson { kind: "set_aside", line }
   }
 }

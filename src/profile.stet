@@ -14,11 +14,21 @@ pub table Count | suffix: Str | is_required: Bool | repeats: Bool {
   one           | ""          | true              | false
 }
 
+// What a field's text is, where that matters.
+pub table Role | is_respelled: Bool {
+  plain        | false
+  vernacular   | true
+  headword     | true
+  homonym      | false
+  reference    | false
+}
+
 // A place for a field, if it has markers, or else for a group of other slots.
 pub data Slot {
   name: Text,
   count: Count,
   markers: List<Text> = [],
+  role: Role = :plain,
   ancestors: List<SlotId> = [],  // from the entry inward
   children: List<SlotId> = [],
 }
@@ -48,9 +58,17 @@ fn parse_slot(statement: Statement) -> Slot {
   }
 
   var slot = Slot { name, count }
-  for word in statement.words[1..] {
-    if not word.starts_with(`\`) { fail statement.mistake("{word} isn't a marker") }
-    slot.markers.push_unique(word)
+  for at, word in statement.words[1..] {
+    may_be_role = at > 0 and at == statement.words.size - 2
+    if word.starts_with(`\`) {
+      slot.markers.push_unique(word)
+    } else if may_be_role {
+      roles = Role.all.map(role => role.name).join(", ")
+      slot.role = Role.from_name(word)
+        else fail statement.mistake("{word} isn't a marker or a role ({roles})")
+    } else {
+      fail statement.mistake("{word} isn't a marker")
+    }
   }
 
   slot
@@ -59,9 +77,13 @@ fn parse_slot(statement: Statement) -> Slot {
 fn Profile.add(edit self, statement: Statement, ancestors: [SlotId]) {
   id = @slots.size
   parent = ancestors[ancestors.size - 1]
-  slot = Slot { ..parse_slot(statement), ancestors }
-  if id == headword and (slot.is_group() or slot.count is not :one) {
-    fail statement.mistake(`the first line has to be a single headword, as in: headword \lx`)
+  var slot = Slot { ..parse_slot(statement), ancestors }
+  if id == headword {
+    if slot.is_group() or slot.count is not :one or slot.role is :homonym | :reference {
+      fail statement.mistake(`the first line has to be a single headword, as in: headword \lx`)
+    }
+
+    slot.role = :headword
   }
 
   if not @slots[parent].is_group() {

@@ -27,6 +27,13 @@ test "a field may have several markers, and a marker several fields" {
   expect profile.slots_for(`\zz`).is_empty()
 }
 
+test "a field may end with its role" {
+  expect parse("w \\lx\na \\a\nb \\b \\c reference").slots[1..].map(slot => slot.role)
+    == [:headword, :plain, :reference]
+  expect mistake_in("w \\lx\na \\a link")
+    == "2: link isn't a marker or a role (plain, vernacular, headword, homonym, reference)"
+}
+
 fn mistake_in(text: Str) -> Text {
   _ = parse(text) catch mistake { return "{mistake.line}: {mistake.message}" }
   "none"

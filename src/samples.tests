@@ -1,6 +1,8 @@
 // Input that the tests of several modules share.
+import ./dictionary
 import ./profile { Profile }
 import ./reading { Reading }
+import ./source
 
 pub const profile_text = """
   # The markers are those of MDF.
@@ -38,4 +40,21 @@ fn sketch_children(layout: Profile, found: Reading, group: reading.NodeId) -> Te
       }
     })
     .join(" ")
+}
+
+pub const linked_profile_text = """
+  headword \\lx
+  homonym? \\hm homonym
+  plural?  \\pl vernacular
+  sense*
+    meaning \\ge
+    see*    \\cf reference
+  subentry*
+    headword \\se headword
+    homonym? \\hm homonym
+    see*     \\cf reference
+  """
+
+pub fn nest_linked(lines: [Str]) -> dictionary.Dictionary {
+  dictionary.nest(profile.parse(linked_profile_text), source.numbered_lines(lines.join("\n")), 3)
 }
