@@ -10,7 +10,12 @@ import ./tone
 // Its line is what identifies it.
 pub data Headword { line: Size, typed: Text, word: Word, homonym: Text? }
 
-pub type Index { pub readonly spelling: Table, by_toneless: Map<Text, List<Headword>> }
+pub type Index {
+  pub readonly spelling: Table,
+  pub readonly has_digits_in_headwords: Bool = false,
+  homonym_labels: Set<Text> = Set(),
+  by_toneless: Map<Text, List<Headword>> = Map(),
+}
 
 // The fields directly in a group of the entry's best reading that have this role.
 pub fn fields_with_role(nested: Dictionary, entry: Entry, group: Node, role: Role) -> List<Block> {
@@ -23,7 +28,7 @@ pub fn fields_with_role(nested: Dictionary, entry: Entry, group: Node, role: Rol
 // Fails if the table would give one spelling to two headwords that differ only in tone, as a rule
 // that shortens a long vowel can.
 pub fn Index.new(nested: Dictionary, spelling: Table) -> Index {
-  var index = Index { spelling, by_toneless: Map() }
+  var index = Index { spelling }
   for entry in nested.entries {
     for group in entry.best.nodes {
       homonym = fields_with_role(nested, entry, group, :homonym).first().map(field => field.value())
@@ -43,6 +48,9 @@ pub fn Index.new(nested: Dictionary, spelling: Table) -> Index {
 }
 
 fn Index.add(edit self, take headword: Headword) {
+  if headword.word.standard.bytes.any(byte => byte.is_digit()) { @has_digits_in_headwords = true }
+  if headword.homonym is some(label) { @homonym_labels.add(label) }
+
   edit alike = @by_toneless.get_or_insert(headword.word.toneless(), [])
   for other in alike {
     is_spelled_alike = other.word.standard == headword.word.standard
@@ -59,4 +67,13 @@ fn Index.add(edit self, take headword: Headword) {
 // The headwords that have this word's letters, whatever their tones.
 pub fn Index.alike(self, word: Word) -> [Headword] {
   @by_toneless.get(word.toneless()) else return []
+}
+
+pub fn Index.defines(self, word: Word) -> Bool {
+  @alike(word).any(headword => headword.word.is_same(word))
+}
+
+// A number, or whatever else this dictionary tells its homographs apart by, such as II.
+pub fn Index.is_homonym_label(self, text: Str) -> Bool {
+  text.parse_digits(10) is not none or @homonym_labels.has(text)
 }

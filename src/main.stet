@@ -8,6 +8,7 @@ import ./dictionary
 import ./headwords
 import ./output
 import ./profile
+import ./references
 import ./settings_file { Mistake }
 import ./source
 import ./spelling_table { Table }
@@ -76,7 +77,7 @@ fn run(options: Options) {
   lines = source.numbered_lines(read_text(options.dictionary))
   nested = dictionary.nest(layout, lines, options.rivals)
   index = headwords.Index(nested, spelling) catch e { fail located(options.dictionary, e) }
-  text = output.to_json(nested, index.spelling)
+  text = output.to_json(nested, index, references.resolve(nested, index))
   io.save_or_print(options.out?.path(), add => add(text)) catch e {
     fail Failure.write_failed("the output wasn't written: {e}")
   }

@@ -33,6 +33,7 @@ test "writes nested entries, their repairs and the leftovers" with scenarios {
           \{"kind": "moved", "slot": "plural", "line": 6},
           \{"kind": "set_aside", "line": 7}],
         "doubtful": false}],
+      "references": [],
       "leftovers": [
         \{"reason": "before_first_entry", "line": 1, "source": ["\\\\_sh v3"]},
         \{"reason": "unknown_marker", "entry": 2, "line": 7, "source": ["\\\\zz ?"]}]}
@@ -64,6 +65,21 @@ test "the shared spelling is written beside what was typed, for vernacular field
     expect fields.at("plural").at("value").text() == "be\u{301}"
     expect fields.at("plural").at("standard").text() == "bə\u{301}"
     expect fields.at("sense").item(0).at("meaning").get("standard") is none
+  })
+}
+
+test "references are written with their target, their candidates or their near misses"
+    with scenarios {
+  with_words([`\lx á`, `\hm 1`, `\lx á`, `\lx o`, `\ge g`, `\cf á 1, á, à`], () => {
+    write_file("profile", samples.linked_profile_text)
+    first = `{"line": 1, "headword": "á", "homonym": "1"}`
+    both = "[{first}, " + `{"line": 3, "headword": "á"}]`
+    expect json.equals(run_json("words -p profile").at("references").json(), """
+      [\{"line": 6, "from": 4, "text": "á 1", "status": "resolved", "basis": "homonym_number",
+        "target": {first}},
+      \{"line": 6, "from": 4, "text": "á", "status": "ambiguous", "candidates": {both}},
+      \{"line": 6, "from": 4, "text": "à", "status": "not_found", "near_misses": {both}}]
+      """)
   })
 }
 

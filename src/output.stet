@@ -1,8 +1,10 @@
 // Writes a nested dictionary as JSON, with the profile's names as keys.
 import json { Encoder, Json }
 import ./dictionary { Dictionary, Entry, Leftover }
+import ./headwords { Headword, Index }
 import ./profile { Slot }
 import ./reading { NodeId, Reading, Repair }
+import ./references { Link }
 import ./source { Block }
 import ./spelling_table { Table }
 
@@ -12,16 +14,33 @@ data RepairJson is Json { kind: Text, slot: Text? = none, line: Size }
 
 data LeftoverJson is Json { reason: Text, entry: Size?, line: Size, source: List<Text> }
 
+data TargetJson is Json { line: Size, headword: Text, homonym: Text? }
+
+data LinkJson is Json {
+  line: Size,
+  from: Size,
+  text: Text,
+  status: Text,
+  basis: Text?,
+  target: TargetJson?,
+  candidates: List<TargetJson>?,
+  near_misses: List<TargetJson>?,
+}
+
 // What's needed to write any part of an entry.
 data Context { nested: read Dictionary, spelling: read Table, entry: read Entry }
 
-pub fn to_json(nested: Dictionary, spelling: Table) -> Text {
+pub fn to_json(nested: Dictionary, index: Index, links: [Link]) -> Text {
   var out = Encoder.new()
   out.open_object()
   out.add_name("entries")
   out.open_list()
-  for entry in nested.entries { write_entry(edit out, Context { nested, spelling, entry }) }
+  for entry in nested.entries {
+    write_entry(edit out, Context { nested, spelling: index.spelling, entry })
+  }
+
   out.close_list()
+  write_member(edit out, "references", links.map(link => link_json(index, link)))
   write_member(edit out, "leftovers", nested.leftovers().map(left => leftover_json(left)))
   out.close_object()
   json.pretty(out.finish()) + "\n"
@@ -102,6 +121,26 @@ fn repair_json(context: Context, repair: Repair) -> RepairJson {
     :missing(slot) => RepairJson { kind: "missing", slot: layout.full_name(slot), line }
     :moved(slot) => RepairJson { kind: "moved", slot: layout.full_name(slot), line }
     :set_aside => RepairJson { kind: "set_aside", line }
+  }
+}
+
+fn target_json(target: Headword) -> TargetJson {
+  TargetJson { line: target.line, headword: target.typed, homonym: target.homonym }
+}
+
+fn link_json(index: Index, link: Link) -> LinkJson {
+  status = link.status()
+  targets = link.targets.map(target => target_json(target))
+  near_misses = link.near_misses(index).map(near => target_json(near))
+  LinkJson {
+    line: link.mention.line,
+    from: link.mention.owner,
+    text: link.mention.typed,
+    status: status.name,
+    basis: if status is :resolved { link.basis.name } else { none },
+    target: if status is :resolved { targets[0] } else { none },
+    candidates: if status is :ambiguous { targets } else { none },
+    near_misses: if status is :not_found { near_misses } else { none },
   }
 }
 

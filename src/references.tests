@@ -1,0 +1,66 @@
+import ./samples
+import ./spelling_table
+
+// Describes the references of an entry for "ko" that follows the given lines.
+fn links_after(lines: [Str], typed: Str, table_text: Str = "") -> List<Text> {
+  reference = `\cf ` + typed
+  links_in(lines + [`\lx ko`, `\ge g`, reference[..]], table_text)
+}
+
+fn links_in(lines: [Str], table_text: Str = "") -> List<Text> {
+  nested = samples.nest_linked(lines)
+  index = Index(nested, spelling_table.parse(table_text))
+  resolve(nested, index).map(link => match link.status() {
+    :resolved => "{link.targets[0].line} by {link.basis.name}"
+    :ambiguous => "one of {link.targets.map(target => target.line)}"
+    :not_found => "none, but near {link.near_misses(index).map(near => near.line)}"
+  })
+}
+
+const homographs: List<Str> = [`\lx bá`, `\hm 1`, `\lx bá`, `\hm 2`, `\lx bà`]
+
+test "a word that has one entry is found by its spelling" {
+  expect links_after(homographs, each("b\u{e0}", "ba\u{300}")) == ["5 by spelling"]
+  expect links_after([`\lx ŋá`], "nga1", "ng -> ŋ\ntone 1 -> ◌́") == ["1 by spelling"]
+}
+
+test "a homonym number chooses among homographs" {
+  expect links_after(homographs, each("bá 2", "bá2", "bá\t2")) == ["3 by homonym_number"]
+  expect links_after([`\lx bá`, `\hm I`, `\lx bá`, `\hm II`], "bá II") == ["3 by homonym_number"]
+}
+
+test "a reference that could mean several words isn't guessed" {
+  expect links_after(homographs, "bá") == ["one of [1, 3]"]
+  expect links_after(homographs, "bá 3") == ["none, but near [1, 3, 5]"]
+}
+
+test "a word with another tone, or none, is only a hint" {
+  expect links_after([`\lx bà`], each("bá", "ba", "ꜜbà")) == ["none, but near [1]"]
+}
+
+test "a digit that may be a tone isn't taken for a homonym number" {
+  expect links_after([`\lx ba`, `\hm 2`], "ba2", "tone 2 -> ◌̀") == ["none, but near [1]"]
+  expect links_after([`\lx ba`, `\hm 2`], "ba 2", "tone 2 -> ◌̀") == ["1 by homonym_number"]
+  expect links_after([`\lx ba`, `\hm 2`, `\lx ba1`], "ba2") == ["none, but near []"]
+  expect links_after([`\lx ba`, `\hm 2`, `\lx ba2`], "ba2") == ["3 by spelling"]
+}
+
+test "a reference to a word's own spelling means its homograph" {
+  expect links_in([`\lx bá`, `\ge g`, `\cf bá`, `\lx bá`]) == ["4 by spelling"]
+  expect links_in([`\lx bá`, `\ge g`, `\cf bá`]) == ["none, but near []"]
+  expect links_in([`\lx bá`, `\se bá`, `\cf bá`]) == ["1 by spelling"]
+}
+
+test "the only homograph that refers back is the one that's meant" {
+  back = [`\lx bá`, `\ge g`, `\cf ko`]
+  expect links_after([`\lx bá`] + back[..], "bá") == ["5 by spelling", "2 by back_reference"]
+  expect links_after(back[..] + back, "bá") == ["7 by spelling", "7 by spelling", "one of [1, 4]"]
+}
+
+test "a field may list several words, or none" {
+  expect links_after(homographs, "bà; bá 1, zo,")
+    == ["5 by spelling", "1 by homonym_number", "none, but near []"]
+  expect links_after(homographs, "bà, bá 1") == ["5 by spelling", "1 by homonym_number"]
+  expect links_after([`\lx bà, bá`, `\lx bà`], "bà, bá") == ["1 by spelling"]
+  expect links_after([`\lx`], "").is_empty()
+}
