@@ -9,6 +9,7 @@ import ./headwords
 import ./output
 import ./profile
 import ./references
+import ./review
 import ./settings_file { Mistake }
 import ./source
 import ./spelling_table { Table }
@@ -19,6 +20,7 @@ data Options {
   profile: cli.File,     // how this dictionary's fields nest
   spelling: cli.File?,   // how its spelling maps to the shared one
   out: cli.File?,        // write here, and not to standard output
+  review: Bool,          // write a report of what needs attention, and not JSON
   rivals: u16 = 3,       // show at most N rival readings of an entry
 }
 
@@ -77,10 +79,18 @@ fn run(options: Options) {
   lines = source.numbered_lines(read_text(options.dictionary))
   nested = dictionary.nest(layout, lines, options.rivals)
   index = headwords.Index(nested, spelling) catch e { fail located(options.dictionary, e) }
-  text = output.to_json(nested, index, references.resolve(nested, index))
+  links = references.resolve(nested, index)
+  text = if options.review {
+    review.report(nested, index, links)
+  } else {
+    output.to_json(nested, index, links)
+  }
+
   io.save_or_print(options.out?.path(), add => add(text)) catch e {
     fail Failure.write_failed("the output wasn't written: {e}")
   }
+
+  io.print_error(review.summary(nested, links))
 }
 
 // Prints the message on standard error, with any control characters escaped, and returns the code.

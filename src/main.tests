@@ -162,3 +162,47 @@ test "whatever fails, the output file is the old one or the new one" with scenar
     check_all_or_nothing("words -p profile -o out")
   })
 }
+
+const sample_words: [u8] = embed "../sample/words.txt"
+const sample_profile: [u8] = embed "../sample/words.profile"
+const sample_spelling: [u8] = embed "../sample/words.spelling"
+
+test "the review shows rivals, repairs, unresolved references and leftovers" with scenarios {
+  with_words([], () => {
+    write_file("words", sample_words)
+    write_file("profile", sample_profile)
+    write_file("table", sample_spelling)
+    outcome = run_command("words -p profile -s table --review")
+    expect outcome.stderr
+      == "5 entries, 3 repaired, 1 doubtful; 2 lines left over; 3 of 4 references resolved\n"
+    expect outcome.stdout == """
+      Doubtful entries
+        fo2 (line 25)
+          Chosen reading
+            headword: fo2
+            sense
+              meaning: chief
+              note: also a term of address
+            ! line 28: set aside, as the profile doesn't have its marker: \\dt 12/Mar/1998
+          Rival 1
+            headword: fo2
+            sense
+              meaning: chief
+            note: also a term of address
+            ! line 28: set aside, as the profile doesn't have its marker: \\dt 12/Mar/1998
+
+      Repaired entries
+        mbU1 (line 10)
+          line 13: plural is out of order
+        mbU2 (line 16)
+          line 18: sense.example.translation is missing
+
+      Unresolved references
+        line 23: ngo1 wasn't found
+
+      Leftovers
+        line 1: it comes before the first headword: \\_sh v3.0 An invented word list
+
+      """
+  })
+}

@@ -1,0 +1,122 @@
+// A report for a person, of just the things that may need their attention.
+import printf
+import ./dictionary { Dictionary, Entry }
+import ./headwords { Headword, Index }
+import ./reading { NodeId, Reading, Repair }
+import ./references { Link }
+import ./source { Block }
+
+pub fn summary(nested: Dictionary, links: [Link]) -> Text {
+  repaired = nested.entries.count(entry => not entry.best.repairs.is_empty())
+  doubtful = nested.entries.count(entry => entry.is_doubtful())
+  left = nested.leftovers().filter(leftover => leftover.reason is not :blank)
+  resolved = links.count(link => link.status() is :resolved)
+  "{nested.entries.size.with_noun("entry", "entries")}, {repaired} repaired, {doubtful} doubtful; "
+    + "{left.sum(leftover => leftover.block.lines.size).with_noun("line", "lines")} left over; "
+    + "{resolved} of {links.size.with_noun("reference", "references")} resolved"
+}
+
+pub fn report(nested: Dictionary, index: Index, links: [Link]) -> Text {
+  sections = [
+    section("Doubtful entries", nested.entries.flat_map(entry => doubts(nested, entry))),
+    section("Repaired entries", nested.entries.flat_map(entry => certain_repairs(nested, entry))),
+    section("Unresolved references", links.filter_map(link => link_problem(index, link))),
+    section("Leftovers", leftover_lines(nested)),
+  ].filter(text => not text.is_empty())
+
+  if sections.is_empty() { "Nothing needs attention.\n" } else { sections.join("\n") }
+}
+
+// The dictionary's text may hold anything, and this is likely to go to a terminal.
+fn section(title: Str, lines: [Text]) -> Text {
+  if lines.is_empty() { return "" }
+  "{title}\n" + indented(lines).map(line => printf.replace_control_chars(line) + "\n").join("")
+}
+
+fn indented(lines: [Text]) -> List<Text> { lines.map(line => "  {line}") }
+
+fn heading(entry: Entry) -> Text { "{entry.fields[0].value()} (line {entry.line_number()})" }
+
+fn quoted(block: Block) -> Text {
+  block.lines.map(line => line.text.replace("\t", " ")).join(" ")
+}
+
+fn certain_repairs(nested: Dictionary, entry: Entry) -> List<Text> {
+  if entry.is_doubtful() or entry.best.repairs.is_empty() { return [] }
+  [heading(entry)] + indented(entry.best.repairs.map(repair => describe(nested, entry, repair)))
+}
+
+fn describe(nested: Dictionary, entry: Entry, repair: Repair) -> Text {
+  field = entry.fields[repair.at]
+  what = match repair.change {
+    :missing(slot) => "{nested.layout.full_name(slot)} is missing"
+    :moved(slot) => "{nested.layout.full_name(slot)} is out of order"
+    :set_aside => "set aside, as {nested.reason_set_aside(field).explanation}: {quoted(field)}"
+  }
+
+  "line {field.line_number()}: {what}"
+}
+
+fn doubts(nested: Dictionary, entry: Entry) -> List<Text> {
+  if not entry.is_doubtful() { return [] }
+
+  var lines = reading_lines(nested, entry, "Chosen reading", entry.best)
+  for at, rival in entry.rivals {
+    lines.append(reading_lines(nested, entry, "Rival {at + 1}", rival))
+  }
+
+  if entry.has_more_rivals {
+    lines.push("Raise --rivals to see more readings that are as good.")
+  }
+
+  [heading(entry)] + indented(lines)
+}
+
+fn reading_lines(nested: Dictionary, entry: Entry, title: Text, found: Reading) -> List<Text> {
+  repairs = found.repairs.map(repair => "! {describe(nested, entry, repair)}")
+  [title] + indented(outline(nested, entry, found, reading.root) + repairs)
+}
+
+fn outline(nested: Dictionary, entry: Entry, found: Reading, group: NodeId) -> List<Text> {
+  var lines = List<Text>()
+  for id in found.nodes[group].children.sorted_by(child => found.nodes[child].slot) {
+    node = found.nodes[id]
+    slot = nested.layout.slots[node.slot]
+    if slot.is_group() {
+      lines.push(slot.name)
+      lines.append(indented(outline(nested, entry, found, id)))
+    } else {
+      lines.push("{slot.name}: {entry.fields[node.first].value().replace("\t", " ")}")
+    }
+  }
+
+  lines
+}
+
+fn link_problem(index: Index, link: Link) -> Text? {
+  near = link.near_misses(index)
+  problem = match link.status() {
+    :resolved => return none
+    :ambiguous => "could be {listed(link.targets)}"
+    :not_found if near.is_empty() => "wasn't found"
+    :not_found => "wasn't found, and isn't the same as {listed(near)}"
+  }
+
+  "line {link.mention.line}: {link.mention.typed} {problem}"
+}
+
+fn listed(words: [Headword]) -> Text {
+  words
+    .map(word => {
+      number = if word.homonym is some(label) { " {label}" } else { "" }
+      "{word.typed}{number} (line {word.line})"
+    })
+    .join(" or ")
+}
+
+// Those that were set aside from an entry are listed with its repairs.
+fn leftover_lines(nested: Dictionary) -> List<Text> {
+  nested.leftovers()
+    .filter(left => left.reason is not :blank and left.entry_line is none)
+    .map(left => "line {left.block.line_number()}: {left.reason.explanation}: {quoted(left.block)}")
+}

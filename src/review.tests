@@ -1,0 +1,28 @@
+import ./references
+import ./samples
+import ./spelling_table { Table }
+
+fn report_on(lines: [Str]) -> Text {
+  nested = samples.nest_linked(lines)
+  index = Index(nested, Table.empty())
+  report(nested, index, references.resolve(nested, index))
+}
+
+expect report_on([`\lx a`, "", `\ge b`]) == "Nothing needs attention.\n"
+
+test "an unresolved reference is shown with the words that it might mean" {
+  expect report_on([`\lx á`, `\hm 1`, `\lx á`, `\lx o`, `\ge g`, `\cf á, à`]).lines() == [
+    "Unresolved references",
+    "  line 6: á could be á 1 (line 1) or á (line 3)",
+    "  line 6: à wasn't found, and isn't the same as á 1 (line 1) or á (line 3)",
+  ]
+}
+
+test "it says when there are more rivals than it shows" {
+  expect report_on([`\lx a`, `\pl b`, `\pl c`, `\pl d`, `\pl e`, `\pl f`])
+    .ends_with("Raise --rivals to see more readings that are as good.\n")
+}
+
+test "a dictionary can't send commands to the terminal" {
+  expect report_on(["\u{1b}[2J"]) == "Leftovers\n  line 1: it has no marker: \u{fffd}[2J\n"
+}
