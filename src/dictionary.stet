@@ -1,6 +1,7 @@
 // A whole dictionary: its entries with their readings, and the lines that belong to none of them.
 import ./profile { Profile }
 import ./reading { NodeId, Reading }
+import ./routes { Finder }
 import ./search
 import ./source { Block, Line }
 
@@ -43,17 +44,18 @@ pub fn nest(layout: Profile, lines: [Line], max_rivals: u16) -> Dictionary {
     }
   }
 
-  entries = records.map(fields => Entry(layout, fields, max_rivals))
+  var finder = Finder(layout)
+  entries = records.map(fields => Entry(edit finder, fields, max_rivals))
   nested = Dictionary { layout, entries, unattached }
   if nested.held_lines() != lines { panic("a line was lost or repeated") }
   nested
 }
 
-fn Entry.new(layout: Profile, fields: [Block], max_rivals: Size) -> Entry {
+fn Entry.new(edit finder: Finder, fields: [Block], max_rivals: Size) -> Entry {
   markers = fields[1..].map(field => field.marker else panic("a field has a marker"))
 
   // One more than the best and its rivals shows whether any are left out.
-  readings = search.best_readings(layout, markers, max_rivals + 2)
+  readings = search.best_readings(edit finder, markers, max_rivals + 2)
   Entry {
     fields,
     best: readings[0],

@@ -60,15 +60,33 @@ fn OpenGroup.fill(edit self, layout: Profile, child: SlotId) {
   @filled.insert(@filled.partition_point(slot => slot < child), child)
 }
 
+fn OpenGroup.lacking(self, layout: Profile) -> List<SlotId> {
+  layout.slots[@slot].children.filter(child => {
+    layout.slots[child].count.is_required and not @filled.has(child)
+  })
+}
+
 // What it costs to close every group but the outermost `kept`.
 pub fn State.closing_strain(self, layout: Profile, kept: Size = 0) -> Strain {
-  repairs = @open[kept..].sum(group => {
-    layout.slots[group.slot].children.count(child => {
-      layout.slots[child].count.is_required and not group.filled.has(child)
+  Strain { repairs: @open[kept..].sum(group => group.lacking(layout).size) }
+}
+
+// A required slot that has been passed will take a repair, whether it's filled late or never.
+pub fn State.repairs_owed(self, layout: Profile) -> Size {
+  @open.sum(group => group.lacking(layout).count(child => child < group.reached))
+}
+
+// Forgets whatever has no bearing on the number of repairs to come.
+pub fn State.coarse(self, layout: Profile) -> State {
+  open = @open.map(group => {
+    filled = group.filled.filter(child => {
+      layout.slots[child].count.is_required or layout.slots[child].is_group()
     })
+
+    OpenGroup { slot: group.slot, reached: group.reached, filled }
   })
 
-  Strain { repairs }
+  State { open }
 }
 
 // Lists the steps for a field that could fill any of `slots`, with the most natural first.

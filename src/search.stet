@@ -1,8 +1,9 @@
-// Finds the least strained readings of an entry. It goes through the fields once, and keeps the
-// cheapest ways to reach each state.
+// Finds the least strained readings of an entry. It follows the routes that need the fewest
+// repairs, and keeps the least strained ways to reach each state.
 import ./nesting { State, Step, Strain }
 import ./profile { Profile, SlotId }
 import ./reading { Placement, Reading }
+import ./routes { Finder, Stop }
 
 // Where one field went, after the `previous` choice for the field before it. Paths that only differ
 // in which line they blame for a wrong order make the same choices, so they count as one reading.
@@ -18,37 +19,26 @@ data Edge { to: Size, strain: Strain, placement: Placement?, replaces: Bool }
 
 // Returns the least strained readings, or the `wanted` most natural of them if there are more.
 // `markers` has one for each field after the headword.
-pub fn best_readings(layout: Profile, markers: [Text], wanted: Size) -> List<Reading> {
+pub fn best_readings(edit finder: Finder, markers: [Text], wanted: Size) -> List<Reading> {
   require wanted > 0
 
-  // Most entries need few repairs, and a small budget leaves few states to try. This ends, since
-  // every field can be set aside.
-  var budget = 0
-  loop {
-    found = readings_within(layout, markers, wanted, budget)
-    if not found.is_empty() { return found }
-    budget = budget * 2 + 1
-  }
-}
-
-fn readings_within(layout: Profile, markers: [Text], wanted: Size, budget: Int) -> List<Reading> {
+  stops = finder.cheapest_stops(markers)
+  layout = finder.layout
   var layer = Layer {
     states: [(State.after_headword(), Strain {})],
     trails: [Trail { state: 0, choice: 0 }],
   }
 
   var history = List<List<Choice>>()
-  for marker in markers {
-    (states, edges) = expand(layout, layer, layout.slots_for(marker), budget)
-    if states.is_empty() { return [] }
+  for at, marker in markers {
+    (states, edges) = expand(layout, layer, layout.slots_for(marker), stops[at])
     (trails, choices) = extend_trails(layer.trails, edges, states.size, wanted)
     layer = Layer { states, trails }
     history.push(choices)
   }
 
   totals = layer.states.map(((state, strain)) => strain.plus(state.closing_strain(layout)))
-  least = totals.min() else panic("a layer has a state")
-  if least.repairs > budget { return [] }
+  least = totals.min() else panic("the cheapest routes can be followed")
 
   var found = List<Reading>()
   for trail in layer.trails {
@@ -67,14 +57,16 @@ fn expand(
   layout: Profile,
   layer: Layer,
   slots: [SlotId],
-  budget: Int,
+  stops: Set<Stop>,
 ) -> (List<(State, Strain)>, List<List<Edge>>) {
   var states = List<(State, Strain)>(), positions = Map<State, Size>(), edges = List<List<Edge>>()
   for (state, strain_so_far) in layer.states {
     var from_here = List<Edge>()
     for step in state.steps(layout, slots) {
       strain = strain_so_far.plus(step.strain)
-      if strain.repairs > budget { continue }
+      if not stops.has(Stop { state: step.next.coarse(layout), repairs: strain.repairs }) {
+        continue
+      }
 
       to = positions.get_or_insert(step.next, states.size)
       if to == states.size { states.push((step.next, strain)) }

@@ -8,7 +8,8 @@ fn sketches(
   wanted: Size = 9,
 ) -> List<Text> {
   layout = profile.parse(profile_text)
-  best_readings(layout, markers.words().map(word => `\` + word), wanted)
+  var finder = Finder(layout)
+  best_readings(edit finder, markers.words().map(word => `\` + word), wanted)
     .map(found => samples.sketch(layout, found))
 }
 
@@ -85,12 +86,13 @@ fn items_of(found: Reading) -> List<model.Item> {
 test "finds the readings that trying every tree does" (seed: u32) {
   set_time_limit(120s)
   var rng = random.new(seed)
+  layout = random_profile(edit rng)
+  var finder = Finder(layout)  // What it learns from one entry mustn't mislead it on the next.
   for _ in 0..5 {
-    layout = random_profile(edit rng)
     used = layout.slots[2..].flat_map(slot => slot.markers)
     markers = List.filled_by(rng.below(6), _ => used[rng.below(used.size)])
     solutions = model.best_solutions(layout, markers)
-    found = best_readings(layout, markers, 100_000)
+    found = best_readings(edit finder, markers, 100_000)
     for candidate in found {
       expect candidate.repairs.size == solutions[0].cost.0
       expect solutions.any(solution => solution.items == items_of(candidate))
@@ -102,7 +104,7 @@ test "finds the readings that trying every tree does" (seed: u32) {
     }
 
     // Asking for fewer gives the same ones first.
-    expect best_readings(layout, markers, 2) == found.first_items(2)
+    expect best_readings(edit finder, markers, 2) == found.first_items(2)
   }
 }
 
@@ -126,6 +128,7 @@ fn fitting_markers(edit rng: random.Rng, layout: Profile, group: SlotId) -> List
 test "an entry that fits its profile is never repaired" (seed: u32) {
   var rng = random.new(seed)
   layout = random_profile(edit rng)
+  var finder = Finder(layout)
   markers = fitting_markers(edit rng, layout, profile.entry)
-  expect best_readings(layout, markers[1..], 3).all(found => found.repairs.is_empty())
+  expect best_readings(edit finder, markers[1..], 3).all(found => found.repairs.is_empty())
 }

@@ -1,0 +1,101 @@
+#!/usr/bin/env python3
+"""Runs the built program on large, untidy dictionaries, and checks that it keeps every line."""
+import json
+import os
+import random
+import subprocess
+import time
+
+
+def sense(indent):
+    slots = [
+        r"sense+", r" number? \sn", r" part? \ps", r" english+ \ge", r" french* \gn",
+        r" definition? \de", r" french_definition? \dn", r" example*", r"  text \xv vernacular",
+        r"  english \xe", r"  french? \xn", r"  note? \nt", r" usage? \ue", r" species? \sc",
+        r" domain? \sd", r" see* \cf reference", r" note? \nt",
+    ]
+    return [indent + slot for slot in slots]
+
+
+def forms(indent):
+    slots = [r"homonym? \hm homonym", r"sound? \ph", r"plural? \pl vernacular", r"class? \nc"]
+    return [indent + slot for slot in slots]
+
+
+# Subentries share most of their markers with entries, as in MDF, which is the search's hard case.
+PROFILE = (
+    [r"headword \lx"] + forms("") + sense("")
+    + ["subentry*", r" headword \se headword"] + forms(" ") + sense(" ")
+    + [r"note? \nt", r"date? \dt"]
+)
+
+rng = random.Random(1)
+
+
+def word():
+    return "".join(
+        rng.choice(["mb", "ng", "k", "f", "l", "ts"]) + rng.choice("aeiouəʉɔ")
+        + rng.choice(["", "\u0301", "\u0300"])
+        for _ in range(rng.randint(1, 3))
+    )
+
+
+def some(markers):
+    return [marker for marker in markers.split() if rng.random() < 0.5]
+
+
+def body(senses):
+    markers = some("hm ph pl nc")
+    for _ in range(senses):
+        markers += some("sn ps") + ["ge"] + some("gn de dn")
+        for _ in range(rng.randint(0, 2)):
+            markers += ["xv", "xe"] + some("xn")
+        markers += some("ue sc sd cf nt")
+    return markers
+
+
+def entry(subentries, mistake_rate):
+    markers = body(rng.randint(1, 3))
+    for _ in range(subentries):
+        markers += ["se"] + body(1)
+    markers += some("dt")
+    for _ in range(sum(rng.random() < mistake_rate for _ in markers)):
+        if markers:
+            marker = markers.pop(rng.randrange(len(markers)))
+            if rng.random() < 0.7:
+                markers.insert(rng.randint(0, len(markers)), marker)
+    return [f"\\{marker} {word()}" for marker in ["lx"] + markers] + [""]
+
+
+def source_lines(node):
+    if isinstance(node, list):
+        return [line for item in node for line in source_lines(item)]
+    if "source" in node:
+        return list(enumerate(node["source"], node["line"]))
+    return source_lines(list(node.values()))
+
+
+def check(name, entries):
+    lines = [line for each in entries for line in each]
+    with open("words", "w", encoding="utf-8") as file:
+        file.write("".join(line + "\n" for line in lines))
+    print(f"{name}, {len(lines)} lines", flush=True)
+    start = time.monotonic()
+    subprocess.run([os.environ["PROGRAM"], "words", "-p", "profile", "-o", "out"], check=True)
+    print(f"took {time.monotonic() - start:.1f} s", flush=True)
+
+    with open("out", encoding="utf-8") as file:
+        nested = json.load(file)
+    kept = source_lines([each["fields"] for each in nested["entries"]] + nested["leftovers"])
+    assert sorted(kept) == list(enumerate(lines, 1)), name
+    return nested["entries"]
+
+
+with open("profile", "w", encoding="utf-8") as file:
+    file.write("\n".join(PROFILE))
+
+tidy = check("tidy", [entry(rng.randint(0, 1), 0) for _ in range(2000)])
+assert not any(each["repairs"] for each in tidy)
+check("untidy", [entry(rng.randint(0, 1), 0.05) for _ in range(2000)])
+check("scrambled", [entry(1, 1) for _ in range(5)])
+check("one long entry", [entry(20, 0.05)])
