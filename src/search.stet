@@ -1,21 +1,21 @@
-// Finds the least strained readings of an entry. It follows the routes that need the fewest
-// repairs, and keeps the least strained ways to reach each state.
-import ./nesting { State, Step, Strain }
+// Finds the least strained readings of an entry. It follows the routes that need the fewest repairs
+// forward, to find the least strained way to each state, and then collects readings from the end.
+import ./nesting { State, Strain }
 import ./profile { Profile, SlotId }
 import ./reading { Placement, Reading }
 import ./routes { Finder, Stop }
 
-// Where one field went, after the `previous` choice for the field before it. Paths that only differ
-// in which line they blame for a wrong order make the same choices, so they count as one reading.
-data Choice { previous: Size, placement: Placement?, replaces: Bool }
-
-// One way to reach a state. Both are positions in their layer.
-data Trail { state: Size, choice: Size }
-
-// What can be reached after some number of fields. The most natural trail comes first.
-data Layer { states: List<(State, Strain)>, trails: List<Trail> }
-
+// `to` is a position among the states after the field.
 data Edge { to: Size, strain: Strain, placement: Placement?, replaces: Bool }
+
+// Where one field goes, and the choice for the next. Routes that only differ in which line they
+// blame for a wrong order make the same choices, so they count as one reading.
+data Choice { placement: Placement?, next: ChoiceId? }
+
+type ChoiceId = Size
+
+// One way to place all the remaining fields. It sets aside whatever is now in the `replaced` slots.
+data Ending { first: ChoiceId? = none, replaced: List<SlotId> = [] }
 
 // Returns the least strained readings, or the `wanted` most natural of them if there are more.
 // `markers` has one for each field after the headword.
@@ -24,30 +24,26 @@ pub fn best_readings(edit finder: Finder, markers: [Text], wanted: Size) -> List
 
   stops = finder.cheapest_stops(markers)
   layout = finder.layout
-  var layer = Layer {
-    states: [(State.after_headword(), Strain {})],
-    trails: [Trail { state: 0, choice: 0 }],
-  }
-
-  var history = List<List<Choice>>()
+  var states: List<(State, Strain)> = [(State.after_headword(), Strain {})]
+  var edges_by_field = List<List<List<Edge>>>()
   for at, marker in markers {
-    (states, edges) = expand(layout, layer, layout.slots_for(marker), stops[at])
-    (trails, choices) = extend_trails(layer.trails, edges, states.size, wanted)
-    layer = Layer { states, trails }
-    history.push(choices)
+    (next_states, edges) = expand(layout, states, layout.slots_for(marker), stops[at])
+    states = next_states
+    edges_by_field.push(edges)
   }
 
-  totals = layer.states.map(((state, strain)) => strain.plus(state.closing_strain(layout)))
+  totals = states.map(((state, strain)) => strain.plus(state.closing_strain(layout)))
   least = totals.min() else panic("the cheapest routes can be followed")
-
-  var found = List<Reading>()
-  for trail in layer.trails {
-    if totals[trail.state] != least or found.size == wanted { continue }
-    candidate = Reading(layout, placements(history, trail.choice))
-    if candidate.repairs.size != least.repairs { panic("the search miscounted its repairs") }
-    found.push_unique(candidate)
+  var endings: List<List<Ending>> =
+    totals.map(total => if total == least { [Ending {}] } else { [] })
+  var choice_ids = Map<Choice, ChoiceId>()
+  for _, edges in reverse edges_by_field {
+    endings = edges.map(from_here => endings_along(from_here, endings, wanted, edit choice_ids))
   }
 
+  choices = choice_ids.keys()
+  found = endings[0].map(ending => Reading(layout, placements(choices, ending)))
+  if found.any(one => one.repairs.size != least.repairs) { panic("the search miscounted") }
   found
 }
 
@@ -55,12 +51,12 @@ pub fn best_readings(edit finder: Finder, markers: [Text], wanted: Size) -> List
 // the cheapest ways to them.
 fn expand(
   layout: Profile,
-  layer: Layer,
+  before: [(State, Strain)],
   slots: [SlotId],
   stops: Set<Stop>,
 ) -> (List<(State, Strain)>, List<List<Edge>>) {
   var states = List<(State, Strain)>(), positions = Map<State, Size>(), edges = List<List<Edge>>()
-  for (state, strain_so_far) in layer.states {
+  for (state, strain_so_far) in before {
     var from_here = List<Edge>()
     for step in state.steps(layout, slots) {
       strain = strain_so_far.plus(step.strain)
@@ -81,44 +77,41 @@ fn expand(
   (states, edges)
 }
 
-// Follows each trail along its edges, and keeps the first `wanted` different ones to each state.
-fn extend_trails(
-  trails: [Trail],
-  edges: [List<Edge>],
-  state_count: Size,
+// The first `wanted` different endings for a state, given its edges and the endings where they
+// lead.
+fn endings_along(
+  edges: [Edge],
+  later: [List<Ending>],
   wanted: Size,
-) -> (List<Trail>, List<Choice>) {
-  var longer = Set<Trail>(), choices = Map<Choice, Size>(), arrivals = List.filled(state_count, 0)
-  for trail in trails {
-    for edge in edges[trail.state] {
-      if arrivals[edge.to] == wanted { continue }
+  edit choice_ids: Map<Choice, ChoiceId>,
+) -> List<Ending> {
+  var by_first = Map<ChoiceId, Ending>()
+  for edge in edges {
+    for rest in later[edge.to] {
+      if by_first.size == wanted { break }
 
-      made = Choice { previous: trail.choice, placement: edge.placement, replaces: edge.replaces }
-      choice = choices.get_or_insert(made, choices.size)
-      if longer.add(Trail { state: edge.to, choice }) { arrivals[edge.to] += 1 }
+      var choice = Choice { placement: edge.placement, next: rest.first }, replaced = rest.replaced
+      if edge.placement is some(Placement { slot, .. }) {
+        if replaced.has(slot) { choice.placement = none }
+        replaced.retain(other => other != slot)
+        if edge.replaces { replaced.push(slot) }
+      }
+
+      first = choice_ids.get_or_insert(choice, choice_ids.size)
+      if not by_first.has(first) { by_first[first] = Ending { first, replaced } }
     }
   }
 
-  (longer.keys(), choices.keys())
+  by_first.values()
 }
 
-// Reads a trail's choices back from its last one, and gives a placement for each field.
-fn placements(history: [List<Choice>], last_choice: Size) -> List<Placement?> {
-  var found = List<Placement?>(), next = last_choice
-  var replaced = Set<SlotId>()  // the slots whose previous field has to be set aside
-  for _, choices in reverse history {
-    choice = choices[next]
-    next = choice.previous
-    placement = choice.placement else {
-      found.push(none)
-      continue
-    }
-
-    found.push(if replaced.swap_remove(placement.slot) { none } else { placement })
-    if choice.replaces { replaced.add(placement.slot) }
+fn placements(choices: [Choice], ending: Ending) -> List<Placement?> {
+  var found: List<Placement?> = [Placement { slot: profile.headword, new_groups: 0 }]
+  var next = ending.first
+  while next is some(id) {
+    found.push(choices[id].placement)
+    next = choices[id].next
   }
 
-  found.push(Placement { slot: profile.headword, new_groups: 0 })
-  found.reverse()
   found
 }

@@ -54,6 +54,11 @@ test "many ways to blame a wrong order don't hide a real rival" {
   expect found.size == 2
 }
 
+test "a line that could have been replaced in either of two slots doesn't hide a real rival" {
+  profile_text = "w \\lx\npl? \\pl\nsense\n  sn \\sn\n  ge \\ge\n  nt? \\nt\nnt? \\nt"
+  expect sketches("pl pl sn nt ge nt nt", profile_text, wanted: 2).size == 2
+}
+
 // With so few markers, many of them could fill several slots.
 fn random_marker(edit rng: random.Rng) -> Text { `\` + "{rng.below(5)}" }
 
