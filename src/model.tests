@@ -7,8 +7,6 @@ pub data Item { slot: SlotId, parent: Size, field: Size }
 pub data Solution {
   items: List<Item>,
   cost: (Int, Int, Int),  // repairs, fields set aside, and needless splits
-  // A moved field has the slot that an earlier one with the same marker could have had.
-  passes_over_a_field: Bool,
 }
 
 data Tree { items: List<Item>, open: List<Size>, aside: List<Size> = [] }
@@ -126,10 +124,6 @@ pub fn best_solutions(layout: Profile, markers: [Text]) -> List<Solution> {
         found.push(Solution {
           items: tree.items,
           cost: (repairs, tree.aside.size, split_count(layout, tree.items, moved)),
-          passes_over_a_field: tree.aside.any(field => moved.any(at => {
-            item = tree.items[at]
-            item.field > field and layout.slots[item.slot].markers.has(markers[field - 1])
-          })),
         })
       }
     }

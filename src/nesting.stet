@@ -23,9 +23,10 @@ data OpenGroup {
   slot: SlotId,
   reached: SlotId,            // the last child that came in order, or at first the group's own slot
   filled: List<SlotId> = [],  // sorted, and without the slots whose count doesn't matter
-  // A child that started the group out of order. It's never replaced, since setting it aside and
-  // starting the group later gives the same reading.
-  starter: SlotId? = none,
+  // The filled slots that a later field can't take over. A field that was moved can be set aside
+  // for the same one repair, but not one that came in order. Nor can one that started the group,
+  // since starting it later gives that reading already.
+  settled: List<SlotId> = [],
 }
 
 // All that the fields so far mean for those to come. The groups are listed from the entry inward.
@@ -55,9 +56,14 @@ fn OpenGroup.has_room(self, layout: Profile, child: SlotId) -> Bool {
   layout.slots[child].count.repeats or not @filled.has(child)
 }
 
-fn OpenGroup.fill(edit self, layout: Profile, child: SlotId) {
-  if layout.slots[child].count is :any_number or @filled.has(child) { return }
-  @filled.insert(@filled.partition_point(slot => slot < child), child)
+fn OpenGroup.can_take(self, layout: Profile, child: SlotId) -> Bool {
+  @has_room(layout, child) or not (layout.slots[child].is_group() or @settled.has(child))
+}
+
+fn add_sorted(edit slots: List<SlotId>, slot: SlotId) {
+  if not slots.has(slot) {
+    slots.insert(slots.partition_point(other => other < slot), slot)
+  }
 }
 
 fn OpenGroup.lacking(self, layout: Profile) -> List<SlotId> {
@@ -111,10 +117,11 @@ pub fn State.steps(self, layout: Profile, slots: [SlotId]) -> List<Step> {
   steps
 }
 
-// The cheapest comes first, then the one that starts the fewest groups, and then the innermost.
-fn Step.preference(self, layout: Profile) -> (Strain, Int, Int) {
-  Placement { slot, new_groups } = @placement else return (@strain, 0, 0)
-  (@strain, new_groups, -layout.slots[slot].ancestors.size)
+// The cheapest comes first, then the one that leaves earlier fields alone, then the one that starts
+// the fewest groups, and then the innermost.
+fn Step.preference(self, layout: Profile) -> (Strain, Bool, Int, Int) {
+  Placement { slot, new_groups } = @placement else return (@strain, false, 0, 0)
+  (@strain, @replaces, new_groups, -layout.slots[slot].ancestors.size)
 }
 
 // The steps that keep the open group at `depth`, and start any that the field needs inside that.
@@ -141,29 +148,24 @@ fn State.steps_from(self, layout: Profile, field: SlotId, depth: Size) -> List<S
 
 fn Step.add_in_order(self, layout: Profile, depth: Size, child: SlotId) -> Step? {
   group = @next.open[depth]
-  replaces = not group.has_room(layout, child)
-  if not group.is_in_order(layout, child) { return none }
-  if replaces and (layout.slots[child].is_group() or group.starter == child) { return none }
+  if not (group.is_in_order(layout, child) and group.can_take(layout, child)) { return none }
 
-  // The field that's replaced has already been counted as a repair, when it was moved.
-  var step = Step { ..self, replaces }
-  if replaces { step.strain.set_aside += 1 }
+  var step = self
   step.close_inside(layout, depth)
   step.next.open[depth].reached = child
-  step.add(layout, depth, child)
+  step.add(layout, depth, child, settles: true)
   step
 }
 
 fn Step.add_moved(self, layout: Profile, depth: Size, child: SlotId, is_first: Bool) -> Step? {
-  if not @next.open[depth].has_room(layout, child) { return none }
+  if not @next.open[depth].can_take(layout, child) { return none }
 
   var step = self
   step.strain.repairs += 1
-  if is_first { step.next.open[depth].starter = child }
 
   // A field can be lifted out of the middle of a group, but two groups never interleave.
   if layout.slots[child].is_group() { step.close_inside(layout, depth) }
-  step.add(layout, depth, child)
+  step.add(layout, depth, child, settles: is_first)
   step
 }
 
@@ -172,7 +174,15 @@ fn Step.close_inside(edit self, layout: Profile, depth: Size) {
   @next.open.truncate(depth + 1)
 }
 
-fn Step.add(edit self, layout: Profile, depth: Size, child: SlotId) {
-  @next.open[depth].fill(layout, child)
-  if layout.slots[child].is_group() { @next.open.push(OpenGroup { slot: child, reached: child }) }
+fn Step.add(edit self, layout: Profile, depth: Size, child: SlotId, settles: Bool) {
+  slot = layout.slots[child]
+  edit group = @next.open[depth]
+  if not group.has_room(layout, child) {
+    @replaces = true
+    @strain.set_aside += 1
+  }
+
+  if slot.count is not :any_number { add_sorted(edit group.filled, child) }
+  if settles and not slot.count.repeats { add_sorted(edit group.settled, child) }
+  if slot.is_group() { @next.open.push(OpenGroup { slot: child, reached: child }) }
 }

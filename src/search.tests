@@ -39,6 +39,13 @@ test "of two fields for one slot, the one that's in order keeps it" {
   expect sketches("pl pl ge") == ["lx pl sense(ge) | set aside 2", "lx pl sense(ge) | set aside 1"]
 }
 
+test "two fields for one slot are rivals even if both are out of order" {
+  expect sketches("ge xv xe ge pl pl") == [
+    "lx sense(ge example(xv xe)) sense(ge) pl | moved plural at 5 | set aside 6",
+    "lx sense(ge example(xv xe)) sense(ge) pl | set aside 5 | moved plural at 6",
+  ]
+}
+
 test "an unknown marker is set aside" {
   expect sketches("sn zz ge") == ["lx sense(sn ge) | set aside 2"]
 }
@@ -104,9 +111,8 @@ test "finds the readings that trying every tree does" (seed: u32) {
     }
 
     trees = found.map(candidate => items_of(candidate))
-    for solution in solutions {
-      expect solution.passes_over_a_field or trees.has(solution.items)
-    }
+    expect Set.of(trees).size == trees.size
+    for solution in solutions { expect trees.has(solution.items) }
 
     // Asking for fewer gives the same ones first.
     expect best_readings(edit finder, markers, 2) == found.first_items(2)
