@@ -82,18 +82,23 @@ pub fn State.repairs_owed(self, layout: Profile) -> Size {
   @open.sum(group => group.lacking(layout).count(child => child < group.reached))
 }
 
-// Forgets whatever has no bearing on the number of repairs to come.
-pub fn State.coarse(self, layout: Profile) -> State {
-  open = @open.map(group => {
-    filled = group.filled.filter(child => {
-      layout.slots[child].count.is_required or layout.slots[child].is_group()
+// Forgets whatever only matters if a later field competes for its slot, outside the `contested`
+// ones.
+pub fn State.remembering(self, layout: Profile, contested: [SlotId]) -> State {
+  var state = self
+  for edit group in state.open {
+    group.settled.retain(child => contested.has(child))
+    group.filled.retain(child => {
+      slot = layout.slots[child]
+      slot.count.is_required or slot.is_group() or contested.has(child)
     })
+  }
 
-    OpenGroup { slot: group.slot, reached: group.reached, filled }
-  })
-
-  State { open }
+  state
 }
+
+// Forgets whatever has no bearing on the number of repairs to come.
+pub fn State.coarse(self, layout: Profile) -> State { @remembering(layout, []) }
 
 // Lists the steps for a field that could fill any of `slots`, with the most natural first.
 //

@@ -4,13 +4,14 @@
 // either is one repair. So repairs can be counted on coarse states, which forget that. There are
 // few enough of those to number them, and to remember their steps from one entry to the next.
 import ./nesting { State }
-import ./profile { Profile }
+import ./profile { Profile, SlotId }
+import ./reading { Placement }
 
 type StateId = Size
 
 data Known { state: State, closing: Size, owed: Size }
 
-data Move { to: StateId, repairs: Size }
+data Move { to: StateId, repairs: Size, placement: Placement? }
 
 // The fewest repairs with which each state can be reached.
 type Layer = Map<StateId, Size>
@@ -25,10 +26,13 @@ pub type Finder {
 // After a field, a coarse state and the repairs that it took to get there.
 pub data Stop { state: State, repairs: Size }
 
+// Each stop has the slots of its open groups that a later field may still be put in.
+pub type Stops = Map<Stop, List<SlotId>>
+
 pub fn Finder.new(layout: Profile) -> Finder { Finder { layout } }
 
 // For each field after the headword, the stops that are on some route with the fewest repairs.
-pub fn Finder.cheapest_stops(edit self, markers: [Text]) -> List<Set<Stop>> {
+pub fn Finder.cheapest_stops(edit self, markers: [Text]) -> List<Stops> {
   // Most entries need few repairs, and a small budget leaves few states to try. This ends, since
   // every field can be set aside.
   var budget = 0
@@ -38,7 +42,7 @@ pub fn Finder.cheapest_stops(edit self, markers: [Text]) -> List<Set<Stop>> {
   }
 }
 
-fn Finder.stops_within(edit self, markers: [Text], budget: Int) -> List<Set<Stop>>? {
+fn Finder.stops_within(edit self, markers: [Text], budget: Int) -> List<Stops>? {
   var layers: List<Layer> = [Map.of_pairs([(@id_of(State.after_headword()), Size(0))])]
   for at, marker in markers {
     @learn_moves(layers[at], marker)
@@ -49,18 +53,43 @@ fn Finder.stops_within(edit self, markers: [Text], budget: Int) -> List<Set<Stop
   least = try last.map((id, repairs) => repairs + @known[id].closing).min()
   if least > budget { return none }
 
-  // Going back from the cheapest endings, this keeps the states that lead to one.
-  var stops = List<Set<Stop>>()
-  var kept = last.filter((id, repairs) => repairs + @known[id].closing == least)
+  @trace_back(markers, layers, least)
+}
+
+// Goes back from the cheapest endings, and keeps the states that lead to one.
+fn Finder.trace_back(self, markers: [Text], layers: [Layer], least: Int) -> List<Stops> {
+  var kept = Map<(StateId, Size), List<SlotId>>(), stops = List<Stops>()
+  for id, repairs in layers[markers.size] {
+    if repairs + @known[id].closing == least { kept[(id, repairs)] = [] }
+  }
+
   for at, marker in reverse markers {
-    stops.push(Set.of(kept.map((id, repairs) => Stop { state: @known[id].state, repairs })))
-    kept = layers[at].filter((id, repairs) => {
-      @moves(id, marker).any(move => kept.get(move.to) == repairs + move.repairs)
-    })
+    var here: Stops = Map(), earlier = Map<(StateId, Size), List<SlotId>>()
+    for (id, repairs), contested in kept {
+      here[Stop { state: @known[id].state, repairs }] = contested
+    }
+
+    for id, repairs in layers[at] {
+      for move in @moves(id, marker) {
+        later = kept.get((move.to, repairs + move.repairs)) else continue
+        edit contested = earlier.get_or_insert((id, repairs), [])
+        for slot in move.contested_before(@layout, later) { contested.push_unique(slot) }
+      }
+    }
+
+    stops.push(here)
+    kept = earlier
   }
 
   stops.reverse()
   stops
+}
+
+// A field that goes into a new group doesn't compete with any in the group before it.
+fn Move.contested_before(self, layout: Profile, later: [SlotId]) -> List<SlotId> {
+  Placement { slot, new_groups } = @placement else return copy later
+  started = layout.slots[slot].ancestors.last_items(new_groups).first() else return later + [slot]
+  later.filter(other => not layout.slots[other].ancestors.has(started))
 }
 
 fn Finder.advance(self, layer: Layer, marker: Str, budget: Int) -> Layer {
@@ -89,6 +118,7 @@ fn Finder.learn_moves(edit self, layer: Layer, marker: Text) {
       moves.push_unique(Move {
         to: @id_of(step.next.coarse(@layout)),
         repairs: step.strain.repairs,
+        placement: step.placement,
       })
     }
 

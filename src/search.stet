@@ -3,7 +3,7 @@
 import ./nesting { State, Strain }
 import ./profile { Profile, SlotId }
 import ./reading { Placement, Reading }
-import ./routes { Finder, Stop }
+import ./routes { Finder, Stop, Stops }
 
 // `to` is a position among the states after the field.
 data Edge { to: Size, strain: Strain, placement: Placement?, replaces: Bool }
@@ -53,19 +53,21 @@ fn expand(
   layout: Profile,
   before: [(State, Strain)],
   slots: [SlotId],
-  stops: Set<Stop>,
+  stops: Stops,
 ) -> (List<(State, Strain)>, List<List<Edge>>) {
   var states = List<(State, Strain)>(), positions = Map<State, Size>(), edges = List<List<Edge>>()
   for (state, strain_so_far) in before {
     var from_here = List<Edge>()
     for step in state.steps(layout, slots) {
       strain = strain_so_far.plus(step.strain)
-      if not stops.has(Stop { state: step.next.coarse(layout), repairs: strain.repairs }) {
-        continue
-      }
+      stop = Stop { state: step.next.coarse(layout), repairs: strain.repairs }
+      contested = stops.get(stop) else continue
 
-      to = positions.get_or_insert(step.next, states.size)
-      if to == states.size { states.push((step.next, strain)) }
+      // Otherwise each pair of swapped lines would double the states, as either could be the moved
+      // one.
+      next = step.next.remembering(layout, contested)
+      to = positions.get_or_insert(next, states.size)
+      if to == states.size { states.push((next, strain)) }
       if strain < states[to].1 { states[to].1 = strain }
       from_here.push(Edge { to, strain, placement: step.placement, replaces: step.replaces })
     }

@@ -66,6 +66,16 @@ test "a line that could have been replaced in either of two slots doesn't hide a
   expect sketches("pl pl sn nt ge nt nt", profile_text, wanted: 2).size == 2
 }
 
+test "senses whose thirty pairs of fields are all swapped don't take forever" {
+  var profile_text = "w \\lx\nsense+\n number \\sn", sense = " sn"
+  for pair in 0..30 {
+    profile_text.add("\n english{pair}? \\e{pair}\n french{pair}? \\f{pair}")
+    sense.add(" f{pair} e{pair}")
+  }
+
+  expect sketches(sense.repeat(2), profile_text)[0].count("|") == 60
+}
+
 // With so few markers, many of them could fill several slots.
 fn random_marker(edit rng: random.Rng) -> Text { `\` + "{rng.below(5)}" }
 
