@@ -21,6 +21,8 @@ pub data Reading { nodes: List<Node>, repairs: List<Repair> }
 
 // A field that has no placement is set aside.
 pub fn Reading.new(layout: Profile, placements: [Placement?]) -> Reading {
+  require joins_only_open_groups(layout, placements)
+
   nodes = build_tree(layout, placements)
   var repairs = List<Repair>()
   for group in nodes {
@@ -39,6 +41,19 @@ pub fn Reading.new(layout: Profile, placements: [Placement?]) -> Reading {
 
   repairs.sort_by(repair => repair.at)
   Reading { nodes, repairs }
+}
+
+fn joins_only_open_groups(layout: Profile, placements: [Placement?]) -> Bool {
+  var open: List<SlotId> = [profile.entry]
+  for placement in placements {
+    Placement { slot, new_groups } = placement else continue
+    ancestors = layout.slots[slot].ancestors
+    joined = ancestors.size - new_groups
+    if joined < 1 or open.first_items(joined) != ancestors[..joined] { return false }
+    if new_groups > 0 { open = ancestors }
+  }
+
+  true
 }
 
 fn build_tree(layout: Profile, placements: [Placement?]) -> List<Node> {

@@ -21,6 +21,7 @@ data Ending { first: ChoiceId? = none, replaced: List<SlotId> = [] }
 // `markers` has one for each field after the headword.
 pub fn best_readings(edit finder: Finder, markers: [Text], wanted: Size) -> List<Reading> {
   require wanted > 0
+  require not markers.any(marker => finder.layout.starts_entry(marker))
 
   stops = finder.cheapest_stops(markers)
   layout = finder.layout
