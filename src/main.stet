@@ -80,14 +80,14 @@ fn run(options: Options) {
   nested = dictionary.nest(layout, lines, options.rivals)
   index = headwords.Index(nested, spelling) catch e { fail located(options.dictionary, e) }
   links = references.resolve(nested, index)
-  text = if options.review {
-    review.report(nested, index, links)
-  } else {
-    output.to_json(nested, index, links)
-  }
-
-  io.save_or_print(options.out?.path(), add => add(text)) catch e {
-    fail Failure.write_failed("the output wasn't written: {e}")
+  io.save_or_print(options.out?.path(), add => {
+    if options.review {
+      add(review.report(nested, index, links))
+    } else {
+      output.write_json(nested, index, links, add)
+    }
+  }) catch e {
+    fail Failure.write_failed("couldn't write the output: {e}")
   }
 
   io.print_error(review.summary(nested, links))

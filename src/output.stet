@@ -30,20 +30,30 @@ data LinkJson is Json {
 // What's needed to write any part of an entry.
 data Context { nested: read Dictionary, spelling: read Table, entry: read Entry }
 
-pub fn to_json(nested: Dictionary, index: Index, links: [Link]) -> Text {
-  var out = Encoder.new()
-  out.open_object()
-  out.add_name("entries")
-  out.open_list()
-  for entry in nested.entries {
+// Passes the JSON to `add` an item at a time, since it's many times the size of the dictionary.
+pub fn write_json<E>(nested: Dictionary, index: Index, links: [Link], add: fn([u8]) fails E) {
+  add("\{\n")
+  write_list("entries", nested.entries, add, entry => {
+    var out = Encoder.new()
     write_entry(edit out, Context { nested, spelling: index.spelling, entry })
+    out.finish()
+  })
+
+  add(",\n")
+  write_list("references", links, add, link => json.encode(link_json(index, link)))
+  add(",\n")
+  write_list("leftovers", nested.leftovers(), add, left => json.encode(leftover_json(left)))
+  add("\n}\n")
+}
+
+fn write_list<T, E>(name: Str, items: [T], add: fn([u8]) fails E, encode: fn(T) -> Text) {
+  add("  {json.quote(name)}: [")
+  for at, item in items {
+    if at > 0 { add(",") }
+    add("\n{json.pretty(encode(item))}".replace("\n", "\n    "))
   }
 
-  out.close_list()
-  write_member(edit out, "references", links.map(link => link_json(index, link)))
-  write_member(edit out, "leftovers", nested.leftovers().map(left => leftover_json(left)))
-  out.close_object()
-  json.pretty(out.finish()) + "\n"
+  add(if items.is_empty() { "]" } else { "\n  ]" })
 }
 
 fn write_value<T: Json>(edit out: Encoder, value: T) {
