@@ -52,6 +52,10 @@ fn OpenGroup.is_in_order(self, layout: Profile, child: SlotId) -> Bool {
   child > @reached or (child == @reached and layout.slots[child].count.repeats)
 }
 
+fn OpenGroup.next_slot(self, layout: Profile) -> SlotId? {
+  try layout.slots[@slot].children.first_where(child => @is_in_order(layout, child))
+}
+
 fn OpenGroup.has_room(self, layout: Profile, child: SlotId) -> Bool {
   layout.slots[child].count.repeats or not @filled.has(child)
 }
@@ -163,7 +167,14 @@ fn Step.add_in_order(self, layout: Profile, depth: Size, child: SlotId) -> Step?
 }
 
 fn Step.add_moved(self, layout: Profile, depth: Size, child: SlotId, is_first: Bool) -> Step? {
-  if not @next.open[depth].can_take(layout, child) { return none }
+  group = @next.open[depth]
+  if not group.can_take(layout, child) { return none }
+
+  // Calling the child moved only pays if that keeps an earlier slot or an inner group open, or lets
+  // a later field replace it.
+  if (is_first or layout.slots[child].is_group()) and group.next_slot(layout) == child {
+    return none
+  }
 
   var step = self
   step.strain.repairs += 1
