@@ -4,6 +4,9 @@
 - **Do all repairs weigh the same?** The spec asks for the fewest, so each counts as one. A lone
   line that would need two missing fields around it is therefore set aside.
 - **Is a blank line a source line?** It's taken to be one, so it's listed in the leftovers.
+- **May a reference be resolved on indirect evidence?** If just one of several homographs refers
+  back, it's taken as the target, with the basis `back_reference` so that an import can leave it out.
+- **Which format does the shared database take?** The spec doesn't say, so it's JSON.
 
 ## Rules that must always hold
 1. Every line that I typed is in exactly one field or in the leftovers.
@@ -13,3 +16,40 @@
 5. If another structure is just as good, I'm told.
 6. Words that differ only in tone are never treated as one word.
 7. My dictionary, profile and spelling table are never overwritten.
+
+## Other rules
+Lines
+- A marker is a line's first word, if that begins with a backslash. Case matters.
+- An unmarked line continues the field just above it. After a blank line it's a leftover.
+- Blank and unmarked leftovers aren't repairs, but a field with an unknown marker is one.
+- A field with no text still counts as present.
+- Line endings and a byte order mark at the start of the file aren't kept.
+
+Nesting
+- Only a headword starts an entry, and no field ever moves to another entry.
+- A field can be lifted out of the middle of a group, into one around it. It's never moved into a
+  group that has ended, and two groups never interleave.
+- A split is needless if the new group's first member would have been in order in the group before.
+  So two meanings in a row are one sense, if a sense may have several.
+- Among equal readings, the chosen one takes earlier lines at their word, starts groups as late as
+  it can, and prefers the innermost group.
+- An entry that fits can still be doubtful, as when a note could be the sense's or the entry's.
+- A missing field is reported at the first line of the group that lacks it.
+
+Spelling
+- Words are compared in the shared spelling. Case matters, and how an accent is encoded doesn't.
+- Tone rules apply first, and then the longest letter rule at each point, once. A rule with nothing
+  after its arrow deletes its letters.
+- A rule for `e` applies to `é` but not to `ë`. A rule for `ng` doesn't apply to `ńg`, which needs
+  its own.
+- Tone marks are the usual tone accents, tone letters, step arrows and raised digits (src/tone.stet).
+  Any other sign is a letter until a `tone` rule declares it. Two signs can't share a mark.
+- If a table would give one spelling to two headwords that differ only in tone, the run is refused.
+
+References
+- They're resolved for the chosen reading only, and within one dictionary.
+- A field is split at a comma or a semicolon before a space, unless all of it is one headword.
+- A homonym number may follow a space. It may also be attached, unless the table gives that digit a
+  meaning or some headword has digits, since it could then be a tone.
+- A homonym number only matches a `homonym` field, and is never guessed from the order of entries.
+- A word without tone marks doesn't match one that has them. It's listed as a near miss.
