@@ -74,8 +74,8 @@ Entries and headwords are identified by their line numbers.
   itself is only tested.
 
 **Checked on every run**
-- Every line is in exactly one field of a chosen reading or in the leftovers, unchanged. That the
-  JSON then has them all is only tested.
+- Every line is in exactly one field of a chosen reading or in the leftovers, unchanged. Splitting
+  the file into lines, and writing them all in the JSON, are only tested.
 - A reading lists as many repairs as the search counted.
 
 **Only tested**

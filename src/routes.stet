@@ -71,7 +71,7 @@ fn Finder.trace_back(self, markers: [Text], layers: [Layer], least: Int) -> List
 
     for id, repairs in layers[at] {
       for move in @moves(id, marker) {
-        later = kept.get((move.to, repairs + move.repairs)) else continue
+        later = kept.get((move.to, Size(repairs + move.repairs))) else continue
         edit contested = earlier.get_or_insert((id, repairs), [])
         for slot in move.contested_before(@layout, later) { contested.push_unique(slot) }
       }

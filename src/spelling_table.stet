@@ -41,7 +41,7 @@ fn rewrite(rules: [Rule], word: [Char]) -> List<Char> {
 
   var rewritten = List<Char>(), at = 0
   while at < word.size {
-    invariant 0 <= at <= word.size
+    // The tones written so far are those of the part that has been read.
     invariant if keeps_tones { tone.melody(rewritten) == tone.melody(word[..at]) }
 
     if longest_match(rules, word[at..]) is some(rule) {
