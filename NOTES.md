@@ -44,7 +44,11 @@ Spelling
   its own.
 - Tone marks are the usual tone accents, tone letters, step arrows and raised digits (src/tone.stet).
   Any other sign is a letter until a `tone` rule declares it. Two signs can't share a mark.
-- If a table would give one spelling to two headwords that differ only in tone, the run is refused.
+- If a table would give one spelling to two words that differ only in tone, the run is refused. That
+  covers every `headword` and `vernacular` field, in a chosen reading or a rival that's shown, both
+  whole and word by word.
+- For that, a word ends at a space, or at sentence punctuation that the table doesn't turn into a
+  letter or a tone. An apostrophe, a colon or a hyphen is part of the word.
 
 References
 - They're resolved for the chosen reading only, and within one dictionary.

@@ -69,6 +69,8 @@ Entries and headwords are identified by their line numbers.
   which characters are tones, and finding the right headword are only tested.
 - A table's letter rules never add, drop, change or reorder a word's tone marks. Its tone rules and
   Unicode normalization are only tested.
+- Of the fields and words that are given a shared spelling, no two that differ only in tone get the
+  same one, and one is only refused if it would. Dividing a sentence into words is only tested.
 - Grouping lines under their markers loses, repeats and changes none of them.
 - The output is the only file written, and only after a check that it isn't an input. That check
   itself is only tested.

@@ -2,10 +2,8 @@
 import ./dictionary { Dictionary, Entry }
 import ./profile { Role }
 import ./reading { Node }
-import ./settings_file { Mistake }
 import ./source { Block }
 import ./spelling_table { Table, Word }
-import ./tone
 
 // Its line is what identifies it.
 pub data Headword { line: Size, typed: Text, word: Word, homonym: Text? }
@@ -25,8 +23,6 @@ pub fn fields_with_role(nested: Dictionary, entry: Entry, group: Node, role: Rol
   })
 }
 
-// Fails if the table would give one spelling to two headwords that differ only in tone, as a rule
-// that shortens a long vowel can.
 pub fn Index.new(nested: Dictionary, spelling: Table) -> Index {
   var index = Index { spelling }
   for entry in nested.entries {
@@ -51,17 +47,7 @@ fn Index.add(edit self, take headword: Headword) {
   if headword.word.standard.bytes.any(byte => byte.is_digit()) { @has_digits_in_headwords = true }
   if headword.homonym is some(label) { @homonym_labels.add(label) }
 
-  edit alike = @by_toneless.get_or_insert(headword.word.toneless(), [])
-  for other in alike {
-    is_spelled_alike = other.word.standard == headword.word.standard
-    if is_spelled_alike and tone.is_only_difference(other.word.marked, headword.word.marked) {
-      message = "{headword.typed} differs only in tone from {other.typed} on line {other.line}, "
-        + "but the spelling table makes both {other.word.standard}"
-      fail Mistake { line: headword.line, message }
-    }
-  }
-
-  alike.push(headword)
+  @by_toneless.get_or_insert(headword.word.toneless(), []).push(headword)
 }
 
 // The headwords that have this word's letters, whatever their tones.

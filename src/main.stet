@@ -9,6 +9,7 @@ import ./headwords
 import ./output
 import ./profile
 import ./references
+import ./respellings { Respellings }
 import ./review
 import ./settings_file { Mistake }
 import ./source
@@ -78,13 +79,14 @@ fn run(options: Options) {
   spelling = read_spelling(options.spelling)
   lines = source.numbered_lines(read_text(options.dictionary))
   nested = dictionary.nest(layout, lines, options.rivals)
-  index = headwords.Index(nested, spelling) catch e { fail located(options.dictionary, e) }
+  respellings = Respellings(nested, spelling) catch e { fail located(options.dictionary, e) }
+  index = headwords.Index(nested, spelling)
   links = references.resolve(nested, index)
   io.save_or_print(options.out?.path(), add => {
     if options.review {
       add(review.report(nested, index, links))
     } else {
-      output.write_json(nested, index, links, add)
+      output.write_json(nested, respellings, index, links, add)
     }
   }) catch e {
     fail Failure.write_failed("couldn't write the output: {e}")

@@ -140,6 +140,17 @@ test "bad input is refused, with its file and line" with scenarios {
   })
 }
 
+test "a table that would merge two plurals is refused, and nothing is written" with scenarios {
+  with_words([`\lx a`, `\pl baá`, `\lx o`, `\pl báa`], () => {
+    write_file("profile", samples.linked_profile_text)
+    write_file("table", "aá -> á\náa -> á")
+    expect run_command("words -p profile -s table -o out{each("", " --review")}") == refusal(
+      "words:4: báa differs only in tone from baá on line 2, but the spelling table makes both bá"
+    )
+    expect read_file("out") is none
+  })
+}
+
 test "an input is never overwritten" with scenarios {
   with_words([`\lx a`], () => {
     write_file("table", "e -> ə")

@@ -5,8 +5,8 @@ import ./headwords { Headword, Index }
 import ./profile { Slot }
 import ./reading { NodeId, Reading, Repair }
 import ./references { Link }
+import ./respellings { Respellings }
 import ./source { Block }
-import ./spelling_table { Table }
 
 data FieldJson is Json { value: Text, standard: Text?, line: Size, source: List<Text> }
 
@@ -28,14 +28,20 @@ data LinkJson is Json {
 }
 
 // What's needed to write any part of an entry.
-data Context { nested: read Dictionary, spelling: read Table, entry: read Entry }
+data Context { nested: read Dictionary, respellings: read Respellings, entry: read Entry }
 
 // Passes the JSON to `add` an item at a time, since it's many times the size of the dictionary.
-pub fn write_json<E>(nested: Dictionary, index: Index, links: [Link], add: fn([u8]) fails E) {
+pub fn write_json<E>(
+  nested: Dictionary,
+  respellings: Respellings,
+  index: Index,
+  links: [Link],
+  add: fn([u8]) fails E,
+) {
   add("\{\n")
   write_list("entries", nested.entries, add, entry => {
     var out = Encoder.new()
-    write_entry(edit out, Context { nested, spelling: index.spelling, entry })
+    write_entry(edit out, Context { nested, respellings, entry })
     out.finish()
   })
 
@@ -120,7 +126,7 @@ fn source_of(block: Block) -> List<Text> { block.lines.map(line => line.text) }
 fn field_json(context: Context, slot: Slot, at: Size) -> FieldJson {
   field = context.entry.fields[at]
   value = field.value()
-  standard = if slot.role.is_respelled { context.spelling.word(value).standard } else { none }
+  standard = if slot.role.is_respelled { context.respellings.standard(value) } else { none }
   FieldJson { value, standard, line: field.line_number(), source: source_of(field) }
 }
 
