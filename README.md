@@ -78,6 +78,8 @@ Entries and headwords are identified by their line numbers.
 **Checked on every run**
 - Every line is in exactly one field of a chosen reading or in the leftovers, unchanged. Splitting
   the file into lines, and writing them all in the JSON, are only tested.
+- Each rival that's shown has every field of its entry once, in its tree or set aside. In every
+  reading, a field is only in a slot that has its marker and room for it.
 - A reading lists as many repairs as the search counted.
 
 **Only tested**

@@ -1,4 +1,5 @@
 // A whole dictionary: its entries with their readings, and the lines that belong to none of them.
+import ./audit
 import ./profile { Profile }
 import ./reading { NodeId, Reading }
 import ./routes { Finder }
@@ -33,6 +34,7 @@ pub data Leftover { block: Block, reason: Reason, entry_line: Size? = none }
 pub fn nest(layout: Profile, lines: [Line], max_rivals: u16) -> Dictionary {
   // Every line is in exactly one field or in the leftovers, as it was typed.
   claim result.held_lines() == lines
+  claim result.entries.all(entry => entry.passes_audit(layout))
 
   var records = List<List<Block>>(), unattached = List<Block>()
   for block in source.blocks(lines) {
@@ -46,22 +48,34 @@ pub fn nest(layout: Profile, lines: [Line], max_rivals: u16) -> Dictionary {
 
   var finder = Finder(layout)
   entries = records.map(fields => Entry(edit finder, fields, max_rivals))
+  if not entries.all(entry => entry.passes_audit(layout)) { panic("an entry was nested wrongly") }
+
   nested = Dictionary { layout, entries, unattached }
   if nested.held_lines() != lines { panic("a line was lost or repeated") }
   nested
 }
 
-fn Entry.new(edit finder: Finder, fields: [Block], max_rivals: Size) -> Entry {
-  markers = fields[1..].map(field => field.marker else panic("a field has a marker"))
+fn markers_of(fields: [Block]) -> List<Text> {
+  fields.map(field => field.marker else panic("a field has a marker"))
+}
 
+fn Entry.new(edit finder: Finder, fields: [Block], max_rivals: Size) -> Entry {
   // One more than the best and its rivals shows whether any are left out.
-  readings = search.best_readings(edit finder, markers, max_rivals + 2)
+  readings = search.best_readings(edit finder, markers_of(fields[1..]), max_rivals + 2)
   Entry {
     fields,
     best: readings[0],
     rivals: readings[1..].first_items(max_rivals),
     has_more_rivals: readings.size > max_rivals + 1,
   }
+}
+
+// The chosen reading, and then its rivals.
+pub fn Entry.readings(self) -> List<Reading> { [@best] + @rivals }
+
+fn Entry.passes_audit(self, layout: Profile) -> Bool {
+  markers = markers_of(@fields)
+  @readings().all(found => audit.holds_every_field(layout, markers, found))
 }
 
 pub fn Entry.line_number(self) -> Size { @fields[0].line_number() }

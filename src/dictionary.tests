@@ -31,4 +31,12 @@ test "an entry is doubtful however few of its rivals are kept" {
   expect entry.has_more_rivals == (max_rivals < 2)
 }
 
+test "a rival is audited like the chosen reading" {
+  nested = nest_sample([`\lx a`, `\pl b`, `\pl c`, `\pl d`, `\ge e`])
+  var entry = copy nested.entries[0]
+  expect entry.passes_audit(nested.layout)
+  entry.rivals[each(0, 1)].repairs.clear()
+  expect not entry.passes_audit(nested.layout)
+}
+
 expect nest_sample([]).entries.is_empty()

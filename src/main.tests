@@ -83,18 +83,21 @@ test "references are written with their target, their candidates or their near m
   })
 }
 
+// A list's items or an object's members, apart from rival readings.
+fn parts(node: json.Node) -> List<json.Node> {
+  if node.as_list() is some(items) { return items.list() }
+  members = node.as_object() else return []
+  members.filter(member => member.name != "rivals").map(member => member.value)
+}
+
 // Adds the number and text of each source line below a node, apart from those in rival readings.
 fn collect_lines(node: json.Node, edit lines: List<(Int, Text)>) {
   if node.get("source") is some(texts) {
     for offset, text in texts.items().list() {
       lines.push((node.at("line").int() + offset, text.text()))
     }
-  } else if node.as_list() is some(items) {
-    for item in items { collect_lines(item, edit lines) }
-  } else if node.as_object() is some(members) {
-    for member in members {
-      if member.name != "rivals" { collect_lines(member.value, edit lines) }
-    }
+  } else {
+    for part in parts(node) { collect_lines(part, edit lines) }
   }
 }
 
@@ -116,9 +119,54 @@ test "every line is written exactly once, as it was typed" (typed: List<(Start, 
   })
 
   with_words([`\_sh`] + lines.map(line => line[..]), () => {
+    doc = run_json("words -p profile")
     var written = List<(Int, Text)>()
-    collect_lines(run_json("words -p profile").root(), edit written)
+    collect_lines(doc.root(), edit written)
     expect written.sorted() == [(1, `\_sh`)] + List.filled_by(lines.size, at => (at + 2, lines[at]))
+    _ = expect_rivals_hold_the_same_lines(doc)
+  })
+}
+
+// The lines in a reading's fields and in those that it sets aside. It only gives the numbers of the
+// latter, whose text is in the chosen reading or the leftovers.
+fn lines_of_reading(doc: json.Doc, found: json.Node) -> List<(Int, Text)> {
+  var lines = List<(Int, Text)>()
+  collect_lines(found.at("fields"), edit lines)
+  for repair in found.at("repairs").items() {
+    if repair.at("kind").text() == "set_aside" {
+      collect_field(doc.root(), repair.at("line").int(), edit lines)
+    }
+  }
+
+  lines.sorted()
+}
+
+fn collect_field(node: json.Node, line: Int, edit lines: List<(Int, Text)>) {
+  if node.get("source") is not none {
+    if node.at("line").int() == line { collect_lines(node, edit lines) }
+  } else {
+    for part in parts(node) { collect_field(part, line, edit lines) }
+  }
+}
+
+// Returns the number of rivals.
+fn expect_rivals_hold_the_same_lines(doc: json.Doc) -> Size {
+  var count = 0
+  for entry in doc.at("entries").items() {
+    rivals = entry.get("rivals") else continue
+    for rival in rivals.items() {
+      expect lines_of_reading(doc, rival) == lines_of_reading(doc, entry)
+      count += 1
+    }
+  }
+
+  count
+}
+
+test "a rival has each of its entry's lines once, or sets it aside" with scenarios {
+  lines = [`\lx a`, `\pl b`, " wrapped", `\zz`, `\pl c`, `\ge d`, `\xv e`, `\nc f`, `\cl g`]
+  with_words(lines, () => {
+    expect expect_rivals_hold_the_same_lines(run_json("words -p profile --rivals 9")) == 3
   })
 }
 

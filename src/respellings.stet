@@ -62,7 +62,7 @@ pub fn Respellings.new(nested: Dictionary, spelling: Table) -> Respellings {
 
 // A field that the chosen reading sets aside, or puts in a plain slot, may be respelled in a rival.
 fn respelled_fields(nested: Dictionary, entry: Entry) -> List<Block> {
-  var positions = ([entry.best] + entry.rivals)
+  var positions = entry.readings()
     .flat_map(found => found.nodes)
     .filter(node => nested.layout.slots[node.slot].role.is_respelled)
     .map(node => node.first)

@@ -75,6 +75,11 @@ def source_lines(node):
     return source_lines(list(node.values()))
 
 
+def lines_of_reading(reading, lines):
+    aside = [repair["line"] for repair in reading["repairs"] if repair["kind"] == "set_aside"]
+    return sorted(source_lines(reading["fields"]) + [(line, lines[line - 1]) for line in aside])
+
+
 def check(name, entries):
     lines = [line for each in entries for line in each]
     with open("words", "w", encoding="utf-8") as file:
@@ -88,6 +93,9 @@ def check(name, entries):
         nested = json.load(file)
     kept = source_lines([each["fields"] for each in nested["entries"]] + nested["leftovers"])
     assert sorted(kept) == list(enumerate(lines, 1)), name
+    for each in nested["entries"]:
+        for rival in each.get("rivals", []):
+            assert lines_of_reading(rival, lines) == lines_of_reading(each, lines), name
     return nested["entries"]
 
 

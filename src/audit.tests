@@ -1,0 +1,51 @@
+import ./reading { Placement, Repair }
+import ./samples
+
+const markers: List<Text> = [`\lx`, `\pl`, `\pl`, `\ge`]
+
+// Its nodes are the entry, the headword, a plural, a sense and a meaning. Field 2 is set aside.
+fn sound_reading(layout: Profile) -> Reading {
+  Reading(layout, [
+    Placement { slot: profile.headword, new_groups: 0 },
+    Placement { slot: layout.slots_for(`\pl`)[0], new_groups: 0 },
+    none,
+    Placement { slot: layout.slots_for(`\ge`)[0], new_groups: 1 },
+  ])
+}
+
+type Damage =
+  | lost_from_tree
+  | lost_from_leftovers
+  | in_tree_twice
+  | also_set_aside
+  | in_wrong_slot
+  | in_wrong_group
+  | overfull
+
+fn damaged(layout: Profile, damage: Damage) -> Reading {
+  var found = sound_reading(layout)
+  match damage {
+    :lost_from_tree => found.nodes[3].children.clear()
+    :lost_from_leftovers => found.repairs.clear()
+    :in_tree_twice => found.nodes[3].children.push(4)
+    :also_set_aside => found.repairs.push(Repair { at: 3, change: :set_aside })
+    :in_wrong_slot => found.nodes[4].slot = layout.slots_for(`\sn`)[0]
+    :in_wrong_group => {
+      found.nodes[3].children.clear()
+      found.nodes[reading.root].children.push(4)
+    }
+    :overfull => {
+      found.repairs.clear()
+      found.nodes.push(Node { ..found.nodes[2], first: 2, last: 2 })
+      found.nodes[reading.root].children.push(5)
+    }
+  }
+
+  found
+}
+
+test "a reading that loses, repeats or misfiles a field is caught" {
+  layout = profile.parse(samples.profile_text)
+  expect holds_every_field(layout, markers, sound_reading(layout))
+  expect not holds_every_field(layout, markers, damaged(layout, each(Damage.all)))
+}
