@@ -65,8 +65,12 @@ Entries and headwords are identified by their line numbers.
 ## How sure it is
 **Proved**
 - A reference never leads to a headword whose tone marks differ from its word's, in kind, in order
-  or only in position, nor to the headword that makes it. Picking the word out of the field, knowing
-  which characters are tones, and finding the right headword are only tested.
+  or only in position, nor to the headword that makes it, nor to one with another homonym number.
+  Knowing which characters are tones is only tested.
+- A reference finds every other headword that has its spelling and tones, and its homonym number if
+  it gives one. If there's one, it's resolved. If there are several, they're all candidates, unless
+  just one clearly refers back, and then it's resolved to that one. Collecting the headwords and
+  references from the entries, and dividing a field into words and numbers, are only tested.
 - A table's letter rules never add, drop, change or reorder a word's tone marks. Its tone rules and
   Unicode normalization are only tested.
 - Of the fields and words that are given a shared spelling, no two that differ only in tone get the

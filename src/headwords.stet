@@ -10,10 +10,15 @@ pub data Headword { line: Size, typed: Text, word: Word, homonym: Text? }
 
 pub type Index {
   pub readonly spelling: Table,
+  pub readonly all: List<Headword> = [],
   pub readonly has_digits_in_headwords: Bool = false,
   homonym_labels: Set<Text> = Set(),
   by_toneless: Map<Text, List<Headword>> = Map(),
 }
+  claim every letters: Text {
+    (@by_toneless.get(letters) else [])
+      == @all.filter(headword => headword.word.toneless() == letters)
+  }
 
 // The fields directly in a group of the entry's best reading that have this role.
 pub fn fields_with_role(nested: Dictionary, entry: Entry, group: Node, role: Role) -> List<Block> {
@@ -44,20 +49,49 @@ pub fn Index.new(nested: Dictionary, spelling: Table) -> Index {
 }
 
 fn Index.add(edit self, take headword: Headword) {
+  claim @all == old @all + [old headword]
+
   if headword.word.standard.bytes.any(byte => byte.is_digit()) { @has_digits_in_headwords = true }
   if headword.homonym is some(label) { @homonym_labels.add(label) }
 
   @by_toneless.get_or_insert(headword.word.toneless(), []).push(headword)
+  @all.push(headword)
 }
 
 // The headwords that have this word's letters, whatever their tones.
 pub fn Index.alike(self, word: Word) -> [Headword] {
+  claim result == @all.filter(headword => headword.word.toneless() == word.toneless())
+
   @by_toneless.get(word.toneless()) else return []
 }
 
-pub fn Index.defines(self, word: Word) -> Bool {
-  @alike(word).any(headword => headword.word.is_same(word))
+// The headwords that are this very word.
+pub fn Index.homographs(self, word: Word) -> List<Headword> {
+  // Looking a word up finds all that reading through the whole dictionary would.
+  claim result == @all.filter(headword => headword.word.is_same(word))
+
+  proof filter_twice(
+    @all,
+    h => h.word.toneless() == word.toneless(),
+    h => h.word.is_same(word),
+    h => h.word.is_same(word),
+  )
+  @alike(word).filter(headword => headword.word.is_same(word))
 }
+
+pub proof fn filter_twice(
+  words: [Headword],
+  first: fn(Headword) -> Bool,
+  second: fn(Headword) -> Bool,
+  both: fn(Headword) -> Bool,
+) {
+  require every word in words { both(word) == (first(word) and second(word)) }
+  claim words.filter(first).filter(second) == words.filter(both)
+
+  if not words.is_empty() { filter_twice(words[..words.size - 1], first, second, both) }
+}
+
+pub fn Index.defines(self, word: Word) -> Bool { not @homographs(word).is_empty() }
 
 // A number, or whatever else this dictionary tells its homographs apart by, such as II.
 pub fn Index.is_homonym_label(self, text: Str) -> Bool {

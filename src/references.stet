@@ -17,6 +17,7 @@ pub data Mention { line: Size, owner: Size, typed: Text }
 pub type Link {
   pub readonly mention: Mention,
   pub readonly word: Word,  // without any homonym number
+  pub readonly homonym: Text?,
   pub readonly basis: Basis,
   pub readonly targets: List<Headword>,
 }
@@ -27,7 +28,43 @@ pub type Link {
       and target.line != @mention.owner
   }
 
+  // Nor does it overrule a homonym number that the compiler gave.
+  claim every target in @targets { @homonym is none or target.homonym == @homonym }
+
+// Whether a reference could mean a headword, going by its own text.
+spec fn could_mean(link: Link, headword: Headword) -> Bool {
+  headword.word.is_same(link.word)
+    and headword.line != link.mention.owner
+    and (link.homonym is none or headword.homonym == link.homonym)
+}
+
+spec fn candidates(index: Index, link: Link) -> [Headword] {
+  index.all.filter(headword => could_mean(link, headword))
+}
+
+// Whether the headword on one line has a reference that can only mean the one on another.
+spec fn clearly_refers(index: Index, links: [Link], from: Size, to: Size) -> Bool {
+  any link in links {
+    link.mention.owner == from and candidates(index, link) is [only] and only.line == to
+  }
+}
+
+// A link leads to all of its candidates, unless there are several and just one of them refers back.
+spec fn has_right_targets(index: Index, links: [Link], link: Link) -> Bool {
+  all = candidates(index, link)
+  mutual = all.filter(target => clearly_refers(index, links, target.line, link.mention.owner))
+  if all.size > 1 and mutual.size == 1 {
+    link.targets == mutual and link.basis is :back_reference
+  } else {
+    link.targets == all
+      and link.basis == if link.homonym is none { :spelling } else { :homonym_number }
+  }
+}
+
 pub fn Link.status(self) -> Status {
+  claim (result is :resolved) == (@targets.size == 1)
+  claim (result is :not_found) == @targets.is_empty()
+
   match @targets.size {
     0 => :not_found
     1 => :resolved
@@ -43,21 +80,59 @@ pub fn Link.near_misses(self, index: Index) -> List<Headword> {
 
 // In source order.
 pub fn resolve(nested: Dictionary, index: Index) -> List<Link> {
+  claim every link in result { has_right_targets(index, result, link) }
+
   var mentions = List<Mention>()
   for entry in nested.entries {
     collect_mentions(nested, entry, reading.root, entry.line_number(), edit mentions)
   }
 
   mentions.sort_by(mention => mention.line)
-  var links = mentions.flat_map(mention => items(index, mention)).map(item => link_for(index, item))
+  link_all(index, mentions.flat_map(mention => items(index, mention)))
+}
 
-  // Only references that are clear by themselves count as evidence for the others.
-  certain = Set.of(links.filter_map(link => {
-    if link.targets is [target] { (link.mention.owner, target.line) } else { none }
-  }))
+fn link_all(index: Index, mentions: [Mention]) -> List<Link> {
+  claim result.size == mentions.size
+  claim every at, link in result { link.mention == mentions[at] }
+  claim every link in result { has_right_targets(index, result, link) }
 
-  for edit link in links { link.prefer_back_reference(certain) }
+  // Text that's a headword as it stands is never taken for another word and a number.
+  claim every link in result {
+    typed = index.spelling.word(link.mention.typed)
+    if index.all.any(headword => headword.word.is_same(typed)) {
+      link.word == typed and link.homonym is none
+    }
+  }
+
+  direct = mentions.map(mention => link_for(index, mention))
+  certain = certain_pairs(direct)
+  links = direct.map(link => link.preferring_back_reference(certain))
+  prove every link in direct { link.targets == candidates(index, link) }
+  prove every at, link in links {
+    candidates(index, link) == direct[at].targets and link.mention == direct[at].mention
+  }
+
+  prove every from: Size, to: Size {
+    certain.has((from, to)) == clearly_refers(index, links, from, to)
+  }
+
   links
+}
+
+// Only references that are clear by themselves count as evidence for the others.
+fn certain_pairs(links: [Link]) -> Set<(Size, Size)> {
+  claim every from: Size, to: Size {
+    result.has((from, to)) == any link in links {
+      link.mention.owner == from and link.targets is [only] and only.line == to
+    }
+  }
+
+  var pairs = Set<(Size, Size)>()
+  for link in links {
+    if link.targets is [target] { pairs.add((link.mention.owner, target.line)) }
+  }
+
+  pairs
 }
 
 fn collect_mentions(
@@ -107,22 +182,28 @@ fn split_homonym(index: Index, typed: Str) -> (Word, Text?) {
 }
 
 fn link_for(index: Index, mention: Mention) -> Link {
+  claim result.mention == mention and result.targets == candidates(index, result)
+  claim result.basis == if result.homonym is none { :spelling } else { :homonym_number }
+
   (word, homonym) = split_homonym(index, mention.typed)
-  targets = index.alike(word).filter(headword => {
-    headword.word.is_same(word)
-      and headword.line != mention.owner
-      and (homonym is none or headword.homonym == homonym)
+  targets = index.homographs(word).filter(headword => {
+    headword.line != mention.owner and (homonym is none or headword.homonym == homonym)
   })
 
-  Link { mention, word, basis: if homonym is none { :spelling } else { :homonym_number }, targets }
+  basis: Basis = if homonym is none { :spelling } else { :homonym_number }
+  link = Link { mention, word, homonym, basis, targets }
+  proof headwords.filter_twice(
+    index.all,
+    h => h.word.is_same(link.word),
+    h => h.line != mention.owner and (link.homonym is none or h.homonym == link.homonym),
+    h => could_mean(link, h),
+  )
+  link
 }
 
 // Of several homographs, a reference means the only one that refers back to its owner.
-fn Link.prefer_back_reference(edit self, certain: Set<(Size, Size)>) {
-  if @status() is not :ambiguous { return }
+fn Link.preferring_back_reference(self, certain: Set<(Size, Size)>) -> Link {
+  if @status() is not :ambiguous { return self }
   mutual = @targets.filter(target => certain.has((target.line, @mention.owner)))
-  if mutual.size == 1 {
-    @targets = mutual
-    @basis = :back_reference
-  }
+  if mutual.size == 1 { Link { ..self, targets: mutual, basis: :back_reference } } else { self }
 }

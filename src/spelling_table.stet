@@ -156,6 +156,12 @@ pub fn Word.is_same(self, other: Word) -> Bool {
   claim if tone.is_only_difference(@marked, other.marked) { not result }
   claim if self == other { result }
 
+  // Otherwise, the shared spelling decides.
+  claim if tone.melody(@marked) == tone.melody(other.marked)
+      and not tone.is_only_difference(@marked, other.marked) {
+    result == (@standard == other.standard)
+  }
+
   @standard == other.standard
     and tone.melody(@marked) == tone.melody(other.marked)
     and not tone.is_only_difference(@marked, other.marked)
