@@ -89,6 +89,8 @@ Entries and headwords are identified by their line numbers.
 **Only tested**
 - The chosen reading and its rivals are exactly the least strained ones. They're compared with a
   model that tries every tree, on small random profiles and entries.
+- Every reference in a file is written with the right status and targets. They're compared with a
+  model, on invented dictionaries with homographs, subentries, lists and varied spellings.
 - An entry that fits its profile is never repaired, on random profiles and entries.
 
 ## Speed

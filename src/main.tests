@@ -1,6 +1,8 @@
 // These tests run the real main on a simulated machine.
 import json
+import random
 import server/scenarios { CommandResult, check_all_or_nothing, read_file, run_command, write_file }
+import ./linked_model
 import ./samples
 
 // Runs a test's commands on a machine that has these lines in "words", and the sample profile.
@@ -81,6 +83,56 @@ test "references are written with their target, their candidates or their near m
       \{"line": 6, "from": 4, "text": "à", "status": "not_found", "near_misses": {both}}]
       """)
   })
+}
+
+fn outcome_of(link: json.Node) -> linked_model.Outcome {
+  status = link.at("status").text()
+  found: List<json.Node> = match status[..] {
+    "resolved" => [link.at("target")]
+    "ambiguous" => link.at("candidates").items().list()
+    else => link.at("near_misses").items().list()
+  }
+
+  linked_model.Outcome {
+    line: link.at("line").int(),
+    from: link.at("from").int(),
+    text: link.at("text").text(),
+    status,
+    basis: link.at("basis").opt_text(),
+    headwords: found.map(headword => headword.at("line").int()),
+  }
+}
+
+// Returns the references in the output for an invented dictionary, once they match the model's.
+fn expect_modeled_references(edit rng: random.Rng) -> List<linked_model.Outcome> {
+  invented = linked_model.Invented(edit rng)
+  write_file("words", invented.lines.join("\n"))
+  write_file("profile", samples.linked_profile_text)
+  write_file("table", linked_model.table_text)
+  doc = run_json("words -p profile -s table")
+  outcomes = doc.at("references").items().map(link => outcome_of(link))
+  expect outcomes == invented.outcomes()
+  outcomes
+}
+
+test "each reference in an invented dictionary leads where the model says" (seed: u32)
+    with scenarios {
+  var rng = random.new(seed)
+  with_words([], () => { _ = expect_modeled_references(edit rng) })
+}
+
+test "the invented dictionaries have every kind of outcome" with scenarios {
+  var rng = random.new(1), kinds = Set<Text>()
+  with_words([], () => {
+    for _ in 0..30 {
+      for outcome in expect_modeled_references(edit rng) {
+        kinds.add(outcome.basis else outcome.status)
+      }
+    }
+  })
+
+  expect kinds.keys().sorted()
+    == ["ambiguous", "back_reference", "homonym_number", "not_found", "spelling"]
 }
 
 // A list's items or an object's members, apart from rival readings.

@@ -1,0 +1,139 @@
+// Invents a dictionary whose words are known by their parts, so that what each reference means can
+// be worked out without reading any text. Its profile is `samples.linked_profile_text`.
+import random
+
+pub const table_text = "ng -> ŋ\ntone ' -> ◌́\ntone ` -> ◌̀"
+
+table Letters | spellings: List<Str> {
+  nasal       | ["nga", "ŋa"]
+  plain       | ["ba"]
+}
+
+table Tone | spellings: List<Str> {
+  high     | ["\u{301}", "'"]
+  low      | ["\u{300}", "`"]
+  unmarked | [""]
+}
+
+data Word { letters: Letters, tone: Tone, number: Int? }
+
+data Defined { line: Size, word: Word }
+
+data Reference { line: Size, owner: Size, text: Text, word: Word }
+
+pub type Invented {
+  pub readonly lines: List<Text> = [],
+  defined: List<Defined> = [],
+  references: List<Reference> = [],
+}
+
+// What the output says of a reference. `headwords` has its target, candidates or near misses.
+pub data Outcome {
+  line: Int,
+  from: Int,
+  text: Text,
+  status: Text,
+  basis: Text? = none,
+  headwords: List<Int>,
+}
+
+fn pick<T: Copy>(edit rng: random.Rng, choices: [T]) -> T { choices[rng.below(choices.size)] }
+
+// Most words are high, so that there are plenty of homographs.
+fn random_word(edit rng: random.Rng) -> Word {
+  Word {
+    letters: pick(edit rng, Letters.all),
+    tone: if rng.below(3) > 0 { :high } else { pick(edit rng, Tone.all) },
+    number: if rng.below(3) > 0 { none } else { 1 + rng.below(2) },
+  }
+}
+
+fn Word.typed(self, edit rng: random.Rng) -> Text {
+  text = "{pick(edit rng, @letters.spellings)}{pick(edit rng, @tone.spellings)}"
+  if rng.below(2) == 0 { text } else { text.replace("a\u{301}", "\u{e1}") }
+}
+
+pub fn Invented.new(edit rng: random.Rng) -> Invented {
+  var invented = Invented {}
+  for _ in 0..=rng.below(6) {
+    owner = invented.add_headword(edit rng, `\lx`)
+    for _ in 0..rng.below(3) {
+      invented.lines.push(`\ge meaning`)
+      invented.add_references(edit rng, owner)
+    }
+
+    for _ in 0..rng.below(2) {
+      subentry = invented.add_headword(edit rng, `\se`)
+      invented.add_references(edit rng, subentry)
+    }
+  }
+
+  invented
+}
+
+fn Invented.add_headword(edit self, edit rng: random.Rng, marker: Str) -> Size {
+  word = random_word(edit rng)
+  @lines.push("{marker} {word.typed(edit rng)}")
+  line = @lines.size
+  @defined.push(Defined { line, word })
+  if word.number is some(number) { @lines.push(`\hm ` + "{number}") }
+  line
+}
+
+fn Invented.add_references(edit self, edit rng: random.Rng, owner: Size) {
+  for _ in 0..rng.below(3) {
+    var texts = List<Text>()
+    for _ in 0..=rng.below(2) {
+      word = random_word(edit rng)
+      var text = word.typed(edit rng)
+      if word.number is some(number) { text.add("{pick(edit rng, ["", " "])}{number}") }
+      @references.push(Reference { line: @lines.size + 1, owner, text, word })
+      texts.push(text)
+    }
+
+    @lines.push(`\cf ` + texts.join(pick(edit rng, [", ", "; "])))
+  }
+}
+
+fn Invented.with_letters(self, reference: Reference) -> List<Defined> {
+  @defined.filter(other => {
+    other.line != reference.owner and other.word.letters == reference.word.letters
+  })
+}
+
+fn Invented.meant_by(self, reference: Reference) -> List<Int> {
+  @with_letters(reference)
+    .filter(other => other.word.tone == reference.word.tone)
+    .filter(other => reference.word.number is none or other.word.number == reference.word.number)
+    .map(other => Int(other.line))
+}
+
+fn Invented.outcome(self, reference: Reference) -> Outcome {
+  meant = @meant_by(reference)
+  mutual = meant.filter(line => {
+    @references.any(back => back.owner == line and @meant_by(back) == [Int(reference.owner)])
+  })
+
+  resolved = Outcome {
+    line: reference.line,
+    from: reference.owner,
+    text: reference.text,
+    status: "resolved",
+    basis: if reference.word.number is none { "spelling" } else { "homonym_number" },
+    headwords: meant,
+  }
+
+  if meant.size == 1 { return resolved }
+  if mutual.size == 1 {
+    return Outcome { ..resolved, basis: "back_reference", headwords: mutual }
+  }
+
+  if meant.size > 1 {
+    return Outcome { ..resolved, status: "ambiguous", basis: none }
+  }
+
+  near = @with_letters(reference).map(other => Int(other.line))
+  Outcome { ..resolved, status: "not_found", basis: none, headwords: near }
+}
+
+pub fn Invented.outcomes(self) -> List<Outcome> { @references.map(each_one => @outcome(each_one)) }
