@@ -33,6 +33,8 @@ Nesting
   So two meanings in a row are one sense, if a sense may have several.
 - Among equal readings, the chosen one takes earlier lines at their word, starts groups as late as
   it can, and prefers the innermost group.
+- Readings that only differ in what they call moved count as one. It blames a field before a whole
+  group, and then a later line before an earlier one.
 - An entry that fits can still be doubtful, as when a note could be the sense's or the entry's.
 - A missing field is reported at the first line of the group that lacks it.
 

@@ -87,8 +87,10 @@ Entries and headwords are identified by their line numbers.
 - A reading lists as many repairs as the search counted.
 
 **Only tested**
-- The chosen reading and its rivals are exactly the least strained ones. They're compared with a
-  model that tries every tree, on small random profiles and entries.
+- The chosen reading and its rivals are exactly the least strained ones, and each repair has the
+  right kind, slot and line. They're compared with a model that tries every tree: on any mix of up
+  to seven fields, unknown markers included, and on entries of 9 to 16 fields with up to four
+  mistakes, if the model can afford them. Most of the profiles are random.
 - Every reference in a file is written with the right status and targets. They're compared with a
   model, on invented dictionaries with homographs, subentries, lists and varied spellings.
 - An entry that fits its profile is never repaired, on random profiles and entries.

@@ -1,85 +1,154 @@
-// A slow model of the search, which tries every tree and every choice of what to call moved.
+// A slow model of the search. It tries every tree and every choice of what to call moved, first
+// with no repairs, then with one, and so on.
 import ./profile { Profile, SlotId }
+import ./reading { Repair }
 
 // A field, or a group and its first field. The entry is item 0, and is its own parent.
 pub data Item { slot: SlotId, parent: Size, field: Size }
 
 pub data Solution {
   items: List<Item>,
-  cost: (Int, Int, Int),  // repairs, fields set aside, and needless splits
+  repairs: List<Repair>,
+  cost: (Int, Int, Int),    // repairs, fields set aside, and needless splits
+  blame: (Int, List<Int>),  // groups moved, and how early each moved item is, from the last back
 }
 
-data Tree { items: List<Item>, open: List<Size>, aside: List<Size> = [] }
+// `open` and `moved` are positions in `items`.
+data Tree {
+  items: List<Item>,
+  open: List<Size>,
+  moved: List<Size> = [],
+  repairs: List<Repair> = [],
+}
 
-fn all_trees(layout: Profile, markers: [Text]) -> List<Tree> {
+// All the solutions that need the fewest repairs, however they'd rank after that. It gives up
+// if it would have to keep more than `max_trees` at once.
+pub fn with_fewest_repairs(layout: Profile, markers: [Text], max_trees: Int) -> List<Solution>? {
+  var budget = 0
+  loop {
+    trees = try trees_within(layout, markers, budget, max_trees)
+    if not trees.is_empty() { return trees.map(tree => tree.solution(layout)) }
+    budget += 1
+  }
+}
+
+// A repair is never taken back, so a tree is dropped as soon as it has too many.
+fn trees_within(layout: Profile, markers: [Text], budget: Int, max_trees: Int) -> List<Tree>? {
   headword = [Item { slot: 0, parent: 0, field: 0 }, Item { slot: 1, parent: 0, field: 0 }]
   var trees: List<Tree> = [Tree { items: copy headword, open: [0] }]
   for index, marker in markers {
-    trees = trees.flat_map(tree => extensions(layout, tree, marker, index + 1))
+    // Each unknown marker that's still to come will take one.
+    left = budget - markers[index + 1..].count(later => fields_marked(layout, later).is_empty())
+    trees = trees.flat_map(tree => tree.extensions(layout, marker, index + 1, left))
+    if trees.size > max_trees { return none }
+  }
+
+  trees.map(tree => tree.closed(layout, 0)).filter(tree => tree.repairs.size <= budget)
+}
+
+fn fields_marked(layout: Profile, marker: Text) -> List<SlotId> {
+  positions(layout.slots.size).filter(id => layout.slots[id].markers.has(marker))
+}
+
+fn Tree.extensions(self, layout: Profile, marker: Text, field: Size, budget: Int) -> List<Tree> {
+  var trees = List<Tree>()
+  if @repairs.size < budget {
+    trees.push(Tree { ..self, repairs: @repairs + [Repair { at: field, change: :set_aside }] })
+  }
+
+  for id in fields_marked(layout, marker) {
+    groups = layout.slots[id].ancestors
+    for kept in 1..=min(groups.size, @open.size) {
+      if @items[@open[kept - 1]].slot != groups[kept - 1] { continue }
+
+      var grown: List<Tree> = [if kept < groups.size { @closed(layout, kept) } else { self }]
+      for slot in groups[kept..] + [id] {
+        grown = grown.flat_map(tree => tree.with_item(layout, slot, field, budget))
+      }
+
+      trees.append(grown)
+    }
   }
 
   trees
 }
 
-fn extensions(layout: Profile, tree: Tree, marker: Text, field: Size) -> List<Tree> {
-  var trees: List<Tree> = [Tree { ..tree, aside: tree.aside + [field] }]
-  for id, slot in layout.slots {
-    if not slot.markers.has(marker) { continue }
-    for kept in 1..=min(slot.ancestors.size, tree.open.size) {
-      if tree.open[..kept].map(at => tree.items[at].slot) != slot.ancestors[..kept] { continue }
-
-      var next = tree, parent = tree.open[kept - 1]
-      if kept < slot.ancestors.size { next.open.truncate(kept) }
-      for group in slot.ancestors[kept..] {
-        next.items.push(Item { slot: group, parent, field })
-        parent = next.items.size - 1
-        next.open.push(parent)
+// Ends every open group but the outermost `kept`, and notes what they lack.
+fn Tree.closed(self, layout: Profile, kept: Size) -> Tree {
+  var tree = self
+  for group in tree.open.split_off(kept) {
+    for slot in layout.slots[@items[group].slot].children {
+      if layout.slots[slot].count is :one | :one_or_more and not @has_child(group, slot) {
+        tree.repairs.push(Repair { at: @items[group].field, change: :missing(slot) })
       }
-
-      next.items.push(Item { slot: id, parent, field })
-      if not is_overfull(layout, next.items) { trees.push(next) }
     }
+  }
+
+  tree
+}
+
+fn Tree.has_child(self, group: Size, slot: SlotId) -> Bool {
+  @items.any(item => item.parent == group and item.slot == slot)
+}
+
+// The trees in which the new item stays where it was typed, or is moved.
+fn Tree.with_item(self, layout: Profile, slot: SlotId, field: Size, budget: Int) -> List<Tree> {
+  parent = @open[layout.slots[slot].ancestors.size - 1]
+  if layout.slots[slot].count is :one | :optional and @has_child(parent, slot) { return [] }
+
+  var trees = List<Tree>()
+  for is_moved in [false, true] {
+    if @repairs.size + (if is_moved { 1 } else { 0 }) > budget { continue }
+
+    var tree = self
+    tree.items.push(Item { slot, parent, field })
+    if layout.slots[slot].markers.is_empty() { tree.open.push(@items.size) }
+    if is_moved {
+      tree.moved.push(@items.size)
+      tree.repairs.push(Repair { at: field, change: :moved(slot) })
+    }
+
+    if tree.is_still_ordered() { trees.push(tree) }
   }
 
   trees
 }
 
-fn is_overfull(layout: Profile, items: [Item]) -> Bool {
-  items.any(item => {
-    twins = items.count(other => other.slot == item.slot and other.parent == item.parent)
-    twins > 1 and layout.slots[item.slot].count is :one | :optional
-  })
-}
-
-fn missing_count(layout: Profile, items: [Item]) -> Int {
-  var count = 0
-  for at, group in items {
-    for slot in layout.slots[group.slot].children {
-      is_there = items.any(item => item.parent == at and item.slot == slot)
-      if not is_there and layout.slots[slot].count is :one | :one_or_more { count += 1 }
-    }
+// Whatever isn't moved follows its earlier siblings, in the profile and in the text. That held
+// before the last item was added.
+fn Tree.is_still_ordered(self) -> Bool {
+  last = @items.size - 1
+  for at in 1..last {
+    is_passed = @items[at].parent == @items[last].parent and @items[at].slot > @items[last].slot
+    if is_passed and not @moved.has(at) and not @moved.has(last) { return false }
   }
 
-  count
-}
-
-fn is_inside(items: [Item], at: Size, group: Size) -> Bool {
-  at != 0 and (items[at].parent == group or is_inside(items, items[at].parent, group))
-}
-
-// Whatever isn't moved follows its earlier siblings, in the profile and in the text.
-fn is_ordered(items: [Item], moved: [Size]) -> Bool {
-  for later in 1..items.size {
-    for earlier in 1..later {
-      if moved.has(later) or items[earlier].parent != items[later].parent { continue }
-      if not moved.has(earlier) and items[earlier].slot > items[later].slot { return false }
-      for after in later..items.size {
-        if is_inside(items, after, earlier) { return false }
-      }
+  // The last item makes each of its groups longer, so none can have a sibling in order after it.
+  var group = @items[last].parent
+  while group != 0 {
+    for later in group + 1..last {
+      if @items[later].parent == @items[group].parent and not @moved.has(later) { return false }
     }
+
+    group = @items[group].parent
   }
 
   true
+}
+
+fn Tree.solution(self, layout: Profile) -> Solution {
+  set_aside = @repairs.count(repair => repair.change is :set_aside)
+  cost = (Int(@repairs.size), Int(set_aside), split_count(layout, @items, @moved))
+  groups_moved = @moved.count(at => layout.slots[@items[at].slot].markers.is_empty())
+  blame = (Int(groups_moved), @moved.reversed().map(at => -at))
+  Solution { items: @items, repairs: @repairs, cost, blame }
+}
+
+// If a tree can be mended in several ways, a field is blamed before a group, and a later line
+// before an earlier one.
+pub fn repairs_for(solutions: [Solution], items: [Item]) -> List<Repair> {
+  solutions.filter(solution => solution.items == items).min_by(solution => solution.blame)?.repairs
+    else panic("some solution has this tree")
 }
 
 // Counts the groups whose first child would have been in order in the twin just before them.
@@ -107,30 +176,3 @@ fn split_count(layout: Profile, items: [Item], moved: [Size]) -> Int {
 
 // Every item before `end`, apart from the entry.
 fn positions(end: Size) -> List<Size> { List.filled_by(end - 1, at => at + 1) }
-
-fn subsets(of: [Size], size: Int) -> List<List<Size>> {
-  if size == 0 { return [[]] }
-  if size < 0 or size > of.size { return [] }
-  subsets(of[1..], size) + subsets(of[1..], size - 1).map(rest => rest + [of[0]])
-}
-
-pub fn best_solutions(layout: Profile, markers: [Text]) -> List<Solution> {
-  trees = all_trees(layout, markers).map(tree => (tree, missing_count(layout, tree.items)))
-  var found = List<Solution>(), repairs = 0
-  while found.is_empty() {
-    for (tree, missing) in trees {
-      for moved in subsets(positions(tree.items.size), repairs - missing - tree.aside.size) {
-        if not is_ordered(tree.items, moved) { continue }
-        found.push(Solution {
-          items: tree.items,
-          cost: (repairs, tree.aside.size, split_count(layout, tree.items, moved)),
-        })
-      }
-    }
-
-    repairs += 1
-  }
-
-  least = found.map(solution => solution.cost).min() else panic("there's a solution")
-  found.filter(solution => solution.cost == least)
-}

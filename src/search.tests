@@ -1,4 +1,5 @@
 import random
+import ./generated
 import ./model
 import ./samples
 
@@ -76,26 +77,6 @@ test "senses whose thirty pairs of fields are all swapped don't take forever" {
   expect sketches(sense.repeat(2), profile_text)[0].count("|") == 60
 }
 
-// With so few markers, many of them could fill several slots.
-fn random_marker(edit rng: random.Rng) -> Text { `\` + "{rng.below(5)}" }
-
-fn random_slots(edit rng: random.Rng, depth: Int) -> Text {
-  var text = ""
-  for position in 0..=rng.below(3) {
-    text.add("\n{" ".repeat(depth)}slot{position}{profile.Count.all[rng.below(4)].suffix}")
-    is_group = depth < 3 and rng.below(3) == 0
-    text.add(
-      if is_group { random_slots(edit rng, depth + 1) } else { " " + random_marker(edit rng) }
-    )
-  }
-
-  text
-}
-
-fn random_profile(edit rng: random.Rng) -> Profile {
-  profile.parse(`word \lx` + random_slots(edit rng, 0))
-}
-
 fn items_of(found: Reading) -> List<model.Item> {
   var items = found.nodes.map(node => model.Item { slot: node.slot, parent: 0, field: node.first })
   for parent, node in found.nodes {
@@ -105,51 +86,101 @@ fn items_of(found: Reading) -> List<model.Item> {
   items
 }
 
-test "finds the readings that trying every tree does" (seed: u32) {
-  set_time_limit(120s)
-  var rng = random.new(seed)
-  layout = random_profile(edit rng)
-  var finder = Finder(layout)  // What it learns from one entry mustn't mislead it on the next.
-  for _ in 0..5 {
-    used = layout.slots[2..].flat_map(slot => slot.markers)
-    markers = List.filled_by(rng.below(6), _ => used[rng.below(used.size)])
-    solutions = model.best_solutions(layout, markers)
-    found = best_readings(edit finder, markers, 100_000)
-    for candidate in found {
-      expect candidate.repairs.size == solutions[0].cost.0
-      expect solutions.any(solution => solution.items == items_of(candidate))
-    }
+// The search gives exactly the model's least strained trees, each with the model's repairs.
+fn expect_readings(edit finder: Finder, markers: [Text], solutions: [model.Solution]) {
+  least = solutions.map(solution => solution.cost).min() else panic("there's a solution")
+  best = solutions.filter(solution => solution.cost == least)
+  found = best_readings(edit finder, markers, 100_000)
+  trees = found.map(candidate => items_of(candidate))
+  expect Set.of(trees).size == trees.size
+  expect Set.of(trees) == Set.of(best.map(solution => solution.items))
+  for at, candidate in found {
+    expect candidate.repairs.size == least.0
+    expect candidate.repairs.map(repair => repair.at).is_sorted()
+    expect Set.of(candidate.repairs) == Set.of(model.repairs_for(solutions, trees[at]))
+  }
 
-    trees = found.map(candidate => items_of(candidate))
-    expect Set.of(trees).size == trees.size
-    for solution in solutions { expect trees.has(solution.items) }
-
-    // Asking for fewer gives the same ones first.
-    expect best_readings(edit finder, markers, 2) == found.first_items(2)
+  // Asking for fewer gives the same ones first.
+  for wanted in 1..=3 {
+    expect best_readings(edit finder, markers, wanted) == found.first_items(wanted)
   }
 }
 
-// The markers of a group that fits the profile.
-fn fitting_markers(edit rng: random.Rng, layout: Profile, group: SlotId) -> List<Text> {
-  var markers = List<Text>()
-  for id in layout.slots[group].children {
-    slot = layout.slots[id]
-    least = if slot.count.is_required { 1 } else { 0 }
-    most = if slot.count.repeats { 3 } else { 1 }
-    for _ in 0..least + rng.below(most - least + 1) {
-      var inner = slot.markers
-      while inner.is_empty() { inner = fitting_markers(edit rng, layout, id) }
-      markers.append(inner)
-    }
-  }
+fn expect_modeled(edit finder: Finder, markers: [Text]) {
+  solutions = model.with_fewest_repairs(finder.layout, markers, Int.max_value())
+    else panic("there's no limit")
+  expect_readings(edit finder, markers, solutions)
+}
 
-  markers
+test "finds the readings that trying every tree does" (seed: u32) {
+  set_time_limit(120s)
+  var rng = random.new(seed)
+  layout = profile.parse(generated.profile_text(edit rng, marker_count: 5))
+  var finder = Finder(layout)  // What it learns from one entry mustn't mislead it on the next.
+  for _ in 0..5 {
+    expect_modeled(
+      edit finder,
+      List.filled_by(rng.below(8), _ => generated.marker(edit rng, layout)),
+    )
+  }
+}
+
+// As in MDF, subentries share their markers with entries, and a note may be at any level.
+const shared_markers_profile = """
+  headword \\lx
+  plural? \\pl
+  sense+
+    number?  \\sn
+    meaning+ \\ge
+    example*
+      text        \\xv
+      translation \\xe
+    note? \\nt
+  subentry*
+    headword \\se
+    plural?  \\pl
+    meaning* \\ge
+    note?    \\nt
+  note? \\nt
+  """
+
+test "and does so for every entry of up to four fields" {
+  set_time_limit(120s)
+  var finder = Finder(profile.parse(shared_markers_profile)), entries: List<List<Text>> = [[]]
+  all: List<Text> = [`\pl`, `\sn`, `\ge`, `\xv`, `\xe`, `\nt`, `\se`, `\zz`]
+  for _ in 0..4 {
+    entries = entries.flat_map(markers => all.map(marker => markers + [marker]))
+    for markers in entries { expect_modeled(edit finder, markers) }
+  }
+}
+
+test "and does so for long entries that have a few mistakes" (seed: u32) {
+  set_time_limit(120s)
+  var rng = random.new(seed)
+  is_random = rng.below(2) == 0
+  loop {
+    layout = profile.parse(
+      if is_random {
+        generated.profile_text(edit rng, marker_count: 9)
+      } else {
+        shared_markers_profile
+      }
+    )
+    fitting = generated.fitting_markers(edit rng, layout)
+    if fitting.size < 9 or fitting.size > 16 { continue }
+
+    // If an entry has too many trees for the model, another is drawn.
+    markers = generated.with_mistakes(edit rng, layout, fitting, 1 + rng.below(4))
+    solutions = model.with_fewest_repairs(layout, markers, max_trees: 3000) else continue
+    var finder = Finder(layout)
+    return expect_readings(edit finder, markers, solutions)
+  }
 }
 
 test "an entry that fits its profile is never repaired" (seed: u32) {
   var rng = random.new(seed)
-  layout = random_profile(edit rng)
+  layout = profile.parse(generated.profile_text(edit rng, marker_count: 5))
   var finder = Finder(layout)
-  markers = fitting_markers(edit rng, layout, profile.entry)
-  expect best_readings(edit finder, markers[1..], 3).all(found => found.repairs.is_empty())
+  markers = generated.fitting_markers(edit rng, layout)
+  expect best_readings(edit finder, markers, 3).all(found => found.repairs.is_empty())
 }

@@ -1,0 +1,66 @@
+// Random profiles and entries, for the tests of several modules.
+import random
+import ./profile { Profile, SlotId }
+
+// The fewer the markers, the more of them could fill several slots.
+pub fn profile_text(edit rng: random.Rng, marker_count: Int) -> Text {
+  `word \lx` + slots_text(edit rng, marker_count, 0)
+}
+
+fn slots_text(edit rng: random.Rng, marker_count: Int, depth: Int) -> Text {
+  var text = ""
+  for position in 0..=rng.below(3) {
+    text.add("\n{" ".repeat(depth)}slot{position}{profile.Count.all[rng.below(4)].suffix}")
+    if depth < 3 and rng.below(3) == 0 {
+      text.add(slots_text(edit rng, marker_count, depth + 1))
+    } else {
+      text.add(` \` + "{rng.below(marker_count)}")
+    }
+  }
+
+  text
+}
+
+// Any marker but the headword's. Now and then it's one that the profile doesn't have.
+pub fn marker(edit rng: random.Rng, layout: Profile) -> Text {
+  used = layout.slots[2..].flat_map(slot => slot.markers)
+  if rng.below(8) == 0 { `\zz` } else { used[rng.below(used.size)] }
+}
+
+// The markers after the headword, of an entry that fits the profile.
+pub fn fitting_markers(edit rng: random.Rng, layout: Profile) -> List<Text> {
+  fitting_group(edit rng, layout, profile.entry)[1..]
+}
+
+fn fitting_group(edit rng: random.Rng, layout: Profile, group: SlotId) -> List<Text> {
+  var markers = List<Text>()
+  for id in layout.slots[group].children {
+    slot = layout.slots[id]
+    least = if slot.count is :one | :one_or_more { 1 } else { 0 }
+    most = if slot.count is :any_number | :one_or_more { 3 } else { 1 }
+    for _ in 0..least + rng.below(most - least + 1) {
+      var inner = slot.markers
+      while inner.is_empty() { inner = fitting_group(edit rng, layout, id) }
+      markers.append(inner)
+    }
+  }
+
+  markers
+}
+
+// Each mistake loses a line, adds one or types one in the wrong place.
+pub fn with_mistakes(
+  edit rng: random.Rng,
+  layout: Profile,
+  markers: [Text],
+  count: Int,
+) -> List<Text> {
+  var typed = copy markers
+  for _ in 0..count {
+    is_added = typed.is_empty() or rng.below(3) == 0
+    stray = if is_added { marker(edit rng, layout) } else { typed.remove(rng.below(typed.size)) }
+    if is_added or rng.below(3) > 0 { typed.insert(rng.below(typed.size + 1), stray) }
+  }
+
+  typed
+}
