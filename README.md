@@ -84,6 +84,8 @@ Entries and headwords are identified by their line numbers.
   the file into lines, and writing them all in the JSON, are only tested.
 - Each rival that's shown has every field of its entry once, in its tree or set aside. In every
   reading, a field is only in a slot that has its marker and room for it.
+- An entry is repaired if, and only if, it doesn't fit its profile, as judged by a small matcher that
+  shares no code with the search. The matcher itself is only tested.
 - A reading lists as many repairs as the search counted.
 
 **Only tested**

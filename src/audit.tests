@@ -1,3 +1,6 @@
+import random
+import ./generated
+import ./model
 import ./reading { Placement, Repair }
 import ./samples
 
@@ -48,4 +51,34 @@ test "a reading that loses, repeats or misfiles a field is caught" {
   layout = profile.parse(samples.profile_text)
   expect holds_every_field(layout, markers, sound_reading(layout))
   expect not holds_every_field(layout, markers, damaged(layout, each(Damage.all)))
+}
+
+fn fits_sample(words: Str) -> Bool {
+  fits(profile.parse(samples.profile_text), "lx {words}".words().map(word => `\` + word))
+}
+
+test fits_sample {
+  "ge"                            => true
+  "pl cl sn ge ge xv xe xv xe ge" => true
+  ""                              => false
+  "sn"                            => false
+  "sn sn ge"                      => false
+  "nc pl ge"                      => false
+  "nc cl ge"                      => false
+  "ge xe"                         => false
+  "ge xv ge"                      => false
+  "ge zz"                         => false
+}
+
+test "an entry fits exactly when the model needs no repair for it" (seed: u32) {
+  set_time_limit(120s)
+  var rng = random.new(seed)
+  layout = profile.parse(generated.profile_text(edit rng, marker_count: 5))
+  fitting = generated.fitting_markers(edit rng, layout)
+  expect fits(layout, ["\\lx"] + fitting)
+
+  typed = generated.with_mistakes(edit rng, layout, fitting.first_items(6), rng.below(2))
+  solutions =
+    model.with_fewest_repairs(layout, typed, Int.max_value()) else panic("there's no limit")
+  expect fits(layout, ["\\lx"] + typed) == solutions[0].repairs.is_empty()
 }

@@ -34,6 +34,8 @@ pub data Leftover { block: Block, reason: Reason, entry_line: Size? = none }
 pub fn nest(layout: Profile, lines: [Line], max_rivals: u16) -> Dictionary {
   // Every line is in exactly one field or in the leftovers, as it was typed.
   claim result.held_lines() == lines
+
+  // So is each line of a rival, and an entry is repaired only if it doesn't fit its profile.
   claim result.entries.all(entry => entry.passes_audit(layout))
 
   var records = List<List<Block>>(), unattached = List<Block>()
@@ -75,7 +77,10 @@ pub fn Entry.readings(self) -> List<Reading> { [@best] + @rivals }
 
 fn Entry.passes_audit(self, layout: Profile) -> Bool {
   markers = markers_of(@fields)
-  @readings().all(found => audit.holds_every_field(layout, markers, found))
+  is_fitting = audit.fits(layout, markers)
+  @readings().all(found => {
+    audit.holds_every_field(layout, markers, found) and found.repairs.is_empty() == is_fitting
+  })
 }
 
 pub fn Entry.line_number(self) -> Size { @fields[0].line_number() }

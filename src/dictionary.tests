@@ -39,4 +39,14 @@ test "a rival is audited like the chosen reading" {
   expect not entry.passes_audit(nested.layout)
 }
 
+test "the audit catches a needless repair, and one that's left out" {
+  nested = nest_sample([`\lx a`, `\ge b`, `\lx c`, `\ge d`, `\pl e`])
+  [fitting, repaired] = nested.entries else panic("there are two entries")
+  needless = Reading { ..fitting.best, repairs: [reading.Repair { at: 1, change: :moved(4) }] }
+  expect not Entry { ..fitting, best: needless }.passes_audit(nested.layout)
+  expect not Entry { ..repaired, best: Reading { ..repaired.best, repairs: [] } }.passes_audit(
+    nested.layout
+  )
+}
+
 expect nest_sample([]).entries.is_empty()
