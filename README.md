@@ -95,7 +95,9 @@ Entries and headwords are identified by their line numbers.
   mistakes, if the model can afford them. Most of the profiles are random.
 - Every reference in a file is written with the right status and targets. They're compared with a
   model, on invented dictionaries with homographs, subentries, lists and varied spellings.
-- An entry that fits its profile is never repaired, on random profiles and entries.
+- An entry that fits is accepted, and written in its order with its exact text and no repairs. That's
+  tried from the typed file to the output, on random profiles, with wrapped and blank lines, any line
+  ending and accents in several encodings.
 
 ## Speed
 With a profile of about 50 lines and one line in twenty misplaced or lost, 2,000 entries take two

@@ -15,6 +15,8 @@ fn slots_text(edit rng: random.Rng, marker_count: Int, depth: Int) -> Text {
       text.add(slots_text(edit rng, marker_count, depth + 1))
     } else {
       text.add(` \` + "{rng.below(marker_count)}")
+      if rng.below(6) == 0 { text.add(` \` + "{rng.below(marker_count)}") }
+      if rng.below(3) == 0 { text.add(" vernacular") }
     }
   }
 
@@ -39,7 +41,8 @@ fn fitting_group(edit rng: random.Rng, layout: Profile, group: SlotId) -> List<T
     least = if slot.count is :one | :one_or_more { 1 } else { 0 }
     most = if slot.count is :any_number | :one_or_more { 3 } else { 1 }
     for _ in 0..least + rng.below(most - least + 1) {
-      var inner = slot.markers
+      var inner = List<Text>()
+      if not slot.is_group() { inner.push(slot.markers[rng.below(slot.markers.size)]) }
       while inner.is_empty() { inner = fitting_group(edit rng, layout, id) }
       markers.append(inner)
     }

@@ -2,8 +2,10 @@
 import json
 import random
 import server/scenarios { CommandResult, check_all_or_nothing, read_file, run_command, write_file }
+import ./generated
 import ./linked_model
 import ./samples
+import ./typist
 
 // Runs a test's commands on a machine that has these lines in "words", and the sample profile.
 fn with_words(lines: [Str], scene: fn()) {
@@ -219,6 +221,52 @@ test "a rival has each of its entry's lines once, or sets it aside" with scenari
   lines = [`\lx a`, `\pl b`, " wrapped", `\zz`, `\pl c`, `\ge d`, `\xv e`, `\nc f`, `\cl g`]
   with_words(lines, () => {
     expect expect_rivals_hold_the_same_lines(run_json("words -p profile --rivals 9")) == 3
+  })
+}
+
+// In the order that they're written.
+fn fields_below(node: json.Node) -> List<typist.Field> {
+  texts = node.get("source") else return parts(node).flat_map(part => fields_below(part))
+  source: List<Text> = texts.items().map(text => "{text.text()}")
+  [typist.Field { line: node.at("line").int(), value: node.at("value").text(), source }]
+}
+
+test "entries that fit are written as they were typed, with no repairs" (seed: u32) with scenarios {
+  set_time_limit(120s)
+  var rng = random.new(seed), typed = typist.Manuscript()
+  profile_text = generated.profile_text(edit rng, marker_count: 5)
+  layout = profile.parse(profile_text)
+  for _ in 0..3 {
+    typed.add_field(edit rng, `\lx`)
+    for marker in generated.fitting_markers(edit rng, layout) { typed.add_field(edit rng, marker) }
+  }
+
+  with_words([], () => {
+    write_file("words", typed.text(edit rng))
+    write_file("profile", profile_text)
+    write_file("table", "ng -> ŋ\na -> ə\ntone 1 -> ◌́")
+    doc = run_json("words -p profile -s table")
+    entries = doc.at("entries").items().list()
+    expect entries.size == 3
+
+    // The output follows the profile's order, so it only matches if no field was moved.
+    expect entries.flat_map(entry => fields_below(entry.at("fields"))) == typed.fields
+    for entry in entries {
+      expect entry.at("repairs").json() == "[]"
+      rivals = entry.get("rivals") else continue
+      for rival in rivals.items() {
+        expect rival.at("repairs").json() == "[]"
+        expect fields_below(rival.at("fields")) == fields_below(entry.at("fields"))
+      }
+    }
+
+    leftovers = doc.at("leftovers").items().list()
+    expect leftovers.map(left => left.at("line").int()) == typed.blank_lines
+    expect leftovers.all(left => left.at("reason").text() == "blank")
+
+    review = run_command("words -p profile -s table --review")
+    expect review.stderr.starts_with("3 entries, 0 repaired,")
+    expect not review.stdout.contains("Repaired entries") and not review.stdout.contains("! line")
   })
 }
 
