@@ -76,8 +76,8 @@ Entries and headwords are identified by their line numbers.
 - Of the fields and words that are given a shared spelling, no two that differ only in tone get the
   same one, and one is only refused if it would. Dividing a sentence into words is only tested.
 - Grouping lines under their markers loses, repeats and changes none of them.
-- The output is the only file written, and only after a check that it isn't an input. That check
-  itself is only tested.
+- The output is the only file written, and only after the system has said that it isn't the same file
+  as the dictionary, the profile or the spelling table.
 
 **Checked on every run**
 - Every line is in exactly one field of a chosen reading or in the leftovers, unchanged. Splitting

@@ -15,6 +15,10 @@ import ./settings_file { Mistake }
 import ./source
 import ./spelling_table { Table }
 
+// The output is the only file that's written, and only `run` writes it.
+claim never uses files except [files.read, io.save_or_print]
+claim never uses io.save_or_print except [run]
+
 // Recovers nested entries from a dictionary that was typed as flat, marked lines.
 data Options {
   dictionary: cli.File,  // the word list, in UTF-8
@@ -70,7 +74,13 @@ fn overwrites_an_input(options: Options) -> Bool {
 fn run(options: Options) {
   // Nothing is written until the output is known not to be one of the inputs.
   claim before io.save_or_print(_, _) { overwrites_an_input(options) returned false }
-  claim never uses files except [files.read, io.save_or_print]
+  claim before io.save_or_print(written, _) {
+    if written is some(path) {
+      io.is_same_file(path, options.dictionary.path()) returned false
+        and io.is_same_file(path, options.profile.path()) returned false
+        and if options.spelling is some(file) { io.is_same_file(path, file.path()) returned false }
+    }
+  }
 
   is_unsafe = overwrites_an_input(options) catch e { fail Failure.bad_input("{e}") }
   if is_unsafe { fail Failure.bad_input("--out names one of the input files") }
