@@ -1,3 +1,4 @@
+import random
 import ./profile
 import ./samples
 
@@ -62,4 +63,54 @@ test "words that keep their difference, or differ in more than tone, are accepte
   expect refusal([`\lx baá`, `\pl bá`, `\lx baá`, "\\pl baa\u{301}"]) is none
   expect refusal([`\lx ba1`, `\pl bá`], "tone 1 -> ◌́") is none
   expect refusal([`\lx baá`, `\ge báa`, `\cf báa`]) is none
+}
+
+// Letters, each with no tone or with one of two.
+data Syllables { letters: List<Text>, tones: List<Size> }
+
+fn Syllables.typed(self, signs: [Str]) -> Text {
+  List.filled_by(@letters.size, at => @letters[at] + signs[@tones[at]]).join("")
+}
+
+const accents: List<Str> = ["", "\u{301}", "\u{300}"]
+const digits: List<Str> = ["", "1", "2"]
+
+fn random_syllables(edit rng: random.Rng, size: Size) -> Syllables {
+  Syllables {
+    letters: List.filled_by(size, _ => if rng.below(4) == 0 { "n" } else { "a" }),
+    tones: List.filled_by(size, _ => Size(rng.below(2) * (1 + rng.below(2)))),
+  }
+}
+
+// Its rules keep their tone marks, as they have to, but may shorten a word or shift the marks.
+fn random_table(edit rng: random.Rng) -> Text {
+  var rules = Map<Text, Text>()
+  for _ in 0..=rng.below(4) {
+    from = random_syllables(edit rng, 1 + rng.below(2))
+    marks = from.tones.map(tone_number => accents[tone_number]).join("")
+    rules[from.typed(accents)] = ["a{marks}", "aa{marks}", "a{marks}a", "◌{marks}"][rng.below(4)]
+  }
+
+  "tone 1 -> ◌́\ntone 2 -> ◌̀\n" + rules.map((from, to) => "{from} -> {to}\n").join("")
+}
+
+test "whatever the table, two words that differ only in tone stay apart or are refused" (
+  seed: u32,
+) {
+  var rng = random.new(seed)
+  table_text = random_table(edit rng)
+  spelling = spelling_table.parse(table_text)
+  first = random_syllables(edit rng, 3)
+  for moved in 0..3 {
+    var second = copy first
+    second.tones.swap(moved, (moved + 1) % 3)
+    if rng.below(4) == 0 { second.tones[moved] = rng.below(3) }
+    a = first.typed(accents)
+    b = second.typed(if rng.below(2) == 0 { accents } else { digits })
+    expect spelling.word(a).is_same(spelling.word(b)) == (first == second)
+
+    would_merge = first != second and spelling.word(a).standard == spelling.word(b).standard
+    lines = [`\lx ` + a, `\pl ko ` + b + "."]
+    expect (refusal(lines.map(line => line[..]), table_text) is not none) == would_merge
+  }
 }
