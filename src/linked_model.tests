@@ -1,6 +1,22 @@
 // Invents a dictionary whose words are known by their parts, so that what each reference means can
-// be worked out without reading any text. Its profile is `samples.linked_profile_text`.
+// be worked out without reading any text.
 import random
+
+pub const profile_text = """
+  headword \\lx
+  homonym? \\hm homonym
+  see*     \\cf reference
+  sense*
+    meaning \\ge
+    see*    \\cf reference
+  subentry*
+    headword \\se headword
+    homonym? \\hm homonym
+    see*     \\cf reference
+    sense*
+      meaning \\ge
+      see*    \\cf reference
+  """
 
 pub const table_text = "ng -> ŋ\ntone ' -> ◌́\ntone ` -> ◌̀"
 
@@ -56,28 +72,24 @@ fn Word.typed(self, edit rng: random.Rng) -> Text {
 pub fn Invented.new(edit rng: random.Rng) -> Invented {
   var invented = Invented {}
   for _ in 0..=rng.below(6) {
-    owner = invented.add_headword(edit rng, `\lx`)
-    for _ in 0..rng.below(3) {
-      invented.lines.push(`\ge meaning`)
-      invented.add_references(edit rng, owner)
-    }
-
-    for _ in 0..rng.below(2) {
-      subentry = invented.add_headword(edit rng, `\se`)
-      invented.add_references(edit rng, subentry)
-    }
+    invented.add_entry(edit rng, `\lx`)
+    for _ in 0..rng.below(2) { invented.add_entry(edit rng, `\se`) }
   }
 
   invented
 }
 
-fn Invented.add_headword(edit self, edit rng: random.Rng, marker: Str) -> Size {
+fn Invented.add_entry(edit self, edit rng: random.Rng, marker: Str) {
   word = random_word(edit rng)
   @lines.push("{marker} {word.typed(edit rng)}")
   line = @lines.size
   @defined.push(Defined { line, word })
   if word.number is some(number) { @lines.push(`\hm ` + "{number}") }
-  line
+  if rng.below(2) == 0 { @add_references(edit rng, line) }
+  for _ in 0..rng.below(3) {
+    @lines.push(`\ge meaning`)
+    @add_references(edit rng, line)
+  }
 }
 
 fn Invented.add_references(edit self, edit rng: random.Rng, owner: Size) {

@@ -109,7 +109,7 @@ fn outcome_of(link: json.Node) -> linked_model.Outcome {
 fn expect_modeled_references(edit rng: random.Rng) -> List<linked_model.Outcome> {
   invented = linked_model.Invented(edit rng)
   write_file("words", invented.lines.join("\n"))
-  write_file("profile", samples.linked_profile_text)
+  write_file("profile", linked_model.profile_text)
   write_file("table", linked_model.table_text)
   doc = run_json("words -p profile -s table")
   outcomes = doc.at("references").items().map(link => outcome_of(link))

@@ -34,6 +34,12 @@ test "a whole group can be out of order" {
   expect sketches("ge ge pl nc", profile_text) == ["lx ge ge plural(pl nc) | moved plural at 3"]
 }
 
+test "a group that's moved late in an entry is reported at its first line" {
+  profile_text = "w \\lx\nplural?\n  form \\pl\n  class \\nc\nmeaning+ \\ge"
+  expect sketches("ge ".repeat(12) + "pl nc", profile_text)
+    == ["lx " + "ge ".repeat(12) + "plural(pl nc) | moved plural at 13"]
+}
+
 test "of two fields for one slot, the one that's in order keeps it" {
   expect sketches("pl nc ge pl") == ["lx pl nc sense(ge) | set aside 4"]
   expect sketches("nc pl nc ge") == ["lx pl nc sense(ge) | set aside 1"]
