@@ -40,7 +40,8 @@ A name alone means exactly one, `?` at most one, `*` any number and `+` at least
 
 ## The spelling table
 It's optional, and says how the compiler's spelling maps to the shared one. Write an accent on `◌`,
-or any one character as `U+0301`. A table whose rule would change a tone is refused.
+or any one character as `U+0301`. A table is refused if a rule would change a tone, or if it would
+give one spelling to two of the dictionary's words that differ only in tone.
 
     ng -> ŋ
     E -> ə
@@ -65,39 +66,46 @@ Entries and headwords are identified by their line numbers.
 ## How sure it is
 **Proved**
 - A reference never leads to a headword whose tone marks differ from its word's, in kind, in order
-  or only in position, nor to the headword that makes it, nor to one with another homonym number.
-  Knowing which characters are tones is only tested.
-- A reference finds every other headword that has its spelling and tones, and its homonym number if
-  it gives one. If there's one, it's resolved. If there are several, they're all candidates, unless
-  just one clearly refers back, and then it's resolved to that one. Collecting the headwords and
-  references from the entries, and dividing a field into words and numbers, are only tested.
-- A table's letter rules never add, drop, change or reorder a word's tone marks. Its tone rules and
-  Unicode normalization are only tested.
+  or, if the same letters were typed, in position. Nor does it lead to the headword that makes it,
+  or to one without the homonym number that it gives.
+- A reference finds every other headword that has its spelling, its tones and any number that it
+  gives. If there's one, it's resolved. If there are several, they're all candidates, unless just one
+  clearly refers back, and then it's resolved to that one. Collecting the headwords and references
+  from the entries, dividing a field into words and numbers, and writing the result are only tested.
 - Of the fields and words that are given a shared spelling, no two that differ only in tone get the
-  same one, and one is only refused if it would. Dividing a sentence into words is only tested.
+  same one, and none is refused unless it would. Dividing a sentence into words is only tested.
+- A table's letter rules never add, drop, change or reorder a word's tone marks.
 - Grouping lines under their markers loses, repeats and changes none of them.
 - The output is the only file written, and only after the system has said that it isn't the same file
   as the dictionary, the profile or the spelling table.
 
+The proofs about tones take three things as given, which are only tested: which characters are tone
+marks, what a table's tone rules do, and Unicode normalization.
+
 **Checked on every run**
+
+If one of these fails, the run stops before it writes anything. The checks themselves are only tested.
 - Every line is in exactly one field of a chosen reading or in the leftovers, unchanged. Splitting
   the file into lines, and writing them all in the JSON, are only tested.
 - Each rival that's shown has every field of its entry once, in its tree or set aside. In every
   reading, a field is only in a slot that has its marker and room for it.
 - An entry is repaired if, and only if, it doesn't fit its profile, as judged by a small matcher that
-  shares no code with the search. The matcher itself is only tested.
+  shares no code with the search.
 - A reading lists as many repairs as the search counted.
 
 **Only tested**
 - The chosen reading and its rivals are exactly the least strained ones, and each repair has the
-  right kind, slot and line. They're compared with a model that tries every tree: on any mix of up
-  to seven fields, unknown markers included, and on entries of 9 to 16 fields with up to four
-  mistakes, if the model can afford them. Most of the profiles are random.
+  right kind, slot and line. They're compared with a model that tries every tree, with unknown
+  markers among the fields. That covers every entry of up to four fields on one profile, random ones
+  of up to seven on random profiles, and entries of 9 to 16 fields with up to four mistakes, unless
+  they have too many trees for the model. Which of several equal readings is chosen is only tested
+  on examples.
 - Every reference in a file is written with the right status and targets. They're compared with a
   model, on invented dictionaries with homographs, subentries, lists and varied spellings.
 - An entry that fits is accepted, and written in its order with its exact text and no repairs. That's
   tried from the typed file to the output, on random profiles, with wrapped and blank lines, any line
   ending and accents in several encodings.
+- Reading a profile or a spelling table, and the review's wording, are tested on examples.
 
 ## Speed
 With a profile of about 50 lines and one line in twenty misplaced or lost, 2,000 entries take two
