@@ -38,6 +38,10 @@ test "a word with another tone, or none, is only a hint" {
   expect links_after([`\lx bà`], each("bá", "ba", "ꜜbà")) == ["none, but near [1]"]
 }
 
+test "so is one whose tone the table hides, even if it's spelled another way" {
+  expect links_after([`\lx ŋbáa`], "ngbaá", "ng -> ŋ\naá -> á\náa -> á") == ["none, but near [1]"]
+}
+
 test "a digit that may be a tone isn't taken for a homonym number" {
   expect links_after([`\lx ba`, `\hm 2`], "ba2", "tone 2 -> ◌̀") == ["none, but near [1]"]
   expect links_after([`\lx ba`, `\hm 2`], "ba 2", "tone 2 -> ◌̀") == ["1 by homonym_number"]

@@ -29,6 +29,11 @@ test "a table that would give two tones one spelling is refused" {
     == "2: baáa differs only in tone from báaa on line 1, but the spelling table makes both báa"
 }
 
+test "so is one that does it to two spellings of the same letters" {
+  expect refusal([`\lx ngbaá`, `\lx ŋbáa`], shortening + "\nng -> ŋ")
+    == "2: ŋbáa differs only in tone from ngbaá on line 1, but the spelling table makes both ŋbá"
+}
+
 test "any two fields that are respelled are compared" {
   first = each(`\lx`, `\se`, `\pl`) + " baá"
   second = each(`\lx`, `\se`, `\pl`) + " báa"
