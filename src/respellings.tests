@@ -1,5 +1,7 @@
 import random
+import ./headwords
 import ./profile
+import ./references
 import ./samples
 
 // Either tone on a long vowel ends up on a short one.
@@ -118,4 +120,54 @@ test "whatever the table, two words that differ only in tone stay apart or are r
     lines = [`\lx ` + a, `\pl ko ` + b + "."]
     expect (refusal(lines.map(line => line[..]), table_text) is not none) == would_merge
   }
+}
+
+// Ways to type one thing, by the rules in `habits`. None of them has a tone.
+const synonyms: List<List<Str>> = [["ŋ", "mg"], ["k", "c", "k-", "-k"], ["ks", "x"], ["t", "th"]]
+const habits = "mg -> ŋ\nc -> k\n- ->\nx -> ks\nth -> t\n"
+
+// Two words whose consonants are the same, though they may be typed differently.
+fn with_consonants(edit rng: random.Rng, a: Str, b: Str) -> (Text, Text) {
+  before = synonyms[rng.below(synonyms.size)]
+  after = synonyms[rng.below(synonyms.size)]
+  words = [a, b].map(middle => {
+    before[rng.below(before.size)] + middle + after[rng.below(after.size)]
+  })
+
+  (words[0], words[1])
+}
+
+fn is_found(reference: Str, headword: Str, table_text: Str) -> Bool {
+  lines = [`\lx ` + headword, `\lx o`, `\ge g`, `\cf ` + reference]
+  nested = samples.nest_linked(lines.map(line => line[..]))
+  index = headwords.Index(nested, spelling_table.parse(table_text))
+  references.resolve(nested, index)[0].status() is :resolved
+}
+
+test "how the other letters were typed has no bearing on whether tones are kept apart" (seed: u32) {
+  var rng = random.new(seed)
+  table_text = habits + random_table(edit rng)
+  spelling = spelling_table.parse(table_text)
+  first = random_syllables(edit rng, 3)
+  for moved in 0..3 {
+    var second = copy first
+    second.tones.swap(moved, (moved + 1) % 3)
+    (a, b) = with_consonants(edit rng, first.typed(accents), second.typed(digits))
+    expect is_found(a, b, table_text) == (first == second)
+
+    would_merge = first != second and spelling.word(a).standard == spelling.word(b).standard
+    lines = [`\lx ` + a, `\lx ` + b]
+    expect (refusal(lines.map(line => line[..]), table_text) is not none) == would_merge
+  }
+}
+
+test "nor has how the vowel that bears the tone was typed" {
+  table_text = "E -> ə\nÉE -> ə́\nEÉ -> ə́\nə́ə -> ə́\nəə́ -> ə́"
+  words = ["bÉE", "bə́ə", "bEÉ", "bəə́"]
+  a = each(0..4)
+  b = each(0..4)
+  is_same_tone = a / 2 == b / 2
+  lines = [`\lx ` + words[a], `\lx ` + words[b]]
+  expect is_found(words[a], words[b], table_text) == is_same_tone
+  expect (refusal(lines.map(line => line[..]), table_text) is none) == is_same_tone
 }
