@@ -7,9 +7,9 @@
 - **May a reference be resolved on indirect evidence?** If just one of several homographs refers
   back, it's taken as the target, with the basis `back_reference` so that an import can leave it out.
 - **Do two words differ "only in tone" if their letters were typed differently too?** They're taken
-  not to, since a table is meant to merge spellings. So with `ng -> ŋ`, `aá -> á` and `áa -> á`, the
-  pair `ŋbaá` and `ŋbáa` is refused, but `ngbaá` and `ŋbáa` become one word. That takes a rule that
-  hides where a mark was: words with different marks always stay apart.
+  to if the table merges some stretch of each that does. So with `ng -> ŋ`, `aá -> á` and `áa -> á`,
+  `ngbaá` and `ŋbáa` are refused. But `baá` and `bá` become one word, as the first rule for `á` asks.
+  So do those two long words if whole rules say so, as `ngbaá -> ŋbá` and `ŋbáa -> ŋbá` would.
 - **Does an entry fit if it has nothing for a required group whose members are all optional?** It's
   taken not to, so the group is reported as missing. Marking the group `?` or `*` allows it.
 - **Which format does the shared database take?** The spec doesn't say, so it's JSON.

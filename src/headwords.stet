@@ -68,15 +68,15 @@ pub fn Index.alike(self, word: Word) -> [Headword] {
 // The headwords that are this very word.
 pub fn Index.homographs(self, word: Word) -> List<Headword> {
   // Looking a word up finds all that reading through the whole dictionary would.
-  claim result == @all.filter(headword => headword.word.is_same(word))
+  claim result == @all.filter(headword => @spelling.are_same(headword.word, word))
 
   proof filter_twice(
     @all,
     h => h.word.toneless() == word.toneless(),
-    h => h.word.is_same(word),
-    h => h.word.is_same(word),
+    h => @spelling.are_same(h.word, word),
+    h => @spelling.are_same(h.word, word),
   )
-  @alike(word).filter(headword => headword.word.is_same(word))
+  @alike(word).filter(headword => @spelling.are_same(headword.word, word))
 }
 
 pub proof fn filter_twice(

@@ -32,14 +32,14 @@ pub type Link {
   claim every target in @targets { @homonym is none or target.homonym == @homonym }
 
 // Whether a reference could mean a headword, going by its own text.
-spec fn could_mean(link: Link, headword: Headword) -> Bool {
-  headword.word.is_same(link.word)
+spec fn could_mean(index: Index, link: Link, headword: Headword) -> Bool {
+  index.spelling.are_same(headword.word, link.word)
     and headword.line != link.mention.owner
     and (link.homonym is none or headword.homonym == link.homonym)
 }
 
 spec fn candidates(index: Index, link: Link) -> [Headword] {
-  index.all.filter(headword => could_mean(link, headword))
+  index.all.filter(headword => could_mean(index, link, headword))
 }
 
 // Whether the headword on one line has a reference that can only mean the one on another.
@@ -99,7 +99,7 @@ fn link_all(index: Index, mentions: [Mention]) -> List<Link> {
   // Text that's a headword as it stands is never taken for another word and a number.
   claim every link in result {
     typed = index.spelling.word(link.mention.typed)
-    if index.all.any(headword => headword.word.is_same(typed)) {
+    if index.all.any(headword => index.spelling.are_same(headword.word, typed)) {
       link.word == typed and link.homonym is none
     }
   }
@@ -194,9 +194,9 @@ fn link_for(index: Index, mention: Mention) -> Link {
   link = Link { mention, word, homonym, basis, targets }
   proof headwords.filter_twice(
     index.all,
-    h => h.word.is_same(link.word),
+    h => index.spelling.are_same(h.word, link.word),
     h => h.line != mention.owner and (link.homonym is none or h.homonym == link.homonym),
-    h => could_mean(link, h),
+    h => could_mean(index, link, h),
   )
   link
 }

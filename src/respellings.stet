@@ -5,41 +5,28 @@ import ./dictionary { Dictionary, Entry }
 import ./settings_file { Mistake }
 import ./source { Block }
 import ./spelling_table { Table, Word }
-import ./tone
 
 data Occurrence { line: Size, typed: Text }
-
-// A word's shared spelling, and the letters that were typed for it. Only tones can tell apart two
-// words that have the same key.
-data Key { standard: Text, letters: List<Char> }
 
 pub type Respellings {
   spelling: Table,
   words: Map<Text, Word> = Map(),  // by what was typed
-  first_by_key: Map<Key, Occurrence> = Map(),
+  by_standard: Map<Text, List<Occurrence>> = Map(),
 }
-  // Words that differ only in tone never have the same spelling.
+  // No difference in tone between two words is lost.
   claim every _, a in @words {
-    every _, b in @words { not are_merged(a, b) }
+    every _, b in @words { not @spelling.merges(a, b) }
   }
   claim every typed, word in @words { word == @spelling.word(typed) }
 
-  // So a new word only has to be compared with the first that had its key.
-  claim every key, first in @first_by_key {
-    @words.get(first.typed) is some(word) and key_of(word) == key
+  // So a new word only has to be compared with those that have its shared spelling.
+  claim every _, occurrences in @by_standard {
+    every occurrence in occurrences { @words.has(occurrence.typed) }
   }
-  claim every _, word in @words {
-    @first_by_key.get(key_of(word)) is some(first)
-      and @words.get(first.typed)?.marked == word.marked
+  claim every typed, word in @words {
+    @by_standard.get(word.standard) is some(occurrences)
+      and occurrences.any(occurrence => occurrence.typed == typed)
   }
-
-fn key_of(word: Word) -> Key {
-  Key { standard: word.standard, letters: tone.without_marks(word.marked) }
-}
-
-spec fn are_merged(a: Word, b: Word) -> Bool {
-  a.standard == b.standard and tone.is_only_difference(a.marked, b.marked)
-}
 
 // Fails if the table would give one spelling to two fields, or to two words in them, that differ
 // only in tone, as a rule that shortens a long vowel can.
@@ -83,24 +70,22 @@ fn word_breaks(spelling: Table) -> List<Char> {
 fn Respellings.add(edit self, occurrence: Occurrence) {
   // A word is refused exactly when it would be merged with an earlier one.
   claim fails
-    == any _, earlier in old @words { are_merged(earlier, @spelling.word(occurrence.typed)) }
+    == any _, earlier in old @words { @spelling.merges(earlier, @spelling.word(occurrence.typed)) }
   claim if succeeds { @words.has(occurrence.typed) }
   claim every typed, _ in old @words { @words.has(typed) }
 
   if @words.has(occurrence.typed) { return }
 
   word = @spelling.word(occurrence.typed)
-  key = key_of(word)
-  if @first_by_key.get(key) is some(first) {
-    if @words[first.typed].marked != word.marked {
-      message = "{occurrence.typed} differs only in tone from {first.typed} on line {first.line}, "
+  for other in @by_standard.get(word.standard) else [] {
+    if @spelling.merges(@words[other.typed], word) {
+      message = "{occurrence.typed} differs only in tone from {other.typed} on line {other.line}, "
         + "but the spelling table makes both {word.standard}"
       fail Mistake { line: occurrence.line, message }
     }
-  } else {
-    @first_by_key[key] = occurrence
   }
 
+  @by_standard.get_or_insert(word.standard, []).push(occurrence)
   @words[occurrence.typed] = word
 }
 

@@ -46,7 +46,9 @@ test "so are the words of a sentence, without their punctuation" {
   sentence = `\pl ` + each("ko báa", "báa, ko", "«báa»", "ko/báa?", "ko\n  báa.")
   expect refusal([`\lx baá`, sentence[..]]) == merger(1, 2)
   expect refusal([`\lx baá báa`]) == merger(1, 1)
-  expect refusal([`\lx baá`, `\pl báa.`], shortening + "\n. ->") == merger(1, 2)
+  expect refusal([`\lx baá`, `\pl ko báa.`], shortening + "\n. ->") == merger(1, 2)
+  expect refusal([`\lx baá`, `\pl báa.`], shortening + "\n. ->")
+    == "2: báa. differs only in tone from baá on line 1, but the spelling table makes both bá"
 }
 
 test "a sign that's part of a word doesn't end it" {
@@ -68,6 +70,8 @@ test "a field that only a rival respells is compared" {
 test "words that keep their difference, or differ in more than tone, are accepted" {
   expect refusal([`\lx baá`, `\pl báa`], "b -> p") is none
   expect refusal([`\lx baá`, `\pl bá`, `\lx baá`, "\\pl baa\u{301}"]) is none
+  expect refusal([`\lx kaáa`, `\pl caáa`], "a ->\nc -> k") is none
+  expect refusal([`\lx ngbaá`, `\pl ŋbá`], shortening + "\nng -> ŋ") is none
   expect refusal([`\lx ba1`, `\pl bá`], "tone 1 -> ◌́") is none
   expect refusal([`\lx baá`, `\ge báa`, `\cf báa`]) is none
 }
@@ -114,7 +118,7 @@ test "whatever the table, two words that differ only in tone stay apart or are r
     if rng.below(4) == 0 { second.tones[moved] = rng.below(3) }
     a = first.typed(accents)
     b = second.typed(if rng.below(2) == 0 { accents } else { digits })
-    expect spelling.word(a).is_same(spelling.word(b)) == (first == second)
+    expect spelling.are_same(spelling.word(a), spelling.word(b)) == (first == second)
 
     would_merge = first != second and spelling.word(a).standard == spelling.word(b).standard
     lines = [`\lx ` + a, `\pl ko ` + b + "."]

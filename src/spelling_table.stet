@@ -34,26 +34,34 @@ fn Table.respelled(self, marked: [Char]) -> List<Char> {
   rewrite(@letter_rules, marked)
 }
 
-// Applies the longest rule that matches at each point, and never rewrites what a rule produced.
 fn rewrite(rules: [Rule], word: [Char]) -> List<Char> {
   spec keeps_tones = every rule in rules { tone.melody(rule.from) == tone.melody(rule.to) }
   claim if keeps_tones { tone.melody(result) == tone.melody(word) }
 
-  var rewritten = List<Char>(), at = 0
+  pieces(rules, word).flat_map(piece => piece.to)
+}
+
+// Divides a word among the longest rules that match at each point, so that what one produces is
+// never rewritten. A character that has no rule is a piece that stays as it is.
+fn pieces(rules: [Rule], word: [Char]) -> List<Rule> {
+  spec keeps_tones = every rule in rules { tone.melody(rule.from) == tone.melody(rule.to) }
+  claim if keeps_tones { tones_written(result) == tone.melody(word) }
+
+  var found = List<Rule>(), at = 0
   while at < word.size {
     // The tones written so far are those of the part that has been read.
-    invariant if keeps_tones { tone.melody(rewritten) == tone.melody(word[..at]) }
+    invariant if keeps_tones { tones_written(found) == tone.melody(word[..at]) }
 
-    if longest_match(rules, word[at..]) is some(rule) {
-      rewritten.extend(rule.to)
-      at += rule.from.size
-    } else {
-      rewritten.push(word[at])
-      at += 1
-    }
+    piece = longest_match(rules, word[at..]) else Rule { from: [word[at]], to: [word[at]] }
+    at += piece.from.size
+    found.push(piece)
   }
 
-  rewritten
+  found
+}
+
+spec fn tones_written(applied: [Rule]) -> [Char] {
+  applied.flat_map(rule => rule.to).filter(c => tone.is_mark(c))
 }
 
 fn longest_match(rules: [Rule], rest: [Char]) -> Rule? {
@@ -150,21 +158,82 @@ fn parse_letters(statement: Statement, word: Str) -> List<Char> {
 fn char_numbered(hex: Str) -> Char? { Char.of(try u32.of(try hex.parse_digits(16))) }
 
 // Whether two words are one and the same in the shared spelling.
-pub fn Word.is_same(self, other: Word) -> Bool {
+pub fn Table.are_same(self, a: Word, b: Word) -> Bool {
   // Words that differ in tone are never the same, whatever the table does to their letters.
-  claim if tone.melody(@marked) != tone.melody(other.marked) { not result }
-  claim if tone.is_only_difference(@marked, other.marked) { not result }
-  claim if self == other { result }
+  claim if tone.melody(a.marked) != tone.melody(b.marked) { not result }
+  claim if tone.is_only_difference(a.marked, b.marked) or @merges(a, b) { not result }
+  claim if a == b { result }
 
   // Otherwise, the shared spelling decides.
-  claim if tone.melody(@marked) == tone.melody(other.marked)
-      and not tone.is_only_difference(@marked, other.marked) {
-    result == (@standard == other.standard)
+  claim if tone.melody(a.marked) == tone.melody(b.marked)
+      and not tone.is_only_difference(a.marked, b.marked)
+      and not @merges(a, b) {
+    result == (a.standard == b.standard)
   }
 
-  @standard == other.standard
-    and tone.melody(@marked) == tone.melody(other.marked)
-    and not tone.is_only_difference(@marked, other.marked)
+  a.standard == b.standard and tone.melody(a.marked) == tone.melody(b.marked) and not @merges(a, b)
+}
+
+// Whether the table gives one spelling to two words by losing a difference in tone.
+pub fn Table.merges(self, a: Word, b: Word) -> Bool {
+  claim if a.standard == b.standard and tone.is_only_difference(a.marked, b.marked) { result }
+  claim if result { a.standard == b.standard and a.marked != b.marked }
+
+  if a.standard != b.standard or a.marked == b.marked { return false }
+  tone.is_only_difference(a.marked, b.marked)
+    or @hides_tone(min(a.marked, b.marked), max(a.marked, b.marked))
+}
+
+// A point between two pieces of a word: how much of it has been read, and how much written.
+data Cut { read: Size, written: Size }
+
+// For two words that get one spelling, whether any part of it comes from a stretch of each that
+// differ only in tone. So baá and báa are told apart even in ngbaá and ŋbáa.
+fn Table.hides_tone(self, a: [Char], b: [Char]) -> Bool {
+  a_letters = @letter_by_letter(a)
+  b_letters = @letter_by_letter(b)
+  a_cuts = @cuts(a).filter(cut => not is_inside_long_sound(a_letters, cut.read))
+  b_cuts = @cuts(b)
+    .filter(cut => not is_inside_long_sound(b_letters, cut.read))
+    .group_by(cut => cut.written)
+
+  // The stretches have to be as long as each other, so one word has the same lead at both ends.
+  var latest_by_lead = Map<Int, (Cut, Cut)>()
+  for a_end in a_cuts {
+    for b_end in b_cuts.get(a_end.written) else [] {
+      lead = a_end.read - b_end.read
+      if latest_by_lead.get(lead) is some((a_start, b_start)) {
+        a_stretch = a_letters[a_start.read..a_end.read]
+        if tone.is_only_difference(a_stretch, b_letters[b_start.read..b_end.read]) { return true }
+      }
+
+      latest_by_lead[lead] = (a_end, b_end)
+    }
+  }
+
+  false
+}
+
+fn Table.cuts(self, marked: [Char]) -> List<Cut> {
+  var cut = Cut { read: 0, written: 0 }, found: List<Cut> = [cut]
+  for piece in pieces(@letter_rules, marked) {
+    cut = Cut { read: cut.read + piece.from.size, written: cut.written + piece.to.size }
+    found.push(cut)
+  }
+
+  found
+}
+
+// A long sound is compared whole. Otherwise the start of one aáa could be taken for the end of
+// another, if the table drops those letters.
+fn is_inside_long_sound(word: [Char], at: Size) -> Bool {
+  before = word[..at].last_where(c => not tone.is_mark(c))
+  before == word[at..].first_where(c => not tone.is_mark(c))
+}
+
+// Applies only the rules that turn one letter into another, which leave each tone where it is.
+fn Table.letter_by_letter(self, marked: [Char]) -> List<Char> {
+  marked.map(c => if @respelled([c]) is [letter] { letter } else { c })
 }
 
 // The shared spelling without its tone marks, for finding words that might be confused.

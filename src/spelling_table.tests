@@ -13,7 +13,10 @@ const sample = """
 
 fn standard(typed: Str) -> Text { parse(sample).word(typed).standard }
 
-fn are_same(a: Str, b: Str) -> Bool { parse(sample).word(a).is_same(parse(sample).word(b)) }
+fn are_same(a: Str, b: Str) -> Bool {
+  spelling = parse(sample)
+  spelling.are_same(spelling.word(a), spelling.word(b))
+}
 
 test "the longest rule applies, once" {
   expect standard("ngan") == "ŋaɲ"
