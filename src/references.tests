@@ -68,3 +68,9 @@ test "a field may list several words, or none" {
   expect links_after([`\lx bà, bá`, `\lx bà`], "bà, bá") == ["1 by spelling"]
   expect links_after([`\lx`], "").is_empty()
 }
+
+test "a comma or a semicolon that's a tone stays on its word" {
+  expect links_after([`\lx ba`], "ba,", "tone , -> ◌̀") == ["none, but near [1]"]
+  expect links_after([`\lx ba`, `\lx ba;`, `\lx zo`], "zo, ba;", "tone ; -> ◌̀")
+    == ["3 by spelling", "2 by spelling"]
+}

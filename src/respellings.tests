@@ -51,6 +51,15 @@ test "so are the words of a sentence, without their punctuation" {
     == "2: báa. differs only in tone from baá on line 1, but the spelling table makes both bá"
 }
 
+test "a tone sign that's made of punctuation doesn't end a word" {
+  expect refusal([`\lx baá`, `\pl ko ba..a`], shortening + "\ntone .. -> ◌́")
+    == "2: ba..a differs only in tone from baá on line 1, but the spelling table makes both bá"
+}
+
+test "a dash or a single guillemet does" {
+  expect refusal([`\lx baá`, `\pl ` + each("‹báa›", "ko—báa", "báa–ko", "„báa“")]) == merger(1, 2)
+}
+
 test "a sign that's part of a word doesn't end it" {
   expect refusal([`\lx baá`, `\pl báa'o báa-ko báa:`]) is none
   expect refusal([`\lx baá`, `\pl báa?`], shortening + each("\n? -> ʔ", "\ntone ? -> ꜜ")) is none
