@@ -74,3 +74,15 @@ test "a comma or a semicolon that's a tone stays on its word" {
   expect links_after([`\lx ba`, `\lx ba;`, `\lx zo`], "zo, ba;", "tone ; -> ◌̀")
     == ["3 by spelling", "2 by spelling"]
 }
+
+test "whatever sign the table gives a meaning, references lead where they would without it" {
+  sign = each(samples.signs()).repeat(each(1, 2))
+  (rule, meaning) = each(("tone {sign} -> ◌̀", "\u{300}"), ("{sign} -> ŋ", "ŋ"))
+  separator = if sign.has(',') { "; " } else { ", " }
+  headwords = [`\lx ba`, `\lx ba` + meaning, `\lx zo`]
+  for pattern in ["ba@", "zo@", "zo|ba@", "ba@|zo@|ba", "ba@ zo"] {
+    typed = pattern.replace("|", separator)
+    expect links_after(headwords.map(line => line[..]), typed.replace("@", sign), rule)
+      == links_after(headwords.map(line => line[..]), typed.replace("@", meaning))
+  }
+}

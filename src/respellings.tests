@@ -60,6 +60,17 @@ test "a dash or a single guillemet does" {
   expect refusal([`\lx baá`, `\pl ` + each("‹báa›", "ko—báa", "báa–ko", "„báa“")]) == merger(1, 2)
 }
 
+test "whatever sign the table takes for a tone, the words of a sentence are compared" {
+  sign = each(samples.signs()).repeat(each(1, 2))
+  table_text = shortening + "\ntone {sign} -> ◌́"
+  sentence = each("ko WORD", "WORD ko", "ko{sign} WORD ko")
+  other_tone = `\pl ` + sentence.replace("WORD", "ba{sign}a")
+  same_tone = `\pl ` + sentence.replace("WORD", "baa{sign}")
+  expect refusal([`\lx baá`, other_tone[..]], table_text)
+    == "2: ba{sign}a differs only in tone from baá on line 1, but the spelling table makes both bá"
+  expect refusal([`\lx baá`, same_tone[..]], table_text) is none
+}
+
 test "a sign that's part of a word doesn't end it" {
   expect refusal([`\lx baá`, `\pl báa'o báa-ko báa:`]) is none
   expect refusal([`\lx baá`, `\pl báa?`], shortening + each("\n? -> ʔ", "\ntone ? -> ꜜ")) is none

@@ -58,3 +58,8 @@ pub const linked_profile_text = """
 pub fn nest_linked(lines: [Str]) -> dictionary.Dictionary {
   dictionary.nest(profile.parse(linked_profile_text), source.numbered_lines(lines.join("\n")), 3)
 }
+
+// What a compiler might type for a tone or a letter. A table has to write # as U+0023.
+pub fn signs() -> List<Text> {
+  "!\"$%&'()*+,-./:;<=>?@[\\]^_`\{|}~…“”«»‹›–—".char_list().map(c => "{c}")
+}
