@@ -3,7 +3,7 @@ import unicode
 import ./dictionary { Dictionary, Entry }
 import ./headwords { Headword, Index }
 import ./reading { NodeId }
-import ./spelling_table { Word }
+import ./spelling_table { Table, Word }
 import ./tone
 
 // What narrowed a reference down to its targets.
@@ -157,10 +157,27 @@ fn items(index: Index, mention: Mention) -> List<Mention> {
   if mention.typed.is_empty() { return [] }
   if index.defines(split_homonym(index, mention.typed).0) { return [mention] }
 
-  "{mention.typed} ".replace("; ", ", ").split_text(", ").filter_map(part => {
+  list_items(index.spelling, mention.typed).filter_map(part => {
     typed = unicode.trim(part)
     if typed.is_empty() { none } else { Mention { ..mention, typed } }
   })
+}
+
+// Splits at each comma or semicolon that ends a word, unless the table makes it a tone or a letter.
+fn list_items(spelling: Table, list: Str) -> List<Str> {
+  var parts = List<Str>(), start = 0
+  for (at, c) in unicode.char_indices(list) {
+    if c is not ',' | ';' { continue }
+    if list[at + 1..].chars.first() is some(next) and not next.is_space() { continue }
+
+    (_, word) = unicode.split_suffix_where(list[..at + 1], before => not before.is_space())
+    if spelling.ends_in_punctuation(word) {
+      parts.push(list[start..at])
+      start = at + 1
+    }
+  }
+
+  parts + [list[start..]]
 }
 
 // Separates "bá 2" or "bá2" into a word and its homonym number, unless that's itself a headword.

@@ -64,7 +64,8 @@ test "the only homograph that refers back is the one that's meant" {
 test "a field may list several words, or none" {
   expect links_after(homographs, "bà; bá 1, zo,")
     == ["5 by spelling", "1 by homonym_number", "none, but near []"]
-  expect links_after(homographs, "bà, bá 1") == ["5 by spelling", "1 by homonym_number"]
+  expect links_after(homographs, "bà,{each(" ", "\t", "\u{a0}")}bá 1")
+    == ["5 by spelling", "1 by homonym_number"]
   expect links_after([`\lx bà, bá`, `\lx bà`], "bà, bá") == ["1 by spelling"]
   expect links_after([`\lx`], "").is_empty()
 }
@@ -85,4 +86,9 @@ test "whatever sign the table gives a meaning, references lead where they would 
     expect links_after(headwords.map(line => line[..]), typed.replace("@", sign), rule)
       == links_after(headwords.map(line => line[..]), typed.replace("@", meaning))
   }
+}
+
+test "a comma that the table drops, or turns into other punctuation, still ends a word" {
+  expect links_after(homographs, "bà, bá 1", ", -> " + each("", ";", "U+0020"))
+    == ["5 by spelling", "1 by homonym_number"]
 }

@@ -1,6 +1,5 @@
 // The shared spellings that a dictionary's words get. The output takes them only from here, so it
 // can't show one that merges two words.
-import unicode
 import ./dictionary { Dictionary, Entry }
 import ./settings_file { Mistake }
 import ./source { Block }
@@ -31,16 +30,13 @@ pub type Respellings {
 // Fails if the table would give one spelling to two fields, or to two words in them, that differ
 // only in tone, as a rule that shortens a long vowel can.
 pub fn Respellings.new(nested: Dictionary, spelling: Table) -> Respellings {
-  breaks = word_breaks(spelling)
   var respellings = Respellings { spelling }
   for entry in nested.entries {
     for field in respelled_fields(nested, entry) {
       line = field.line_number()
       value = field.value()
       respellings.add(Occurrence { line, typed: value })
-      for typed in unicode.split_where(value, c => c.is_space() or breaks.has(c)) {
-        respellings.add(Occurrence { line, typed })
-      }
+      for typed in spelling.words_in(value) { respellings.add(Occurrence { line, typed }) }
     }
   }
 
@@ -56,15 +52,6 @@ fn respelled_fields(nested: Dictionary, entry: Entry) -> List<Block> {
   positions.sort()
   positions.dedup()
   positions.map(at => entry.fields[at])
-}
-
-// The apostrophe, the colon and the hyphen aren't here, since they're often part of a word.
-const punctuation = `,;.!?…/()[]"“”«»`
-
-// The punctuation that the table doesn't turn into a letter or a tone, as in `? -> ʔ`.
-fn word_breaks(spelling: Table) -> List<Char> {
-  signs = punctuation.char_list()
-  signs.filter(sign => spelling.word("{sign}").standard.char_list().all(c => signs.has(c)))
 }
 
 fn Respellings.add(edit self, occurrence: Occurrence) {

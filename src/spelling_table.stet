@@ -157,6 +157,39 @@ fn parse_letters(statement: Statement, word: Str) -> List<Char> {
 
 fn char_numbered(hex: Str) -> Char? { Char.of(try u32.of(try hex.parse_digits(16))) }
 
+// The words of a sentence, as they were typed.
+pub fn Table.words_in(self, sentence: Str) -> List<Text> {
+  typed = decomposed(sentence)
+  signs = pieces(@tone_rules, typed)  // Each of these becomes one character.
+  var words = List<Text>(), word = List<Char>(), at = 0
+  for piece in pieces(@letter_rules, @with_tone_marks(typed)) {
+    if piece.is_word_break() {
+      words.push(text_of(replace(edit word, [])))
+    } else {
+      for sign in signs[at..at + piece.from.size] { word.extend(sign.from) }
+    }
+
+    at += piece.from.size
+  }
+
+  words.push(text_of(word))
+  words.map(each_word => unicode.nfc(each_word))
+}
+
+pub fn Table.ends_in_punctuation(self, typed: Str) -> Bool {
+  marked = @with_tone_marks(decomposed(typed))
+  pieces(@letter_rules, marked).last() is some(piece) and piece.is_word_break()
+}
+
+// The apostrophe, the colon and the hyphen aren't here, since they're often part of a word.
+const punctuation: List<Char> = `,;.!?…/()[]"“”„«»‹›–—`.char_list()
+
+// A space, or punctuation that the table doesn't turn into a letter, as in `? -> ʔ`.
+fn Rule.is_word_break(self) -> Bool {
+  @from.all(c => c.is_space())
+    or (@from.all(c => punctuation.has(c)) and @to.all(c => punctuation.has(c) or c.is_space()))
+}
+
 // Whether two words are one and the same in the shared spelling.
 pub fn Table.are_same(self, a: Word, b: Word) -> Bool {
   // Words that differ in tone are never the same, whatever the table does to their letters.

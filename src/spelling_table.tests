@@ -80,3 +80,8 @@ test "any word keeps its tones in the shared spelling" (typed: Text) {
   word = parse(sample).word(typed)
   expect tone.melody(decomposed(word.standard)) == tone.melody(word.marked)
 }
+
+test "dividing any sentence into words loses only spaces and punctuation" (typed: Text) {
+  kept = decomposed(typed).filter(c => not c.is_space() and not punctuation.has(c))
+  expect parse(sample).words_in(typed).flat_map(word => decomposed(word)) == kept
+}
