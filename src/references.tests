@@ -7,8 +7,12 @@ fn links_after(lines: [Str], typed: Str, table_text: Str = "") -> List<Text> {
   links_in(lines + [`\lx ko`, `\ge g`, reference[..]], table_text)
 }
 
-fn links_in(lines: [Str], table_text: Str = "") -> List<Text> {
-  nested = samples.nest_linked(lines)
+fn links_in(
+  lines: [Str],
+  table_text: Str = "",
+  profile_text: Str = samples.linked_profile_text,
+) -> List<Text> {
+  nested = samples.nest_linked(lines, profile_text)
   index = Index(nested, spelling_table.parse(table_text))
   resolve(nested, index).map(link => match link.status() {
     :resolved => "{link.targets[0].line} by {link.basis.name}"
@@ -91,4 +95,13 @@ test "whatever sign the table gives a meaning, references lead where they would 
 test "a comma that the table drops, or turns into other punctuation, still ends a word" {
   expect links_after(homographs, "bà, bá 1", ", -> " + each("", ";", "U+0020"))
     == ["5 by spelling", "1 by homonym_number"]
+}
+
+const variants_profile = "w \\lx\nvariant* \\va headword\nsee* \\cf reference"
+
+test "an entry's variant shares the entry's references" {
+  lines = [`\lx ko`, `\cf bá`, `\lx pá`, `\va bá`, `\cf ko`, `\lx bá`, `\cf ko`]
+  expect links_in(lines, profile_text: variants_profile)[0] == "one of [4, 6]"
+  expect links_in([`\lx bá`, `\va bá`, `\cf bá`], profile_text: variants_profile)
+    == ["none, but near []"]
 }

@@ -55,8 +55,8 @@ pub const linked_profile_text = """
     see*     \\cf reference
   """
 
-pub fn nest_linked(lines: [Str]) -> dictionary.Dictionary {
-  dictionary.nest(profile.parse(linked_profile_text), source.numbered_lines(lines.join("\n")), 3)
+pub fn nest_linked(lines: [Str], layout: Str = linked_profile_text) -> dictionary.Dictionary {
+  dictionary.nest(profile.parse(layout), source.numbered_lines(lines.join("\n")), 3)
 }
 
 // What a compiler might type for a tone or a letter. A table has to write # as U+0023.
