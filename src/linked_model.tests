@@ -5,6 +5,7 @@ import random
 pub const profile_text = """
   headword \\lx
   homonym? \\hm homonym
+  variant* \\va headword
   see*     \\cf reference
   sense*
     meaning \\ge
@@ -12,6 +13,7 @@ pub const profile_text = """
   subentry*
     headword \\se headword
     homonym? \\hm homonym
+    variant* \\sv headword
     see*     \\cf reference
     sense*
       meaning \\ge
@@ -33,7 +35,8 @@ table Tone | spellings: List<Str> {
 
 data Word { letters: Letters, tone: Tone, number: Int? }
 
-data Defined { line: Size, word: Word }
+// `owner` is the line of the entry or subentry that it's in.
+data Defined { line: Size, owner: Size, word: Word }
 
 data Reference { line: Size, owner: Size, text: Text, word: Word }
 
@@ -72,19 +75,25 @@ fn Word.typed(self, edit rng: random.Rng) -> Text {
 pub fn Invented.new(edit rng: random.Rng) -> Invented {
   var invented = Invented {}
   for _ in 0..=rng.below(6) {
-    invented.add_entry(edit rng, `\lx`)
-    for _ in 0..rng.below(2) { invented.add_entry(edit rng, `\se`) }
+    invented.add_entry(edit rng, `\lx`, `\va`)
+    for _ in 0..rng.below(2) { invented.add_entry(edit rng, `\se`, `\sv`) }
   }
 
   invented
 }
 
-fn Invented.add_entry(edit self, edit rng: random.Rng, marker: Str) {
+fn Invented.add_entry(edit self, edit rng: random.Rng, marker: Str, variant_marker: Str) {
   word = random_word(edit rng)
   @lines.push("{marker} {word.typed(edit rng)}")
   line = @lines.size
-  @defined.push(Defined { line, word })
+  @defined.push(Defined { line, owner: line, word })
   if word.number is some(number) { @lines.push(`\hm ` + "{number}") }
+  while rng.below(4) == 0 {
+    variant = Word { ..random_word(edit rng), number: word.number }
+    @lines.push("{variant_marker} {variant.typed(edit rng)}")
+    @defined.push(Defined { line: @lines.size, owner: line, word: variant })
+  }
+
   if rng.below(2) == 0 { @add_references(edit rng, line) }
   for _ in 0..rng.below(3) {
     @lines.push(`\ge meaning`)
@@ -109,42 +118,46 @@ fn Invented.add_references(edit self, edit rng: random.Rng, owner: Size) {
 
 fn Invented.with_letters(self, reference: Reference) -> List<Defined> {
   @defined.filter(other => {
-    other.line != reference.owner and other.word.letters == reference.word.letters
+    other.owner != reference.owner and other.word.letters == reference.word.letters
   })
 }
 
-fn Invented.meant_by(self, reference: Reference) -> List<Int> {
+fn Invented.meant_by(self, reference: Reference) -> List<Defined> {
   @with_letters(reference)
     .filter(other => other.word.tone == reference.word.tone)
     .filter(other => reference.word.number is none or other.word.number == reference.word.number)
-    .map(other => Int(other.line))
 }
+
+fn Invented.refers_back(self, from: Defined, to: Size) -> Bool {
+  @references.any(back => {
+    back.owner == from.owner and Set.of(@meant_by(back).map(other => other.owner)) == Set.of([to])
+  })
+}
+
+fn lines_of(words: [Defined]) -> List<Int> { words.map(word => Int(word.line)) }
 
 fn Invented.outcome(self, reference: Reference) -> Outcome {
   meant = @meant_by(reference)
-  mutual = meant.filter(line => {
-    @references.any(back => back.owner == line and @meant_by(back) == [Int(reference.owner)])
-  })
-
+  mutual = meant.filter(other => @refers_back(other, reference.owner))
   resolved = Outcome {
     line: reference.line,
     from: reference.owner,
     text: reference.text,
     status: "resolved",
     basis: if reference.word.number is none { "spelling" } else { "homonym_number" },
-    headwords: meant,
+    headwords: lines_of(meant),
   }
 
   if meant.size == 1 { return resolved }
   if mutual.size == 1 {
-    return Outcome { ..resolved, basis: "back_reference", headwords: mutual }
+    return Outcome { ..resolved, basis: "back_reference", headwords: lines_of(mutual) }
   }
 
   if meant.size > 1 {
     return Outcome { ..resolved, status: "ambiguous", basis: none }
   }
 
-  near = @with_letters(reference).map(other => Int(other.line))
+  near = lines_of(@with_letters(reference))
   Outcome { ..resolved, status: "not_found", basis: none, headwords: near }
 }
 
