@@ -65,5 +65,7 @@ References
 - A homonym number may follow a space. It may also be attached, unless the table gives that digit a
   meaning or some headword has digits, since it could then be a tone.
 - A homonym number only matches a `homonym` field, and is never guessed from the order of entries.
-- A homograph only counts as referring back if its own reference can mean no other word.
+- Several headwords in one group, such as a word and its variants, share its references and its
+  homonym number. A reference never leads to any of its own group's headwords.
+- A homograph only counts as referring back if its own reference can mean no other entry or subentry.
 - A word without tone marks doesn't match one that has them. It's listed as a near miss.

@@ -5,8 +5,8 @@ import ./reading { Node }
 import ./source { Block }
 import ./spelling_table { Table, Word }
 
-// Its line is what identifies it.
-pub data Headword { line: Size, typed: Text, word: Word, homonym: Text? }
+// Its line is what identifies it. `owner` identifies its entry or subentry, which may have several.
+pub data Headword { line: Size, owner: Size, typed: Text, word: Word, homonym: Text? }
 
 pub type Index {
   pub readonly spelling: Table,
@@ -28,15 +28,22 @@ pub fn fields_with_role(nested: Dictionary, entry: Entry, group: Node, role: Rol
   })
 }
 
+// An entry or a subentry goes by the line of its first headword.
+pub fn owner_of(nested: Dictionary, entry: Entry, group: Node) -> Size? {
+  fields_with_role(nested, entry, group, :headword).first()?.line_number()
+}
+
 pub fn Index.new(nested: Dictionary, spelling: Table) -> Index {
   var index = Index { spelling }
   for entry in nested.entries {
     for group in entry.best.nodes {
+      owner = owner_of(nested, entry, group) else continue
       homonym = fields_with_role(nested, entry, group, :homonym).first().map(field => field.value())
       for field in fields_with_role(nested, entry, group, :headword) {
         typed = field.value()
         index.add(Headword {
           line: field.line_number(),
+          owner,
           typed,
           word: spelling.word(typed),
           homonym,

@@ -11,7 +11,7 @@ pub type Basis = spelling | homonym_number | back_reference
 
 pub type Status = resolved | ambiguous | not_found
 
-// `owner` is the line of the headword that makes the reference.
+// `owner` identifies the entry or subentry that makes the reference.
 pub data Mention { line: Size, owner: Size, typed: Text }
 
 pub type Link {
@@ -21,11 +21,11 @@ pub type Link {
   pub readonly basis: Basis,
   pub readonly targets: List<Headword>,
 }
-  // A reference never leads to a word with other tones, or back to the word that makes it.
+  // A reference never leads to a word with other tones, or back to the entry that makes it.
   claim every target in @targets {
     tone.melody(target.word.marked) == tone.melody(@word.marked)
       and not tone.is_only_difference(target.word.marked, @word.marked)
-      and target.line != @mention.owner
+      and target.owner != @mention.owner
   }
 
   // Nor does it overrule a homonym number that the compiler gave.
@@ -34,7 +34,7 @@ pub type Link {
 // Whether a reference could mean a headword, going by its own text.
 spec fn could_mean(index: Index, link: Link, headword: Headword) -> Bool {
   index.spelling.are_same(headword.word, link.word)
-    and headword.line != link.mention.owner
+    and headword.owner != link.mention.owner
     and (link.homonym is none or headword.homonym == link.homonym)
 }
 
@@ -42,17 +42,21 @@ spec fn candidates(index: Index, link: Link) -> [Headword] {
   index.all.filter(headword => could_mean(index, link, headword))
 }
 
-// Whether the headword on one line has a reference that can only mean the one on another.
+spec fn all_belong_to(words: [Headword], owner: Size) -> Bool {
+  not words.is_empty() and every word in words { word.owner == owner }
+}
+
+// Whether one entry or subentry has a reference that can only mean another.
 spec fn clearly_refers(index: Index, links: [Link], from: Size, to: Size) -> Bool {
   any link in links {
-    link.mention.owner == from and candidates(index, link) is [only] and only.line == to
+    link.mention.owner == from and all_belong_to(candidates(index, link), to)
   }
 }
 
 // A link leads to all of its candidates, unless there are several and just one of them refers back.
 spec fn has_right_targets(index: Index, links: [Link], link: Link) -> Bool {
   all = candidates(index, link)
-  mutual = all.filter(target => clearly_refers(index, links, target.line, link.mention.owner))
+  mutual = all.filter(target => clearly_refers(index, links, target.owner, link.mention.owner))
   if all.size > 1 and mutual.size == 1 {
     link.targets == mutual and link.basis is :back_reference
   } else {
@@ -75,7 +79,7 @@ pub fn Link.status(self) -> Status {
 // For a reference that wasn't found, the other headwords with its letters. They're only hints.
 pub fn Link.near_misses(self, index: Index) -> List<Headword> {
   if @status() is not :not_found { return [] }
-  index.alike(@word).filter(headword => headword.line != @mention.owner)
+  index.alike(@word).filter(headword => headword.owner != @mention.owner)
 }
 
 // In source order.
@@ -123,13 +127,15 @@ fn link_all(index: Index, mentions: [Mention]) -> List<Link> {
 fn certain_pairs(links: [Link]) -> Set<(Size, Size)> {
   claim every from: Size, to: Size {
     result.has((from, to)) == any link in links {
-      link.mention.owner == from and link.targets is [only] and only.line == to
+      link.mention.owner == from and all_belong_to(link.targets, to)
     }
   }
 
   var pairs = Set<(Size, Size)>()
   for link in links {
-    if link.targets is [target] { pairs.add((link.mention.owner, target.line)) }
+    if link.targets is [first, ..] and link.targets.all(target => target.owner == first.owner) {
+      pairs.add((link.mention.owner, first.owner))
+    }
   }
 
   pairs
@@ -143,8 +149,7 @@ fn collect_mentions(
   edit mentions: List<Mention>,
 ) {
   group = entry.best.nodes[id]
-  own_headwords = headwords.fields_with_role(nested, entry, group, :headword)
-  owner = own_headwords.first().map(field => field.line_number()) else outer_owner
+  owner = headwords.owner_of(nested, entry, group) else outer_owner
   for field in headwords.fields_with_role(nested, entry, group, :reference) {
     mentions.push(Mention { line: field.line_number(), owner, typed: field.value() })
   }
@@ -204,7 +209,7 @@ fn link_for(index: Index, mention: Mention) -> Link {
 
   (word, homonym) = split_homonym(index, mention.typed)
   targets = index.homographs(word).filter(headword => {
-    headword.line != mention.owner and (homonym is none or headword.homonym == homonym)
+    headword.owner != mention.owner and (homonym is none or headword.homonym == homonym)
   })
 
   basis: Basis = if homonym is none { :spelling } else { :homonym_number }
@@ -212,7 +217,7 @@ fn link_for(index: Index, mention: Mention) -> Link {
   proof headwords.filter_twice(
     index.all,
     h => index.spelling.are_same(h.word, link.word),
-    h => h.line != mention.owner and (link.homonym is none or h.homonym == link.homonym),
+    h => h.owner != mention.owner and (link.homonym is none or h.homonym == link.homonym),
     h => could_mean(index, link, h),
   )
   link
@@ -221,6 +226,6 @@ fn link_for(index: Index, mention: Mention) -> Link {
 // Of several homographs, a reference means the only one that refers back to its owner.
 fn Link.preferring_back_reference(self, certain: Set<(Size, Size)>) -> Link {
   if @status() is not :ambiguous { return self }
-  mutual = @targets.filter(target => certain.has((target.line, @mention.owner)))
+  mutual = @targets.filter(target => certain.has((target.owner, @mention.owner)))
   if mutual.size == 1 { Link { ..self, targets: mutual, basis: :back_reference } } else { self }
 }
