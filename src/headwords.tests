@@ -10,3 +10,5 @@ test "entries and subentries are found by their letters, each with its own homon
   lines = [`\lx bá`, `\hm 1`, `\se bà`, `\lx ko`, `\se bá`, `\hm 2`]
   expect alike(lines, "ba") == [(1, "1"), (3, none), (5, "2")]
 }
+
+expect alike([`\lx ba`, `\hm`], "ba") == [(1, none)]

@@ -105,3 +105,8 @@ test "an entry's variant shares the entry's references" {
   expect links_in([`\lx bá`, `\va bá`, `\cf bá`], profile_text: variants_profile)
     == ["none, but near []"]
 }
+
+test "a headword that was left blank can't be referred to" {
+  expect links_after([`\lx a`, `\se`], "-", "- ->") == ["none, but near []"]
+  expect links_after([`\lx`, `\hm 2`], "2") == ["none, but near []"]
+}
