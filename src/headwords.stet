@@ -20,6 +20,9 @@ pub type Index {
       == @all.filter(headword => headword.word.toneless() == letters)
   }
 
+  // A field that was left blank defines no word, and no homonym number.
+  claim every headword in @all { headword.typed != "" and headword.homonym != "" }
+
 // The fields directly in a group of the entry's best reading that have this role.
 pub fn fields_with_role(nested: Dictionary, entry: Entry, group: Node, role: Role) -> List<Block> {
   group.children.filter_map(id => {
