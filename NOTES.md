@@ -28,7 +28,7 @@ Lines
 - A marker is a line's first word, if that begins with a backslash. Case matters.
 - An unmarked line continues the field just above it. After a blank line it's a leftover.
 - Blank and unmarked leftovers aren't repairs, but a field with an unknown marker is one.
-- A field with no text still counts as present.
+- A field with no text still counts as present, but defines no headword or homonym number.
 - Line endings and a byte order mark at the start of the file aren't kept.
 
 Nesting

@@ -41,9 +41,12 @@ pub fn Index.new(nested: Dictionary, spelling: Table) -> Index {
   for entry in nested.entries {
     for group in entry.best.nodes {
       owner = owner_of(nested, entry, group) else continue
-      homonym = fields_with_role(nested, entry, group, :homonym).first().map(field => field.value())
+      homonym = fields_with_role(nested, entry, group, :homonym)
+        .map(field => field.value())
+        .first_where(label => label != "")
       for field in fields_with_role(nested, entry, group, :headword) {
         typed = field.value()
+        if typed == "" { continue }
         index.add(Headword {
           line: field.line_number(),
           owner,
@@ -59,6 +62,7 @@ pub fn Index.new(nested: Dictionary, spelling: Table) -> Index {
 }
 
 fn Index.add(edit self, take headword: Headword) {
+  proved require headword.typed != "" and headword.homonym != ""
   claim @all == old @all + [old headword]
 
   if headword.word.standard.bytes.any(byte => byte.is_digit()) { @has_digits_in_headwords = true }
