@@ -26,4 +26,12 @@ test "a marker may follow white space or a byte order mark, which the line keeps
   expect numbered_lines(text)[1].text == "{before}\\ge\tb "
 }
 
+test "a marker may follow a direction mark" {
+  expect summary("\\ge a\n\u{200e}\\lx b") == [`1 \ge [a]`, `2 \lx [b]`]
+}
+
+test "the Ctrl-Z that ends a DOS file isn't part of its last field" {
+  expect summary("\\ge a\r\n\u{1a}")[0] == `1 \ge [a]`
+}
+
 expect summary("").is_empty()

@@ -53,6 +53,10 @@ test "nor are they when a rule hides where the tone was" {
   expect not are_same("báaa", "baáa")
 }
 
+test "a table may be two files that were joined, each with its byte order mark" {
+  expect parse("E -> ə\n\u{feff}ng -> ŋ").word("ngE").standard == "ŋə"
+}
+
 fn mistake_in(text: Str) -> Text {
   _ = parse(text) catch mistake { return "{mistake.line}: {mistake.message}" }
   "none"
