@@ -365,3 +365,45 @@ test "the review shows rivals, repairs, unresolved references and leftovers" wit
       """
   })
 }
+
+// Puts up to two characters that can't be seen at the start of each line, or after its indent.
+fn with_invisibles(edit rng: random.Rng, file: [u8]) -> Text {
+  invisibles = ["\u{feff}", "\u{200b}", "\u{200e}", "\u{202a}", "\u{2060}", "\u{ad}", "\u{1a}"]
+  var text = ""
+  for line in file.utf8_lossy().lines() {
+    rest = line.trim_start()
+    for part in [line.trim_suffix(rest), rest] {
+      if rng.below(2) == 0 { text.add(invisibles[rng.below(invisibles.size)]) }
+      text.add(part)
+    }
+
+    text.add("\n")
+  }
+
+  text
+}
+
+// The JSON's text, apart from the lines that quote the dictionary as it was typed.
+fn without_sources(written: Str) -> List<Text> {
+  var kept = List<Text>(), is_source = false
+  for line in written.lines() {
+    if line.trim().starts_with(`"source": [`) { is_source = true }
+    if not is_source { kept.push(line) }
+    if line.trim().starts_with("]") { is_source = false }
+  }
+
+  kept
+}
+
+test "files that look the same give the same entries" (seed: u32) with scenarios {
+  var rng = random.new(seed)
+  files = [("words", sample_words), ("profile", sample_profile), ("table", sample_spelling)]
+  with_words([], () => {
+    for (name, contents) in files { write_file(name, contents) }
+    plain = run_command("words -p profile -s table")
+    for (name, contents) in files { write_file(name, with_invisibles(edit rng, contents)) }
+    outcome = run_command("words -p profile -s table")
+    expect outcome.stderr == plain.stderr
+    expect without_sources(outcome.stdout) == without_sources(plain.stdout)
+  })
+}
