@@ -26,6 +26,8 @@
 ## Other rules
 Lines
 - A marker is a line's first word, if that begins with a backslash. Case matters.
+- Invisible characters at the start of a line, such as a byte order mark or a direction mark, are
+  ignored in all three files, and kept in `source`. A rule for one has to name it, as in `U+200B ->`.
 - An unmarked line continues the field just above it. After a blank line it's a leftover.
 - Blank and unmarked leftovers aren't repairs, but a field with an unknown marker is one.
 - A field with no text still counts as present, but defines no headword or homonym number.

@@ -9,10 +9,9 @@ pub data Mistake { line: Size, message: Text }
 // Leaves out blank lines, and those that begin with #.
 pub fn statements(text: Str) -> List<Statement> {
   source.numbered_lines(text).filter_map(line => {
-    words: List<Text> = unicode.words(line.text).map(word => "{word}")
+    words: List<Text> = unicode.words(line.content()).map(word => "{word}")
     if (try words.first()).starts_with("#") { return none }
-    (indent, _) = unicode.split_prefix_where(line.text, c => c.is_space())
-    Statement { line: line.number, indent, words }
+    Statement { line: line.number, indent: line.indent(), words }
   })
 }
 

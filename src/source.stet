@@ -25,8 +25,20 @@ pub fn first_line_not_utf8(bytes: [u8]) -> Size {
     else panic("invalid bytes are on some line")
 }
 
-// Files that were joined together may have a byte order mark at the start of any line.
-fn Line.content(self) -> Str { unicode.trim(@text.trim_prefix("\u{feff}")) }
+// Joined files may have a byte order mark or DOS's Ctrl-Z at the start of any line, and pasted text
+// may have a direction mark.
+fn is_invisible(c: Char) -> Bool { unicode.is_default_ignorable(c) or c == '\u{1a}' }
+
+// What comes before the first character that can be seen, and the rest.
+fn Line.split_margin(self) -> (Str, Str) {
+  unicode.split_prefix_where(@text, c => c.is_space() or is_invisible(c))
+}
+
+pub fn Line.indent(self) -> Text {
+  unicode.split_where(@split_margin().0, is_invisible).join("")
+}
+
+pub fn Line.content(self) -> Str { unicode.trim(@split_margin().1) }
 
 pub fn Line.is_blank(self) -> Bool { @content().is_empty() }
 
