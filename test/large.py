@@ -67,6 +67,10 @@ def entry(subentries, mistake_rate):
     return [f"\\{marker} {word()}" for marker in ["lx"] + markers] + [""]
 
 
+def with_unknown_markers(lines):
+    return [each for line in lines[:-1] for each in (line, "\\zz a")] + [""]
+
+
 def source_lines(node):
     if isinstance(node, list):
         return [line for item in node for line in source_lines(item)]
@@ -80,13 +84,14 @@ def lines_of_reading(reading, lines):
     return sorted(source_lines(reading["fields"]) + [(line, lines[line - 1]) for line in aside])
 
 
-def check(name, entries):
+def check(name, entries, time_limit=None):
     lines = [line for each in entries for line in each]
     with open("words", "w", encoding="utf-8") as file:
         file.write("".join(line + "\n" for line in lines))
     print(f"{name}, {len(lines)} lines", flush=True)
     start = time.monotonic()
-    subprocess.run([os.environ["PROGRAM"], "words", "-p", "profile", "-o", "out"], check=True)
+    command = [os.environ["PROGRAM"], "words", "-p", "profile", "-o", "out"]
+    subprocess.run(command, check=True, timeout=time_limit)
     print(f"took {time.monotonic() - start:.1f} s", flush=True)
 
     with open("out", encoding="utf-8") as file:
@@ -107,3 +112,6 @@ assert not any(each["repairs"] for each in tidy)
 check("untidy", [entry(rng.randint(0, 1), 0.05) for _ in range(2000)])
 check("scrambled", [entry(1, 1) for _ in range(5)])
 check("one long entry", [entry(20, 0.05)])
+
+# This takes about a second, like the tidy one, since there's only one thing to do with those lines.
+check("unknown markers", [with_unknown_markers(entry(1, 0)) for _ in range(4000)], time_limit=30)
