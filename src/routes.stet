@@ -44,14 +44,19 @@ pub fn Finder.cheapest_stops(edit self, markers: [Text]) -> List<Stops> {
 
 fn Finder.stops_within(edit self, markers: [Text], budget: Int) -> List<Stops>? {
   var layers: List<Layer> = [Map.of_pairs([(@id_of(State.after_headword()), Size(0))])]
+  var limit = budget
   for at, marker in markers {
+    // An unknown marker takes a repair on every route. If the budget had to cover that, the fields
+    // before it could spend it on needless ones.
+    if @layout.slots_for(marker).is_empty() { limit += 1 }
+
     @learn_moves(layers[at], marker)
-    layers.push(@advance(layers[at], marker, budget))
+    layers.push(@advance(layers[at], marker, limit))
   }
 
   last = layers[markers.size]
   least = try last.map((id, repairs) => repairs + @known[id].closing).min()
-  if least > budget { return none }
+  if least > limit { return none }
 
   @trace_back(markers, layers, least)
 }
