@@ -26,3 +26,12 @@ test "it says when there are more rivals than it shows" {
 test "a dictionary can't send commands to the terminal" {
   expect report_on(["\u{1b}[2J"]) == "Leftovers\n  line 1: it has no marker: \u{fffd}[2J\n"
 }
+
+test "a tab is shown as a space, wherever it's quoted" {
+  shown = report_on(["x\ty", "\\lx a\tb", "\\pl c\td", "\\pl e\tf", `\ge g`, "\\cf h\ti"])
+  for quote in ["x y", "a b (line 2)", "plural: c d", "\\pl e f", "h i wasn't"] {
+    expect shown.contains(quote)
+  }
+
+  expect not shown.contains("\u{fffd}")
+}
