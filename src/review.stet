@@ -30,16 +30,15 @@ pub fn report(nested: Dictionary, index: Index, links: [Link]) -> Text {
 // The dictionary's text may hold anything, and this is likely to go to a terminal.
 fn section(title: Str, lines: [Text]) -> Text {
   if lines.is_empty() { return "" }
-  "{title}\n" + indented(lines).map(line => printf.replace_control_chars(line) + "\n").join("")
+  shown = indented(lines).map(line => printf.replace_control_chars(line.replace("\t", " ")))
+  "{title}\n{shown.join("\n")}\n"
 }
 
 fn indented(lines: [Text]) -> List<Text> { lines.map(line => "  {line}") }
 
 fn heading(entry: Entry) -> Text { "{entry.fields[0].value()} (line {entry.line_number()})" }
 
-fn quoted(block: Block) -> Text {
-  block.lines.map(line => line.text.replace("\t", " ")).join(" ")
-}
+fn quoted(block: Block) -> Text { block.lines.map(line => line.text).join(" ") }
 
 fn certain_repairs(nested: Dictionary, entry: Entry) -> List<Text> {
   if entry.is_doubtful() or entry.best.repairs.is_empty() { return [] }
@@ -86,7 +85,7 @@ fn outline(nested: Dictionary, entry: Entry, found: Reading, group: NodeId) -> L
       lines.push(slot.name)
       lines.append(indented(outline(nested, entry, found, id)))
     } else {
-      lines.push("{slot.name}: {entry.fields[node.first].value().replace("\t", " ")}")
+      lines.push("{slot.name}: {entry.fields[node.first].value()}")
     }
   }
 
