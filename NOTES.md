@@ -1,15 +1,27 @@
 # Notes
 
 ## Open questions about the spec
+- **May a line be moved back into a group that has ended?** It isn't, so "fewest repairs" only counts
+  structures whose groups don't interleave. `\xv 1`, `\xv 2`, `\xe 1`, `\xe 2` gives three examples
+  with two missing fields, and pairs text 2 with translation 1. It's listed as repaired, but not as
+  doubtful. One move would mend it, but allowing such moves needs a different search.
+- **Which signs are tones?** Only those in src/tone.stet, and those that a `tone` rule declares. So a
+  table with `1 ->` and `2 ->`, or `´ ->`, merges words that those signs told apart, with no warning.
+  It could be refused for dropping any sign that tells two words apart, but so would `- ->` be.
+- **May a table convert one tone mark to another?** It's refused, so `tone ¹ -> ◌́` can't be written,
+  and nor can `è -> ɛ` for a compiler whose accents were vowel qualities. Allowing it would leave the
+  safety of those tones to the table's author.
+- **Should a headword that was set aside make a reference ambiguous?** It doesn't, so the reference
+  is resolved to a homograph that was kept, if there's just one.
 - **Do all repairs weigh the same?** The spec asks for the fewest, so each counts as one. A lone
   line that would need two missing fields around it is therefore set aside.
 - **Is a blank line a source line?** It's taken to be one, so it's listed in the leftovers.
 - **May a reference be resolved on indirect evidence?** If just one of several homographs refers
   back, it's taken as the target, with the basis `back_reference` so that an import can leave it out.
 - **Do two words differ "only in tone" if their letters were typed differently too?** They're taken
-  to if the table merges some stretch of each that does. So with `ng -> ŋ`, `aá -> á` and `áa -> á`,
-  `ngbaá` and `ŋbáa` are refused. But `baá` and `bá` become one word, as the first rule for `á` asks.
-  So do those two long words if whole rules say so, as `ngbaá -> ŋbá` and `ŋbáa -> ŋbá` would.
+  to if the table merges a stretch of one with a stretch of the other that differs only in tone. So
+  with `ng -> ŋ`, `aá -> á` and `áa -> á`, `ngbaá` and `ŋbáa` are refused. But `baá` and `bá` become
+  one word, as the table asks, and so would the first pair under `ngbaá -> ŋbá` and `ŋbáa -> ŋbá`.
 - **Does an entry fit if it has nothing for a required group whose members are all optional?** It's
   taken not to, so the group is reported as missing. Marking the group `?` or `*` allows it.
 - **Which format does the shared database take?** The spec doesn't say, so it's JSON.
@@ -18,7 +30,7 @@
 1. Every line that I typed is in exactly one field or in the leftovers.
 2. My spelling and tone marks come out exactly as I typed them.
 3. An entry that already fits its profile is never repaired.
-4. No other structure for an entry needs fewer repairs than the one I'm given.
+4. No other structure whose groups don't interleave needs fewer repairs than the one I'm given.
 5. If another structure is just as good, I'm told.
 6. Words that differ only in tone are never treated as one word.
 7. My dictionary, profile and spelling table are never overwritten.
@@ -52,6 +64,8 @@ Spelling
   after its arrow deletes its letters.
 - A rule for `e` applies to `é` but not to `ë`. A rule for `ng` doesn't apply to `ńg`, which needs
   its own.
+- A tone mark comes after all that its letter became, so `ə -> eu` turns `ə́` into `eú`. A rule can
+  put it elsewhere, as `ə́ -> éu` does.
 - Tone marks are the usual tone accents, tone letters, step arrows and raised digits (src/tone.stet).
   Any other sign is a letter until a `tone` rule declares it. Two signs can't share a mark.
 - If a table would give one spelling to two words that differ only in tone, the run is refused. That

@@ -40,8 +40,9 @@ A name alone means exactly one, `?` at most one, `*` any number and `+` at least
 
 ## The spelling table
 It's optional, and says how the compiler's spelling maps to the shared one. Write an accent on `◌`,
-or any one character as `U+0301`. A table is refused if a rule would change a tone, or if it would
-give one spelling to two of the dictionary's words that differ only in tone.
+or a side that's just one character as `U+0301`. A table is refused if a rule would add, drop or
+change a tone mark, or if it would give one spelling to two of the dictionary's words that differ
+only in tone.
 
     ng -> ŋ
     E -> ə
@@ -58,7 +59,8 @@ equal, the entry is doubtful: one is chosen and the others are its rivals.
 Entries and headwords are identified by their line numbers.
 - `entries` each have `line`, `fields`, `repairs` and `doubtful`, and if so `rivals` and
   `more_rivals`. The keys in `fields` are the profile's names, and one that may repeat holds a list.
-  A field has its `value`, its `line`, its `source` lines as typed, and perhaps a `standard` spelling.
+  A field has its `value`, its `line`, its `source` lines as typed, and perhaps a `standard`
+  spelling.
 - `references` each have `line`, `from`, `text` and `status`. A `resolved` one has a `target` and
   its `basis`, an `ambiguous` one has `candidates`, and one that's `not_found` has `near_misses`.
 - `leftovers` each have `line`, `source`, a `reason`, and the `entry` that they were set aside from.
@@ -66,25 +68,30 @@ Entries and headwords are identified by their line numbers.
 ## How sure it is
 **Proved**
 - A reference never leads to a headword whose tone marks differ from its word's, in kind, in order
-  or, if the same letters were typed, in position. Nor does it lead to the headword that makes it,
-  or to one without the homonym number that it gives.
+  or, if the same letters were typed, in position. Nor does it lead to a headword of the entry or
+  subentry that makes it, or to one without the homonym number that it gives.
 - A reference finds every other headword that has its spelling, its tones and any number that it
   gives. If there's one, it's resolved. If there are several, they're all candidates, unless just one
-  clearly refers back, and then it's resolved to that one. Collecting the headwords and references
-  from the entries, dividing a field into words and numbers, and writing the result are only tested.
-- Of the fields and words that are given a shared spelling, no two that differ only in tone get the
-  same one, and none is refused unless it would. Dividing a sentence into words is only tested.
+  clearly refers back, and then it's resolved to that one. A blank field is never a target.
+  Collecting the headwords and references from the entries, with the entry that each belongs to,
+  dividing a field into words and numbers, and writing the result are only tested.
+- Of the fields and words that are given a shared spelling, no two that were typed with the same
+  letters and different tones get the same one. A word is refused only if an earlier one gets its
+  shared spelling and was typed differently. Dividing a sentence into words is only tested.
 - A table's letter rules never add, drop, change or reorder a word's tone marks.
 - Grouping lines under their markers loses, repeats and changes none of them.
 - The output is the only file written, and only after the system has said that it isn't the same file
   as the dictionary, the profile or the spelling table.
 
-The proofs about tones take three things as given, which are only tested: which characters are tone
-marks, what a table's tone rules do, and Unicode normalization.
+The proofs about tones take four things as given, which are only tested: which characters are tone
+marks, what a table's tone rules do, Unicode normalization, and whether two words that were typed
+with different letters, such as `ngbaá` and `ŋbáa`, have a tone in different places. If they're
+judged to, it's proved that they aren't matched and can't both be given that spelling.
 
 **Checked on every run**
 
-If one of these fails, the run stops before it writes anything. The checks themselves are only tested.
+If one of these fails, the run stops before it writes anything. The checks themselves are only
+tested.
 - Every line is in exactly one field of a chosen reading or in the leftovers, unchanged. Splitting
   the file into lines, and writing them all in the JSON, are only tested.
 - Each rival that's shown has every field of its entry once, in its tree or set aside. In every
@@ -96,18 +103,23 @@ If one of these fails, the run stops before it writes anything. The checks thems
 **Only tested**
 - The chosen reading and its rivals are exactly the least strained ones, and each repair has the
   right kind, slot and line. They're compared with a model that tries every tree, with unknown
-  markers among the fields. That covers every entry of up to four fields on one profile, random ones
-  of up to seven on random profiles, and entries of 9 to 16 fields with up to four mistakes, unless
-  they have too many trees for the model. Which of several equal readings is chosen is only tested
-  on examples.
+  markers among the fields. Neither lets two groups interleave (see NOTES.md). That covers every
+  entry of up to four fields on one profile, random ones of up to seven on random profiles, and
+  entries of 9 to 16 fields with up to four mistakes, unless they have too many trees for the model.
+  Which of several equal readings is chosen is only tested on examples.
 - Every reference in a file is written with the right status and targets. They're compared with a
-  model, on invented dictionaries with homographs, subentries, lists and varied spellings.
+  model, on invented dictionaries with homographs, subentries, variants, lists and varied spellings.
 - An entry that fits is accepted, and written in its order with its exact text and no repairs. That's
   tried from the typed file to the output, on random profiles, with wrapped and blank lines, any line
   ending and accents in several encodings.
+- Words that differ only in tone stay apart however their other letters were typed, on random tables,
+  and whichever punctuation sign stands for the tone.
 - Reading a profile or a spelling table, and the review's wording, are tested on examples.
 
 ## Speed
-With a profile of about 50 lines and one line in twenty misplaced or lost, 2,000 entries take two
-seconds, and 50,000 take half a minute and 1.3 GB. The search is exact, so it slows down as one entry
-needs more repairs and as the profile nests deeper. One such entry of 1,000 lines takes 13 seconds.
+With a profile of about 50 lines and one line in twenty misplaced or lost, 2,000 entries take about
+a second, and 50,000 (1.3 million lines) take 22 seconds and 2 GB. The search is exact, so it slows
+down as one entry needs more repairs, not counting unknown markers, and as the profile nests deeper.
+One such entry of 1,000 lines takes 13 seconds. The worst case found is many optional groups that
+share a marker: with 13 of them, an entry that has them all backwards takes half a minute, and each
+further group multiplies that.
