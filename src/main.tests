@@ -288,6 +288,29 @@ test "bad input is refused, with its file and line" with scenarios {
   })
 }
 
+test "a table that drops what may be a tone is refused, whatever the dictionary holds"
+    with scenarios {
+  (table_text, line, sign) = each(("ng -> ŋ\n1 ->\n2 ->\n", 2, "1"), ("a´ -> a\n", 1, "´"))
+  lines = [`\lx ke`, `\ge go`, `\cf ba2`, `\lx ba1`, `\ge bag`]
+  with_words(lines[..each(2, 5)], () => {
+    write_file("profile", sample_profile)
+    write_file("table", table_text)
+    expect run_command("words -p profile -s table {each("-o out", "--review")}") == refusal(
+      "table:{line}: this drops {sign}, which may be a tone; a tone rule declares one, "
+        + "as in: tone {sign} -> ◌́"
+    )
+    expect read_file("out") is none
+  })
+}
+
+test "a table may turn a digit into a letter, or drop a hyphen" with scenarios {
+  with_words([`\lx b3-to2`, `\ge bag`, `\lx ke`, `\ge go`, `\cf bɛtɔ`], () => {
+    write_file("profile", sample_profile)
+    write_file("table", "3 -> ɛ\no2 -> ɔ\n- ->\n")
+    expect run_command("words -p profile -s table --review").stdout == "Nothing needs attention.\n"
+  })
+}
+
 test "a table that would merge two plurals is refused, and nothing is written" with scenarios {
   with_words([`\lx a`, `\pl baá`, `\lx o`, `\pl báa`], () => {
     write_file("profile", samples.linked_profile_text)
