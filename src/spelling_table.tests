@@ -72,6 +72,43 @@ test "a table that could merge tones is refused" {
   expect mistake_in("ńg -> ŋ́") == "none"
 }
 
+const tone_signs: List<Char> = "0123456789´`^¯".char_list()
+
+fn is_refused_for_a_sign(text: Str) -> Bool { mistake_in(text).contains("may be a tone") }
+
+// All that can be left of some letters when any of their tone signs are left out.
+fn remainders(letters: Str) -> List<Text> {
+  var found: List<Text> = [""]
+  for c in letters.chars {
+    found = found.map(start => "{start}{c}") + if tone_signs.has(c) { found } else { [] }
+  }
+
+  found
+}
+
+fn words_up_to(size: Size, letters: [Text]) -> List<Text> {
+  if size == 0 { return [""] }
+  [""] + words_up_to(size - 1, letters).flat_map(rest => letters.map(first => first + rest))
+}
+
+test "a rule is refused exactly if all that it does is to leave out signs that may be tones" {
+  words = words_up_to(3, ["a", "-", "1", "´"])
+  from = each(words[1..])
+  for to in words {
+    expect is_refused_for_a_sign("{from} -> {to}") == (to != from and remainders(from).has(to))
+  }
+}
+
+test "those are the digits and four accents, however they're written" {
+  c = Char(u8(each(0x21..=0xbf)))
+  expect is_refused_for_a_sign("U+{Int(c).hex(4)} ->") == tone_signs.has(c)
+}
+
+test "declaring one sign doesn't let a rule drop another" {
+  expect is_refused_for_a_sign("tone 1 -> ◌́\n" + each("2 ->", "á2 -> á", "a12 -> á"))
+  expect mistake_in("tone 1 -> ◌́\na1 -> á") == "none"
+}
+
 test "other mistakes are reported with their line" {
   expect mistake_in(each("a b", "a -> b c", "->", "tone 1"))
     == "1: expected a rule such as: ng -> ŋ"
