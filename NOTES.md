@@ -5,9 +5,6 @@
   structures whose groups don't interleave. `\xv 1`, `\xv 2`, `\xe 1`, `\xe 2` gives three examples
   with two missing fields, and pairs text 2 with translation 1. It's listed as repaired, but not as
   doubtful. One move would mend it, but allowing such moves needs a different search.
-- **Which signs are tones?** Only those in src/tone.stet, and those that a `tone` rule declares. So a
-  table with `1 ->` and `2 ->`, or `´ ->`, merges words that those signs told apart, with no warning.
-  It could be refused for dropping any sign that tells two words apart, but so would `- ->` be.
 - **May a table convert one tone mark to another?** It's refused, so `tone ¹ -> ◌́` can't be written,
   and nor can `è -> ɛ` for a compiler whose accents were vowel qualities. Allowing it would leave the
   safety of those tones to the table's author.
@@ -68,6 +65,8 @@ Spelling
   put it elsewhere, as `ə́ -> éu` does.
 - Tone marks are the usual tone accents, tone letters, step arrows and raised digits (src/tone.stet).
   Any other sign is a letter until a `tone` rule declares it. Two signs can't share a mark.
+- A letter rule's left side is judged after the tone rules, so with `tone 1 -> ◌́`, `a12 -> á` is
+  refused for dropping the 2.
 - If a table would give one spelling to two words that differ only in tone, the run is refused. That
   covers every `headword` and `vernacular` field, in a chosen reading or a rival that's shown, both
   whole and word by word.

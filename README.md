@@ -49,6 +49,11 @@ only in tone.
     tone 1 -> ◌́
     tone 2 -> U+0300
 
+A digit from 0 to 9, or one of the signs `` ´ ` ^ ¯ ``, may be a tone that hasn't been declared. So
+whatever the dictionary holds, a table is also refused if a rule does nothing but leave some of
+those out, as `1 ->` and `a1 -> a` do. `3 -> ɛ`, `o2 -> ɔ` and `- ->` are accepted. Any other
+undeclared sign is the responsibility of the table's author.
+
 ## Repairs and rivals
 Each of these is one repair: a required field or group is `missing`, a field or group is `moved`
 into order, or a field is `set_aside` in the leftovers. Of the readings with the fewest repairs, the

@@ -131,11 +131,28 @@ fn Table.add_letter_rule(edit self, statement: Statement) {
     fail statement.mistake("this changes a tone, so it could merge different words")
   }
 
+  if rule.dropped_tone_sign() is some(sign) {
+    fail statement.mistake(
+      "this drops {sign}, which may be a tone; a tone rule declares one, as in: tone {sign} -> ◌́"
+    )
+  }
+
   if @letter_rules.any(other => other.from == rule.from) {
     fail statement.mistake("an earlier rule is for the same letters")
   }
 
   @letter_rules.push(rule)
+}
+
+// If all that a rule does is to leave out signs that may be tones, the first of them.
+fn Rule.dropped_tone_sign(self) -> Char? {
+  var kept = 0, dropped = List<Char>()
+  for c in @from {
+    if @to.get(kept) == c { kept += 1 } else { dropped.push(c) }
+  }
+
+  if kept < @to.size or not dropped.all(c => tone.is_likely_sign(c)) { return none }
+  try dropped.first()
 }
 
 fn parse_rule(statement: Statement, words: [Text]) -> Rule {

@@ -14,6 +14,9 @@ pub table is_mark(c: Char) -> Bool {
   else                                  => false
 }
 
+// Compilers often type these for tones, though they may also stand for letters.
+pub fn is_likely_sign(c: Char) -> Bool { c is '0'..='9' | '´' | '`' | '^' | '¯' }
+
 pub fn melody(word: [Char]) -> List<Char> { word.filter(c => is_mark(c)) }
 
 pub fn without_marks(word: [Char]) -> List<Char> { word.filter(c => not is_mark(c)) }
