@@ -74,6 +74,13 @@ test "a field may list several words, or none" {
   expect links_after([`\lx`], "").is_empty()
 }
 
+test "a phrase between semicolons is one reference, if it's a headword" {
+  lines = [`\lx ma, to`, `\hm 1`, `\lx ma`, `\lx ke`]
+  expect links_after(lines, "ma, to; ke") == ["1 by spelling", "4 by spelling"]
+  expect links_after(lines, "ke; ma, to 1") == ["4 by spelling", "1 by homonym_number"]
+  expect links_after(lines, "ma, zo; ke") == ["3 by spelling", "none, but near []", "4 by spelling"]
+}
+
 test "a comma or a semicolon that's a tone stays on its word" {
   expect links_after([`\lx ba`], "ba,", "tone , -> ◌̀") == ["none, but near [1]"]
   expect links_after([`\lx ba`, `\lx ba;`, `\lx zo`], "zo, ba;", "tone ; -> ◌̀")
