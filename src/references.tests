@@ -1,3 +1,4 @@
+import random
 import ./samples
 import ./spelling_table
 
@@ -79,6 +80,32 @@ test "a phrase between semicolons is one reference, if it's a headword" {
   expect links_after(lines, "ma, to; ke") == ["1 by spelling", "4 by spelling"]
   expect links_after(lines, "ke; ma, to 1") == ["4 by spelling", "1 by homonym_number"]
   expect links_after(lines, "ma, zo; ke") == ["3 by spelling", "none, but near []", "4 by spelling"]
+}
+
+// One to three words, with commas between them.
+fn random_phrase(edit rng: random.Rng) -> Text {
+  List.filled_by(1 + rng.below(3), _ => ["má", "mà", "to"][rng.below(3)]).join(", ")
+}
+
+test "each part between semicolons leads where it would in a field of its own" (seed: u32) {
+  var rng = random.new(seed)
+  phrases = List.filled_by(5, _ => random_phrase(edit rng))
+  lines = phrases.flat_map(phrase => [`\lx ` + phrase, `\hm ` + "{1 + rng.below(2)}"])
+  parts = List.filled_by(2 + rng.below(3), _ => {
+    phrase = if rng.below(3) > 0 { phrases[rng.below(5)] } else { random_phrase(edit rng) }
+    phrase + ["", "", " 1", "2"][rng.below(4)]
+  })
+
+  headwords = lines.map(line => line[..])
+  expect links_after(headwords, parts.join(["; ", " ;\t"][rng.below(2)]))
+    == parts.flat_map(part => links_after(headwords, part))
+}
+
+test "a comma or a semicolon only splits a field before white space" {
+  lines = [`\lx ma`, `\lx ke`]
+  expect links_after(lines, "ma,; ke") == ["none, but near []", "2 by spelling"]
+  expect links_after(lines, "ma;, ke") == ["none, but near []", "2 by spelling"]
+  expect links_after(lines, each("ma,ke", "ma;ke")) == ["none, but near []"]
 }
 
 test "a comma or a semicolon that's a tone stays on its word" {
