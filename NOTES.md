@@ -75,8 +75,10 @@ Spelling
 
 References
 - They're resolved for the chosen reading only, and within one dictionary.
-- A field is split at a comma or a semicolon before white space, unless all of it is one headword,
-  or the table turns that sign into a letter or a tone.
+- A field that isn't one headword is split at its semicolons. A part that's a headword, with any
+  homonym number, is one reference, and the other parts are split at their commas.
+- A comma or a semicolon only splits a field before white space or at its end, and not if the table
+  turns that sign into a letter or a tone.
 - A homonym number may follow a space. It may also be attached, unless the table gives that digit a
   meaning or some headword has digits, since it could then be a tone.
 - A homonym number only matches a `homonym` field, and is never guessed from the order of entries.

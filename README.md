@@ -38,6 +38,9 @@ A name alone means exactly one, `?` at most one, `*` any number and `+` at least
 | `homonym` | the number of the headword in the same group |
 | `reference` | one or more headwords, as in `mbʉ́ 2, ŋò` |
 
+In a list of references, a phrase that has a comma needs semicolons around it, as in
+`ke; ma, to; fò`.
+
 ## The spelling table
 It's optional, and says how the compiler's spelling maps to the shared one. Write an accent on `◌`,
 or a side that's just one character as `U+0301`. A table is refused if a rule would add, drop or

@@ -160,29 +160,52 @@ fn collect_mentions(
 // A field may list several words, unless all of it is one headword, such as a proverb.
 fn items(index: Index, mention: Mention) -> List<Mention> {
   if mention.typed.is_empty() { return [] }
-  if index.defines(split_homonym(index, mention.typed).0) { return [mention] }
+  if is_headword(index, mention.typed) { return [mention] }
 
-  list_items(index.spelling, mention.typed).filter_map(part => {
+  list_items(index, mention.typed).filter_map(part => {
     typed = unicode.trim(part)
     if typed.is_empty() { none } else { Mention { ..mention, typed } }
   })
 }
 
-// Splits at each comma or semicolon that ends a word, unless the table makes it a tone or a letter.
-fn list_items(spelling: Table, list: Str) -> List<Str> {
-  var parts = List<Str>(), start = 0
+fn is_headword(index: Index, typed: Str) -> Bool {
+  index.defines(split_homonym(index, unicode.trim(typed)).0)
+}
+
+// Splits at semicolons, and then at the commas in each part that isn't a headword.
+fn list_items(index: Index, list: Str) -> List<Str> {
+  var found = List<Str>(), pieces = List<Str>(), part_start = 0, piece_start = 0
+  for end in separators(index.spelling, list) + [list.size] {
+    pieces.push(list[piece_start..end])
+    piece_start = end + 1
+    if list.get(end) == ',' { continue }
+
+    part = list[part_start..end]
+    if pieces.size > 1 and is_headword(index, part) {
+      found.push(part)
+    } else {
+      found.extend(pieces)
+    }
+
+    pieces.clear()
+    part_start = end + 1
+  }
+
+  found
+}
+
+// Where a comma or a semicolon ends a word, unless the table makes it a tone or a letter.
+fn separators(spelling: Table, list: Str) -> List<Size> {
+  var found = List<Size>()
   for (at, c) in unicode.char_indices(list) {
     if c is not ',' | ';' { continue }
     if list[at + 1..].chars.first() is some(next) and not next.is_space() { continue }
 
     (_, word) = unicode.split_suffix_where(list[..at + 1], before => not before.is_space())
-    if spelling.ends_in_punctuation(word) {
-      parts.push(list[start..at])
-      start = at + 1
-    }
+    if spelling.ends_in_punctuation(word) { found.push(at) }
   }
 
-  parts + [list[start..]]
+  found
 }
 
 // Separates "bá 2" or "bá2" into a word and its homonym number, unless that's itself a headword.
