@@ -389,6 +389,114 @@ test "the review shows rivals, repairs, unresolved references and leftovers" wit
   })
 }
 
+// Runs a test's commands on sample/words.profile, and fields that are listed as in "lx a, ge b".
+fn with_sample_entries(fields: Str, scene: fn()) {
+  lines = fields.split(',').map(field => `\` + field.trim())
+  with_words(lines.map(line => line[..]), () => {
+    write_file("profile", sample_profile)
+    scene()
+  })
+}
+
+fn review_text() -> Text { run_command("words -p profile --review").stdout }
+
+test "texts that were typed before their translations each get their own" with scenarios {
+  with_sample_entries("lx ndá, ge house, xv ndá yâ, xv ndá yô, xe my house, xe your house", () => {
+    doc = run_json("words -p profile")
+    entry = doc.at("entries").item(0)
+    examples = entry.at("fields").at("sense").item(0).at("example").items()
+    expect examples.map(example => parts(example).map(field => field.at("value").text()))
+      == [["ndá yâ", "my house"], ["ndá yô", "your house"]]
+    expect json.equals(
+      entry.at("repairs").json(),
+      `[{"kind": "moved", "slot": "sense.example.translation", "line": 5}]`,
+    )
+    expect not entry.at("doubtful").bool()
+  })
+}
+
+test "a translation is moved back into an earlier sense, but not without need" with scenarios {
+  fields = "lx ndá, ge house, xv a, xv b, xv c, xe A, xe B, xe C, "
+    + "lx fò, sn 1, ge chief, xv d, sn 2, ge elder, xv e, xe D, xe E, "
+    + "lx tɔ́, ge head, xv f, xv g, xe G"
+  with_sample_entries(fields, () => {
+    expect review_text() == """
+      Repaired entries
+        ndá (line 1)
+          line 6: sense.example.translation is out of order
+          line 7: sense.example.translation is out of order
+        fò (line 9)
+          line 16: sense.example.translation is out of order
+        tɔ́ (line 18)
+          line 20: sense.example.translation is missing
+
+      """
+  })
+}
+
+test "moving a field back can be a rival to leaving it missing" with scenarios {
+  with_sample_entries("lx fò, sn 1, sn 2, ge chief, ge elder", () => {
+    expect review_text() == """
+      Doubtful entries
+        fò (line 1)
+          Chosen reading
+            headword: fò
+            sense
+              number: 1
+            sense
+              number: 2
+              meaning: chief
+              meaning: elder
+            ! line 2: sense.meaning is missing
+          Rival 1
+            headword: fò
+            sense
+              number: 1
+              meaning: chief
+            sense
+              number: 2
+              meaning: elder
+            ! line 4: sense.meaning is out of order
+
+      """
+  })
+}
+
+test "a text isn't moved back past one that was typed before it" with scenarios {
+  with_sample_entries("lx ndá, ge house, xe A, xv a, xe B, xv b", () => {
+    expect review_text() == """
+      Doubtful entries
+        ndá (line 1)
+          Chosen reading
+            headword: ndá
+            sense
+              meaning: house
+              example
+                text: a
+                translation: A
+              example
+                text: b
+                translation: B
+            ! line 4: sense.example.text is out of order
+            ! line 6: sense.example.text is out of order
+          Rival 1
+            headword: ndá
+            sense
+              meaning: house
+              example
+                translation: A
+              example
+                text: a
+                translation: B
+              example
+                text: b
+            ! line 3: sense.example.text is missing
+            ! line 6: sense.example.translation is missing
+
+      """
+  })
+}
+
 // Puts up to two characters that can't be seen at the start of each line, or after its indent.
 fn with_invisibles(edit rng: random.Rng, file: [u8]) -> Text {
   invisibles = ["\u{feff}", "\u{200b}", "\u{200e}", "\u{202a}", "\u{2060}", "\u{ad}", "\u{1a}"]
