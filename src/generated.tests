@@ -51,6 +51,27 @@ fn fitting_group(edit rng: random.Rng, layout: Profile, group: SlotId) -> List<T
   markers
 }
 
+// Each of `count` times, a line that some group requires is typed later than it should be.
+pub fn with_late_lines(
+  edit rng: random.Rng,
+  layout: Profile,
+  markers: [Text],
+  count: Int,
+) -> List<Text> {
+  var typed = copy markers
+  for _ in 0..count {
+    required = List.filled_by(typed.size, at => at).filter(at => {
+      layout.slots_for(typed[at]).any(slot => layout.slots[slot].count.is_required)
+    })
+
+    from = rng.choice(required) else break
+    late = typed.remove(from)
+    typed.insert(from + rng.below(typed.size - from + 1), late)
+  }
+
+  typed
+}
+
 // Each mistake loses a line, adds one or types one in the wrong place.
 pub fn with_mistakes(
   edit rng: random.Rng,

@@ -32,7 +32,7 @@ pub fn with_fewest_repairs(layout: Profile, markers: [Text], max_trees: Int) -> 
   }
 }
 
-// A repair is never taken back, so a tree is dropped as soon as it has too many.
+// The number of repairs never falls, so a tree is dropped as soon as it has too many.
 fn trees_within(layout: Profile, markers: [Text], budget: Int, max_trees: Int) -> List<Tree>? {
   headword = [Item { slot: 0, parent: 0, field: 0 }, Item { slot: 1, parent: 0, field: 0 }]
   var trees: List<Tree> = [Tree { items: copy headword, open: [0] }]
@@ -68,9 +68,43 @@ fn Tree.extensions(self, layout: Profile, marker: Text, field: Size, budget: Int
 
       trees.append(grown)
     }
+
+    for group in positions(@items.size) {
+      if not @may_move_back(layout, id, group) { continue }
+      tree = @with_moved_back(id, group, field)
+      if tree.repairs.size <= budget { trees.push(tree) }
+    }
   }
 
   trees
+}
+
+// The group has ended, requires the field and has none, and no later group holds one.
+fn Tree.may_move_back(self, layout: Profile, slot: SlotId, group: Size) -> Bool {
+  layout.slots[@items[group].slot].children.has(slot)
+    and layout.slots[slot].count is :one | :one_or_more
+    and not @items.any(item => item.slot == slot and item.parent >= group)
+    and @has_ended(group)
+}
+
+// Another group has started, or a field of a group around it has come and wasn't moved.
+fn Tree.has_ended(self, group: Size) -> Bool {
+  depth = @open.find(group) else return true
+  positions(@items.size).any(at => {
+    at > group and @open[..depth].has(@items[at].parent) and not @moved.has(at)
+  })
+}
+
+// This leaves the open groups as they are.
+fn Tree.with_moved_back(self, slot: SlotId, group: Size, field: Size) -> Tree {
+  missing = Repair { at: @items[group].field, change: :missing(slot) }
+  Tree {
+    items: @items + [Item { slot, parent: group, field }],
+    open: @open,
+    moved: @moved + [@items.size],
+    repairs: @repairs.filter(repair => repair != missing)
+      + [Repair { at: field, change: :moved(slot) }],
+  }
 }
 
 // Ends every open group but the outermost `kept`, and notes what they lack.

@@ -183,6 +183,59 @@ test "and does so for long entries that have a few mistakes" (seed: u32) {
   }
 }
 
+test "and for entries whose required lines come late" (seed: u32) {
+  set_time_limit(120s)
+  var rng = random.new(seed)
+  is_random = rng.below(3) > 0
+  loop {
+    layout = profile.parse(
+      if is_random {
+        generated.profile_text(edit rng, marker_count: 6)
+      } else {
+        shared_markers_profile
+      }
+    )
+    fitting = generated.fitting_markers(edit rng, layout)
+    if fitting.size < 5 or fitting.size > 12 { continue }
+
+    late = generated.with_late_lines(edit rng, layout, fitting, 2 + rng.below(3))
+    markers = generated.with_mistakes(edit rng, layout, late, rng.below(2))
+    solutions = model.with_fewest_repairs(layout, markers, max_trees: 3000) else continue
+    if solutions[0].repairs.is_empty() { continue }
+
+    var finder = Finder(layout)
+    return expect_readings(edit finder, markers, solutions)
+  }
+}
+
+// The fields of each example, by their positions in the entry.
+fn examples_in(layout: Profile, found: Reading) -> List<List<Size>> {
+  found.nodes
+    .filter(node => layout.slots[node.slot].name == "example")
+    .map(example => example.children.map(id => found.nodes[id].first))
+}
+
+test "however many texts come before their translations, each gets its own" (seed: u32) {
+  var rng = random.new(seed), finder = Finder(profile.parse(samples.profile_text))
+  var markers: List<Text> = [`\ge`], pairs = List<List<Size>>()
+  for _ in 0..=rng.below(3) {
+    var texts = List<Size>()
+    for _ in 0..=rng.below(5) {
+      if rng.below(4) == 0 { markers.extend([`\sn`, `\ge`]) }
+      markers.push(`\xv`)
+      texts.push(markers.size)
+    }
+
+    for text in texts {
+      markers.push(`\xe`)
+      pairs.push([text, markers.size])
+    }
+  }
+
+  expect best_readings(edit finder, markers, 2).map(found => examples_in(finder.layout, found))
+    == [pairs]
+}
+
 test "an entry that fits its profile is never repaired" (seed: u32) {
   var rng = random.new(seed)
   layout = profile.parse(generated.profile_text(edit rng, marker_count: 5))
