@@ -1,10 +1,6 @@
 # Notes
 
 ## Open questions about the spec
-- **May a line be moved back into a group that has ended?** It isn't, so "fewest repairs" only counts
-  structures whose groups don't interleave. `\xv 1`, `\xv 2`, `\xe 1`, `\xe 2` gives three examples
-  with two missing fields, and pairs text 2 with translation 1. It's listed as repaired, but not as
-  doubtful. One move would mend it, but allowing such moves needs a different search.
 - **May a table convert one tone mark to another?** It's refused, so `tone ¹ -> ◌́` can't be written,
   and nor can `è -> ɛ` for a compiler whose accents were vowel qualities. Allowing it would leave the
   safety of those tones to the table's author.
@@ -27,7 +23,7 @@
 1. Every line that I typed is in exactly one field or in the leftovers.
 2. My spelling and tone marks come out exactly as I typed them.
 3. An entry that already fits its profile is never repaired.
-4. No other structure whose groups don't interleave needs fewer repairs than the one I'm given.
+4. No structure that the repairs in README.md allow needs fewer than the one I'm given.
 5. If another structure is just as good, I'm told.
 6. Words that differ only in tone are never treated as one word.
 7. My dictionary, profile and spelling table are never overwritten.
@@ -44,14 +40,18 @@ Lines
 
 Nesting
 - Only a headword starts an entry, and no field ever moves to another entry.
-- A field can be lifted out of the middle of a group, into one around it. It's never moved into a
-  group that has ended, and two groups never interleave.
+- A field can be lifted out of the middle of a group, into one around it. Apart from fields that are
+  moved back, two groups never interleave.
+- A group ends when another starts outside it, or a field of a group around it comes in order.
+- For moving back, a field is one line of the profile. So a subentry's meanings and the entry's own
+  each stay in typed order, but needn't between them, even if they share a marker.
 - A split is needless if the new group's first member would have been in order in the group before.
   So two meanings in a row are one sense, if a sense may have several.
 - Among equal readings, the chosen one takes earlier lines at their word, starts groups as late as
-  it can, and prefers the innermost group.
+  it can, and prefers the innermost group. A field that's moved back goes to the earliest group.
 - Readings that only differ in what they call moved count as one. It blames a field before a whole
-  group, and then a later line before an earlier one.
+  group, and then a later line before an earlier one. So in `\xv`, `\nt`, `\xe`, with a note that's
+  the sense's, it's the translation that is moved.
 - An entry that fits can still be doubtful, as when a note could be the sense's or the entry's.
 - A missing field is reported at the first line of the group that lacks it.
 

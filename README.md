@@ -63,6 +63,14 @@ into order, or a field is `set_aside` in the leftovers. Of the readings with the
 best set the fewest fields aside, and then split the fewest groups needlessly. If several are still
 equal, the entry is doubtful: one is chosen and the others are its rivals.
 
+A field can also be moved back into a group of its own entry that has ended, at any depth. So
+`\xv 1`, `\xv 2`, `\xe 1`, `\xe 2` gives two examples, and `\xe 1` is `moved`. That's one repair, and
+the field is then no longer missing. It has these limits:
+- The profile requires the field there, with no suffix or with `+`, and the group has none. Optional
+  fields and whole groups are never moved back.
+- The lines of that field stay in typed order: no later group holds one that was typed before it.
+- It doesn't reopen that group, and doesn't end or interrupt the group in which it was typed.
+
 ## The JSON
 Entries and headwords are identified by their line numbers.
 - `entries` each have `line`, `fields`, `repairs` and `doubtful`, and if so `rivals` and
@@ -111,9 +119,10 @@ tested.
 **Only tested**
 - The chosen reading and its rivals are exactly the least strained ones, and each repair has the
   right kind, slot and line. They're compared with a model that tries every tree, with unknown
-  markers among the fields. Neither lets two groups interleave (see NOTES.md). That covers every
-  entry of up to four fields on one profile, random ones of up to seven on random profiles, and
-  entries of 9 to 16 fields with up to four mistakes, unless they have too many trees for the model.
+  markers among the fields, and with fields moved back within the limits above. That covers every
+  entry of up to four fields on one profile, random ones of up to seven on random profiles, entries
+  of 9 to 16 fields with up to four mistakes, and entries of 5 to 12 with up to four required lines
+  typed late, unless they have too many trees for the model.
   Which of several equal readings is chosen is only tested on examples.
 - Every reference in a file is written with the right status and targets. They're compared with a
   model, on invented dictionaries with homographs, subentries, variants, lists and varied spellings.

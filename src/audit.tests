@@ -39,7 +39,7 @@ fn damaged(layout: Profile, damage: Damage) -> Reading {
     }
     :overfull => {
       found.repairs.clear()
-      found.nodes.push(Node { ..found.nodes[2], first: 2, last: 2 })
+      found.nodes.push(Node { ..found.nodes[2], first: 2 })
       found.nodes[reading.root].children.push(5)
     }
   }

@@ -30,7 +30,12 @@ data OpenGroup {
 }
 
 // All that the fields so far mean for those to come. The groups are listed from the entry inward.
-pub type State { open: List<OpenGroup> }
+pub type State {
+  open: List<OpenGroup>,
+  // The slots that a field may be moved back to, sorted. Each is here once for every group that has
+  // ended without it since the last one that held it.
+  gaps: List<SlotId> = [],
+}
 
 pub data Step {
   next: State,
@@ -38,6 +43,8 @@ pub data Step {
   placement: Placement? = none,
   // The field takes the place of an earlier one, which is set aside after all.
   replaces: Bool = false,
+  // Its repair isn't in `strain`, since that was counted when its group ended without it.
+  is_moved_back: Bool = false,
 }
 
 pub fn State.after_headword() -> State {
@@ -108,7 +115,8 @@ pub fn State.coarse(self, layout: Profile) -> State { @remembering(layout, []) }
 //
 // A field is only set aside if no open group has room for it. Where it would have been better to
 // leave that room to a later field, the later one replaces it. Trying both at once would double the
-// number of states with each field.
+// number of states with each field. But room in a slot that has gaps, or may come to, doesn't
+// count, since a field there would keep later ones from being moved back.
 pub fn State.steps(self, layout: Profile, slots: [SlotId]) -> List<Step> {
   var steps = List<Step>()
   for slot in slots {
@@ -118,19 +126,41 @@ pub fn State.steps(self, layout: Profile, slots: [SlotId]) -> List<Step> {
     }
   }
 
-  if not steps.any(step => step.placement?.new_groups == 0 and not step.replaces) {
+  if not steps.any(step => step.takes_spare_room(layout)) {
     steps.push(Step { next: self, strain: Strain { repairs: 1, set_aside: 1 } })
   }
 
+  for slot in slots { steps.append(@steps_back(layout, slot)) }
   steps.sort_by(step => step.preference(layout))
   steps
+}
+
+fn Step.takes_spare_room(self, layout: Profile) -> Bool {
+  @placement is some(Placement { slot, new_groups: 0, .. })
+    and not @replaces
+    and not layout.slots[slot].may_have_gaps()
 }
 
 // The cheapest comes first, then the one that leaves earlier fields alone, then the one that starts
 // the fewest groups, and then the innermost.
 fn Step.preference(self, layout: Profile) -> (Strain, Bool, Int, Int) {
-  Placement { slot, new_groups } = @placement else return (@strain, false, 0, 0)
-  (@strain, @replaces, new_groups, -layout.slots[slot].ancestors.size)
+  Placement { slot, new_groups, .. } = @placement else return (@strain, false, 0, 0)
+  strain = if @is_moved_back { Strain { repairs: 1 } } else { @strain }
+  (strain, @replaces, new_groups, -layout.slots[slot].ancestors.size)
+}
+
+// The steps that fill one of a slot's gaps, from the earliest on. Those before it stay empty, so
+// that the slot's fields are in the order that they were typed.
+fn State.steps_back(self, layout: Profile, slot: SlotId) -> List<Step> {
+  first = @gaps.find(slot) else return []
+  count = @gaps.count(gap => gap == slot)
+  open_groups = @open.count(group => layout.slots[group.slot].children.has(slot))
+  List.filled_by(count, passed => {
+    var next = self
+    next.gaps.remove_range(first, first + passed + 1)
+    groups_back = count - 1 - passed + open_groups
+    Step { next, placement: Placement { slot, new_groups: 0, groups_back }, is_moved_back: true }
+  })
 }
 
 // The steps that keep the open group at `depth`, and start any that the field needs inside that.
@@ -187,7 +217,13 @@ fn Step.add_moved(self, layout: Profile, depth: Size, child: SlotId, is_first: B
 
 fn Step.close_inside(edit self, layout: Profile, depth: Size) {
   @strain = @strain.plus(@next.closing_strain(layout, depth + 1))
-  @next.open.truncate(depth + 1)
+  for group in @next.open.split_off(depth + 1) {
+    for slot in group.lacking(layout) {
+      if layout.slots[slot].may_have_gaps() { @next.gaps.push(slot) }
+    }
+  }
+
+  @next.gaps.sort()
 }
 
 fn Step.add(edit self, layout: Profile, depth: Size, child: SlotId, settles: Bool) {
@@ -201,4 +237,5 @@ fn Step.add(edit self, layout: Profile, depth: Size, child: SlotId, settles: Boo
   if slot.count is not :any_number { add_sorted(edit group.filled, child) }
   if settles and not slot.count.repeats { add_sorted(edit group.settled, child) }
   if slot.is_group() { @next.open.push(OpenGroup { slot: child, reached: child }) }
+  @next.gaps.retain(gap => gap != child)
 }

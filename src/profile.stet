@@ -37,6 +37,12 @@ pub type Profile { pub readonly slots: List<Slot>, by_marker: Map<Text, List<Slo
 
 pub fn Slot.is_group(self) -> Bool { @markers.is_empty() }
 
+// Whether it's a field that's required in a group that can end, so that one may be moved back to
+// it.
+pub fn Slot.may_have_gaps(self) -> Bool {
+  @count.is_required and not @is_group() and @ancestors.size > 1
+}
+
 // The fields that a line with this marker could fill.
 pub fn Profile.slots_for(self, marker: Str) -> [SlotId] { @by_marker.get(marker) else return [] }
 

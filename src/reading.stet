@@ -3,14 +3,14 @@
 import ./profile { Profile, SlotId }
 
 // Where a field goes. It starts the innermost `new_groups` of the groups around its slot, and joins
-// the latest of each of the others.
-pub data Placement { slot: SlotId, new_groups: Size }
+// the latest of each of the others. If it's moved back, it may first pass `groups_back` of its own.
+pub data Placement { slot: SlotId, new_groups: Size, groups_back: Size = 0 }
 
 pub type NodeId = Size
 pub const root: NodeId = 0
 
-// A field, or a group that runs from its `first` field to its `last`. Children are in source order.
-pub data Node { slot: SlotId, first: Size, last: Size, children: List<NodeId> = [] }
+// A field, or a group and its `first` field. Nodes and their children are in source order.
+pub data Node { slot: SlotId, first: Size, children: List<NodeId> = [] }
 
 pub type Change = missing(SlotId) | moved(SlotId) | set_aside
 
@@ -21,16 +21,15 @@ pub data Reading { nodes: List<Node>, repairs: List<Repair> }
 
 // A field that has no placement is set aside.
 pub fn Reading.new(layout: Profile, placements: [Placement?]) -> Reading {
-  require joins_only_open_groups(layout, placements)
-
   nodes = build_tree(layout, placements)
+  moved = out_of_order(layout, nodes)
   var repairs = List<Repair>()
   for group in nodes {
     for slot in missing_slots(layout, nodes, group) {
       repairs.push(Repair { at: group.first, change: :missing(slot) })
     }
 
-    for id in out_of_order(nodes, group) {
+    for id in group.children.filter(child => moved.has(child)) {
       repairs.push(Repair { at: nodes[id].first, change: :moved(nodes[id].slot) })
     }
   }
@@ -43,32 +42,21 @@ pub fn Reading.new(layout: Profile, placements: [Placement?]) -> Reading {
   Reading { nodes, repairs }
 }
 
-fn joins_only_open_groups(layout: Profile, placements: [Placement?]) -> Bool {
-  var open: List<SlotId> = [profile.entry]
-  for placement in placements {
-    Placement { slot, new_groups } = placement else continue
-    ancestors = layout.slots[slot].ancestors
-    joined = ancestors.size - new_groups
-    if joined < 1 or open.first_items(joined) != ancestors[..joined] { return false }
-    if new_groups > 0 { open = ancestors }
-  }
-
-  true
-}
-
 fn build_tree(layout: Profile, placements: [Placement?]) -> List<Node> {
-  var nodes: List<Node> = [Node { slot: profile.entry, first: 0, last: 0 }]
-  var latest: List<NodeId> = [root]  // the latest group at each depth
+  var nodes: List<Node> = [Node { slot: profile.entry, first: 0 }]
+  var groups = List.filled(layout.slots.size, List<NodeId>())  // those that each slot has so far
+  groups[profile.entry].push(root)
   for at, placement in placements {
-    Placement { slot, new_groups } = placement else continue
+    Placement { slot, new_groups, groups_back } = placement else continue
     ancestors = layout.slots[slot].ancestors
-    if new_groups > 0 { latest.truncate(ancestors.size - new_groups) }
+    joined = ancestors[ancestors.size - 1 - new_groups]
+    var parent = groups[joined][groups[joined].size - 1 - groups_back]
     for group in ancestors.last_items(new_groups) {
-      latest.push(add_child(edit nodes, latest[latest.size - 1], group, at))
+      parent = add_child(edit nodes, parent, group, at)
+      groups[group].push(parent)
     }
 
-    _ = add_child(edit nodes, latest[ancestors.size - 1], slot, at)
-    for group in latest[..ancestors.size] { nodes[group].last = at }
+    _ = add_child(edit nodes, parent, slot, at)
   }
 
   nodes
@@ -76,7 +64,7 @@ fn build_tree(layout: Profile, placements: [Placement?]) -> List<Node> {
 
 fn add_child(edit nodes: List<Node>, parent: NodeId, slot: SlotId, at: Size) -> NodeId {
   id = nodes.size
-  nodes.push(Node { slot, first: at, last: at })
+  nodes.push(Node { slot, first: at })
   nodes[parent].children.push(id)
   id
 }
@@ -87,41 +75,76 @@ fn missing_slots(layout: Profile, nodes: [Node], group: Node) -> List<SlotId> {
   })
 }
 
-// Some of a group's children that follow the profile's order, and the last of them.
-data Run { length: Size, groups: Size, end: NodeId }
-
-// Of two runs that are as long, this prefers to blame a field and not a whole group, and then to
-// blame the later line.
-fn Run.merit(self) -> (Int, Int, Int) { (@length, @groups, -@end) }
-
-// The fewest children that have to move for the group to be in order. A field that was typed in the
-// middle of one of its siblings always has to.
-fn out_of_order(nodes: [Node], group: Node) -> List<NodeId> {
-  var best_by_last_slot = Map<SlotId, Run>(), kept_before = Map<NodeId, NodeId>(), covered = -1
-  for id in group.children {
-    child = nodes[id]
-    if child.first < covered { continue }
-    covered = child.last
-
-    var run = Run { length: 1, groups: if child.children.is_empty() { 0 } else { 1 }, end: id }
-    if best_run(best_by_last_slot, child.slot) is some(earlier) {
-      run.length += earlier.length
-      run.groups += earlier.groups
-      kept_before[id] = earlier.end
-    }
-
-    best_by_last_slot[child.slot] = run
-  }
-
-  var kept = Set<NodeId>(), next = best_by_last_slot.values().max_by(run => run.merit())?.end
-  while next is some(id) {
-    kept.add(id)
-    next = kept_before.get(id)
-  }
-
-  group.children.filter(id => not kept.has(id))
+// The fewest fields and groups that have to move for the tree to be in order.
+fn out_of_order(layout: Profile, nodes: [Node]) -> Set<NodeId> {
+  best = orderings(nodes, movable_back(layout, nodes), root).min_by(one => one.blame(nodes))
+    else panic("only a field that may be moved back is in a group that has ended")
+  Set.of(best.moved)
 }
 
-fn best_run(by_last_slot: Map<SlotId, Run>, up_to: SlotId) -> Run? {
-  by_last_slot.filter((slot, _) => slot <= up_to).values().max_by(run => run.merit())
+// The required fields that were typed before any other of their slot, in their group or a later
+// one.
+fn movable_back(layout: Profile, nodes: [Node]) -> Set<NodeId> {
+  var found = Set<NodeId>(), earliest = List.filled(layout.slots.size, nodes.size)
+  for _, group in reverse nodes {
+    for id in group.children {
+      slot = nodes[id].slot
+      if layout.slots[slot].may_have_gaps() and id < earliest[slot] {
+        earliest[slot] = id
+        found.add(id)
+      }
+    }
+  }
+
+  found
+}
+
+// One way to put a group in order, as far as some child. `reached` is the slot of the last child
+// that stays, and `end` is the group's last field, apart from any that are moved back into it.
+data Ordering { reached: SlotId, end: Size, moved: List<NodeId> = [] }
+
+// Of two that move as many, this prefers to blame a field and not a whole group, and then to blame
+// the later line.
+fn Ordering.blame(self, nodes: [Node]) -> (Int, Int, List<Int>) {
+  groups = @moved.count(id => not nodes[id].children.is_empty())
+  (@moved.size, groups, @moved.map(id => -id).sorted())
+}
+
+// The best ways to put all that's in a node in order, wherever that makes it end. An earlier end
+// may take more moves here and save some outside, since whatever was typed in the middle of a
+// sibling has to be a field, and has to move.
+fn orderings(nodes: [Node], movable: Set<NodeId>, group: NodeId) -> List<Ordering> {
+  var found: List<Ordering> = [Ordering { reached: nodes[group].slot, end: nodes[group].first }]
+  for id in nodes[group].children {
+    child = nodes[id]
+    var longer = List<Ordering>()
+    for inside in orderings(nodes, movable, id) {
+      for before in found {
+        follows = child.first >= before.end
+        if not follows and not child.children.is_empty() { continue }
+
+        moved = before.moved + inside.moved
+        if follows and child.slot >= before.reached {
+          keep_best(edit longer, nodes, Ordering { reached: child.slot, end: inside.end, moved })
+        }
+
+        end = if movable.has(id) { before.end } else { max(before.end, inside.end) }
+        keep_best(edit longer, nodes, Ordering {
+          reached: before.reached,
+          end,
+          moved: moved + [id],
+        })
+      }
+    }
+
+    found = longer
+  }
+
+  found
+}
+
+fn keep_best(edit kept: List<Ordering>, nodes: [Node], take new: Ordering) {
+  edit same = kept.first_where(other => other.reached == new.reached and other.end == new.end)
+    else return kept.push(new)
+  if new.moved.size <= same.moved.size and new.blame(nodes) < same.blame(nodes) { same = new }
 }

@@ -92,7 +92,7 @@ fn Finder.trace_back(self, markers: [Text], layers: [Layer], least: Int) -> List
 
 // A field that goes into a new group doesn't compete with any in the group before it.
 fn Move.contested_before(self, layout: Profile, later: [SlotId]) -> List<SlotId> {
-  Placement { slot, new_groups } = @placement else return copy later
+  Placement { slot, new_groups, .. } = @placement else return copy later
   started = layout.slots[slot].ancestors.last_items(new_groups).first() else return later + [slot]
   later.filter(other => not layout.slots[other].ancestors.has(started))
 }

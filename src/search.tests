@@ -29,6 +29,43 @@ test "a field is lifted out of the middle of a sense" {
   expect sketches("ge pl xv xe") == ["lx sense(ge example(xv xe)) pl | moved plural at 2"]
 }
 
+test "a field that's moved back doesn't interrupt the group where it was typed" {
+  expect sketches("sn ge xv sn xe ge")
+    == ["lx sense(sn ge example(xv xe)) sense(sn ge) | moved sense.example.translation at 5"]
+}
+
+test "if several groups lack a field, each is a rival, and the earliest comes first" {
+  expect sketches("ge xv xv xv xe xe") == [
+    "lx sense(ge example(xv xe) example(xv) example(xv xe))"
+      + " | missing sense.example.translation at 3 | moved sense.example.translation at 5",
+    "lx sense(ge example(xv) example(xv xe) example(xv xe))"
+      + " | missing sense.example.translation at 2 | moved sense.example.translation at 5",
+  ]
+}
+
+test "an optional field is never moved back, and nor is a whole group" {
+  expect sketches("a a b b", "w \\lx\npair+\n first \\a\n second? \\b")
+    .all(found => found.starts_with("lx pair(a) pair(a b)"))
+  expect sketches("a a b b", "w \\lx\npair+\n first \\a\n inner+\n  second \\b")
+    == ["lx pair(a) pair(a inner(b) inner(b)) | missing pair.inner at 1"]
+}
+
+test "a line is set aside though there's room for it, if a later one can be moved back there" {
+  profile_text = "w \\lx\nplural\n form \\pl\n class \\nc\nmeaning+ \\ge"
+  expect sketches("nc pl ge ge pl", profile_text) == [
+    "lx plural(nc pl) ge ge | moved plural.form at 2 | set aside 5",
+    "lx plural(nc pl) ge ge | set aside 2 | moved plural.form at 5",
+  ]
+}
+
+test "moving a field back and lifting others out count as one reading, with the fewest moved" {
+  profile_text = "w \\lx\nexample\n text \\xv\n translation \\xe\nnote* \\nt"
+  expect sketches("xv nt xe", profile_text)
+    == ["lx example(xv xe) nt | moved example.translation at 3"]
+  expect sketches("xv nt nt xe", profile_text)
+    == ["lx example(xv xe) nt nt | moved example.translation at 4"]
+}
+
 test "a whole group can be out of order" {
   profile_text = "w \\lx\nplural?\n  form \\pl\n  class \\nc\nmeaning+ \\ge"
   expect sketches("ge ge pl nc", profile_text) == ["lx ge ge plural(pl nc) | moved plural at 3"]
