@@ -34,7 +34,7 @@ pub type State {
   open: List<OpenGroup>,
   // The slots that a field may be moved back to, sorted. Each is here once for every group that has
   // ended without it since the last one that held it.
-  gaps: List<SlotId> = [],
+  pub readonly gaps: List<SlotId> = [],
 }
 
 pub data Step {
@@ -108,8 +108,19 @@ pub fn State.remembering(self, layout: Profile, contested: [SlotId]) -> State {
   state
 }
 
-// Forgets whatever has no bearing on the number of repairs to come.
-pub fn State.coarse(self, layout: Profile) -> State { @remembering(layout, []) }
+// Forgets its gaps, and whatever has no bearing on the number of repairs to come.
+pub fn State.coarse(self, layout: Profile) -> State {
+  var state = @remembering(layout, [])
+  state.gaps.clear()
+  state
+}
+
+// Whether later fields can do all here that they could after another state.
+pub fn State.allows_all_of(self, other: State) -> Bool {
+  @open == other.open and other.gaps.all(slot => @gap_count(slot) >= other.gap_count(slot))
+}
+
+fn State.gap_count(self, slot: SlotId) -> Size { @gaps.count(gap => gap == slot) }
 
 // Lists the steps for a field that could fill any of `slots`, with the most natural first.
 //
@@ -153,7 +164,7 @@ fn Step.preference(self, layout: Profile) -> (Strain, Bool, Int, Int) {
 // that the slot's fields are in the order that they were typed.
 fn State.steps_back(self, layout: Profile, slot: SlotId) -> List<Step> {
   first = @gaps.find(slot) else return []
-  count = @gaps.count(gap => gap == slot)
+  count = @gap_count(slot)
   open_groups = @open.count(group => layout.slots[group.slot].children.has(slot))
   List.filled_by(count, passed => {
     var next = self

@@ -3,6 +3,10 @@
 // Whether an optional field is already filled only decides if a line is moved or set aside, and
 // either is one repair. So repairs can be counted on coarse states, which forget that. There are
 // few enough of those to number them, and to remember their steps from one entry to the next.
+//
+// They forget their gaps too. So going forward only gives a lower bound on the repairs, and the
+// exact count is made on the way back, by the plans of ./gaps.
+import ./gaps { Bound, Plan, Pool, Pools }
 import ./nesting { State }
 import ./profile { Profile, SlotId }
 import ./reading { Placement }
@@ -11,39 +15,76 @@ type StateId = Size
 
 data Known { state: State, closing: Size, owed: Size }
 
-data Move { to: StateId, repairs: Size, placement: Placement? }
+// Where a move puts its field, and the gaps that it leaves. Many moves share each one.
+data Effect { placement: Placement, gaps: List<SlotId>, cost: Bound }
 
-// The fewest repairs with which each state can be reached.
-type Layer = Map<StateId, Size>
+// A field that's set aside or moved back needs no move, since it leaves a coarse state as it is.
+data Move { to: StateId, repairs: Size, effect: Size }
+
+// For one marker, the pools that it could be moved back to and the moves that are known so far.
+data Moves { pools: List<Pool>, from: Map<StateId, List<Move>> = Map() }
+
+// The states that can be reached after some field.
+type Layer = Map<StateId, Bound>
 
 pub type Finder {
   pub readonly layout: Profile,
+  pools: Pools,
   known: List<Known> = [],
   ids: Map<State, StateId> = Map(),
-  moves_by_marker: Map<Text, Map<StateId, List<Move>>> = Map(),
+  effects: Map<Effect, Size> = Map(),  // each with its position
+  moves_by_marker: Map<Text, Moves> = Map(),
 }
 
-// After a field, a coarse state and the repairs that it took to get there.
-pub data Stop { state: State, repairs: Size }
+// The plans for going on from a coarse state. `contested` has the slots of its open groups that a
+// later field may still be put in.
+data Stop { plans: List<Plan> = [], contested: List<SlotId> = [] }
 
-// Each stop has the slots of its open groups that a later field may still be put in.
-pub type Stops = Map<Stop, List<SlotId>>
+// One of those plans, with the slots that it contests.
+data Way { plan: Plan, contested: List<SlotId> }
 
-pub fn Finder.new(layout: Profile) -> Finder { Finder { layout } }
+// The stops after some field, and the fewest repairs in any of their plans.
+data Stops { by_state: Map<StateId, Stop> = Map(), to_come: Size = Size.largest() }
 
-// For each field after the headword, the stops that are on some route with the fewest repairs.
-pub fn Finder.cheapest_stops(edit self, markers: [Text]) -> List<Stops> {
+fn Stops.add(edit self, id: StateId, take stop: Stop) {
+  for plan in stop.plans { @to_come = min(@to_come, plan.repairs) }
+  @by_state[id] = stop
+}
+
+// The fewest repairs that an entry needs, and the stops after each field that may lead to so few.
+pub type Routes { pub readonly repairs: Size, stops: List<Stops> }
+
+pub fn Finder.new(layout: Profile) -> Finder { Finder { layout, pools: Pools(layout) } }
+
+// `markers` has one for each field after the headword.
+pub fn Finder.cheapest_routes(edit self, markers: [Text]) -> Routes {
   // Most entries need few repairs, and a small budget leaves few states to try. This ends, since
   // every field can be set aside.
-  var budget = 0
+  var budget = 0, ruled_out = -1
   loop {
-    if @stops_within(markers, budget) is some(stops) { return stops }
+    (layers, limit) = @layers_within(markers, budget)
+    if @routes_within(markers, layers, ruled_out, limit) is some(routes) { return routes }
+    ruled_out = limit
     budget += 1 + budget / 2
   }
 }
 
-fn Finder.stops_within(edit self, markers: [Text], budget: Int) -> List<Stops>? {
-  var layers: List<Layer> = [Map.of_pairs([(@id_of(State.after_headword()), Size(0))])]
+// The slots that are contested in `state`, after the field `at`. It's none if a route that took
+// `repairs` to get there can't end with the fewest.
+pub fn Finder.contested(self, routes: Routes, at: Size, state: State, repairs: Size) -> [SlotId]? {
+  if repairs + routes.stops[at].to_come > routes.repairs { return none }
+
+  stop = try routes.stops[at].by_state.get(try @ids.get(state.coarse(@layout)))
+  if stop.plans.all(plan => repairs + plan.repairs_with(@pools, state.gaps) > routes.repairs) {
+    return none
+  }
+
+  stop.contested[..]
+}
+
+// Returns a layer for each field, and the most repairs that those allow for.
+fn Finder.layers_within(edit self, markers: [Text], budget: Int) -> (List<Layer>, Int) {
+  var layers: List<Layer> = [Map.of_pairs([(@id_of(State.after_headword()), Bound(@pools, 0))])]
   var limit = budget
   for at, marker in markers {
     // An unknown marker takes a repair on every route. If the budget had to cover that, the fields
@@ -51,83 +92,145 @@ fn Finder.stops_within(edit self, markers: [Text], budget: Int) -> List<Stops>? 
     if @layout.slots_for(marker).is_empty() { limit += 1 }
 
     @learn_moves(layers[at], marker)
-    layers.push(@advance(layers[at], marker, limit))
+    layers.push(@advance(layers[at], @moves_by_marker[marker], limit))
   }
 
-  last = layers[markers.size]
-  least = try last.map((id, repairs) => repairs + @known[id].closing).min()
-  if least > limit { return none }
-
-  @trace_back(markers, layers, least)
+  (layers, limit)
 }
 
-// Goes back from the cheapest endings, and keeps the states that lead to one.
-fn Finder.trace_back(self, markers: [Text], layers: [Layer], least: Int) -> List<Stops> {
-  var kept = Map<(StateId, Size), List<SlotId>>(), stops = List<Stops>()
-  for id, repairs in layers[markers.size] {
-    if repairs + @known[id].closing == least { kept[(id, repairs)] = [] }
+// The bound is seldom far too low, and staying close to it leaves few states to go back through.
+fn Finder.routes_within(
+  self,
+  markers: [Text],
+  layers: [Layer],
+  ruled_out: Int,
+  limit: Int,
+) -> Routes? {
+  least = try layers[markers.size].map((id, bound) => bound.repairs + @known[id].closing).min()
+  for most in max(least, ruled_out + 1)..=limit {
+    if @trace_back(markers, layers, most) is some(routes) { return routes }
+  }
+
+  none
+}
+
+// Goes back from the endings, and keeps the states that may be on a route with at `most` so many
+// repairs.
+fn Finder.trace_back(self, markers: [Text], layers: [Layer], most: Int) -> Routes? {
+  var kept = Stops {}, stops = List<Stops>()
+  for id, bound in layers[markers.size] {
+    closing = @known[id].closing
+    if bound.repairs + closing <= most { kept.add(id, Stop { plans: [Plan(@pools, closing)] }) }
   }
 
   for at, marker in reverse markers {
-    var here: Stops = Map(), earlier = Map<(StateId, Size), List<SlotId>>()
-    for (id, repairs), contested in kept {
-      here[Stop { state: @known[id].state, repairs }] = contested
-    }
-
-    for id, repairs in layers[at] {
-      for move in @moves(id, marker) {
-        later = kept.get((move.to, Size(repairs + move.repairs))) else continue
-        edit contested = earlier.get_or_insert((id, repairs), [])
-        for slot in move.contested_before(@layout, later) { contested.push_unique(slot) }
-      }
-    }
-
-    stops.push(here)
-    kept = earlier
+    earlier = @stops_before(kept, @moves_by_marker[marker], layers[at], most)
+    if earlier.by_state.is_empty() { return none }
+    stops.push(replace(edit kept, earlier))
   }
 
   stops.reverse()
-  stops
+  repairs = try kept.by_state.value_at(0).plans.map(plan => plan.repairs_with(@pools, [])).min()
+  Routes { repairs, stops }
+}
+
+fn Finder.stops_before(self, later: Stops, moves: Moves, layer: Layer, most: Int) -> Stops {
+  var earlier = Stops {}
+  for id, bound in layer {
+    if bound.repairs + later.to_come > most { continue }
+
+    ways = @ways_on(id, later, moves, most - bound.repairs)
+      .filter(way => bound.with_plan(@pools, way.plan) <= most)
+    with_no_gaps = ways.map(way => way.plan.repairs_with(@pools, [])).min() else continue
+    var stop = Stop {}
+    for way in ways {
+      if way.plan.repairs > with_no_gaps { continue }  // No gaps could make it one of the best.
+
+      gaps.add_plan(edit stop.plans, @pools, way.plan)
+      for slot in way.contested { stop.contested.push_unique(slot) }
+    }
+
+    earlier.add(id, stop)
+  }
+
+  earlier
+}
+
+// The ways from a state through one field to a later stop, apart from some that cost over `spare`.
+fn Finder.ways_on(self, from: StateId, later: Stops, moves: Moves, spare: Int) -> List<Way> {
+  var ways = List<Way>()
+  for move in moves.from[from] {
+    if move.repairs + later.to_come > spare { continue }
+    next = later.by_state.get(move.to) else continue
+    effect = @effects.key_at(move.effect)
+    for rest in next.plans {
+      if move.repairs + rest.repairs > spare { continue }
+      ways.push(Way {
+        plan: rest.placing(@pools, effect.placement.slot, move.repairs, effect.gaps),
+        contested: contested_before(@layout, effect.placement, next.contested),
+      })
+    }
+  }
+
+  Stop { plans, contested } = later.by_state.get(from) else return ways
+  for rest in plans {
+    if moves.pools.is_empty() { ways.push(Way { plan: rest.setting_aside(), contested }) }
+    for pool in moves.pools { ways.push(Way { plan: rest.moving_back(pool), contested }) }
+  }
+
+  ways
 }
 
 // A field that goes into a new group doesn't compete with any in the group before it.
-fn Move.contested_before(self, layout: Profile, later: [SlotId]) -> List<SlotId> {
-  Placement { slot, new_groups, .. } = @placement else return copy later
+fn contested_before(layout: Profile, placement: Placement, later: [SlotId]) -> List<SlotId> {
+  Placement { slot, new_groups, .. } = placement
   started = layout.slots[slot].ancestors.last_items(new_groups).first() else return later + [slot]
   later.filter(other => not layout.slots[other].ancestors.has(started))
 }
 
-fn Finder.advance(self, layer: Layer, marker: Str, budget: Int) -> Layer {
+fn Finder.advance(self, layer: Layer, moves: Moves, budget: Int) -> Layer {
   var next: Layer = Map()
-  for id, repairs_so_far in layer {
-    for move in @moves(id, marker) {
-      repairs = repairs_so_far + move.repairs
-      if repairs + @known[move.to].owed > budget { continue }
-      edit fewest = next.get_or_insert(move.to, repairs)
-      fewest = min(fewest, repairs)
+  for id, bound in layer {
+    if moves.pools.is_empty() { @arrive(edit next, id, bound.plus(Bound(@pools, 1)), budget) }
+
+    for pool in moves.pools { @arrive(edit next, id, bound.moving_back(pool), budget) }
+    for move in moves.from[id] {
+      if bound.repairs + move.repairs > budget { continue }
+      @arrive(edit next, move.to, bound.plus(@effects.key_at(move.effect).cost), budget)
     }
   }
 
   next
 }
 
-fn Finder.moves(self, from: StateId, marker: Str) -> [Move] {
-  @moves_by_marker.get(marker)?.get(from) else panic("moves are learned before they're used")
+fn Finder.arrive(self, edit layer: Layer, id: StateId, bound: Bound, budget: Int) {
+  if bound.repairs + @known[id].owed > budget { return }
+
+  layer.get_or_insert(id, bound).include(bound)
 }
 
 fn Finder.learn_moves(edit self, layer: Layer, marker: Text) {
-  learned = @moves_by_marker.get_or_insert(marker, Map())
-  for from in layer.keys().filter(id => not learned.has(id)) {
+  learned = @moves_by_marker.get_or_insert_by(marker, () => Moves {
+    pools: @pools.of(@layout.slots_for(marker)),
+  })
+
+  for from in layer.keys().filter(id => not learned.from.has(id)) {
     var moves = List<Move>()
     for step in @known[from].state.steps(@layout, @layout.slots_for(marker)) {
+      effect = Effect {
+        placement: step.placement else continue,
+        gaps: step.next.gaps,
+        cost: Bound(@pools, step.strain.repairs, step.next.gaps),
+      }
+
       moves.push_unique(Move {
         to: @id_of(step.next.coarse(@layout)),
         repairs: step.strain.repairs,
-        placement: step.placement,
+        effect: @effects.get_or_insert(effect, @effects.size),
       })
     }
 
-    @moves_by_marker.get_or_insert(marker, Map()).put(from, moves)
+    @moves_by_marker[marker].from[from] = moves
   }
 }
 

@@ -4,7 +4,7 @@ import ./generated
 // The work that an entry takes, as the number of states that the search comes across.
 fn states_tried(layout: Profile, markers: [Text]) -> Size {
   var finder = Finder(layout)
-  _ = finder.cheapest_stops(markers)
+  _ = finder.cheapest_routes(markers)
   finder.known.size
 }
 

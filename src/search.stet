@@ -1,9 +1,9 @@
 // Finds the least strained readings of an entry. It follows the routes that need the fewest repairs
 // forward, to find the least strained way to each state, and then collects readings from the end.
 import ./nesting { State, Strain }
-import ./profile { Profile, SlotId }
+import ./profile { SlotId }
 import ./reading { Placement, Reading }
-import ./routes { Finder, Stop, Stops }
+import ./routes { Finder, Routes }
 
 // `to` is a position among the states after the field.
 data Edge { to: Size, strain: Strain, placement: Placement?, replaces: Bool }
@@ -23,12 +23,12 @@ pub fn best_readings(edit finder: Finder, markers: [Text], wanted: Size) -> List
   require wanted > 0
   require not markers.any(marker => finder.layout.starts_entry(marker))
 
-  stops = finder.cheapest_stops(markers)
+  cheapest = finder.cheapest_routes(markers)
   layout = finder.layout
   var states: List<(State, Strain)> = [(State.after_headword(), Strain {})]
   var edges_by_field = List<List<List<Edge>>>()
   for at, marker in markers {
-    (next_states, edges) = expand(layout, states, layout.slots_for(marker), stops[at])
+    (next_states, edges) = expand(finder, cheapest, at, layout.slots_for(marker), states)
     states = next_states
     edges_by_field.push(edges)
   }
@@ -51,18 +51,26 @@ pub fn best_readings(edit finder: Finder, markers: [Text], wanted: Size) -> List
 // Returns the states after one more field, and for each state before it, the edges that are among
 // the cheapest ways to them.
 fn expand(
-  layout: Profile,
-  before: [(State, Strain)],
+  finder: Finder,
+  cheapest: Routes,
+  at: Size,
   slots: [SlotId],
-  stops: Stops,
+  before: [(State, Strain)],
 ) -> (List<(State, Strain)>, List<List<Edge>>) {
+  layout = finder.layout
   var states = List<(State, Strain)>(), positions = Map<State, Size>(), edges = List<List<Edge>>()
+  with_gaps = before.filter(((state, _)) => not state.gaps.is_empty())
   for (state, strain_so_far) in before {
+    // Otherwise each group that could be left with a gap, or be set aside, would double the states.
+    if with_gaps.any(((other, strain)) => strain < strain_so_far and other.allows_all_of(state)) {
+      edges.push([])
+      continue
+    }
+
     var from_here = List<Edge>()
     for step in state.steps(layout, slots) {
       strain = strain_so_far.plus(step.strain)
-      stop = Stop { state: step.next.coarse(layout), repairs: strain.repairs }
-      contested = stops.get(stop) else continue
+      contested = finder.contested(cheapest, at, step.next, strain.repairs) else continue
 
       // Otherwise each pair of swapped lines would double the states, as either could be the moved
       // one.

@@ -120,6 +120,17 @@ test "senses whose thirty pairs of fields are all swapped don't take forever" {
   expect sketches(sense.repeat(2), profile_text)[0].count("|") == 60
 }
 
+test "nor do thirty groups that each may or may not have left a gap" {
+  var profile_text = "w \\lx\nsense+\n number \\sn", untidy = "sn", tidy = " sn"
+  for pair in 0..30 {
+    profile_text.add("\n pair{pair}*\n  english \\e{pair}\n  french \\f{pair}")
+    untidy.add(" e{pair}")
+    tidy.add(" e{pair} f{pair}")
+  }
+
+  expect sketches(untidy + tidy, profile_text).map(found => found.count("| missing")) == [30]
+}
+
 fn items_of(found: Reading) -> List<model.Item> {
   var items = found.nodes.map(node => model.Item { slot: node.slot, parent: 0, field: node.first })
   for parent, node in found.nodes {
@@ -246,7 +257,7 @@ test "and for entries whose required lines come late" (seed: u32) {
 }
 
 // The fields of each example, by their positions in the entry.
-fn examples_in(layout: Profile, found: Reading) -> List<List<Size>> {
+fn examples_in(layout: profile.Profile, found: Reading) -> List<List<Size>> {
   found.nodes
     .filter(node => layout.slots[node.slot].name == "example")
     .map(example => example.children.map(id => found.nodes[id].first))

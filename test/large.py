@@ -109,9 +109,21 @@ with open("profile", "w", encoding="utf-8") as file:
 
 tidy = check("tidy", [entry(rng.randint(0, 1), 0) for _ in range(2000)])
 assert not any(each["repairs"] for each in tidy)
-check("untidy", [entry(rng.randint(0, 1), 0.05) for _ in range(2000)])
-check("scrambled", [entry(1, 1) for _ in range(5)])
-check("one long entry", [entry(20, 0.05)])
+check("untidy", [entry(rng.randint(0, 1), 0.05) for _ in range(2000)], time_limit=30)
+check("scrambled", [entry(1, 1) for _ in range(5)], time_limit=30)
+check("one long entry", [entry(20, 0.05)], time_limit=30)
 
 # This takes about a second, like the tidy one, since there's only one thing to do with those lines.
 check("unknown markers", [with_unknown_markers(entry(1, 0)) for _ in range(4000)], time_limit=30)
+
+# These take a fraction of a second, though any of the examples could be a subentry's.
+for markers in [("xv", "xe"), ("xe", "xv")]:
+    late = [f"\\{marker} {number}" for marker in markers for number in range(30)]
+    lines = [r"\lx a", r"\ge b"] + late
+    [nested] = check(f"30 of {markers[0]} and then 30 of {markers[1]}", [lines], time_limit=10)
+    [only_sense] = nested["fields"]["sense"]
+    pairs = [(each["text"]["value"], each["english"]["value"]) for each in only_sense["example"]]
+    assert pairs == [(str(number), str(number)) for number in range(30)]
+    assert not nested["doubtful"]
+    assert {repair["kind"] for repair in nested["repairs"]} == {"moved"}
+    assert len(nested["repairs"]) == (29 if markers[0] == "xv" else 30)
