@@ -1,24 +1,5 @@
 # Notes
 
-## Open questions about the spec
-- **May a table convert one tone mark to another?** It's refused, so `tone ¹ -> ◌́` can't be written,
-  and nor can `è -> ɛ` for a compiler whose accents were vowel qualities. Allowing it would leave the
-  safety of those tones to the table's author.
-- **Should a headword that was set aside make a reference ambiguous?** It doesn't, so the reference
-  is resolved to a homograph that was kept, if there's just one.
-- **Do all repairs weigh the same?** The spec asks for the fewest, so each counts as one. A lone
-  line that would need two missing fields around it is therefore set aside.
-- **Is a blank line a source line?** It's taken to be one, so it's listed in the leftovers.
-- **May a reference be resolved on indirect evidence?** If just one of several homographs refers
-  back, it's taken as the target, with the basis `back_reference` so that an import can leave it out.
-- **Do two words differ "only in tone" if their letters were typed differently too?** They're taken
-  to if the table merges a stretch of one with a stretch of the other that differs only in tone. So
-  with `ng -> ŋ`, `aá -> á` and `áa -> á`, `ngbaá` and `ŋbáa` are refused. But `baá` and `bá` become
-  one word, as the table asks, and so would the first pair under `ngbaá -> ŋbá` and `ŋbáa -> ŋbá`.
-- **Does an entry fit if it has nothing for a required group whose members are all optional?** It's
-  taken not to, so the group is reported as missing. Marking the group `?` or `*` allows it.
-- **Which format does the shared database take?** The spec doesn't say, so it's JSON.
-
 ## Rules that must always hold
 1. Every line that I typed is in exactly one field or in the leftovers.
 2. My spelling and tone marks come out exactly as I typed them.
@@ -34,12 +15,17 @@ Lines
 - Invisible characters at the start of a line, such as a byte order mark or a direction mark, are
   ignored in all three files, and kept in `source`. A rule for one has to name it, as in `U+200B ->`.
 - An unmarked line continues the field just above it. After a blank line it's a leftover.
+- A blank line is a source line, so it's listed in the leftovers.
 - Blank and unmarked leftovers aren't repairs, but a field with an unknown marker is one.
 - A field with no text still counts as present, but defines no headword or homonym number.
 - Line endings and a byte order mark at the start of the file aren't kept.
 
 Nesting
 - Only a headword starts an entry, and no field ever moves to another entry.
+- Every repair weighs the same. So a lone line that would need two missing fields around it is set
+  aside.
+- A required group that has nothing in it is missing, even if all its members are optional. Marking
+  it `?` or `*` allows that.
 - A field can be lifted out of the middle of a group, into one around it. Apart from fields that are
   moved back, two groups never interleave.
 - A group ends when another starts outside it, or a field of a group around it comes in order.
@@ -48,7 +34,8 @@ Nesting
 - A split is needless if the new group's first member would have been in order in the group before.
   So two meanings in a row are one sense, if a sense may have several.
 - Among equal readings, the chosen one takes earlier lines at their word, starts groups as late as
-  it can, and prefers the innermost group. A field that's moved back goes to the earliest group.
+  it can, and prefers the innermost group. If it moves a field back, it's to the earliest group
+  that's as good.
 - Readings that only differ in what they call moved count as one. It blames a field before a whole
   group, and then a later line before an earlier one. So in `\xv`, `\nt`, `\xe`, with a note that's
   the sense's, it's the translation that is moved.
@@ -65,11 +52,17 @@ Spelling
   put it elsewhere, as `ə́ -> éu` does.
 - Tone marks are the usual tone accents, tone letters, step arrows and raised digits (src/tone.stet).
   Any other sign is a letter until a `tone` rule declares it. Two signs can't share a mark.
+- A table can't turn one tone mark into another, or into a letter, so `tone ¹ -> ◌́` and `è -> ɛ` are
+  refused.
 - A letter rule's left side is judged after the tone rules, so with `tone 1 -> ◌́`, `a12 -> á` is
   refused for dropping the 2.
 - If a table would give one spelling to two words that differ only in tone, the run is refused. That
   covers every `headword` and `vernacular` field, in a chosen reading or a rival that's shown, both
   whole and word by word.
+- Words whose letters were typed differently still differ only in tone if the table merges a stretch
+  of one with a stretch of the other that does. So with `ng -> ŋ`, `aá -> á` and `áa -> á`, `ngbaá`
+  and `ŋbáa` are refused. But `baá` and `bá` become one word, as the table asks, and so does the
+  first pair under `ngbaá -> ŋbá` and `ŋbáa -> ŋbá`.
 - For that, a word ends at a space, or at sentence punctuation that the table doesn't turn into a
   letter or a tone. An apostrophe, a colon or a hyphen is part of the word.
 
@@ -84,5 +77,11 @@ References
 - A homonym number only matches a `homonym` field, and is never guessed from the order of entries.
 - Several headwords in one group, such as a word and its variants, share its references and its
   homonym number. A reference never leads to any of its own group's headwords.
+- A headword that was set aside is never a target, and doesn't make a reference ambiguous.
+- If just one of several homographs refers back, it's the target, with the basis `back_reference` so
+  that an import can leave it out.
 - A homograph only counts as referring back if its own reference can mean no other entry or subentry.
 - A word without tone marks doesn't match one that has them. It's listed as a near miss.
+
+Output
+- The shared database takes JSON.

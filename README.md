@@ -124,19 +124,27 @@ tested.
   of 9 to 16 fields with up to four mistakes, and entries of 5 to 12 with up to four required lines
   typed late, unless they have too many trees for the model.
   Which of several equal readings is chosen is only tested on examples.
+- Texts that are followed by as many translations each get their own, in random entries with runs of
+  up to five, and in one with 30.
 - Every reference in a file is written with the right status and targets. They're compared with a
   model, on invented dictionaries with homographs, subentries, variants, lists and varied spellings.
+  A part between semicolons leads where it would by itself, on random lists of phrases.
 - An entry that fits is accepted, and written in its order with its exact text and no repairs. That's
   tried from the typed file to the output, on random profiles, with wrapped and blank lines, any line
   ending and accents in several encodings.
 - Words that differ only in tone stay apart however their other letters were typed, on random tables,
   and whichever punctuation sign stands for the tone.
+- A rule is refused if it only drops digits or signs that may be tones. That's tried on each such
+  sign, and on every rule of up to three characters a side, from a set of four.
 - Reading a profile or a spelling table, and the review's wording, are tested on examples.
 
 ## Speed
 With a profile of about 50 lines and one line in twenty misplaced or lost, 2,000 entries take about
 a second, and 50,000 (1.3 million lines) take 22 seconds and 2 GB. The search is exact, so it slows
 down as one entry needs more repairs, not counting unknown markers, and as the profile nests deeper.
-One such entry of 1,000 lines takes 13 seconds. The worst case found is many optional groups that
-share a marker: with 13 of them, an entry that has them all backwards takes half a minute, and each
-further group multiplies that.
+One such entry of 1,000 lines takes 17 seconds and 2 GB. One with 30 texts and then 30 translations
+takes a hundredth of a second, or two seconds if it has other senses and a subentry too, and the
+profile has four kinds of example. A shuffled entry of 40 lines can take seconds if many required
+fields share its markers. The worst case found is many optional groups that share a marker: with 13
+of them, an entry that has them all backwards takes half a minute, and each further group multiplies
+that.
