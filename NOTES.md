@@ -5,15 +5,19 @@
 2. My spelling and tone marks come out exactly as I typed them.
 3. An entry that already fits its profile is never repaired.
 4. No structure that the repairs in README.md allow needs fewer than the one I'm given.
-5. If another structure is just as good, I'm told.
+5. If another structure is just as good, I'm told, unless my decisions have ruled it out.
 6. Words that differ only in tone are never treated as one word.
-7. My dictionary, profile and spelling table are never overwritten.
+7. My dictionary, profile, spelling table and decisions are never overwritten.
+8. A decision only chooses among answers that were already possible. It never adds a repair, or links
+   words that differ in tone.
+9. Each reading or link that I record is applied only to what it describes, or is reported as unused,
+   however the lines have shifted.
 
 ## Other rules
 Lines
 - A marker is a line's first word, if that begins with a backslash. Case matters.
 - Invisible characters at the start of a line, such as a byte order mark or a direction mark, are
-  ignored in all three files, and kept in `source`. A rule for one has to name it, as in `U+200B ->`.
+  ignored in every file, and kept in `source`. A rule for one has to name it, as in `U+200B ->`.
 - An unmarked line continues the field just above it. After a blank line it's a leftover.
 - A blank line is a source line, so it's listed in the leftovers.
 - Blank and unmarked leftovers aren't repairs, but a field with an unknown marker is one.
@@ -79,9 +83,26 @@ References
   homonym number. A reference never leads to any of its own group's headwords.
 - A headword that was set aside is never a target, and doesn't make a reference ambiguous.
 - If just one of several homographs refers back, it's the target, with the basis `back_reference` so
-  that an import can leave it out.
+  that an import can leave it out. A link that I've recorded overrules that.
 - A homograph only counts as referring back if its own reference can mean no other entry or subentry.
 - A word without tone marks doesn't match one that has them. It's listed as a near miss.
+
+Decisions
+- An outline and a link's four lines have to be indented further than their `reading` or `link`.
+- `prefer field` is refused for a group's name.
+- An outline that's well formed but can't be any entry's is unused, and not refused. That covers one
+  with a name that the profile lacks, or with its members in another order than the review's.
+- An outline doesn't have the lines that were set aside, so it still applies if those change.
+- A reading is used even if its entry has no other, though that entry isn't `decided`. A link is used
+  even if its reference could only mean that headword.
+- Two readings or links only conflict if both apply, to the same entry or reference. If they agree,
+  both are used.
+- Case matters in a value, and so does whether there's any white space between two letters.
+- The review shows a control character as U+FFFD. So a value matches as it was typed, and also as the
+  review shows it.
+- A link's `to` includes any homonym number, as it was typed. Its `with` may be a headword, a homonym
+  number, a blank field or a field of a subentry inside, but not a line that was set aside.
+- If an entry makes the same reference twice, no link can pick out just one of them.
 
 Output
 - The shared database takes JSON.
