@@ -3,7 +3,7 @@ import ./audit
 import ./profile { Profile }
 import ./reading { NodeId, Reading }
 import ./routes { Finder }
-import ./search
+import ./search { Ties }
 import ./source { Block, Line }
 
 pub data Entry {
@@ -62,8 +62,10 @@ fn markers_of(fields: [Block]) -> List<Text> {
 }
 
 fn Entry.new(edit finder: Finder, fields: [Block], max_rivals: Size) -> Entry {
+  ties = Ties(edit finder, markers_of(fields[1..]))
+
   // One more than the best and its rivals shows whether any are left out.
-  readings = search.best_readings(edit finder, markers_of(fields[1..]), max_rivals + 2)
+  readings = ties.first_readings(finder.layout, max_rivals + 2)
   Entry {
     fields,
     best: readings[0],

@@ -1,7 +1,7 @@
 // Finds the least strained readings of an entry. It follows the routes that need the fewest repairs
 // forward, to find the least strained way to each state, and then collects readings from the end.
 import ./nesting { State, Strain }
-import ./profile { SlotId }
+import ./profile { Profile, SlotId }
 import ./reading { Placement, Reading }
 import ./routes { Finder, Routes }
 
@@ -17,10 +17,15 @@ type ChoiceId = Size
 // One way to place all the remaining fields. It sets aside whatever is now in the `replaced` slots.
 data Ending { first: ChoiceId? = none, replaced: List<SlotId> = [] }
 
-// Returns the least strained readings, or the `wanted` most natural of them if there are more.
+// All of an entry's least strained readings, as routes, since there may be millions.
+pub type Ties {
+  repairs: Size,
+  edges_by_field: List<List<List<Edge>>>,  // for each state before that field
+  is_end: List<Bool>,                      // for each state after the last field
+}
+
 // `markers` has one for each field after the headword.
-pub fn best_readings(edit finder: Finder, markers: [Text], wanted: Size) -> List<Reading> {
-  require wanted > 0
+pub fn Ties.new(edit finder: Finder, markers: [Text]) -> Ties {
   require not markers.any(marker => finder.layout.starts_entry(marker))
 
   cheapest = finder.cheapest_routes(markers)
@@ -35,16 +40,26 @@ pub fn best_readings(edit finder: Finder, markers: [Text], wanted: Size) -> List
 
   totals = states.map(((state, strain)) => strain.plus(state.closing_strain(layout)))
   least = totals.min() else panic("the cheapest routes can be followed")
-  var endings: List<List<Ending>> =
-    totals.map(total => if total == least { [Ending {}] } else { [] })
+  Ties { repairs: least.repairs, edges_by_field, is_end: totals.map(total => total == least) }
+}
+
+// Returns the readings, or the `wanted` most natural of them if there are more.
+pub fn Ties.first_readings(self, layout: Profile, wanted: Size) -> List<Reading> {
+  require wanted > 0
+
+  var endings: List<List<Ending>> = @is_end.map(is_end => if is_end { [Ending {}] } else { [] })
   var choice_ids = Map<Choice, ChoiceId>()
-  for _, edges in reverse edges_by_field {
+  for _, edges in reverse @edges_by_field {
     endings = edges.map(from_here => endings_along(from_here, endings, wanted, edit choice_ids))
   }
 
   choices = choice_ids.keys()
-  found = endings[0].map(ending => Reading(layout, placements(choices, ending)))
-  if found.any(one => one.repairs.size != least.repairs) { panic("the search miscounted") }
+  endings[0].map(ending => @reading_of(layout, choices, ending))
+}
+
+fn Ties.reading_of(self, layout: Profile, choices: [Choice], ending: Ending) -> Reading {
+  found = Reading(layout, placements(choices, ending))
+  if found.repairs.size != @repairs { panic("the search miscounted") }
   found
 }
 

@@ -3,6 +3,11 @@ import ./generated
 import ./model
 import ./samples
 
+fn best_readings(edit finder: Finder, markers: [Text], wanted: Size) -> List<Reading> {
+  ties = Ties(edit finder, markers)
+  ties.first_readings(finder.layout, wanted)
+}
+
 fn sketches(
   markers: Str,
   profile_text: Str = samples.profile_text,
