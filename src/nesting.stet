@@ -45,6 +45,8 @@ pub data Step {
   replaces: Bool = false,
   // Its repair isn't in `strain`, since that was counted when its group ended without it.
   is_moved_back: Bool = false,
+  // How many more fields and groups are missing after it. Moving a field back leaves one fewer.
+  missing: Int = 0,
 }
 
 pub fn State.after_headword() -> State {
@@ -170,7 +172,8 @@ fn State.steps_back(self, layout: Profile, slot: SlotId) -> List<Step> {
     var next = self
     next.gaps.remove_range(first, first + passed + 1)
     groups_back = count - 1 - passed + open_groups
-    Step { next, placement: Placement { slot, new_groups: 0, groups_back }, is_moved_back: true }
+    placement = Placement { slot, new_groups: 0, groups_back }
+    Step { next, placement, is_moved_back: true, missing: -1 }
   })
 }
 
@@ -227,7 +230,9 @@ fn Step.add_moved(self, layout: Profile, depth: Size, child: SlotId, is_first: B
 }
 
 fn Step.close_inside(edit self, layout: Profile, depth: Size) {
-  @strain = @strain.plus(@next.closing_strain(layout, depth + 1))
+  closing = @next.closing_strain(layout, depth + 1)
+  @strain = @strain.plus(closing)
+  @missing += closing.repairs
   for group in @next.open.split_off(depth + 1) {
     for slot in group.lacking(layout) {
       if layout.slots[slot].may_have_gaps() { @next.gaps.push(slot) }

@@ -1,12 +1,12 @@
 // Finds the least strained readings of an entry. It follows the routes that need the fewest repairs
 // forward, to find the least strained way to each state, and then collects readings from the end.
-import ./nesting { State, Strain }
+import ./nesting { State, Step, Strain }
 import ./profile { Profile, SlotId }
 import ./reading { Placement, Reading }
 import ./routes { Finder, Routes }
 
 // `to` is a position among the states after the field.
-data Edge { to: Size, strain: Strain, placement: Placement?, replaces: Bool }
+data Edge { to: Size, strain: Strain, placement: Placement?, replaces: Bool, missing: Int }
 
 // Where one field goes, and the choice for the next. Routes that only differ in which line they
 // blame for a wrong order make the same choices, so they count as one reading.
@@ -21,8 +21,15 @@ data Ending { first: ChoiceId? = none, replaced: List<SlotId> = [] }
 pub type Ties {
   repairs: Size,
   edges_by_field: List<List<List<Edge>>>,  // for each state before that field
-  is_end: List<Bool>,                      // for each state after the last field
+  // For each state after the last field where a reading ends, how much its open groups lack.
+  missing_at_end: List<Size?>,
 }
+
+// What a reading should have as many of as it can.
+pub type Preference = field(SlotId) | moved | missing
+
+// How well the ways to place all the remaining fields suit a preference.
+data Scores { least: Int, most: Int }
 
 // `markers` has one for each field after the headword.
 pub fn Ties.new(edit finder: Finder, markers: [Text]) -> Ties {
@@ -40,14 +47,65 @@ pub fn Ties.new(edit finder: Finder, markers: [Text]) -> Ties {
 
   totals = states.map(((state, strain)) => strain.plus(state.closing_strain(layout)))
   least = totals.min() else panic("the cheapest routes can be followed")
-  Ties { repairs: least.repairs, edges_by_field, is_end: totals.map(total => total == least) }
+  missing_at_end: List<Size?> = List.filled_by(states.size, at => {
+    if totals[at] == least { states[at].0.closing_strain(layout).repairs } else { none }
+  })
+
+  Ties { repairs: least.repairs, edges_by_field, missing_at_end }
+}
+
+// Keeps the readings that have the most of what's preferred, in their order. Returns whether there
+// were any others.
+pub fn Ties.prefer(edit self, preference: Preference) -> Bool {
+  var later: List<Scores?> = @missing_at_end.map(end => {
+    score = preference.score_of_missing(try end)
+    Scores { least: score, most: score }
+  })
+
+  for _, edit edges in reverse @edges_by_field {
+    var earlier = List<Scores?>()
+    for edit from_here in edges {
+      earlier.push(keep_highest(edit from_here, preference, later))
+    }
+
+    later = earlier
+  }
+
+  all = later[0] else panic("an entry has a reading")
+  all.least < all.most
+}
+
+// Keeps those of a state's edges that can score the most. It's none if no reading goes through it.
+fn keep_highest(edit edges: List<Edge>, preference: Preference, later: [Scores?]) -> Scores? {
+  scores = edges.filter_map(edge => edge.scores(preference, later))
+  most = try scores.map(range => range.most).max()
+  edges.retain(edge => edge.scores(preference, later)?.most == most)
+  Scores { least: try scores.map(range => range.least).min(), most }
+}
+
+// Equal readings have as many repairs and set as many fields aside, so the one that has the most
+// moved has the fewest missing.
+fn Preference.score_of_missing(self, missing: Int) -> Int {
+  match self {
+    :field(_) => 0
+    :moved => -missing
+    :missing => missing
+  }
+}
+
+fn Edge.scores(self, preference: Preference, later: [Scores?]) -> Scores? {
+  rest = try later[@to]
+  adds_field = preference is :field(slot) and @placement?.slot == slot and not @replaces
+  score = if adds_field { 1 } else { preference.score_of_missing(@missing) }
+  Scores { least: rest.least + score, most: rest.most + score }
 }
 
 // Returns the readings, or the `wanted` most natural of them if there are more.
 pub fn Ties.first_readings(self, layout: Profile, wanted: Size) -> List<Reading> {
   require wanted > 0
 
-  var endings: List<List<Ending>> = @is_end.map(is_end => if is_end { [Ending {}] } else { [] })
+  var endings: List<List<Ending>> =
+    @missing_at_end.map(end => if end is none { [] } else { [Ending {}] })
   var choice_ids = Map<Choice, ChoiceId>()
   for _, edges in reverse @edges_by_field {
     endings = edges.map(from_here => endings_along(from_here, endings, wanted, edit choice_ids))
@@ -93,7 +151,8 @@ fn expand(
       to = positions.get_or_insert(next, states.size)
       if to == states.size { states.push((next, strain)) }
       if strain < states[to].1 { states[to].1 = strain }
-      from_here.push(Edge { to, strain, placement: step.placement, replaces: step.replaces })
+      Step { placement, replaces, missing, .. } = step
+      from_here.push(Edge { to, strain, placement, replaces, missing })
     }
 
     edges.push(from_here)

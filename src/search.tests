@@ -296,3 +296,69 @@ test "an entry that fits its profile is never repaired" (seed: u32) {
   markers = generated.fitting_markers(edit rng, layout)
   expect best_readings(edit finder, markers, 3).all(found => found.repairs.is_empty())
 }
+
+// An entry that's doubtful, and all of its equal readings.
+data Doubt { layout: Profile, ties: Ties, readings: List<Reading> }
+
+fn random_doubt(edit rng: random.Rng) -> Doubt {
+  loop {
+    is_random = rng.below(3) > 0
+    layout = profile.parse(
+      if is_random {
+        generated.profile_text(edit rng, marker_count: 4)
+      } else {
+        shared_markers_profile
+      }
+    )
+    fitting = generated.fitting_markers(edit rng, layout)
+    if fitting.size > 10 { continue }
+
+    late = generated.with_late_lines(edit rng, layout, fitting, rng.below(3))
+    var finder = Finder(layout)
+    ties = Ties(edit finder, generated.with_mistakes(edit rng, layout, late, rng.below(4)))
+    readings = ties.first_readings(layout, 100_000)
+    if readings.size > 1 { return Doubt { layout, ties, readings } }
+  }
+}
+
+fn count_in(found: Reading, preference: Preference) -> Int {
+  match preference {
+    :field(slot) => found.nodes.count(node => node.slot == slot)
+    :moved => found.repairs.count(repair => repair.change is :moved(_))
+    :missing => found.repairs.count(repair => repair.change is :missing(_))
+  }
+}
+
+test "preferences keep what counting in every reading would, in the same order" (seed: u32) {
+  set_time_limit(120s)
+  var rng = random.new(seed)
+  for _ in 0..5 {
+    Doubt { layout, ties, readings } = random_doubt(edit rng)
+    var preferences: List<Preference> = [:moved, :missing]
+    for id, slot in layout.slots {
+      if not slot.is_group() { preferences.push(:field(id)) }
+    }
+
+    rng.shuffle(edit preferences)
+    var narrowed = copy ties, left = copy readings
+    for preference in preferences {
+      most = left.map(found => count_in(found, preference)).max()
+      kept = left.filter(found => count_in(found, preference) == most)
+      expect narrowed.prefer(preference) == (kept.size < left.size)
+      for wanted in [1, 2, 100_000] {
+        expect narrowed.first_readings(layout, wanted) == kept.first_items(wanted)
+      }
+
+      left = kept
+    }
+  }
+}
+
+test "a preference finds the last of a million million readings" {
+  layout = profile.parse("w \\lx\nsense+\n ge \\ge\n inner? \\nt\n outer? \\nt")
+  var finder = Finder(layout)
+  var ties = Ties(edit finder, "ge nt ".repeat(40).words().map(word => `\` + word))
+  expect ties.prefer(:field(5))
+  [only] = ties.first_readings(layout, 2) else panic("one reading is left")
+  expect count_in(only, :field(5)) == 40
+}
