@@ -1,5 +1,6 @@
 // A whole dictionary: its entries with their readings, and the lines that belong to none of them.
 import ./audit
+import ./decisions { Decisions }
 import ./profile { Profile }
 import ./reading { NodeId, Reading }
 import ./routes { Finder }
@@ -11,6 +12,7 @@ pub data Entry {
   best: Reading,
   rivals: List<Reading>,
   has_more_rivals: Bool,
+  is_decided: Bool,  // whether decisions ruled out any of its equal readings
 }
 
 pub type Dictionary {
@@ -31,7 +33,12 @@ pub table Reason     | explanation: Str {
 pub data Leftover { block: Block, reason: Reason, entry_line: Size? = none }
 
 // Keeps at most `max_rivals` rival readings of each entry.
-pub fn nest(layout: Profile, lines: [Line], max_rivals: u16) -> Dictionary {
+pub fn nest(
+  layout: Profile,
+  lines: [Line],
+  max_rivals: u16,
+  decided: Decisions = Decisions.empty(),
+) -> Dictionary {
   // Every line is in exactly one field or in the leftovers, as it was typed.
   claim result.held_lines() == lines
 
@@ -49,7 +56,7 @@ pub fn nest(layout: Profile, lines: [Line], max_rivals: u16) -> Dictionary {
   }
 
   var finder = Finder(layout)
-  entries = records.map(fields => Entry(edit finder, fields, max_rivals))
+  entries = records.map(fields => Entry(edit finder, fields, max_rivals, decided))
   if not entries.all(entry => entry.passes_audit(layout)) { panic("an entry was nested wrongly") }
 
   nested = Dictionary { layout, entries, unattached }
@@ -61,8 +68,11 @@ fn markers_of(fields: [Block]) -> List<Text> {
   fields.map(field => field.marker else panic("a field has a marker"))
 }
 
-fn Entry.new(edit finder: Finder, fields: [Block], max_rivals: Size) -> Entry {
-  ties = Ties(edit finder, markers_of(fields[1..]))
+fn Entry.new(edit finder: Finder, fields: [Block], max_rivals: Size, decided: Decisions) -> Entry {
+  var ties = Ties(edit finder, markers_of(fields[1..])), is_decided = false
+  for preference in decided.preferences {
+    if ties.prefer(preference) { is_decided = true }
+  }
 
   // One more than the best and its rivals shows whether any are left out.
   readings = ties.first_readings(finder.layout, max_rivals + 2)
@@ -71,6 +81,7 @@ fn Entry.new(edit finder: Finder, fields: [Block], max_rivals: Size) -> Entry {
     best: readings[0],
     rivals: readings[1..].first_items(max_rivals),
     has_more_rivals: readings.size > max_rivals + 1,
+    is_decided,
   }
 }
 

@@ -1,9 +1,10 @@
-// fieldnest DICTIONARY --profile FILE [--spelling FILE]
+// fieldnest DICTIONARY --profile FILE [--spelling FILE] [--decisions FILE]
 //
 // Turns a flat word list, whose lines start with markers, into nested entries.
 import cli
 import io
 import system
+import ./decisions { Decisions }
 import ./dictionary
 import ./headwords
 import ./output
@@ -24,6 +25,7 @@ data Options {
   dictionary: cli.File,  // the word list, in UTF-8
   profile: cli.File,     // how this dictionary's fields nest
   spelling: cli.File?,   // how its spelling maps to the shared one
+  decisions: cli.File?,  // your answers to the review's doubts
   out: cli.File?,        // write here, and not to standard output
   review: Bool,          // write a report of what needs attention, and not JSON
   rivals: u16 = 3,       // show at most N rival readings of an entry
@@ -33,6 +35,7 @@ Options is cli.Cli {
   dictionary as "DICTIONARY",
   profile as "-p --profile FILE",
   spelling as "-s --spelling FILE",
+  decisions as "-d --decisions FILE",
   out as "-o --out FILE",
   rivals as "--rivals N"
 }
@@ -64,11 +67,18 @@ fn read_spelling(named: cli.File?) -> Table {
   spelling_table.parse(text) catch e { fail located(file, e) }
 }
 
+fn read_decisions(named: cli.File?, layout: profile.Profile) -> Decisions {
+  file = named else return Decisions.empty()
+  text = read_text(file)
+  decisions.parse(layout, text) catch e { fail located(file, e) }
+}
+
 fn overwrites_an_input(options: Options) -> Bool {
   out = options.out else return false
   io.is_same_file(out.path(), options.dictionary.path())
     or io.is_same_file(out.path(), options.profile.path())
     or (options.spelling is some(file) and io.is_same_file(out.path(), file.path()))
+    or (options.decisions is some(file) and io.is_same_file(out.path(), file.path()))
 }
 
 fn run(options: Options) {
@@ -79,6 +89,7 @@ fn run(options: Options) {
       io.is_same_file(path, options.dictionary.path()) returned false
         and io.is_same_file(path, options.profile.path()) returned false
         and if options.spelling is some(file) { io.is_same_file(path, file.path()) returned false }
+        and if options.decisions is some(file) { io.is_same_file(path, file.path()) returned false }
     }
   }
 
@@ -87,8 +98,9 @@ fn run(options: Options) {
 
   layout = read_profile(options.profile)
   spelling = read_spelling(options.spelling)
+  decided = read_decisions(options.decisions, layout)
   lines = source.numbered_lines(read_text(options.dictionary))
-  nested = dictionary.nest(layout, lines, options.rivals)
+  nested = dictionary.nest(layout, lines, options.rivals, decided)
   respellings = Respellings(nested, spelling) catch e { fail located(options.dictionary, e) }
   index = headwords.Index(nested, spelling)
   links = references.resolve(nested, index)

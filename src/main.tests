@@ -538,3 +538,117 @@ test "files that look the same give the same entries" (seed: u32) with scenarios
     expect without_sources(outcome.stdout) == without_sources(plain.stdout)
   })
 }
+
+const french_profile = """
+  headword  \\lx
+  homonym?  \\hm  homonym
+  sense+
+    number?   \\sn
+    meaning+  \\ge
+    french*   \\gn
+    example*
+      text         \\xv  vernacular
+      translation  \\xe
+    note?     \\nt
+  note?     \\nt
+  see*      \\cf  reference
+  """
+
+fn run_deciding(decided: Str, options: Str = "--review") -> CommandResult {
+  write_file("decisions", decided)
+  run_command("words -p profile -d decisions {options}")
+}
+
+fn json_deciding(decided: Str, options: Str = "") -> json.Doc {
+  write_file("decisions", decided)
+  run_json("words -p profile -d decisions {options}")
+}
+
+test "preferences consider every equal reading, however few rivals are shown" with scenarios {
+  fields =
+    "lx fò, ge chief, nt a title, lx ndá, gn maison, ge house, nt old, lx tɔ́, gn tête, ge head"
+  with_sample_entries(fields, () => {
+    write_file("profile", french_profile)
+    habits = "# This compiler's habits.\nprefer field note\n\nprefer repair missing\n"
+    outcome = run_deciding(habits, "--review --rivals 0")
+    expect outcome.stderr.starts_with("3 entries, 2 repaired, 0 doubtful;")
+    expect outcome.stdout == """
+      Repaired entries
+        ndá (line 4)
+          line 5: sense.meaning is missing
+        tɔ́ (line 8)
+          line 9: sense.meaning is missing
+
+      """
+  })
+}
+
+test "the readings that a preference leaves are still rivals" with scenarios {
+  with_sample_entries("lx fò, ge chief, nt a title, lx ndá, gn maison, ge house, nt old", () => {
+    write_file("profile", french_profile)
+    expect run_deciding("prefer field note").stdout == """
+      Doubtful entries
+        ndá (line 4)
+          Chosen reading
+            headword: ndá
+            sense
+              meaning: house
+              french: maison
+            note: old
+            ! line 6: sense.meaning is out of order
+          Rival 1
+            headword: ndá
+            sense
+              french: maison
+            sense
+              meaning: house
+            note: old
+            ! line 5: sense.meaning is missing
+
+      """
+  })
+}
+
+test "the earlier of two preferences wins" with scenarios {
+  with_sample_entries("lx fò, ge chief, nt a title", () => {
+    (first, second) = each(("note", "sense.note"), ("sense.note", "note"))
+    doc = json_deciding("prefer field {first}\nprefer field {second}")
+    expect (doc.at("entries").item(0).at("fields").get("note") is not none) == (first == "note")
+  })
+}
+
+// The names of each entry's members after `repairs`.
+fn verdicts(doc: json.Doc) -> List<Text> {
+  doc.at("entries").items().map(entry => {
+    members = entry.as_object() else panic("an entry is an object")
+    members.map(member => "{member.name}")[3..].join(" ")
+  })
+}
+
+test "an entry is decided only if it lost a reading" with scenarios {
+  fields = "lx a, ge b, lx c, ge d, nt e, lx f, pl g, pl h, ge i, nt j, lx k, pl l, pl m, ge n"
+  with_sample_entries(fields, () => {
+    expect verdicts(json_deciding("prefer field note", each("", "--rivals 0"))) == [
+      "doubtful",
+      "doubtful decided",
+      "doubtful decided rivals more_rivals",
+      "doubtful rivals more_rivals",
+    ]
+  })
+}
+
+test "a preference for a field that the profile lacks is refused" with scenarios {
+  with_sample_entries("lx fò, ge chief, nt a title", () => {
+    expect run_deciding("prefer field sense.note\nprefer field sense.remark\n", "-o out")
+      == refusal("decisions:2: the profile has no field whose full name is sense.remark")
+    expect read_file("out") is none
+  })
+}
+
+test "the decisions are never overwritten" with scenarios {
+  with_sample_entries("lx fò, ge chief, nt a title", () => {
+    expect run_deciding("prefer field note\n", "-o {each("decisions", "./decisions")}")
+      == refusal("--out names one of the input files")
+    expect read_file("decisions") == "prefer field note\n"
+  })
+}

@@ -77,6 +77,7 @@ fn write_entry(edit out: Encoder, context: Context) {
   write_member(edit out, "line", entry.line_number())
   write_reading(edit out, context, entry.best)
   write_member(edit out, "doubtful", entry.is_doubtful())
+  if entry.is_decided { write_member(edit out, "decided", true) }
   if entry.is_doubtful() {
     out.add_name("rivals")
     out.open_list()

@@ -1,7 +1,7 @@
 // A report for a person, of just the things that may need their attention.
-import printf
 import ./dictionary { Dictionary, Entry }
 import ./headwords { Headword, Index }
+import ./quoting
 import ./reading { NodeId, Reading, Repair }
 import ./references { Link }
 import ./source { Block }
@@ -27,10 +27,9 @@ pub fn report(nested: Dictionary, index: Index, links: [Link]) -> Text {
   if sections.is_empty() { "Nothing needs attention.\n" } else { sections.join("\n") }
 }
 
-// The dictionary's text may hold anything, and this is likely to go to a terminal.
 fn section(title: Str, lines: [Text]) -> Text {
   if lines.is_empty() { return "" }
-  shown = indented(lines).map(line => printf.replace_control_chars(line.replace("\t", " ")))
+  shown = indented(lines).map(line => quoting.shown(line))
   "{title}\n{shown.join("\n")}\n"
 }
 

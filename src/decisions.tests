@@ -1,0 +1,45 @@
+import ./samples
+import ./settings_file { Mistake }
+
+fn parse_sample(lines: [Str]) -> Decisions {
+  parse(profile.parse(samples.profile_text), lines.join("\n"))
+}
+
+expect parse_sample([]).preferences.is_empty()
+
+test "preferences are kept in order, among blank lines and comments" {
+  lines = [
+    "# Habits",
+    "\u{feff}prefer  repair\tmissing",
+    "",
+    "  # and",
+    "prefer field sense.number",
+  ]
+  expect parse_sample(lines + ["prefer repair moved"]).preferences == [:missing, :field(5), :moved]
+}
+
+test "a field's name matches however its accents are encoded" {
+  layout = profile.parse("w \\lx\nd\u{e9}f \\de")
+  expect parse(layout, "prefer field de\u{301}f").preferences == [:field(2)]
+}
+
+test "only a field's full name will do" {
+  name = each("sense.remark", "meaning", "sense", "entry", "Plural")
+  expect parse_sample(["", "prefer field {name}"]) fails Mistake {
+    line: 2,
+    message: "the profile has no field whose full name is {name}",
+  }
+}
+
+test "a malformed preference is refused at its line" {
+  line = each(
+    "prefer",
+    "prefer field",
+    "prefer field plural class",
+    "prefer repair set_aside",
+    "prefer repair moved # why",
+    "like repair moved",
+    "  prefer repair moved",
+  )
+  expect parse_sample(["prefer field plural", line]) fails Mistake { line: 2, .. }
+}
