@@ -42,6 +42,14 @@ pub fn Reading.new(layout: Profile, placements: [Placement?]) -> Reading {
   Reading { nodes, repairs }
 }
 
+// Every node but the root, with each group just before its members, and those in the profile's
+// order.
+pub fn Reading.outline(self, group: NodeId = root) -> List<Node> {
+  @nodes[group].children
+    .sorted_by(id => @nodes[id].slot)
+    .flat_map(id => [@nodes[id]] + @outline(id))
+}
+
 fn build_tree(layout: Profile, placements: [Placement?]) -> List<Node> {
   var nodes: List<Node> = [Node { slot: profile.entry, first: 0 }]
   var groups = List.filled(layout.slots.size, List<NodeId>())  // those that each slot has so far

@@ -2,7 +2,7 @@
 import ./dictionary { Dictionary, Entry }
 import ./headwords { Headword, Index }
 import ./quoting
-import ./reading { NodeId, Reading, Repair }
+import ./reading { Reading, Repair }
 import ./references { Link }
 import ./source { Block }
 
@@ -72,23 +72,15 @@ fn doubts(nested: Dictionary, entry: Entry) -> List<Text> {
 
 fn reading_lines(nested: Dictionary, entry: Entry, title: Text, found: Reading) -> List<Text> {
   repairs = found.repairs.map(repair => "! {describe(nested, entry, repair)}")
-  [title] + indented(outline(nested, entry, found, reading.root) + repairs)
+  [title] + indented(outline(nested, entry, found) + repairs)
 }
 
-fn outline(nested: Dictionary, entry: Entry, found: Reading, group: NodeId) -> List<Text> {
-  var lines = List<Text>()
-  for id in found.nodes[group].children.sorted_by(child => found.nodes[child].slot) {
-    node = found.nodes[id]
+fn outline(nested: Dictionary, entry: Entry, found: Reading) -> List<Text> {
+  found.outline().map(node => {
     slot = nested.layout.slots[node.slot]
-    if slot.is_group() {
-      lines.push(slot.name)
-      lines.append(indented(outline(nested, entry, found, id)))
-    } else {
-      lines.push("{slot.name}: {entry.fields[node.first].value()}")
-    }
-  }
-
-  lines
+    label = "  ".repeat(slot.ancestors.size - 1) + slot.name
+    if slot.is_group() { label } else { "{label}: {entry.fields[node.first].value()}" }
+  })
 }
 
 fn link_problem(index: Index, link: Link) -> Text? {

@@ -1,7 +1,9 @@
 // Finds the least strained readings of an entry. It follows the routes that need the fewest repairs
 // forward, to find the least strained way to each state, and then collects readings from the end.
 import ./nesting { State, Step, Strain }
+import ./outline { Outline, Unmatched }
 import ./profile { Profile, SlotId }
+import ./quoting { Quote }
 import ./reading { Placement, Reading }
 import ./routes { Finder, Routes }
 
@@ -115,6 +117,23 @@ pub fn Ties.first_readings(self, layout: Profile, wanted: Size) -> List<Reading>
   endings[0].map(ending => @reading_of(layout, choices, ending))
 }
 
+// The most natural of the readings that have this outline. `quotes` has those that mean each of the
+// entry's fields, including the headword.
+pub fn Ties.first_with(self, layout: Profile, wanted: Outline, quotes: [List<Quote>]) -> Reading? {
+  var endings: List<List<(Unmatched, Ending)>> =
+    @missing_at_end.map(end => if end is none { [] } else { [(wanted.whole(), Ending {})] })
+  var choices = List<Choice>()
+  for at, edges in reverse @edges_by_field {
+    endings = edges.map(from_here => {
+      matching_along(layout, wanted, quotes[at + 1], from_here, endings, edit choices)
+    })
+  }
+
+  (_, ending) = try endings[0].first_where(((unmatched, _)) => unmatched.is_only_headword())
+  found = @reading_of(layout, choices, ending)
+  if wanted.describes(layout, found, quotes) { found } else { none }
+}
+
 fn Ties.reading_of(self, layout: Profile, choices: [Choice], ending: Ending) -> Reading {
   found = Reading(layout, placements(choices, ending))
   if found.repairs.size != @repairs { panic("the search miscounted") }
@@ -175,19 +194,55 @@ fn endings_along(
     for rest in later[edge.to] {
       if by_first.size == wanted { break }
 
-      var choice = Choice { placement: edge.placement, next: rest.first }, replaced = rest.replaced
-      if edge.placement is some(Placement { slot, .. }) {
-        if replaced.has(slot) { choice.placement = none }
-        replaced.retain(other => other != slot)
-        if edge.replaces { replaced.push(slot) }
-      }
-
+      (choice, replaced) = rest.preceded_by(edge)
       first = choice_ids.get_or_insert(choice, choice_ids.size)
       if not by_first.has(first) { by_first[first] = Ending { first, replaced } }
     }
   }
 
   by_first.values()
+}
+
+// A state's endings that match part of an outline, each with what it leaves unmatched. Of those
+// that leave the same to the earlier fields, only the first is kept.
+fn matching_along(
+  layout: Profile,
+  wanted: Outline,
+  quotes: [Quote],
+  edges: [Edge],
+  later: [List<(Unmatched, Ending)>],
+  edit choices: List<Choice>,
+) -> List<(Unmatched, Ending)> {
+  var kept = List<(Unmatched, Ending)>(), seen = Set<(Unmatched, List<SlotId>)>()
+  for edge in edges {
+    for (unmatched, rest) in later[edge.to] {
+      (choice, replaced) = rest.preceded_by(edge)
+      left = if choice.placement is some(placement) {
+        wanted.matching(layout, unmatched, placement, quotes) else continue
+      } else {
+        unmatched
+      }
+
+      if seen.has((left, replaced)) { continue }
+      seen.add((left, replaced))
+      kept.push((left, Ending { first: choices.size, replaced }))
+      choices.push(choice)
+    }
+  }
+
+  kept
+}
+
+// The choice for one field more, and the slots that are replaced from that field on.
+fn Ending.preceded_by(self, edge: Edge) -> (Choice, List<SlotId>) {
+  var choice = Choice { placement: edge.placement, next: @first }, replaced = @replaced
+  if edge.placement is some(Placement { slot, .. }) {
+    if replaced.has(slot) { choice.placement = none }
+    replaced.retain(other => other != slot)
+    if edge.replaces { replaced.push(slot) }
+  }
+
+  (choice, replaced)
 }
 
 fn placements(choices: [Choice], ending: Ending) -> List<Placement?> {

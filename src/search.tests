@@ -1,6 +1,7 @@
 import random
 import ./generated
 import ./model
+import ./outline { Row }
 import ./samples
 
 fn best_readings(edit finder: Finder, markers: [Text], wanted: Size) -> List<Reading> {
@@ -298,7 +299,7 @@ test "an entry that fits its profile is never repaired" (seed: u32) {
 }
 
 // An entry that's doubtful, and all of its equal readings.
-data Doubt { layout: Profile, ties: Ties, readings: List<Reading> }
+data Doubt { layout: Profile, field_count: Size, ties: Ties, readings: List<Reading> }
 
 fn random_doubt(edit rng: random.Rng) -> Doubt {
   loop {
@@ -315,9 +316,12 @@ fn random_doubt(edit rng: random.Rng) -> Doubt {
 
     late = generated.with_late_lines(edit rng, layout, fitting, rng.below(3))
     var finder = Finder(layout)
-    ties = Ties(edit finder, generated.with_mistakes(edit rng, layout, late, rng.below(4)))
+    markers = generated.with_mistakes(edit rng, layout, late, rng.below(4))
+    ties = Ties(edit finder, markers)
     readings = ties.first_readings(layout, 100_000)
-    if readings.size > 1 { return Doubt { layout, ties, readings } }
+    if readings.size > 1 {
+      return Doubt { layout, field_count: markers.size + 1, ties, readings }
+    }
   }
 }
 
@@ -333,7 +337,7 @@ test "preferences keep what counting in every reading would, in the same order" 
   set_time_limit(120s)
   var rng = random.new(seed)
   for _ in 0..5 {
-    Doubt { layout, ties, readings } = random_doubt(edit rng)
+    Doubt { layout, ties, readings, .. } = random_doubt(edit rng)
     var preferences: List<Preference> = [:moved, :missing]
     for id, slot in layout.slots {
       if not slot.is_group() { preferences.push(:field(id)) }
@@ -361,4 +365,56 @@ test "a preference finds the last of a million million readings" {
   expect ties.prefer(:field(5))
   [only] = ties.first_readings(layout, 2) else panic("one reading is left")
   expect count_in(only, :field(5)) == 40
+}
+
+fn rows_of(layout: Profile, found: Reading, values: [Quote]) -> List<Row> {
+  found.outline().map(node => Row {
+    slot: node.slot,
+    value: if layout.slots[node.slot].is_group() { none } else { values[node.first] },
+  })
+}
+
+// The fewer the kinds, the more readings share an outline.
+fn random_values(edit rng: random.Rng, count: Size) -> List<Quote> {
+  kinds = [1, 2, 99][rng.below(3)]
+  List.filled_by(count, _ => Quote("{rng.below(kinds)}"))
+}
+
+test "an outline finds the first reading that has it, or none" (seed: u32) {
+  set_time_limit(120s)
+  var rng = random.new(seed)
+  for _ in 0..5 {
+    Doubt { layout, field_count, ties, readings } = random_doubt(edit rng)
+    values = random_values(edit rng, field_count)
+    quotes: List<List<Quote>> = values.map(value => [value])
+    all_rows = readings.map(found => rows_of(layout, found, values))
+    for _ in 0..20 {
+      // A third of them lose a field, and a third have two values swapped.
+      var rows = copy all_rows[rng.below(all_rows.size)]
+      fields = List.filled_by(rows.size, at => at).filter(at => rows[at].value is not none)
+      (a, b) = (fields[rng.below(fields.size)], fields[rng.below(fields.size)])
+      match rng.below(3) {
+        0 => _ = rows.remove(a)
+        1 => rows[a].value = replace(edit rows[b].value, rows[a].value)
+        else => {}
+      }
+
+      expect ties.first_with(layout, Outline(layout, rows), quotes)
+        == all_rows.find(rows).map(at => readings[at])
+    }
+  }
+}
+
+test "an outline is found among a million million readings, even if all the values are the same" {
+  layout = profile.parse("w \\lx\nsense+\n ge \\ge\n inner? \\nt\n outer? \\nt")
+  var finder = Finder(layout), rows: List<Row> = [Row { slot: 1, value: Quote("a") }]
+  ties = Ties(edit finder, "ge nt ".repeat(40).words().map(word => `\` + word))
+  for sense in 0..40 {
+    rows.push(Row { slot: 2, value: none })
+    for slot in [3, 4 + sense % 2] { rows.push(Row { slot, value: Quote("a") }) }
+  }
+
+  quotes: List<List<Quote>> = List.filled(81, [Quote("a")])
+  found = ties.first_with(layout, Outline(layout, rows), quotes) else panic("one has that outline")
+  expect rows_of(layout, found, List.filled(81, Quote("a"))) == rows
 }
