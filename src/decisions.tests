@@ -43,3 +43,27 @@ test "a malformed preference is refused at its line" {
   )
   expect parse_sample(["prefer field plural", line]) fails Mistake { line: 2, .. }
 }
+
+test "a malformed reading is refused at its line" {
+  (lines, line) = each(
+    ("reading", 1),
+    ("reading|  ! line 2: sense is missing|prefer repair moved", 1),
+    ("reading|headword: a", 1),
+    ("reading a|  headword: a", 1),
+    ("reading|  Rival 1|    headword: a", 2),
+    ("reading|  headword a", 2),
+    ("reading|  : a", 2),
+    ("reading|  headword: a|    sense", 3),
+    ("reading|  headword: a|  sense:|    meaning: b", 4),
+    ("reading|    headword: a|  sense", 3),
+    ("reading|  headword: a|  unknown|      meaning: b|    meaning: c", 5),
+  )
+  mistake_line = {
+    _ = parse_sample(lines.split('|').list())
+    0
+  } catch e {
+    e.line
+  }
+
+  expect mistake_line == line
+}

@@ -12,7 +12,8 @@ pub data Entry {
   best: Reading,
   rivals: List<Reading>,
   has_more_rivals: Bool,
-  is_decided: Bool,  // whether decisions ruled out any of its equal readings
+  is_decided: Bool,              // whether decisions ruled out any of its equal readings
+  recorded_at: List<Size> = [],  // the lines of the decisions file that give its reading
 }
 
 pub type Dictionary {
@@ -32,7 +33,7 @@ pub table Reason     | explanation: Str {
 // `entry_line` is the headword's line, if the block was set aside from an entry.
 pub data Leftover { block: Block, reason: Reason, entry_line: Size? = none }
 
-// Keeps at most `max_rivals` rival readings of each entry.
+// Keeps at most `max_rivals` rival readings of each entry. Fails if two recorded readings disagree.
 pub fn nest(
   layout: Profile,
   lines: [Line],
@@ -40,10 +41,13 @@ pub fn nest(
   decided: Decisions = Decisions.empty(),
 ) -> Dictionary {
   // Every line is in exactly one field or in the leftovers, as it was typed.
-  claim result.held_lines() == lines
+  claim if succeeds { result.held_lines() == lines }
 
   // So is each line of a rival, and an entry is repaired only if it doesn't fit its profile.
-  claim result.entries.all(entry => entry.passes_audit(layout))
+  claim if succeeds { result.entries.all(entry => entry.passes_audit(layout)) }
+
+  // No dictionary is refused for what it holds.
+  claim if decided.readings.is_empty() { succeeds }
 
   var records = List<List<Block>>(), unattached = List<Block>()
   for block in source.blocks(lines) {
@@ -70,6 +74,17 @@ fn markers_of(fields: [Block]) -> List<Text> {
 
 fn Entry.new(edit finder: Finder, fields: [Block], max_rivals: Size, decided: Decisions) -> Entry {
   var ties = Ties(edit finder, markers_of(fields[1..])), is_decided = false
+  if decided.readings.settle(finder.layout, fields, ties) is some(settled) {
+    return Entry {
+      fields,
+      best: settled.reading,
+      rivals: [],
+      has_more_rivals: false,
+      is_decided: ties.first_readings(finder.layout, 2).size > 1,
+      recorded_at: settled.lines,
+    }
+  }
+
   for preference in decided.preferences {
     if ties.prefer(preference) { is_decided = true }
   }

@@ -47,6 +47,10 @@ fn located(file: cli.File, mistake: Mistake) -> Failure {
   :bad_input("{file.path()}:{mistake.line}: {mistake.message}")
 }
 
+fn disagreement(options: Options, mistake: Mistake) -> Failure {
+  located(options.decisions else panic("only decisions can disagree"), mistake)
+}
+
 // Guessing at an old encoding could change letters and tone marks, so only UTF-8 is read.
 fn read_text(file: cli.File) -> Text {
   bytes = io.reader(file.path()).read_all() catch e { fail Failure.bad_input("{e}") }
@@ -100,21 +104,26 @@ fn run(options: Options) {
   spelling = read_spelling(options.spelling)
   decided = read_decisions(options.decisions, layout)
   lines = source.numbered_lines(read_text(options.dictionary))
-  nested = dictionary.nest(layout, lines, options.rivals, decided)
+  nested = dictionary.nest(layout, lines, options.rivals, decided) catch e {
+    fail disagreement(options, e)
+  }
+
   respellings = Respellings(nested, spelling) catch e { fail located(options.dictionary, e) }
   index = headwords.Index(nested, spelling)
   links = references.resolve(nested, index)
+  applied = Set.of(nested.entries.flat_map(entry => entry.recorded_at))
+  unused = if options.decisions is none { none } else { decided.unused(applied) }
   io.save_or_print(options.out?.path(), add => {
     if options.review {
-      add(review.report(nested, index, links))
+      add(review.report(nested, index, links, unused else []))
     } else {
-      output.write_json(nested, respellings, index, links, add)
+      output.write_json(nested, respellings, index, links, unused, add)
     }
   }) catch e {
     fail Failure.write_failed("couldn't write the output: {e}")
   }
 
-  io.print_error(review.summary(nested, links))
+  io.print_error(review.summary(nested, links, unused))
 }
 
 // Prints the message on standard error, with any control characters escaped, and returns the code.

@@ -1,5 +1,5 @@
 // A nesting profile says which fields and groups an entry has, in what order and how often.
-import ./settings_file { Mistake, Statement }
+import ./settings_file { Indents, Mistake, Statement }
 
 // A slot's position in the profile, so that of two siblings the earlier has the smaller id.
 pub type SlotId = Size
@@ -116,19 +116,11 @@ pub fn parse(text: Str) -> Profile {
   }
 
   var profile = Profile { slots: [Slot { name: "entry", count: :one }], by_marker: Map() }
-  var ancestors: List<SlotId> = [entry]
-  var indents: List<Text> = [statements[0].indent]  // of each ancestor's children
-  for at, statement in statements {
-    if indents.find(statement.indent) is some(depth) {
-      ancestors.truncate(depth + 1)
-      indents.truncate(depth + 1)
-    } else if statement.indent.starts_with(statements[at - 1].indent) {
-      ancestors.push(profile.slots.size - 1)
-      indents.push(statement.indent)
-    } else {
-      fail statement.mistake("this isn't indented like any line above it")
-    }
-
+  var ancestors: List<SlotId> = [entry], indents = Indents()
+  for statement in statements {
+    depth = indents.depth_of(statement)
+    if depth == ancestors.size { ancestors.push(profile.slots.size - 1) }
+    ancestors.truncate(depth + 1)
     profile.add(statement, ancestors)
   }
 

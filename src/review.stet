@@ -1,4 +1,5 @@
 // A report for a person, of just the things that may need their attention.
+import ./decisions { Heading }
 import ./dictionary { Dictionary, Entry }
 import ./headwords { Headword, Index }
 import ./quoting
@@ -6,7 +7,8 @@ import ./reading { Reading, Repair }
 import ./references { Link }
 import ./source { Block }
 
-pub fn summary(nested: Dictionary, links: [Link]) -> Text {
+// `unused` is none if there's no decisions file.
+pub fn summary(nested: Dictionary, links: [Link], unused: List<Heading>?) -> Text {
   repaired = nested.entries.count(entry => not entry.best.repairs.is_empty())
   doubtful = nested.entries.count(entry => entry.is_doubtful())
   left = nested.leftovers().filter(leftover => leftover.reason is not :blank)
@@ -14,14 +16,20 @@ pub fn summary(nested: Dictionary, links: [Link]) -> Text {
   "{nested.entries.size.with_noun("entry", "entries")}, {repaired} repaired, {doubtful} doubtful; "
     + "{left.sum(leftover => leftover.block.lines.size).with_noun("line", "lines")} left over; "
     + "{resolved} of {links.size.with_noun("reference", "references")} resolved"
+    + if unused is some(all) {
+      "; {all.size.with_noun("decision", "decisions")} unused"
+    } else {
+      ""
+    }
 }
 
-pub fn report(nested: Dictionary, index: Index, links: [Link]) -> Text {
+pub fn report(nested: Dictionary, index: Index, links: [Link], unused: [Heading]) -> Text {
   sections = [
     section("Doubtful entries", nested.entries.flat_map(entry => doubts(nested, entry))),
     section("Repaired entries", nested.entries.flat_map(entry => certain_repairs(nested, entry))),
     section("Unresolved references", links.filter_map(link => link_problem(index, link))),
     section("Leftovers", leftover_lines(nested)),
+    section("Unused decisions", unused.map(heading => "line {heading.line}: {heading.kind.name}")),
   ].filter(text => not text.is_empty())
 
   if sections.is_empty() { "Nothing needs attention.\n" } else { sections.join("\n") }

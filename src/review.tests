@@ -5,7 +5,7 @@ import ./spelling_table { Table }
 fn report_on(lines: [Str]) -> Text {
   nested = samples.nest_linked(lines)
   index = Index(nested, Table.empty())
-  report(nested, index, references.resolve(nested, index))
+  report(nested, index, references.resolve(nested, index), [])
 }
 
 expect report_on([`\lx a`, "", `\ge b`]) == "Nothing needs attention.\n"

@@ -34,3 +34,23 @@ fn Statement.is_under(self, other: Statement) -> Bool {
 }
 
 pub fn Statement.mistake(self, message: Str) -> Mistake { Mistake { line: @line, message } }
+
+// The indents of the latest statement and of those that it's under, from the outermost inward.
+pub type Indents { open: List<Text> = [] }
+
+pub fn Indents.new() -> Indents { Indents {} }
+
+// How many statements the next one is under.
+pub fn Indents.depth_of(edit self, statement: Statement) -> Size {
+  if @open.find(statement.indent) is some(depth) {
+    @open.truncate(depth + 1)
+    return depth
+  }
+
+  if @open.last() is some(latest) and not statement.indent.starts_with(latest) {
+    fail statement.mistake("this isn't indented like any line above it")
+  }
+
+  @open.push(statement.indent)
+  @open.size - 1
+}
