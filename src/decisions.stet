@@ -2,11 +2,12 @@
 import ./outline { Outline, Row }
 import ./profile { Profile, Slot, SlotId }
 import ./quoting { Quote }
+import ./recorded_links { Origin, RecordedLink }
 import ./recorded_readings { RecordedReadings }
 import ./search { Preference }
 import ./settings_file { Indents, Statement }
 
-pub type Kind = reading
+pub type Kind = reading | link
 
 // A decision that may turn out not to apply, and the line where it begins.
 pub data Heading { line: Size, kind: Kind }
@@ -14,6 +15,7 @@ pub data Heading { line: Size, kind: Kind }
 pub type Decisions {
   pub readonly preferences: List<Preference> = [],  // in the file's order
   pub readonly readings: RecordedReadings = RecordedReadings(),
+  pub readonly links: List<RecordedLink> = [],
   headings: List<Heading> = [],
 }
 
@@ -38,7 +40,11 @@ pub fn parse(layout: Profile, text: Str) -> Decisions {
         decisions.headings.push(Heading { line, kind: :reading })
         if parse_outline(layout, first, body) is some(found) { decisions.readings.add(line, found) }
       }
-      else => fail first.mistake("expected a preference, or just the word reading")
+      ["link"] => {
+        decisions.headings.push(Heading { line, kind: :link })
+        decisions.links.push(parse_link(first, body))
+      }
+      else => fail first.mistake("expected a preference, or just the word reading or link")
     }
   }
 
@@ -62,6 +68,21 @@ fn field_named(layout: Profile, statement: Statement, name: Str) -> SlotId {
   }
 
   fail statement.mistake("the profile has no field whose full name is {name}")
+}
+
+const link_labels: List<Str> = ["from", "with", "to", "with"]
+
+fn parse_link(first: Statement, body: [Statement]) -> RecordedLink {
+  message = "a link has four lines under it, in this order: from:, with:, to: and with:"
+  var values = List<Quote>()
+  for at, statement in body {
+    (label, value) = labeled_value(statement) else fail statement.mistake(message)
+    if link_labels.get(at) != label.text[..] { fail statement.mistake(message) }
+    values.push(value)
+  }
+
+  [headword, field, text, target_field] = values else fail first.mistake(message)
+  RecordedLink { line: first.line, origin: Origin { headword, field, text }, target_field }
 }
 
 // It's none if it names something that the profile doesn't have there, since no entry can have it.

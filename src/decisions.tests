@@ -44,6 +44,12 @@ test "a malformed preference is refused at its line" {
   expect parse_sample(["prefer field plural", line]) fails Mistake { line: 2, .. }
 }
 
+// Where a file is refused, if its lines are listed as in "reading| headword: a".
+fn mistake_line(listed: Str) -> Size? {
+  _ = parse_sample(listed.split('|').list()) catch e { return e.line }
+  none
+}
+
 test "a malformed reading is refused at its line" {
   (lines, line) = each(
     ("reading", 1),
@@ -58,12 +64,18 @@ test "a malformed reading is refused at its line" {
     ("reading|    headword: a|  sense", 3),
     ("reading|  headword: a|  unknown|      meaning: b|    meaning: c", 5),
   )
-  mistake_line = {
-    _ = parse_sample(lines.split('|').list())
-    0
-  } catch e {
-    e.line
-  }
+  expect mistake_line(lines) == line
+}
 
-  expect mistake_line == line
+test "a malformed link is refused at its line" {
+  (lines, line) = each(
+    ("link", 1),
+    ("link| from: a| with: b| to: c", 1),
+    ("link a| from: a| with: b| to: c| with: d", 1),
+    ("link| to: a| with: b| from: c| with: d", 2),
+    ("link| from a| with: b| to: c| with: d", 2),
+    ("link| from: a| to: c| with: d", 3),
+    ("link| from: a| with: b| to: c| with: d| with: e", 6),
+  )
+  expect mistake_line(lines) == line
 }

@@ -9,6 +9,7 @@ import ./dictionary
 import ./headwords
 import ./output
 import ./profile
+import ./recorded_links
 import ./references
 import ./respellings { Respellings }
 import ./review
@@ -110,8 +111,12 @@ fn run(options: Options) {
 
   respellings = Respellings(nested, spelling) catch e { fail located(options.dictionary, e) }
   index = headwords.Index(nested, spelling)
-  links = references.resolve(nested, index)
-  applied = Set.of(nested.entries.flat_map(entry => entry.recorded_at))
+  undecided = references.resolve(nested, index)
+  (links, linked_at) = recorded_links.apply(decided.links, nested, index, undecided) catch e {
+    fail disagreement(options, e)
+  }
+
+  applied = Set.of(nested.entries.flat_map(entry => entry.recorded_at) + linked_at)
   unused = if options.decisions is none { none } else { decided.unused(applied) }
   io.save_or_print(options.out?.path(), add => {
     if options.review {

@@ -808,3 +808,78 @@ test "any reading can be pasted from the review, whatever was typed" (seed: u32,
     }
   })
 }
+
+fn link_text(from: Str, from_with: Str, to: Str, to_with: Str) -> Text {
+  "link\n  from: {from}\n  with: {from_with}\n  to: {to}\n  with: {to_with}\n"
+}
+
+fn targets_in(doc: json.Doc) -> List<Text> {
+  doc.at("references").items().map(link => {
+    outcome = outcome_of(link)
+    "{outcome.headwords} {outcome.basis else outcome.status}"
+  })
+}
+
+test "a link overrules a homograph that refers back" with scenarios {
+  fields = "lx mbʉ́, ge dog, lx mbʉ́, ge pit, cf ŋò, lx ŋò, ge stone, nt small, cf mbʉ́"
+  with_sample_entries(fields, () => {
+    decided = link_text("ŋò", "stone", "mbʉ́", "dog")
+      + lines_in("prefer field note|reading| headword: ke| sense|  meaning: go")
+    doc = json_deciding(decided)
+    expect targets_in(doc) == ["[6] spelling", "[1] decision"]
+    expect verdicts(doc) == ["doubtful", "doubtful", "doubtful decided"]
+    outcome = run_deciding(decided, "")
+    expect outcome.stdout.ends_with(
+      "\"leftovers\": [],\n  \"unused_decisions\": [\n    7\n  ]\n}\n"
+    )
+    expect outcome.stderr.ends_with("; 2 of 2 references resolved; 1 decision unused\n")
+  })
+}
+
+const bags = "lx bá, ge bag, gn sac, lx bá, ge sack, gn sac, lx bà, ge father, "
+  + "lx ko, ge carry, cf ke; bá, lx ko, ge fill, cf bá, lx ke, ge go, cf bá"
+
+test "a link is unused if it fits two headwords, or one with another tone" with scenarios {
+  with_sample_entries(bags, () => {
+    write_file("profile", french_profile)
+    outcome = run_deciding(
+      link_text("ko", "carry", "bá", "sack")
+        + link_text("ko", "fill", "bá", "sac")
+        + link_text("ke", "go", "bá", "father")
+    )
+    expect outcome.stderr.ends_with("; 2 of 4 references resolved; 2 decisions unused\n")
+    expect outcome.stdout == """
+      Unresolved references
+        line 14: bá could be bá (line 1) or bá (line 4)
+        line 17: bá could be bá (line 1) or bá (line 4)
+
+      Unused decisions
+        line 6: link
+        line 11: link
+
+      """
+  })
+}
+
+test "two links for one reference have to agree" with scenarios {
+  with_sample_entries(bags, () => {
+    first = link_text("ko", "carry", "bá", "sack")
+    expect json_deciding(first + link_text("ko", "ke; bá", "ba\u{301}", "sack"))
+        .at("unused_decisions")
+        .json()
+      == "[]"
+    expect run_deciding(first + link_text("ko", "ke; bá", "bá", "bag"), "-o out") == refusal(
+      "decisions:6: this link and the one on line 1 disagree about bá, on line 11 of the dictionary"
+    )
+    expect read_file("out") is none
+  })
+}
+
+test "a link only sees the fields of the reading that's finally chosen" with scenarios {
+  with_sample_entries("lx bá, pl a, pl b, ge bag, lx bá, ge sack, lx ko, ge carry, cf bá", () => {
+    link = link_text("ko", "carry", "bá", "b")
+    expect targets_in(json_deciding(link)) == ["[1, 5] ambiguous"]
+    second_plural = lines_in("reading| headword: bá| plural: b| sense|  meaning: bag")
+    expect targets_in(json_deciding(link + second_plural)) == ["[1] decision"]
+  })
+}

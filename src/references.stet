@@ -7,7 +7,7 @@ import ./spelling_table { Table, Word }
 import ./tone
 
 // What narrowed a reference down to its targets.
-pub type Basis = spelling | homonym_number | back_reference
+pub type Basis = spelling | homonym_number | back_reference | decision
 
 pub type Status = resolved | ambiguous | not_found
 
@@ -231,19 +231,24 @@ fn link_for(index: Index, mention: Mention) -> Link {
   claim result.basis == if result.homonym is none { :spelling } else { :homonym_number }
 
   (word, homonym) = split_homonym(index, mention.typed)
-  targets = index.homographs(word).filter(headword => {
-    headword.owner != mention.owner and (homonym is none or headword.homonym == homonym)
-  })
-
   basis: Basis = if homonym is none { :spelling } else { :homonym_number }
-  link = Link { mention, word, homonym, basis, targets }
+  link = Link { mention, word, homonym, basis, targets: [] }
+  Link { ..link, targets: link.possible_targets(index) }
+}
+
+// The headwords that its text could mean, whatever it has been narrowed down to.
+fn Link.possible_targets(self, index: Index) -> List<Headword> {
+  claim result == candidates(index, self)
+
   proof headwords.filter_twice(
     index.all,
-    h => index.spelling.are_same(h.word, link.word),
-    h => h.owner != mention.owner and (link.homonym is none or h.homonym == link.homonym),
-    h => could_mean(index, link, h),
+    h => index.spelling.are_same(h.word, @word),
+    h => h.owner != @mention.owner and (@homonym is none or h.homonym == @homonym),
+    h => could_mean(index, self, h),
   )
-  link
+  index.homographs(@word).filter(headword => {
+    headword.owner != @mention.owner and (@homonym is none or headword.homonym == @homonym)
+  })
 }
 
 // Of several homographs, a reference means the only one that refers back to its owner.
@@ -251,4 +256,25 @@ fn Link.preferring_back_reference(self, certain: Set<(Size, Size)>) -> Link {
   if @status() is not :ambiguous { return self }
   mutual = @targets.filter(target => certain.has((target.owner, @mention.owner)))
   if mutual.size == 1 { Link { ..self, targets: mutual, basis: :back_reference } } else { self }
+}
+
+// Whether a link is another one, resolved by a decision to a headword that its text could mean.
+pub spec fn is_decision_on(index: Index, before: Link, after: Link) -> Bool {
+  after.mention == before.mention
+    and after.word == before.word
+    and after.homonym == before.homonym
+    and after.basis is :decision
+    and after.targets.size == 1
+    and candidates(index, before).has(after.targets[0])
+}
+
+// Resolves it as a person has decided, if that picks out just one of the headwords it could mean.
+pub fn Link.decided(self, index: Index, is_meant: fn(Headword) -> Bool) -> Link? {
+  claim (result is none) == (candidates(index, self).filter(is_meant).size != 1)
+  claim if result is some(link) {
+    is_decision_on(index, self, link) and is_meant(link.targets[0])
+  }
+
+  targets = @possible_targets(index).filter(is_meant)
+  if targets.size == 1 { Link { ..self, targets, basis: :decision } } else { none }
 }
