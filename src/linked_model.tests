@@ -1,6 +1,7 @@
 // Invents a dictionary whose words are known by their parts, so that what each reference means can
 // be worked out without reading any text.
 import random
+import unicode
 
 pub const profile_text = """
   headword \\lx
@@ -96,7 +97,7 @@ fn Invented.add_entry(edit self, edit rng: random.Rng, marker: Str, variant_mark
 
   if rng.below(2) == 0 { @add_references(edit rng, line) }
   for _ in 0..rng.below(3) {
-    @lines.push(`\ge meaning`)
+    @lines.push(`\ge meaning ` + "{rng.below(9)}")
     @add_references(edit rng, line)
   }
 }
@@ -162,3 +163,46 @@ fn Invented.outcome(self, reference: Reference) -> Outcome {
 }
 
 pub fn Invented.outcomes(self) -> List<Outcome> { @references.map(each_one => @outcome(each_one)) }
+
+// The four values of a link in a decisions file.
+pub data Decision { from: Text, from_with: Text, to: Text, to_with: Text }
+
+fn Invented.value_at(self, line: Size) -> Text { unicode.nfc(@lines[line - 1][4..]) }
+
+// An entry runs up to the next one, and a subentry up to the next of either.
+fn Invented.values_inside(self, owner: Size) -> List<Text> {
+  ends = [`\lx`, @lines[owner - 1][..3]]
+  count = @lines[owner..].find_where(line => ends.has(line[..3])) else (@lines.size - owner)
+  List.filled_by(count + 1, offset => @value_at(owner + offset))
+}
+
+// Most describe a real reference, and a headword that has its letters.
+pub fn Invented.random_decision(self, edit rng: random.Rng) -> Decision? {
+  reference = try rng.choice(@references)
+  meant = @meant_by(reference)
+  target = try rng.choice(
+    if meant.is_empty() or rng.below(4) == 0 { @with_letters(reference) } else { meant }
+  )
+  from = pick(edit rng, @defined.filter(own => own.owner == reference.owner or rng.below(20) == 0))
+  Decision {
+    from: @value_at(from.line),
+    from_with: pick(edit rng, @values_inside(reference.owner)),
+    to: unicode.nfc(reference.text),
+    to_with: pick(edit rng, @values_inside(target.owner)),
+  }
+}
+
+// The position of the reference that it settles, and the line of its target.
+pub fn Invented.settled_by(self, decision: Decision) -> (Size, Size)? {
+  [at] = List.filled_by(@references.size, at => Size(at)).filter(at => {
+    Reference { owner, text, .. } = @references[at]
+    unicode.nfc(text) == decision.to
+      and @defined.any(own => own.owner == owner and @value_at(own.line) == decision.from)
+      and @values_inside(owner).has(decision.from_with)
+  }) else return none
+
+  [target] = @meant_by(@references[at])
+      .filter(other => @values_inside(other.owner).has(decision.to_with))
+    else return none
+  (at, target.line)
+}

@@ -883,3 +883,62 @@ test "a link only sees the fields of the reading that's finally chosen" with sce
     expect targets_in(json_deciding(link + second_plural)) == ["[1] decision"]
   })
 }
+
+// Tries some links on an invented dictionary, and returns what the model says became of each.
+fn expect_modeled_links(edit rng: random.Rng) -> List<Text> {
+  invented = linked_model.Invented(edit rng)
+  write_file("words", invented.lines.join("\n"))
+  write_file("profile", linked_model.profile_text)
+  write_file("table", linked_model.table_text)
+  var decided = "", outcomes = invented.outcomes(), unused = List<Int>(), fates = List<Text>()
+  for _ in 0..12 {
+    decision = invented.random_decision(edit rng) else continue
+    line = decided.count("\n") + 1
+    decided.add(link_text(decision.from, decision.from_with, decision.to, decision.to_with))
+    (at, target) = invented.settled_by(decision) else {
+      unused.push(line)
+      fates.push("unused")
+      continue
+    }
+
+    if outcomes[at].basis == "decision" and outcomes[at].headwords != [target] {
+      outcome = run_deciding(decided, "-s table")
+      expect outcome.exit_code == 2 and outcome.stdout == ""
+      expect outcome.stderr.starts_with(
+        "fieldnest: decisions:{line}: this link and the one on line"
+      )
+      return ["refused"]
+    }
+
+    fates.push("replaced {outcomes[at].basis else outcomes[at].status}")
+    outcomes[at] = linked_model.Outcome {
+      ..outcomes[at],
+      status: "resolved",
+      basis: "decision",
+      headwords: [target],
+    }
+  }
+
+  doc = json_deciding(decided, "-s table")
+  expect doc.at("references").items().map(link => outcome_of(link)) == outcomes
+  expect doc.at("unused_decisions").items().map(line => line.int()) == unused
+  fates
+}
+
+test "each link settles what the model says, and nothing else" (seed: u32) with scenarios {
+  set_time_limit(120s)
+  var rng = random.new(seed)
+  with_words([], () => { _ = expect_modeled_links(edit rng) })
+}
+
+test "the invented links meet every fate" with scenarios {
+  set_time_limit(120s)
+  var rng = random.new(1), fates = Set<Text>()
+  with_words([], () => {
+    for _ in 0..60 { fates.extend(expect_modeled_links(edit rng)) }
+  })
+
+  replaced = ["ambiguous", "back_reference", "decision", "homonym_number", "spelling"]
+  expect fates.keys().sorted()
+    == ["refused"] + replaced.map(basis => "replaced {basis}") + ["unused"]
+}
