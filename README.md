@@ -9,9 +9,9 @@ repairs, and shows any rivals that are as good. It also resolves cross-reference
     out/fieldnest sample/words.txt -p sample/words.profile -s sample/words.spelling -o out/words.json
 
 `--review` writes a report of what needs a person's attention, in place of the JSON. `--rivals N`
-shows up to N rivals of an entry, and not 3. A summary goes to standard error. The exit code is 0
-even if entries were repaired, 2 for a bad option or input, and 3 if the output couldn't be written.
-All files are UTF-8.
+shows up to N rivals of an entry, and not 3. `-d FILE` applies your answers to the review. A summary
+goes to standard error. The exit code is 0 even if entries were repaired, 2 for a bad option or
+input, and 3 if the output couldn't be written. All files are UTF-8.
 
 ## The profile
 Each line is a field, with its markers and perhaps a role, or a group with its members indented
@@ -71,33 +71,101 @@ the field is then no longer missing. It has these limits:
 - The lines of that field stay in typed order: no later group holds one that was typed before it.
 - It doesn't reopen that group, and doesn't end or interrupt the group in which it was typed.
 
+## From a review to a decisions file
+Answer the review's doubts in a file, and name it with `-d` or `--decisions` from then on. It has no
+line numbers, so you can go on editing the dictionary. Blank lines and comments are as in a profile.
+sample/words.decisions is an example:
+
+    out/fieldnest sample/words.txt -p sample/words.profile -s sample/words.spelling \
+      -d sample/words.decisions --review
+
+**1. Start with the compiler's habits.** If many entries have the same doubt, such as whose note it
+is, one line answers them all.
+
+    prefer field sense.note
+    prefer repair moved
+
+`prefer field` takes a field's full name, and keeps those of an entry's equally good readings that
+have the most fields there. `prefer repair` takes `moved` or `missing`, and keeps those with the most
+such repairs. Each applies to what the one before it left, whatever `--rivals` is.
+
+**2. Run the review again, and paste the right reading** of each entry that's still doubtful. If it
+shows
+
+        Rival 1
+          headword: fo2
+          sense
+            meaning: chief
+          note: a title
+
+then write `reading`, and under it the lines below that title, indented by any amount. Any `!` lines
+are ignored.
+
+    reading
+          headword: fo2
+          sense
+            meaning: chief
+          note: a title
+
+Each entry that has an equally good reading with just that outline gets it, whatever the preferences
+say, and is no longer doubtful.
+
+**3. Link the references that could mean several words.** For a line such as
+`line 23: mbU1 could be mbU1 1 (line 3) or mbU1 2 (line 10)`, look those lines up and write
+
+    link
+      from: ngo2
+      with: stone
+      to: mbU1
+      with: pit
+
+`from` is a headword of the entry or subentry that makes the reference, and `to` is that one
+reference's text. Each `with` is the value of any field inside an entry or subentry, at any depth:
+first the referring one, then the target. That has to pick out just one reference, and just one of
+the headwords that it could mean. It's then resolved with the basis `decision`, even if another
+homograph refers back. Other references come out as they would without it.
+
+**4. Look at `Unused decisions`,** at the end of the review. It lists each reading or link that wasn't
+applied anywhere, perhaps because you've edited its entry. The summary counts them, and the exit code
+is still 0.
+
+Values are compared as they were typed, and not in the shared spelling. How accents are encoded, and
+the amount of white space, don't matter. A file is refused if it's malformed, prefers a field that
+the profile lacks, or has two readings or links that settle the same thing differently.
+
 ## The JSON
 Entries and headwords are identified by their line numbers.
 - `entries` each have `line`, `fields`, `repairs` and `doubtful`, and if so `rivals` and
   `more_rivals`. The keys in `fields` are the profile's names, and one that may repeat holds a list.
   A field has its `value`, its `line`, its `source` lines as typed, and perhaps a `standard`
-  spelling.
+  spelling. An entry that lost any readings to preferences or a recorded reading has
+  `"decided": true` after `doubtful`.
 - `references` each have `line`, `from`, `text` and `status`. A `resolved` one has a `target` and
   its `basis`, an `ambiguous` one has `candidates`, and one that's `not_found` has `near_misses`.
 - `leftovers` each have `line`, `source`, a `reason`, and the `entry` that they were set aside from.
+- With `-d`, `unused_decisions` has the line where each unused reading or link begins.
 
 ## How sure it is
 **Proved**
 - A reference never leads to a headword whose tone marks differ from its word's, in kind, in order
   or, if the same letters were typed, in position. Nor does it lead to a headword of the entry or
   subentry that makes it, or to one without the homonym number that it gives.
-- A reference finds every other headword that has its spelling, its tones and any number that it
-  gives. If there's one, it's resolved. If there are several, they're all candidates, unless just one
-  clearly refers back, and then it's resolved to that one. A blank field is never a target.
+- Before any recorded links apply, a reference finds every other headword that has its spelling, its
+  tones and any number that it gives. If there's one, it's resolved. If there are several, they're
+  all candidates, unless just one clearly refers back, and then it's resolved to that one. A blank
+  field is never a target.
   Collecting the headwords and references from the entries, with the entry that each belongs to,
   dividing a field into words and numbers, and writing the result are only tested.
+- Recorded links leave each reference as it was, or resolve it with the basis `decision` to one of
+  the headwords that its text could already mean. Which reference and headword a link describes is
+  only tested.
 - Of the fields and words that are given a shared spelling, no two that were typed with the same
   letters and different tones get the same one. A word is refused only if an earlier one gets its
   shared spelling and was typed differently. Dividing a sentence into words is only tested.
 - A table's letter rules never add, drop, change or reorder a word's tone marks.
 - Grouping lines under their markers loses, repeats and changes none of them.
 - The output is the only file written, and only after the system has said that it isn't the same file
-  as the dictionary, the profile or the spelling table.
+  as the dictionary, the profile, the spelling table or the decisions.
 
 The proofs about tones take four things as given, which are only tested: which characters are tone
 marks, what a table's tone rules do, Unicode normalization, and whether two words that were typed
@@ -114,7 +182,7 @@ tested.
   reading, a field is only in a slot that has its marker and room for it.
 - An entry is repaired if, and only if, it doesn't fit its profile, as judged by a small matcher that
   shares no code with the search.
-- A reading lists as many repairs as the search counted.
+- A reading lists as many repairs as the search counted, so a decision never adds one.
 
 **Only tested**
 - The chosen reading and its rivals are exactly the least strained ones, and each repair has the
@@ -124,6 +192,12 @@ tested.
   of 9 to 16 fields with up to four mistakes, and entries of 5 to 12 with up to four required lines
   typed late, unless they have too many trees for the model.
   Which of several equal readings is chosen is only tested on examples.
+- Preferences keep the readings that counting in each of them would, in the same order, and an
+  outline finds the first reading that has it, or none. That's tried on random doubtful entries, whose
+  values may repeat. A reading that's pasted from the review is applied, with odd text and names, and
+  after the lines have shifted.
+- Each recorded link settles the reference that a model says, or is unused or refused, and no other
+  reference changes. That's tried on the invented dictionaries below.
 - Texts that are followed by as many translations each get their own, in random entries with runs of
   up to five, and in one with 30.
 - Every reference in a file is written with the right status and targets. They're compared with a
@@ -136,7 +210,8 @@ tested.
   and whichever punctuation sign stands for the tone.
 - A rule is refused if it only drops digits or signs that may be tones. That's tried on each such
   sign, and on every rule of up to three characters a side, from a set of four.
-- Reading a profile or a spelling table, and the review's wording, are tested on examples.
+- Reading a profile, a spelling table or a decisions file, and the review's wording, are tested on
+  examples. So are unused readings, and readings that disagree.
 
 ## Speed
 With a profile of about 50 lines and one line in twenty misplaced or lost, 2,000 entries take about
@@ -148,3 +223,7 @@ profile has four kinds of example. A shuffled entry of 40 lines can take seconds
 fields share its markers. The worst case found is many optional groups that share a marker: with 13
 of them, an entry that has them all backwards takes half a minute, and each further group multiplies
 that.
+
+Decisions add little to that. With 3,000 of them, 30,000 entries of five lines take under 2 seconds,
+and 30,000 untidy ones on that long profile take about 15, as they do without. An entry's readings
+are never listed to choose among them, so one that has a million takes a tenth of a second or less.

@@ -942,3 +942,16 @@ test "the invented links meet every fate" with scenarios {
   expect fates.keys().sorted()
     == ["refused"] + replaced.map(basis => "replaced {basis}") + ["unused"]
 }
+
+const sample_decisions: [u8] = embed "../sample/words.decisions"
+
+test "the sample's decisions answer its review" with scenarios {
+  with_words([], () => {
+    write_file("words", sample_words)
+    write_file("profile", sample_profile)
+    write_file("table", sample_spelling)
+    expect run_deciding(sample_decisions.utf8_lossy(), "-s table --review").stderr
+      == "5 entries, 3 repaired, 0 doubtful; 2 lines left over; 3 of 4 references resolved; "
+        + "0 decisions unused\n"
+  })
+}
