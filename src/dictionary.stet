@@ -46,7 +46,7 @@ pub fn nest(
   // So is each line of a rival, and an entry is repaired only if it doesn't fit its profile.
   claim if succeeds { result.entries.all(entry => entry.passes_audit(layout)) }
 
-  // No dictionary is refused for what it holds.
+  // Only recorded readings can make it fail.
   claim if decided.readings.is_empty() { succeeds }
 
   var records = List<List<Block>>(), unattached = List<Block>()

@@ -20,16 +20,16 @@ pub fn apply(
   recorded: [RecordedLink],
   nested: Dictionary,
   index: Index,
-  links: [Link],
+  take links: List<Link>,
 ) -> (List<Link>, List<Size>) {
   // A link is left as it was, or leads to one of the headwords that its text could already mean.
   claim if succeeds {
-    result.0.size == links.size and every at, link in result.0 {
-      link == links[at] or references.is_decision_on(index, links[at], link)
+    result.0.size == (old links).size and every at, link in result.0 {
+      link == (old links)[at] or references.is_decision_on(index, (old links)[at], link)
     }
   }
 
-  claim if recorded.is_empty() { succeeds and result.0 == links }
+  claim if recorded.is_empty() { succeeds and result.0 == old links }
 
   if recorded.is_empty() { return (links, []) }
 
