@@ -1,5 +1,11 @@
 # Notes
 
+## Open question
+- With a `vowels` line, are `ban1`, `ba1n` and `bán` one word? They're taken to be, since the line says
+  that each has a high tone on its `a`. So they aren't refused under rule 6, and a reference to one
+  finds the others. If a compiler meant `ban1` as a toneless `ba` and a high `ń`, that's lost, though
+  `ba2n1` and `bań` keep their tone on the `n`.
+
 ## Rules that must always hold
 1. Every line that I typed is in exactly one field or in the leftovers.
 2. My spelling and tone marks come out exactly as I typed them.
@@ -12,6 +18,9 @@
    words that differ in tone.
 9. Each reading or link that I record is applied only to what it describes, or is reported as unused,
    however the lines have shifted.
+10. Without a `vowels` line, no accent moves to a vowel, and every answer is as it was before that line
+    existed.
+11. An accent only ever moves back to the nearest vowel of its own word.
 
 ## Other rules
 Lines
@@ -48,8 +57,8 @@ Nesting
 
 Spelling
 - Words are compared in the shared spelling. Case matters, and how an accent is encoded doesn't.
-- Tone rules apply first, and then the longest letter rule at each point, once. A rule with nothing
-  after its arrow deletes its letters.
+- Tone rules apply first, then their accents move to any `vowels`, and then the longest letter rule
+  applies at each point, once. A rule with nothing after its arrow deletes its letters.
 - A rule for `e` applies to `é` but not to `ë`. A rule for `ng` doesn't apply to `ńg`, which needs
   its own.
 - A tone mark comes after all that its letter became, so `ə -> eu` turns `ə́` into `eú`. A rule can
@@ -69,6 +78,18 @@ Spelling
   first pair under `ngbaá -> ŋbá` and `ŋbáa -> ŋbá`.
 - For that, a word ends at a space, or at sentence punctuation that the table doesn't turn into a
   letter or a tone. An apostrophe, a colon or a hyphen is part of the word.
+
+Vowels
+- Tones are compared where they stand once they've moved.
+- Accents move in a letter rule's left side too. So `on1 -> ɔ́n` still applies to `bon1`, and is for the
+  same letters as `ón -> ɔ́n`.
+- Where a word ends is judged before any accent moves.
+- A hyphen is `-`, U+2010 or U+2011, as typed. It stops an accent even if a letter rule drops or
+  changes it, but not if it's a tone sign or a listed vowel.
+- If a tone rule's sign is itself an accent on a letter, as in `tone ◌̈ -> ◌̌`, it was typed as an accent
+  and doesn't move.
+- A vowel may be listed twice, and may be a part of a longer tone sign, where it isn't a vowel.
+- `vowels -> x` is a letter rule.
 
 References
 - They're resolved for the chosen reading only, and within one dictionary.
