@@ -322,6 +322,22 @@ test "a table that would merge two plurals is refused, and nothing is written" w
   })
 }
 
+const syllable_rules = "tone 1 -> ◌́\ntone 2 -> ◌̀\nE -> ə\nng -> ŋ\n"
+
+test "a bad vowels line is refused, and nothing is written" with scenarios {
+  (before, after, message) = each(
+    ("vowels a e\n", "vowels o u\n", "table:6: an earlier line lists the vowels"),
+    ("", "vowels\n", "table:5: expected vowels, as in: vowels a e i"),
+    ("", "vowels a ou\n", "table:5: ou isn't one character without accents"),
+    ("vowels a 1\n", "", "table:1: 1 is a tone, so it can't be a vowel"),
+  )
+  with_words([`\lx ban1`, `\ge roof`], () => {
+    write_file("table", before + syllable_rules + after)
+    expect run_command("words -p profile -s table{each("", " -o out")}") == refusal(message)
+    expect read_file("out") is none
+  })
+}
+
 test "an input is never overwritten" with scenarios {
   with_words([`\lx a`], () => {
     write_file("table", "e -> ə")

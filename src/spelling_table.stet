@@ -7,6 +7,7 @@ data Rule { from: List<Char>, to: List<Char> }
 
 pub type Table {
   tone_rules: List<Rule> = [],  // from the compiler's signs for tones to tone marks
+  vowels: List<Char> = [],      // as the compiler typed them
   letter_rules: List<Rule> = [],
 }
   claim every rule in @letter_rules { tone.melody(rule.from) == tone.melody(rule.to) }
@@ -78,12 +79,15 @@ fn longest_match(rules: [Rule], rest: [Char]) -> Rule? {
 // A rule for e applies to é, which is the same letter with a tone, but not to ë.
 fn changes_letter(following: [Char]) -> Bool {
   for c in following {
-    if unicode.category(c) is not :nonspacing_mark { break }
+    if not is_accent(c) { break }
     if not tone.is_mark(c) { return true }
   }
 
   false
 }
+
+// Whether it sits on the character before it.
+fn is_accent(c: Char) -> Bool { unicode.category(c) is :nonspacing_mark }
 
 fn decomposed(text: Str) -> List<Char> { unicode.nfd(text).char_list() }
 
@@ -97,13 +101,18 @@ pub fn parse(text: Str) -> Table {
   var spelling = Table {}
   statements = settings_file.statements(text)
 
-  // A letter rule may mention a tone sign that's declared below it.
+  // A line may mention a tone sign or a vowel that's declared below it.
   for statement in statements {
     if is_tone_rule(statement) { spelling.add_tone_rule(statement) }
   }
 
   for statement in statements {
-    if not is_tone_rule(statement) { spelling.add_letter_rule(statement) }
+    if is_vowels_line(statement) { spelling.add_vowels(statement) }
+  }
+
+  for statement in statements {
+    if is_tone_rule(statement) or is_vowels_line(statement) { continue }
+    spelling.add_letter_rule(statement)
   }
 
   spelling
@@ -122,6 +131,30 @@ fn Table.add_tone_rule(edit self, statement: Statement) {
   }
 
   @tone_rules.push(rule)
+}
+
+fn is_vowels_line(statement: Statement) -> Bool {
+  statement.words[0] == "vowels" and statement.words is not [_, "->", ..]
+}
+
+fn Table.add_vowels(edit self, statement: Statement) {
+  if not @vowels.is_empty() { fail statement.mistake("an earlier line lists the vowels") }
+  if statement.words.size == 1 {
+    fail statement.mistake("expected vowels, as in: vowels a e i")
+  }
+
+  for item in statement.words[1..] {
+    letters = parse_letters(statement, item)
+    if letters is [c] and tone.is_mark(c) or @tone_rules.any(rule => rule.from == letters) {
+      fail statement.mistake("{item} is a tone, so it can't be a vowel")
+    }
+
+    if letters.size != 1 or is_accent(letters[0]) or item.contains("◌") {
+      fail statement.mistake("{item} isn't one character without accents")
+    }
+
+    @vowels.push(letters[0])
+  }
 }
 
 fn Table.add_letter_rule(edit self, statement: Statement) {

@@ -126,3 +126,30 @@ test "dividing any sentence into words loses only spaces and punctuation" (typed
   kept = decomposed(typed).filter(c => not c.is_space() and not punctuation.has(c))
   expect parse(sample).words_in(typed).flat_map(word => decomposed(word)) == kept
 }
+
+test "the vowels are listed as they were typed, anywhere in the table" {
+  expect parse("E -> ə\nvowels a E U+0259 3 a\ntone 1 -> ◌́").vowels == "aEə3a".char_list()
+  expect parse("vowels h i\ntone hi -> ◌́").vowels == "hi".char_list()
+}
+
+test "there's at most one vowels line, and it isn't empty" {
+  expect mistake_in("vowels a\nng -> ŋ\nvowels e") == "3: an earlier line lists the vowels"
+  expect mistake_in("ng -> ŋ\nvowels ") == "2: expected vowels, as in: vowels a e i"
+}
+
+test "a vowel is one character without accents" {
+  item = each("ou", "\u{e1}", "a\u{301}", "\u{e3}", "U+00E9", "U+0303", "◌̃", "◌", "◌a", "->")
+  expect mistake_in("vowels a {item} e") == "1: {item} isn't one character without accents"
+  expect mistake_in("vowels U+D800") == "1: U+D800 isn't a character"
+}
+
+test "a tone sign or mark isn't a vowel" {
+  item = each("1", "U+0031", "H", "◌́", "U+0300", "↓", "⁵")
+  expect mistake_in("tone H -> ˥\nvowels a {item}\ntone 1 -> ◌́")
+    == "2: {item} is a tone, so it can't be a vowel"
+}
+
+test "a rule for the letters of the word vowels is still a rule" {
+  expect parse("vowels -> x").word("vowels").standard == "x"
+  expect parse("vowels ->").word("avowels").standard == "a"
+}
