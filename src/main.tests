@@ -324,6 +324,59 @@ test "a table that would merge two plurals is refused, and nothing is written" w
 
 const syllable_rules = "tone 1 -> ◌́\ntone 2 -> ◌̀\nE -> ə\nng -> ŋ\n"
 
+const syllable_profile = """
+  headword  \\lx
+  plural?   \\pl  vernacular
+  meaning   \\ge
+  text*     \\xv  vernacular
+  see*      \\cf  reference
+  """
+
+// Checks the shared spellings of a headword, its plural and a sentence, which are kept as typed
+// too.
+fn expect_respelled(table_text: Str, typed: [Str], standard: [Str]) {
+  write_file("words", "\\lx {typed[0]}\n\\pl {typed[1]}\n\\ge roof\n\\xv {typed[2]}\n")
+  write_file("profile", syllable_profile)
+  write_file("table", table_text)
+  doc = run_json("words -p profile -s table")
+  fields = doc.at("entries").item(0).at("fields")
+  for at, field in [fields.at("headword"), fields.at("plural"), fields.at("text").item(0)] {
+    expect field.at("value").text() == typed[at] and field.at("standard").text() == standard[at]
+  }
+}
+
+test "with a vowels line, a tone is written on its vowel, in words and sentences" with scenarios {
+  with_vowels = "vowels a e i o u E\n" + syllable_rules
+  with_words([], () => {
+    expect_respelled(
+      with_vowels,
+      ["kEng2", "mE2kEng2", "a1 kun1tam2 kap2, lom1."],
+      ["kə̀ŋ", "mə̀kə̀ŋ", "á kúntàm kàp, lóm."],
+    )
+    expect_respelled(
+      syllable_rules + "? -> ʔ\n3 -> ɛ\nvowels a o U+0075 3\n",
+      ["baan1", "tok12", "sãn1 ka'2 fu?1 k3t2 sOk1"],
+      ["baán", "tó̀k", "sã́n kà' fúʔ kɛ̀t sOḱ"],
+    )
+    expect_respelled(
+      with_vowels,
+      ["m1ba2", "ba2n1", "a n1kap2 o-m1 e,m2 soń tém2"],
+      ["ḿbà", "bàń", "a ńkàp o-ḿ e,m̀ soń tém̀"],
+    )
+    expect_respelled(
+      with_vowels + "tone 5 -> ⁵\ntone ! -> ↓\n",
+      ["ban5", "kap1!tom2", "su!n1"],
+      ["ban⁵", "káp↓tòm", "su↓ń"],
+    )
+  })
+}
+
+test "without one, a tone stays where it was typed" with scenarios {
+  with_words([], () => {
+    expect_respelled(syllable_rules, ["ban1", "kEng2", "kap2, lom1."], ["bań", "kəŋ̀", "kap̀, loḿ."])
+  })
+}
+
 test "a bad vowels line is refused, and nothing is written" with scenarios {
   (before, after, message) = each(
     ("vowels a e\n", "vowels o u\n", "table:6: an earlier line lists the vowels"),

@@ -47,6 +47,17 @@ test "so is one whose tone the table hides, even if it's spelled another way" {
   expect links_after([`\lx ŋbáa`], "ngbaá", "ng -> ŋ\naá -> á\náa -> á") == ["none, but near [1]"]
 }
 
+const with_vowels = "vowels a E\ntone 1 -> ◌́\ntone 2 -> ◌̀\nE -> ə\nng -> ŋ"
+
+test "a tone that was typed after its syllable is compared on its vowel" {
+  lines = [`\lx ban1`, `\hm 3`, `\lx kEng2`, `\lx ba2n1`]
+  expect links_after(lines, each("ban1", "bán", "ba1n"), with_vowels) == ["1 by spelling"]
+  expect links_after(lines, each("kEng2", "kə̀ŋ"), with_vowels) == ["3 by spelling"]
+  expect links_after(lines, each("ban1 3", "ban13"), with_vowels) == ["1 by homonym_number"]
+  expect links_after(lines, each("ban2", "ban", "bań", "ban21"), with_vowels)
+    == ["none, but near [1, 4]"]
+}
+
 test "a digit that may be a tone isn't taken for a homonym number" {
   expect links_after([`\lx ba`, `\hm 2`], "ba2", "tone 2 -> ◌̀") == ["none, but near [1]"]
   expect links_after([`\lx ba`, `\hm 2`], "ba 2", "tone 2 -> ◌̀") == ["1 by homonym_number"]

@@ -96,6 +96,13 @@ test "words that keep their difference, or differ in more than tone, are accepte
   expect refusal([`\lx baá`, `\ge báa`, `\cf báa`]) is none
 }
 
+test "tones are compared once they're on their vowels" {
+  table_text = shortening + "\nvowels a\ntone 1 -> ◌́"
+  expect refusal([`\lx ban1`, `\pl bán ba1n bań`, `\lx baan1`], table_text) is none
+  expect refusal([`\lx baan1`, `\pl ko ba1an.`], table_text)
+    == "2: ba1an differs only in tone from baan1 on line 1, but the spelling table makes both bán"
+}
+
 // Letters, each with no tone or with one of two.
 data Syllables { letters: List<Text>, tones: List<Size> }
 

@@ -1,5 +1,6 @@
 // A spelling table turns one compiler's habits into the spelling that the database shares.
 import unicode
+import ./placing { Kind }
 import ./settings_file { Statement }
 import ./tone
 
@@ -13,19 +14,49 @@ pub type Table {
   claim every rule in @letter_rules { tone.melody(rule.from) == tone.melody(rule.to) }
 
 pub type Word {
-  pub readonly marked: List<Char>,  // as it was typed, but decomposed and with real tone marks
+  pub readonly marked: List<Char>,  // its typed letters, decomposed, with real tone marks in place
   pub readonly standard: Text,
 }
 
 pub fn Table.empty() -> Table { Table {} }
 
 pub fn Table.word(self, typed: Str) -> Word {
-  marked = @with_tone_marks(decomposed(unicode.words(typed).join(" ")))
+  marked = @with_tones_placed(decomposed(unicode.words(typed).join(" ")))
   Word { marked, standard: unicode.nfc(text_of(@respelled(marked))) }
 }
 
 fn Table.with_tone_marks(self, typed: [Char]) -> List<Char> {
   decomposed(text_of(rewrite(@tone_rules, typed)))
+}
+
+// The same, with the tone rules' accents moved back to their vowels.
+fn Table.with_tones_placed(self, typed: [Char]) -> List<Char> {
+  marked = @with_tone_marks(typed)
+  if @vowels.is_empty() { return marked }
+
+  signs = pieces(@tone_rules, typed)  // Each of these becomes one character.
+  var kinds = signs.map(sign => @kind_of(sign)), at = 0
+  for piece in pieces(@letter_rules, marked) {
+    if piece.is_word_break() { kinds[at..at + piece.from.size].fill(:barrier) }
+    at += piece.from.size
+  }
+
+  decomposed(text_of(placing.order(kinds).map(position => signs[position].to[0])))
+}
+
+const hyphens: List<Char> = "-\u{2010}\u{2011}".char_list()
+
+// `sign` is a tone rule, or a character that has none.
+fn Table.kind_of(self, sign: Rule) -> Kind {
+  c = sign.to[0]
+  if tone.is_mark(c) {
+    was_typed_as_accent = sign.from.all(typed => is_accent(typed))
+    return if is_accent(c) and not was_typed_as_accent { :loose_tone } else { :barrier }
+  }
+
+  if @vowels.has(c) { return :vowel }
+  if hyphens.has(c) { return :barrier }
+  if is_accent(c) { :accent } else { :consonant }
 }
 
 fn Table.respelled(self, marked: [Char]) -> List<Char> {

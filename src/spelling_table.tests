@@ -153,3 +153,51 @@ test "a rule for the letters of the word vowels is still a rule" {
   expect parse("vowels -> x").word("vowels").standard == "x"
   expect parse("vowels ->").word("avowels").standard == "a"
 }
+
+const with_vowels = "vowels a e i o u E\ntone 1 -> ◌́\ntone 2 -> ◌̀\nE -> ə\nng -> ŋ\n"
+
+fn placed(typed: Str, more_rules: Str = "") -> Text {
+  parse(with_vowels + more_rules).word(typed).standard
+}
+
+test "a tone rule's accent moves back to the nearest vowel, before the letter rules apply" {
+  expect placed("ban1 kEng2 kun1tam2 baan1 an1g") == "bán kə̀ŋ kúntàm baán áŋ"
+  expect placed("bAn1 bəŋ2") == "bAń bəŋ̀"
+}
+
+test "it follows the vowel's accents, and passes a consonant's" {
+  expect placed("s\u{e3}n1 sa\u{303}n1") == "s\u{e3}\u{301}n s\u{e3}\u{301}n"
+  expect placed("ba\u{f1}1") == "b\u{e1}\u{f1}"
+}
+
+test "several in a row move together, and a later one stays" {
+  expect placed("tok12 tok21") == "t\u{f3}\u{300}k t\u{f2}\u{301}k"
+  expect placed("tok1m2") == "tókm̀"
+}
+
+test "it stays if the vowel has a tone, or another tone is in the way" {
+  expect placed("ba2n1 tém2 bańk2 ba⁵n1 ba↓n1") == "bàń tém̀ bańk̀ ba⁵ń ba↓ń"
+}
+
+test "it stays in its word, and after a hyphen" {
+  gap = each(" ", ",", "?", "—", "»", "-", "\u{2010}", "\u{2011}")
+  expect placed("a{gap}m1ba2") == "a{gap}ḿbà"
+  expect placed("o-m1", "- ->") == "oḿ"
+  expect placed("o.m1", ". ->") == "oḿ"
+}
+
+test "it passes a sign that's part of its word" {
+  expect placed("ka'2 ka:n1") == "kà' ká:n"
+  expect placed("fu?1", "? -> ʔ") == "fúʔ"
+  expect placed("fu??1 fu?n1", "?? -> ʔ") == "fúʔ fu?ń"
+}
+
+test "an accent that was typed as one never moves, and nor does a mark that stands alone" {
+  expect placed("soń son1\u{300}") == "soń sóǹ"
+  expect placed("son\u{308}", "tone ◌̈ -> ◌̌") == "soň"
+  expect placed("son5 son! son^", "tone 5 -> ⁵\ntone ! -> ↓\ntone ^ -> ˆ") == "son⁵ son↓ sonˆ"
+}
+
+test "a tone sign may be a hyphen or punctuation, or have a vowel in it" {
+  expect placed("ban- ban.. banhi", "tone - -> ◌̄\ntone .. -> ◌̌\ntone hi -> ◌̋") == "bān bǎn ba̋n"
+}
