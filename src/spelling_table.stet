@@ -10,6 +10,7 @@ pub type Table {
   tone_rules: List<Rule> = [],  // from the compiler's signs for tones to tone marks
   vowels: List<Char> = [],      // as the compiler typed them
   letter_rules: List<Rule> = [],
+  unplaced_rules: List<Rule> = [],  // the same before any accent moves, which say where words end
 }
   claim every rule in @letter_rules { tone.melody(rule.from) == tone.melody(rule.to) }
 
@@ -21,7 +22,7 @@ pub type Word {
 pub fn Table.empty() -> Table { Table {} }
 
 pub fn Table.word(self, typed: Str) -> Word {
-  marked = @with_tones_placed(decomposed(unicode.words(typed).join(" ")))
+  marked = @with_tones_placed(decomposed(unicode.words(typed).join(" ")), @unplaced_rules)
   Word { marked, standard: unicode.nfc(text_of(@respelled(marked))) }
 }
 
@@ -29,14 +30,14 @@ fn Table.with_tone_marks(self, typed: [Char]) -> List<Char> {
   decomposed(text_of(rewrite(@tone_rules, typed)))
 }
 
-// The same, with the tone rules' accents moved back to their vowels.
-fn Table.with_tones_placed(self, typed: [Char]) -> List<Char> {
+// The same, with the tone rules' accents moved back to their vowels. `rules` say where words end.
+fn Table.with_tones_placed(self, typed: [Char], rules: [Rule]) -> List<Char> {
   marked = @with_tone_marks(typed)
   if @vowels.is_empty() { return marked }
 
   signs = pieces(@tone_rules, typed)  // Each of these becomes one character.
   var kinds = signs.map(sign => @kind_of(sign)), at = 0
-  for piece in pieces(@letter_rules, marked) {
+  for piece in pieces(rules, marked) {
     if piece.is_word_break() { kinds[at..at + piece.from.size].fill(:barrier) }
     at += piece.from.size
   }
@@ -190,12 +191,15 @@ fn Table.add_vowels(edit self, statement: Statement) {
 
 fn Table.add_letter_rule(edit self, statement: Statement) {
   written = parse_rule(statement, statement.words)
-  rule = Rule { from: @with_tone_marks(written.from), to: written.to }
+  unplaced = Rule { from: @with_tone_marks(written.from), to: written.to }
+
+  // No word ends inside what one rule matches.
+  rule = Rule { from: @with_tones_placed(written.from, [unplaced]), to: written.to }
   if tone.melody(rule.from) != tone.melody(rule.to) {
     fail statement.mistake("this changes a tone, so it could merge different words")
   }
 
-  if rule.dropped_tone_sign() is some(sign) {
+  if (unplaced.dropped_tone_sign() else rule.dropped_tone_sign()) is some(sign) {
     fail statement.mistake(
       "this drops {sign}, which may be a tone; a tone rule declares one, as in: tone {sign} -> ◌́"
     )
@@ -206,6 +210,7 @@ fn Table.add_letter_rule(edit self, statement: Statement) {
   }
 
   @letter_rules.push(rule)
+  @unplaced_rules.push(unplaced)
 }
 
 // If all that a rule does is to leave out signs that may be tones, the first of them.
@@ -243,7 +248,7 @@ pub fn Table.words_in(self, sentence: Str) -> List<Text> {
   typed = decomposed(sentence)
   signs = pieces(@tone_rules, typed)  // Each of these becomes one character.
   var words = List<Text>(), word = List<Char>(), at = 0
-  for piece in pieces(@letter_rules, @with_tone_marks(typed)) {
+  for piece in pieces(@unplaced_rules, @with_tone_marks(typed)) {
     if piece.is_word_break() {
       words.push(text_of(replace(edit word, [])))
     } else {
@@ -259,7 +264,7 @@ pub fn Table.words_in(self, sentence: Str) -> List<Text> {
 
 pub fn Table.ends_in_punctuation(self, typed: Str) -> Bool {
   marked = @with_tone_marks(decomposed(typed))
-  pieces(@letter_rules, marked).last() is some(piece) and piece.is_word_break()
+  pieces(@unplaced_rules, marked).last() is some(piece) and piece.is_word_break()
 }
 
 // The apostrophe, the colon and the hyphen aren't here, since they're often part of a word.

@@ -201,3 +201,19 @@ test "an accent that was typed as one never moves, and nor does a mark that stan
 test "a tone sign may be a hyphen or punctuation, or have a vowel in it" {
   expect placed("ban- ban.. banhi", "tone - -> ◌̄\ntone .. -> ◌̌\ntone hi -> ◌̋") == "bān bǎn ba̋n"
 }
+
+test "a letter rule that has a tone sign still applies to the letters that it names" {
+  expect placed("bon1 bón bo1n boń bon2", "on1 -> ɔ́") == "bɔ́ bɔ́ bɔ́ boń bòn"
+  expect placed("boń bon1", "oń -> ɔ́") == "bɔ́ bón"
+  expect mistake_in(with_vowels + "on1 -> ɔ́\nón -> ɔ́")
+    == "7: an earlier rule is for the same letters"
+}
+
+test "such a rule can make punctuation part of a word" {
+  expect placed("ka?1 ka?2", "a?1 -> áʔ") == "káʔ ka?\u{300}"
+  expect parse(with_vowels + "a?1 -> áʔ").words_in("ka?1 ka?b") == ["ka?1", "ka", "b"]
+}
+
+test "it can't drop a sign that may be a tone, wherever it writes the accent" {
+  expect is_refused_for_a_sign(with_vowels + each("a3n1 -> án", "a3n1 -> ań", "an13 -> án"))
+}
