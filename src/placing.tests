@@ -1,0 +1,100 @@
+// Compares the shared spelling with a model that moves accents by hand, one at a time.
+import random
+import ./spelling_table
+import ./tone
+
+const rules = "E -> ə\nng -> ŋ\naa -> aː\n? -> ʔ\n- ->\ntone 1 -> ◌́\ntone .. -> ◌̀\ntone ! -> ↓\n"
+
+// What a compiler may type. `marked` is what the tone rules make of it.
+table Key   | typed: Str | marked: Str | is_vowel: Bool | has_tone: Bool {
+  a         | "a"        | "a"         | true           | false
+  schwa     | "E"        | "E"         | true           | false
+  nasal_a   | "\u{e3}"   | "\u{e3}"    | true           | false
+  tied_a    | "a\u{361}" | "a\u{361}"  | true           | false
+  high_a    | "\u{e1}"   | "\u{e1}"    | true           | true
+  capital_a | "A"        | "A"         | false          | false
+  n         | "n"        | "n"         | false          | false
+  g         | "g"        | "g"         | false          | false
+  cedilla   | "\u{e7}"   | "\u{e7}"    | false          | false
+  low_n     | "\u{1f9}"  | "\u{1f9}"   | false          | true
+  glottal   | "?"        | "?"         | false          | false
+  quote     | "'"        | "'"         | false          | false
+  high      | "1"        | "\u{301}"   | false          | true
+  low       | ".."       | "\u{300}"   | false          | true
+  mid       | "\u{304}"  | "\u{304}"   | false          | true
+  downstep  | "!"        | "↓"         | false          | true
+  hyphen    | "-"        | "-"         | false          | false
+  comma     | ","        | ","         | false          | false
+  space     | " "        | " "         | false          | false
+}
+
+fn Key.can_move(self) -> Bool { self is :high | :low }
+
+// The vowel that the accent at this position moves to.
+fn vowel_for(keys: [Key], at: Size) -> Size? {
+  if not keys[at].can_move() { return none }
+  if at > 0 and keys[at - 1].can_move() { return vowel_for(keys, at - 1) }
+
+  vowel = try keys[..at].find_last_where(key => key.is_vowel)
+  if keys[vowel..at].any(key => key.has_tone or key is :hyphen | :comma | :space) { return none }
+  vowel
+}
+
+fn moved_by_hand(keys: [Key]) -> Text {
+  var written: List<Text> = keys.map(_ => Text())
+  for at, key in keys { written[vowel_for(keys, at) else at].add(key.marked) }
+  written.join("")
+}
+
+fn expect_like_model(spelling: spelling_table.Table, plain: spelling_table.Table, keys: [Key]) {
+  typed = keys.map(key => key.typed).join("")
+  expect spelling.word(typed) == plain.word(moved_by_hand(keys))
+  expect spelling.words_in(typed) == plain.words_in(typed)
+
+  // Without a vowels line, each sign is just its mark.
+  expect plain.word(typed) == plain.word(keys.map(key => key.marked).join(""))
+}
+
+test "every text of three keys, before a tone sign, is spelled as the model says" {
+  (spelling, plain) = (spelling_table.parse(rules + "vowels a E"), spelling_table.parse(rules))
+  first = each(Key.all)
+  for second in Key.all {
+    for third in Key.all {
+      expect_like_model(spelling, plain, [first, second, third, :high])
+    }
+  }
+}
+
+test "so is a random sentence" (seed: u32) {
+  var rng = random.new(seed)
+  common: List<Key> = [:a, :n, :g, :high, :low]
+  keys = List.filled_by(rng.below(30), _ => {
+    if rng.below(2) == 0 {
+      common[rng.below(common.size)]
+    } else {
+      Key.all[rng.below(Key.all.size)]
+    }
+  })
+
+  expect_like_model(spelling_table.parse(rules + "vowels a E"), spelling_table.parse(rules), keys)
+}
+
+test "words that have a tone after each syllable are the same only if their tones are" {
+  spelling = spelling_table.parse(rules + "vowels a E")
+  syllables = each(["ban", "ga"], ["ba", "n"], ["n", "gEn"], ["ban", "n"], ["baan-", "ta?"])
+  tones = ["1", "..", "1..", "..1", "1!"]
+  words = tones.flat_map(first => {
+    tones.map(second => spelling.word("{syllables[0]}{first}{syllables[1]}{second}"))
+  })
+
+  expect Set.of(words.map(word => word.standard)).size == words.size
+}
+
+test "whatever is typed, no letter changes, and each word keeps its own tones" (odd: Text) {
+  (spelling, plain) = (spelling_table.parse(rules + "vowels a E"), spelling_table.parse(rules))
+  sentence = "ban{odd}1 {odd}n..a{odd}n1"
+  (moved, unmoved) = (spelling.word(sentence).marked, plain.word(sentence).marked)
+  expect tone.without_marks(moved) == tone.without_marks(unmoved)
+  expect moved.filter(c => tone.is_mark(c) or c == ' ')
+    == unmoved.filter(c => tone.is_mark(c) or c == ' ')
+}
