@@ -10,8 +10,18 @@ pub type Kind =
 
 // The characters' positions, in the order that they're to be written.
 pub fn order(kinds: [Kind]) -> List<Size> {
+  claim result.size == kinds.size and has_each_once(result)
+  claim passes_only_consonants(kinds, result)
+  claim lands_on_toneless_vowels(kinds, result)
+  claim moves_all_that_can(kinds, result)
+
   var positions = List<Size>()
   while positions.size < kinds.size {
+    invariant positions.size <= kinds.size and has_each_once(positions)
+    invariant passes_only_consonants(kinds, positions)
+    invariant lands_on_toneless_vowels(kinds, positions)
+    invariant moves_all_that_can(kinds, positions)
+
     at = positions.size
     positions.push(at)
     if kinds[at] is not :vowel { continue }
@@ -19,17 +29,76 @@ pub fn order(kinds: [Kind]) -> List<Size> {
     vowel_end = skip(kinds, at + 1, kind => kind is :accent)
     tones_start = skip(kinds, vowel_end, kind => kind is :consonant | :accent)
     tones_end = skip(kinds, tones_start, kind => kind is :loose_tone)
-    for own in at + 1..vowel_end { positions.push(own) }
-    for moved in tones_start..tones_end { positions.push(moved) }
-    for passed in vowel_end..tones_start { positions.push(passed) }
+    tones = run(tones_start, tones_end)
+    positions.append(run(at + 1, vowel_end) + tones + run(vowel_end, tones_start))
   }
 
   positions
 }
 
+fn run(start: Size, end: Size) -> List<Size> {
+  require start <= end
+  claim result.size == end - start and every i, position in result { position == start + i }
+
+  List.filled_by(end - start, offset => start + offset)
+}
+
 // Where a run of characters ends.
 fn skip(kinds: [Kind], from: Size, is_in_run: fn(Kind) -> Bool) -> Size {
+  require from <= kinds.size
+  claim from <= result <= kinds.size and every at in from..result { is_in_run(kinds[at]) }
+  claim result == kinds.size or not is_in_run(kinds[result])
+
   var end = from
   while end < kinds.size and is_in_run(kinds[end]) { end += 1 }
   end
+}
+
+spec fn has_each_once(positions: [Size]) -> Bool {
+  every i in 0..positions.size {
+    positions[i] < positions.size and every j in 0..i { positions[j] != positions[i] }
+  }
+}
+
+// Only a loose tone ever overtakes anything, and never a vowel, another tone or a barrier. So it
+// can't go beyond the nearest vowel, or leave its word.
+spec fn passes_only_consonants(kinds: [Kind], positions: [Size]) -> Bool {
+  every j in 0..positions.size {
+    every i in 0..j {
+      if positions[i] > positions[j] {
+        kinds.get(positions[i]) == :loose_tone
+          and kinds.get(positions[j]) is some(:consonant | :accent)
+      }
+    }
+  }
+}
+
+// What has moved back follows a vowel, with only its accents and the rest of the same row between.
+spec fn lands_on_toneless_vowels(kinds: [Kind], positions: [Size]) -> Bool {
+  every i in 0..positions.size {
+    if positions[i] > i {
+      any vowel in 0..i {
+        kinds.get(positions[vowel]) == :vowel and every j in vowel + 1..i {
+          kinds.get(positions[j]) == :accent
+            or (kinds.get(positions[j]) == :loose_tone and positions[j] - j == positions[i] - i)
+        }
+      }
+    }
+  }
+}
+
+// A row of loose tones after a vowel and its consonants is written before those consonants.
+spec fn moves_all_that_can(kinds: [Kind], positions: [Size]) -> Bool {
+  every vowel in 0..positions.size {
+    every consonants: Int, tones: Int, last: Int {
+      if vowel < consonants < tones <= last < kinds.size
+          and kinds[vowel] is :vowel
+          and (every i in vowel + 1..consonants { kinds[i] is :accent })
+          and kinds[consonants] is :consonant
+          and (every i in consonants..tones { kinds[i] is :consonant | :accent })
+          and (every i in tones..=last { kinds[i] is :loose_tone }) {
+        positions.get(consonants + last - tones) == last
+      }
+    }
+  }
 }
