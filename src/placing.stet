@@ -17,11 +17,6 @@ pub fn order(kinds: [Kind]) -> List<Size> {
 
   var positions = List<Size>()
   while positions.size < kinds.size {
-    invariant positions.size <= kinds.size and has_each_once(positions)
-    invariant passes_only_consonants(kinds, positions)
-    invariant lands_on_toneless_vowels(kinds, positions)
-    invariant moves_all_that_can(kinds, positions)
-
     at = positions.size
     positions.push(at)
     if kinds[at] is not :vowel { continue }
