@@ -57,6 +57,29 @@ whatever the dictionary holds, a table is also refused if a rule does nothing bu
 those out, as `1 ->` and `a1 -> a` do. `3 -> ɛ`, `o2 -> ɔ` and `- ->` are accepted. Any other
 undeclared sign is the responsibility of the table's author.
 
+If the compiler typed each tone after the whole syllable, list the vowels on one line, anywhere in
+the table:
+
+    vowels a e i o u E
+
+Each is one character as the compiler typed it, without accents, and may be written like `U+0259`. It
+covers that letter with any accents, and case matters. An accent that comes from a `tone` rule then
+moves back to the nearest vowel before it, and follows any accents that the vowel has. Several in a
+row move together, in order. The letter rules apply afterwards. So with the table above, `kEng2` gives
+`kə̀ŋ`, `kun1tam2` gives `kúntàm` and `baan1` gives `baán`.
+- The accent stays if that vowel has a tone already, or if it would have to pass the start of its
+  word, a hyphen or another tone. So `m1ba2` gives `ḿbà`, and `ba2n1` gives `bàń`. It does pass an
+  apostrophe, or a `?` that the table turns into `ʔ`.
+- An accent that was typed as an accent never moves. Nor does a mark that stands alone, such as `↓` or
+  `⁵`, even if it comes from a `tone` rule.
+- This applies wherever the shared spelling is used, in sentences and references too. So `ban1`,
+  `ba1n` and `bán` are one word.
+- An accent may land between a rule's letters, and then the rule doesn't apply. So beside `an -> ã`,
+  `ban1` needs `an1 -> ã́`.
+
+A second `vowels` line is refused, as is an empty one, and an item that isn't one unaccented character
+or that is a tone sign or mark.
+
 ## Repairs and rivals
 Each of these is one repair: a required field or group is `missing`, a field or group is `moved`
 into order, or a field is `set_aside` in the leftovers. Of the readings with the fewest repairs, the
@@ -163,6 +186,11 @@ Entries and headwords are identified by their line numbers.
   letters and different tones get the same one. A word is refused only if an earlier one gets its
   shared spelling and was typed differently. Dividing a sentence into words is only tested.
 - A table's letter rules never add, drop, change or reorder a word's tone marks.
+- With a `vowels` line, an accent only moves back to the nearest vowel of its own word, and only if
+  that has no tone. It passes no hyphen or other tone, every accent that can move does, and nothing
+  else is moved, lost or repeated. That's proved of the order that's worked out for the characters.
+  Telling which are vowels, hyphens, ends of words and accents that may move, and writing them in that
+  order, are only tested.
 - Grouping lines under their markers loses, repeats and changes none of them.
 - The output is the only file written, and only after the system has said that it isn't the same file
   as the dictionary, the profile, the spelling table or the decisions.
@@ -170,7 +198,8 @@ Entries and headwords are identified by their line numbers.
 The proofs about tones take four things as given, which are only tested: which characters are tone
 marks, what a table's tone rules do, Unicode normalization, and whether two words that were typed
 with different letters, such as `ngbaá` and `ŋbáa`, have a tone in different places. If they're
-judged to, it's proved that they aren't matched and can't both be given that spelling.
+judged to, it's proved that they aren't matched and can't both be given that spelling. With a `vowels`
+line, a tone's position is where it stands after it has moved.
 
 **Checked on every run**
 
@@ -208,6 +237,9 @@ tested.
   ending and accents in several encodings.
 - Words that differ only in tone stay apart however their other letters were typed, on random tables,
   and whichever punctuation sign stands for the tone.
+- Accents move to their vowels as a model says, and stay where they were typed without a `vowels`
+  line. That's tried on every three of 19 letters and signs before a tone sign, and on random
+  sentences of them.
 - A rule is refused if it only drops digits or signs that may be tones. That's tried on each such
   sign, and on every rule of up to three characters a side, from a set of four.
 - Reading a profile, a spelling table or a decisions file, and the review's wording, are tested on
@@ -227,3 +259,6 @@ that.
 Decisions add little to that. With 3,000 of them, 30,000 entries of five lines take under 2 seconds,
 and 30,000 untidy ones on that long profile take about 15, as they do without. An entry's readings
 are never listed to choose among them, so one that has a million takes a tenth of a second or less.
+
+A `vowels` line makes respelling slower. 50,000 entries of ten long words each take 5 seconds with
+one, and 3 without.
