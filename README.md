@@ -170,36 +170,49 @@ Entries and headwords are identified by their line numbers.
 
 ## How sure it is
 **Proved**
-- A reference never leads to a headword whose tone marks differ from its word's, in kind, in order
-  or, if the same letters were typed, in position. Nor does it lead to a headword of the entry or
-  subentry that makes it, or to one without the homonym number that it gives.
-- Before any recorded links apply, a reference finds every other headword that has its spelling, its
-  tones and any number that it gives. If there's one, it's resolved. If there are several, they're
-  all candidates, unless just one clearly refers back, and then it's resolved to that one. A blank
-  field is never a target.
-  Collecting the headwords and references from the entries, with the entry that each belongs to,
-  dividing a field into words and numbers, and writing the result are only tested.
-- Recorded links leave each reference as it was, or resolve it with the basis `decision` to one of
-  the headwords that its text could already mean. Which reference and headword a link describes is
-  only tested.
-- Of the fields and words that are given a shared spelling, no two that were typed with the same
-  letters and different tones get the same one. A word is refused only if an earlier one gets its
-  shared spelling and was typed differently. Dividing a sentence into words is only tested.
-- A table's letter rules never add, drop, change or reorder a word's tone marks.
-- With a `vowels` line, an accent only moves back to the nearest vowel of its own word, and only if
-  that has no tone. It passes no hyphen or other tone, every accent that can move does, and nothing
-  else is moved, lost or repeated. That's proved of the order that's worked out for the characters.
-  Telling which are vowels, hyphens, ends of words and accents that may move, and writing them in that
-  order, are only tested.
-- Grouping lines under their markers loses, repeats and changes none of them.
-- The output is the only file written, and only after the system has said that it isn't the same file
-  as the dictionary, the profile, the spelling table or the decisions.
 
-The proofs about tones take four things as given, which are only tested: which characters are tone
-marks, what a table's tone rules do, Unicode normalization, and whether two words that were typed
-with different letters, such as `ngbaá` and `ŋbáa`, have a tone in different places. If they're
-judged to, it's proved that they aren't matched and can't both be given that spelling. With a `vowels`
-line, a tone's position is where it stands after it has moved.
+Tones and spelling
+- A table's letter rules never add, drop, change or reorder a word's tone marks.
+- Two fields or words with the same letters and different tone marks never get one shared spelling.
+  The run is only refused for that if two that were typed differently would get the same one.
+  Dividing a sentence into words is only tested.
+- With a `vowels` line, an accent only moves back to the nearest vowel of its own word, and only if
+  that has no tone mark. It passes no hyphen or other tone mark. Every accent that can move does, and
+  nothing else is moved, lost or repeated. The proof covers choosing each character's new place.
+  Recognizing vowels, hyphens, ends of words and movable accents, and then putting the characters in
+  those places, are only tested.
+
+References
+- A reference never leads to a headword with other tone marks, or with the same marks in another
+  order. If the two have the same letters, the marks are in the same places too.
+- It never leads to a headword of the entry or subentry that makes it, or to one without the homonym
+  number that it gives. A blank field is never a target.
+- Before any recorded links apply, it finds every other headword that has its spelling, its tones and
+  any number that it gives. If there's one, it's resolved. If there are several, they're all
+  candidates, unless just one clearly refers back, and then it's resolved to that one.
+- A recorded link can only resolve a reference to a headword that its text could already mean, and
+  the basis is then `decision`.
+
+The steps around those are only tested: collecting each entry's headwords and references, dividing a
+field into words and numbers, finding what a recorded link describes, and writing the result.
+
+Lines and files
+- Grouping lines under their markers loses, repeats and changes none of them.
+- The output is the only file written. With `-o`, it's only written once the system has said that it
+  isn't the dictionary, the profile, the spelling table or the decisions. A file that the shell sends
+  the output to, with `>` or `>>`, isn't checked.
+
+Where the proofs about tones stop
+- They compare words after the `tone` rules have applied and any accents have moved, and not as they
+  were typed. So with a `vowels` line, `ban1` and `ba1n` have the same tones.
+- They don't cover a tone sign that no `tone` rule declares, even a digit. A moving accent passes such
+  a sign, so with a `vowels` line and no rule for 3, `ban13` and `ban31` become one word, with no
+  warning (see REVIEWS.md).
+- Which characters are tone marks, applying the `tone` rules, and Unicode normalization are only
+  tested.
+- So is noticing that two words with different letters, such as `ngbaá` and `ŋbáa`, have a tone in
+  different places. Once that's noticed, it's proved that they aren't matched, and can't both be given
+  one spelling.
 
 **Checked on every run**
 
