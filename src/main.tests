@@ -377,6 +377,55 @@ test "without one, a tone stays where it was typed" with scenarios {
   })
 }
 
+const tone_rules = "tone 1 -> ◌́\ntone 2 -> ◌̀\n"
+const vowel_rules = tone_rules + "vowels a o\n"
+
+// Runs a command on a table, and on fields that are listed as in "lx a|ge b".
+fn run_spelled(table_text: Str, fields: Str, options: Str = "") -> CommandResult {
+  write_file("words", fields.split('|').map(field => "\\{field}\n").join(""))
+  write_file("profile", syllable_profile)
+  write_file("table", table_text)
+  run_command("words -p profile -s table {options}")
+}
+
+test "two words are refused if moving their tones gives them one spelling" with scenarios {
+  with_words([], () => {
+    expect run_spelled(vowel_rules, "lx am1ba|ge fence|lx a1mba|ge basket") == refusal(
+      "words:3: a1mba differs only in tone from am1ba on line 1, "
+        + "but the spelling table makes both ámba"
+    )
+    expect run_spelled(vowel_rules, "lx ban1|ge roof|xv a2 ba1n.") == refusal(
+      "words:3: ba1n differs only in tone from ban1 on line 1, "
+        + "but the spelling table makes both bán"
+    )
+    expect_respelled(vowel_rules, ["aḿba", "a1mba", "ba1n bán"], ["aḿba", "ámba", "bán bán"])
+  })
+}
+
+test "a reference with its tone in another place is only a near miss" with scenarios {
+  fields = "lx a1mba|ge basket|lx ban13|ge roof|lx tom1|ge message|lx ko1n|ge bean|lx ko2|ge pot|"
+    + "cf am1ba|cf ban31|cf tóm|cf a1mba, tom1, kón"
+  with_words([], () => {
+    expect run_spelled(vowel_rules, fields, "--review").stdout == """
+      Unresolved references
+        line 11: am1ba wasn't found, and isn't the same as a1mba (line 1)
+        line 12: ban31 wasn't found, and isn't the same as ban13 (line 3)
+        line 13: tóm wasn't found, and isn't the same as tom1 (line 5)
+
+      """
+  })
+}
+
+test "an accent doesn't pass a sign that may be an undeclared tone" with scenarios {
+  with_words([], () => {
+    expect_respelled(
+      vowel_rules + "7 -> ʔ\n",
+      ["aḿba", "a1mba", "ban13 ban31 ka3m1 to^n2 sa71"],
+      ["aḿba", "ámba", "bán3 ban3\u{0301} ka3ḿ to^ǹ sáʔ"],
+    )
+  })
+}
+
 test "a bad vowels line is refused, and nothing is written" with scenarios {
   (before, after, message) = each(
     ("vowels a e\n", "vowels o u\n", "table:6: an earlier line lists the vowels"),
