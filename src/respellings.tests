@@ -202,3 +202,52 @@ test "nor has how the vowel that bears the tone was typed" {
   expect is_found(words[a], words[b], table_text) == is_same_tone
   expect (refusal(lines.map(line => line[..]), table_text) is none) == is_same_tone
 }
+
+// The ways to type each sound, by the rules in `sound_rules`. A tone may be typed at a `|`.
+const sounds: List<List<Str>> = [
+  ["a|"],
+  ["E|", "ə|"],
+  ["m|"],
+  ["ŋ|", "ng|"],
+  ["n|g|"],
+  ["k|", "c|"],
+  ["ks|", "x|"],
+  ["k|s|"],
+  ["t|", "th|"],
+]
+
+const sound_rules = "E -> ə\nng -> ŋ\nc -> k\nx -> ks\nth -> t\ntone 1 -> ◌́\ntone 2 -> ◌̀\n"
+
+// The 3 and the ^ are tones that the table doesn't declare.
+const tone_signs: List<Str> = ["1", "1", "1", "2", "12", "21", "3", "13", "31", "^1", "1^"]
+
+// Types each sound in one of its ways, with a tone or none at each `|`.
+fn typed_somehow(edit rng: random.Rng, word: [List<Str>], tones: [Str]) -> Text {
+  parts = word.map(ways => ways[rng.below(ways.size)]).join("").split('|').list()
+  List.filled_by(tones.size, at => parts[at] + tones[at]).join("")
+}
+
+test "with a vowels line or without, words are one just if their tones were typed alike" (
+  seed: u32,
+) {
+  var rng = random.new(seed)
+  table_text = sound_rules + ["", "vowels a E ə", "vowels a E ə", "vowels a"][rng.below(4)]
+  spelling = spelling_table.parse(table_text)
+  word =
+    List.filled_by(2 + rng.below(4), at => sounds[rng.below(if at == 0 { 2 } else { sounds.size })])
+  first: List<Str> = List.filled_by(word.sum(ways => ways[0].count("|")), _ => {
+    if rng.below(3) == 0 { tone_signs[rng.below(tone_signs.size)] } else { "" }
+  })
+
+  for moved in 0..first.size {
+    var second = copy first
+    second.swap(moved, (moved + 1) % first.size)
+    if rng.below(4) == 0 { second[moved] = tone_signs[rng.below(tone_signs.size)] }
+    (a, b) = (typed_somehow(edit rng, word, first), typed_somehow(edit rng, word, second))
+    expect is_found(a, b, table_text) == (first == second)
+
+    would_merge = first != second and spelling.word(a).standard == spelling.word(b).standard
+    lines = [`\lx ` + a, `\pl ko ` + b + "."]
+    expect (refusal(lines.map(line => line[..]), table_text) is not none) == would_merge
+  }
+}

@@ -26,6 +26,11 @@ pub fn Table.word(self, typed: Str) -> Word {
   Word { marked, standard: unicode.nfc(text_of(@respelled(marked))) }
 }
 
+// Its letters with a mark in place of each tone sign, just where that was typed.
+fn Table.as_typed(self, typed: Str) -> List<Char> {
+  @with_tone_marks(decomposed(unicode.words(typed).join(" ")))
+}
+
 fn Table.with_tone_marks(self, typed: [Char]) -> List<Char> {
   decomposed(text_of(rewrite(@tone_rules, typed)))
 }
@@ -301,6 +306,17 @@ pub fn Table.merges(self, a: Word, b: Word) -> Bool {
   if a.standard != b.standard or a.marked == b.marked { return false }
   tone.is_only_difference(a.marked, b.marked)
     or @hides_tone(min(a.marked, b.marked), max(a.marked, b.marked))
+}
+
+// Words that were typed with the same letters and different tones are never one word, wherever the
+// table moves those tones. If it gives them one spelling, that's a merge.
+pub proof fn typed_tones_stay_apart(spelling: Table, a: Str, b: Str) {
+  require tone.is_only_difference(spelling.as_typed(a), spelling.as_typed(b))
+
+  claim not spelling.are_same(spelling.word(a), spelling.word(b))
+  claim if spelling.word(a).standard == spelling.word(b).standard {
+    spelling.merges(spelling.word(a), spelling.word(b))
+  }
 }
 
 // A point between two pieces of a word: how much of it has been read, and how much written.
