@@ -1,18 +1,12 @@
 # Notes
 
-## Open question
-- With a `vowels` line, are `ban1`, `ba1n` and `bán` one word? They're taken to be, since the line says
-  that each has a high tone on its `a`. So they aren't refused under rule 6, and a reference to one
-  finds the others. If a compiler meant `ban1` as a toneless `ba` and a high `ń`, that's lost, though
-  `ba2n1` and `bań` keep their tone on the `n`.
-
 ## Rules that must always hold
 1. Every line that I typed is in exactly one field or in the leftovers.
 2. My spelling and tone marks come out exactly as I typed them.
 3. An entry that already fits its profile is never repaired.
 4. No structure that the repairs in README.md allow needs fewer than the one I'm given.
 5. If another structure is just as good, I'm told, unless my decisions have ruled it out.
-6. Words that differ only in tone are never treated as one word.
+6. Words that differ only in tone are never treated as one word, with or without a `vowels` line.
 7. My dictionary, profile, spelling table and decisions are never overwritten.
 8. A decision only chooses among answers that were already possible. It never adds a repair, or links
    words that differ in tone.
@@ -80,7 +74,13 @@ Spelling
   letter or a tone. An apostrophe, a colon or a hyphen is part of the word.
 
 Vowels
-- Tones are compared where they stand once they've moved.
+- Two words that get one spelling are one word only if their tones were typed after the same sounds.
+  So under `ng -> ŋ`, `kEng2` and `kEŋ2` are one word, and `kE2ŋ` and `kEn2g` are two others. A tone
+  that was typed inside a rule's letters only matches one outside them if the rule writes as many
+  letters as it reads.
+- If two words would have one spelling without the `vowels` line too, they're judged as they would be
+  then. So `kon1` and `kɔ́n` are one word under `on1 -> ɔ́n`, as the table asks.
+- `ban1` and `bań` get different spellings, so they're different words.
 - Accents move in a letter rule's left side too. So `on1 -> ɔ́n` still applies to `bon1`, and is for the
   same letters as `ón -> ɔ́n`.
 - Where a word ends is judged before any accent moves.

@@ -72,8 +72,11 @@ row move together, in order. The letter rules apply afterwards. So with the tabl
   apostrophe, or a `?` that the table turns into `ʔ`.
 - An accent that was typed as an accent never moves. Nor does a mark that stands alone, such as `↓` or
   `⁵`, even if it comes from a `tone` rule.
-- This applies wherever the shared spelling is used, in sentences and references too. So `ban1`,
-  `ba1n` and `bán` are one word.
+- This applies wherever the shared spelling is used, in sentences and references too.
+- Tones are compared where they were typed. So `ba1n` and `bán` are one word, and `ban1` is another,
+  which is only a near miss for a reference to them. If moving the tones gives two such words one
+  spelling, as `am1ba` and `a1mba` both get `ámba`, the run is refused. To cure that, retype one with
+  its accent, as in `aḿba`.
 - An accent may land between a rule's letters, and then the rule doesn't apply. So beside `an -> ã`,
   `ban1` needs `an1 -> ã́`.
 

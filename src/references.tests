@@ -49,12 +49,13 @@ test "so is one whose tone the table hides, even if it's spelled another way" {
 
 const with_vowels = "vowels a E\ntone 1 -> ◌́\ntone 2 -> ◌̀\nE -> ə\nng -> ŋ"
 
-test "a tone that was typed after its syllable is compared on its vowel" {
+test "a tone that was typed after its syllable is compared where it was typed" {
   lines = [`\lx ban1`, `\hm 3`, `\lx kEng2`, `\lx ba2n1`]
-  expect links_after(lines, each("ban1", "bán", "ba1n"), with_vowels) == ["1 by spelling"]
-  expect links_after(lines, each("kEng2", "kə̀ŋ"), with_vowels) == ["3 by spelling"]
+  expect links_after(lines, "ban1", with_vowels) == ["1 by spelling"]
+  expect links_after(lines, each("kEng2", "kEŋ2"), with_vowels) == ["3 by spelling"]
+  expect links_after(lines, each("kə̀ŋ", "kE2ŋ", "kEn2g"), with_vowels) == ["none, but near [3]"]
   expect links_after(lines, each("ban1 3", "ban13"), with_vowels) == ["1 by homonym_number"]
-  expect links_after(lines, each("ban2", "ban", "bań", "ban21"), with_vowels)
+  expect links_after(lines, each("bán", "ba1n", "ban2", "ban", "bań", "ban21"), with_vowels)
     == ["none, but near [1, 4]"]
 }
 

@@ -96,11 +96,42 @@ test "words that keep their difference, or differ in more than tone, are accepte
   expect refusal([`\lx baá`, `\ge báa`, `\cf báa`]) is none
 }
 
-test "tones are compared once they're on their vowels" {
+test "tones are compared where they were typed" {
   table_text = shortening + "\nvowels a\ntone 1 -> ◌́"
-  expect refusal([`\lx ban1`, `\pl bán ba1n bań`, `\lx baan1`], table_text) is none
+  expect refusal([`\lx ban1`, `\pl bań`, `\lx baan1`], table_text) is none
+  expect refusal([`\lx bán`, `\pl ba1n bań`], table_text) is none
+  other = each("bán", "ba1n", "baa1n")
+  expect refusal([`\lx ban1`, `\pl ` + other], table_text)
+    == "2: {other} differs only in tone from ban1 on line 1, but the spelling table makes both bán"
   expect refusal([`\lx baan1`, `\pl ko ba1an.`], table_text)
     == "2: ba1an differs only in tone from baan1 on line 1, but the spelling table makes both bán"
+}
+
+test is_one_word {
+  "bank1", "baŋk1"       => true
+  "ban1k", "baŋ1k"       => true
+  "ban1k", "baŋk1"       => false
+  "bang1", "ban1g"       => false
+  "baŋ1", "ban1g"        => false
+  "ba1ŋ", "ban1g"        => false
+  "bah1", "ba1"          => true
+  "bangh1", "baŋ1h"      => false
+  "kon1", "kɔ́n"          => true
+  "kEn1", "kə́n"          => false
+  "kE1n", "kə́n"          => true
+  "kun1", "kʉn1"         => true
+  "ban1kbaá", "baŋ1kbáa" => false
+}
+
+// For two words that get one spelling.
+fn is_one_word(a: Str, b: Str) -> Bool {
+  spelling = spelling_table.parse(
+    "vowels a o E u ʉ\ntone 1 -> ◌́\nng -> ŋ\nnk -> ŋk\nh ->\non1 -> ɔ́n\nÉn -> ə́n\nú -> ʉ́\n"
+      + shortening
+  )
+  (first, second) = (spelling.word(a), spelling.word(b))
+  expect first.standard == second.standard
+  spelling.are_same(first, second)
 }
 
 // Letters, each with no tone or with one of two.

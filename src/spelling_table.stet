@@ -15,29 +15,34 @@ pub type Table {
   claim every rule in @letter_rules { tone.melody(rule.from) == tone.melody(rule.to) }
 
 pub type Word {
-  pub readonly marked: List<Char>,  // its typed letters, decomposed, with real tone marks in place
+  pub readonly marked: List<Char>,  // decomposed, with real tone marks where their signs were typed
+  pub readonly placed: List<Char>,  // the same, once any accents have moved to their vowels
   pub readonly standard: Text,
 }
+
+Word is Ordered
 
 pub fn Table.empty() -> Table { Table {} }
 
 pub fn Table.word(self, typed: Str) -> Word {
-  marked = @with_tones_placed(decomposed(unicode.words(typed).join(" ")), @unplaced_rules)
-  Word { marked, standard: unicode.nfc(text_of(@respelled(marked))) }
+  // The claims about tones compare `marked`, so nothing may have moved in it.
+  claim result.marked == @with_tone_marks(letters_of(typed))
+
+  letters = letters_of(typed)
+  marked = @with_tone_marks(letters)
+  placed = @with_tones_placed(letters, marked, @unplaced_rules)
+  Word { marked, placed, standard: unicode.nfc(text_of(@respelled(placed))) }
 }
 
-// Its letters with a mark in place of each tone sign, just where that was typed.
-fn Table.as_typed(self, typed: Str) -> List<Char> {
-  @with_tone_marks(decomposed(unicode.words(typed).join(" ")))
-}
+fn letters_of(typed: Str) -> List<Char> { decomposed(unicode.words(typed).join(" ")) }
 
 fn Table.with_tone_marks(self, typed: [Char]) -> List<Char> {
   decomposed(text_of(rewrite(@tone_rules, typed)))
 }
 
-// The same, with the tone rules' accents moved back to their vowels. `rules` say where words end.
-fn Table.with_tones_placed(self, typed: [Char], rules: [Rule]) -> List<Char> {
-  marked = @with_tone_marks(typed)
+// Moves the accents that the tone rules put in `marked` back to their vowels. `rules` say where
+// words end.
+fn Table.with_tones_placed(self, typed: [Char], marked: [Char], rules: [Rule]) -> List<Char> {
   if @vowels.is_empty() { return marked }
 
   signs = pieces(@tone_rules, typed)  // Each of these becomes one character.
@@ -199,7 +204,7 @@ fn Table.add_letter_rule(edit self, statement: Statement) {
   unplaced = Rule { from: @with_tone_marks(written.from), to: written.to }
 
   // No word ends inside what one rule matches.
-  rule = Rule { from: @with_tones_placed(written.from, [unplaced]), to: written.to }
+  rule = Rule { from: @with_tones_placed(written.from, unplaced.from, [unplaced]), to: written.to }
   if tone.melody(rule.from) != tone.melody(rule.to) {
     fail statement.mistake("this changes a tone, so it could merge different words")
   }
@@ -304,19 +309,79 @@ pub fn Table.merges(self, a: Word, b: Word) -> Bool {
   claim if result { a.standard == b.standard and a.marked != b.marked }
 
   if a.standard != b.standard or a.marked == b.marked { return false }
-  tone.is_only_difference(a.marked, b.marked)
-    or @hides_tone(min(a.marked, b.marked), max(a.marked, b.marked))
+  tone.is_only_difference(a.marked, b.marked) or @loses_tone(min(a, b), max(a, b))
 }
 
 // Words that were typed with the same letters and different tones are never one word, wherever the
 // table moves those tones. If it gives them one spelling, that's a merge.
 pub proof fn typed_tones_stay_apart(spelling: Table, a: Str, b: Str) {
-  require tone.is_only_difference(spelling.as_typed(a), spelling.as_typed(b))
-
-  claim not spelling.are_same(spelling.word(a), spelling.word(b))
-  claim if spelling.word(a).standard == spelling.word(b).standard {
-    spelling.merges(spelling.word(a), spelling.word(b))
+  claim if spelling.word(a) returns first and spelling.word(b) returns second {
+    if tone.is_only_difference(
+      spelling.with_tone_marks(letters_of(a)),
+      spelling.with_tone_marks(letters_of(b)),
+    ) {
+      not spelling.are_same(first, second)
+        and if first.standard == second.standard { spelling.merges(first, second) }
+    }
   }
+}
+
+// For two words that get one spelling from different letters, whether their tones differed.
+fn Table.loses_tone(self, a: Word, b: Word) -> Bool {
+  // If it's the letter rules alone that give them one spelling, moving accents has no bearing.
+  (a_unmoved, b_unmoved) = (pieces(@unplaced_rules, a.marked), pieces(@unplaced_rules, b.marked))
+  if output_of(a_unmoved) == output_of(b_unmoved) { return @hides_tone(a_unmoved, b_unmoved) }
+
+  (a_moved, b_moved) = (pieces(@letter_rules, a.placed), pieces(@letter_rules, b.placed))
+  a.typed_places(a_moved) != b.typed_places(b_moved) or @hides_tone(a_moved, b_moved)
+}
+
+fn output_of(applied: [Rule]) -> List<Char> {
+  decomposed(text_of(applied.flat_map(piece => piece.to)))
+}
+
+// A point in the shared spelling. `inside` counts typed letters that have no match of their own
+// there, as the n of n1g doesn't under ng -> ŋ.
+data Place { letters_before: Size, inside: Size = 0 }
+
+// Where each of its tones would be in the shared spelling, if it hadn't moved to its vowel.
+fn Word.typed_places(self, applied: [Rule]) -> List<Place> {
+  var places = List<Place>(), written = 0  // the place before each typed letter, and then the end
+  for piece in applied {
+    (from, to) = (letter_count(piece.from), letter_count(piece.to))
+    for inside in 0..from {
+      places.push(
+        if from == to {
+          Place { letters_before: written + inside }
+        } else {
+          Place { letters_before: written, inside }
+        }
+      )
+    }
+
+    written += to
+  }
+
+  places.push(Place { letters_before: written })
+  (typed, placed) = (letters_before_tones(@marked), letters_before_tones(@placed))
+  shown = letters_before_tones(output_of(applied))
+  List.filled_by(typed.size, at => {
+    if typed[at] == placed[at] { Place { letters_before: shown[at] } } else { places[typed[at]] }
+  })
+}
+
+fn letter_count(word: [Char]) -> Size { word.count(c => takes_a_place(c)) }
+
+fn takes_a_place(c: Char) -> Bool { not is_accent(c) and not tone.is_mark(c) }
+
+fn letters_before_tones(word: [Char]) -> List<Size> {
+  var counts = List<Size>(), letters = 0
+  for c in word {
+    if tone.is_mark(c) { counts.push(letters) }
+    if takes_a_place(c) { letters += 1 }
+  }
+
+  counts
 }
 
 // A point between two pieces of a word: how much of it has been read, and how much written.
@@ -324,11 +389,11 @@ data Cut { read: Size, written: Size }
 
 // For two words that get one spelling, whether any part of it comes from a stretch of each that
 // differ only in tone. So baá and báa are told apart even in ngbaá and ŋbáa.
-fn Table.hides_tone(self, a: [Char], b: [Char]) -> Bool {
-  a_letters = @letter_by_letter(a)
-  b_letters = @letter_by_letter(b)
-  a_cuts = @cuts(a).filter(cut => not is_inside_long_sound(a_letters, cut.read))
-  b_cuts = @cuts(b)
+fn Table.hides_tone(self, a: [Rule], b: [Rule]) -> Bool {
+  a_letters = @letter_by_letter(a.flat_map(piece => piece.from))
+  b_letters = @letter_by_letter(b.flat_map(piece => piece.from))
+  a_cuts = cuts(a).filter(cut => not is_inside_long_sound(a_letters, cut.read))
+  b_cuts = cuts(b)
     .filter(cut => not is_inside_long_sound(b_letters, cut.read))
     .group_by(cut => cut.written)
 
@@ -349,9 +414,9 @@ fn Table.hides_tone(self, a: [Char], b: [Char]) -> Bool {
   false
 }
 
-fn Table.cuts(self, marked: [Char]) -> List<Cut> {
+fn cuts(applied: [Rule]) -> List<Cut> {
   var cut = Cut { read: 0, written: 0 }, found: List<Cut> = [cut]
-  for piece in pieces(@letter_rules, marked) {
+  for piece in applied {
     cut = Cut { read: cut.read + piece.from.size, written: cut.written + piece.to.size }
     found.push(cut)
   }

@@ -38,10 +38,11 @@ def sentence(size):
 
 
 def check(name, entries):
-    """Each entry has a sentence, and refers to the one before it by its shared spelling."""
+    """Each entry has a sentence, and refers to the one before it with ŋ for its ng."""
     lines = []
     for at, (headword, text) in enumerate(entries):
-        lines += ["\\lx " + headword[0], "\\xv " + text[0], "\\cf " + entries[at - 1][0][1]]
+        reference = entries[at - 1][0][0].replace("ng", "ŋ")
+        lines += ["\\lx " + headword[0], "\\xv " + text[0], "\\cf " + reference]
     write("words", lines)
     start = time.monotonic()
     command = [os.environ["PROGRAM"], "words", "-p", "profile", "-s", "table", "-o", "out"]
