@@ -86,6 +86,8 @@ Vowels
 - Where a word ends is judged before any accent moves.
 - A hyphen is `-`, U+2010 or U+2011, as typed. It stops an accent even if a letter rule drops or
   changes it, but not if it's a tone sign or a listed vowel.
+- A rule mentions a sign if it has it on either side, alone or among others. That goes for tone rules
+  too.
 - If a tone rule's sign is itself an accent on a letter, as in `tone ◌̈ -> ◌̌`, it was typed as an accent
   and doesn't move.
 - A vowel may be listed twice, and may be a part of a longer tone sign, where it isn't a vowel.

@@ -70,6 +70,8 @@ row move together, in order. The letter rules apply afterwards. So with the tabl
 - The accent stays if that vowel has a tone already, or if it would have to pass the start of its
   word, a hyphen or another tone. So `m1ba2` gives `ḿbà`, and `ba2n1` gives `bàń`. It does pass an
   apostrophe, or a `?` that the table turns into `ʔ`.
+- It also stays if it would have to pass a digit, or one of `` ´ ` ^ ¯ ``, that no rule mentions, since
+  that may be a tone. So `ban13` gives `bán3`, and `ban31` gives `ban3́`.
 - An accent that was typed as an accent never moves. Nor does a mark that stands alone, such as `↓` or
   `⁵`, even if it comes from a `tone` rule.
 - This applies wherever the shared spelling is used, in sentences and references too.

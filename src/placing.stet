@@ -6,7 +6,7 @@ pub type Kind =
   | accent      // one that isn't a tone, such as a tilde
   | consonant   // or anything else that's part of a word
   | loose_tone  // an accent that stands for a tone sign
-  | barrier     // any other tone, a hyphen, or what ends a word
+  | barrier     // any other tone, a sign that may be one, a hyphen, or what ends a word
 
 // The characters' positions, in the order that they're to be written.
 pub fn order(kinds: [Kind]) -> List<Size> {

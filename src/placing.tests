@@ -3,7 +3,8 @@ import random
 import ./spelling_table
 import ./tone
 
-const rules = "E -> ə\nng -> ŋ\naa -> aː\n? -> ʔ\n- ->\ntone 1 -> ◌́\ntone .. -> ◌̀\ntone ! -> ↓\n"
+const rules =
+  "E -> ə\nng -> ŋ\naa -> aː\n? -> ʔ\n7 -> ʔ\n- ->\ntone 1 -> ◌́\ntone .. -> ◌̀\ntone ! -> ↓\n"
 
 // What a compiler may type. `marked` is what the tone rules make of it.
 table Key   | typed: Str | marked: Str | is_vowel: Bool | has_tone: Bool {
@@ -18,6 +19,8 @@ table Key   | typed: Str | marked: Str | is_vowel: Bool | has_tone: Bool {
   cedilla   | "\u{e7}"   | "\u{e7}"    | false          | false
   low_n     | "\u{1f9}"  | "\u{1f9}"   | false          | true
   glottal   | "?"        | "?"         | false          | false
+  seven     | "7"        | "7"         | false          | false
+  three     | "3"        | "3"         | false          | true  // No rule declares it.
   quote     | "'"        | "'"         | false          | false
   high      | "1"        | "\u{301}"   | false          | true
   low       | ".."       | "\u{300}"   | false          | true

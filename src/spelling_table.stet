@@ -40,13 +40,13 @@ fn Table.with_tone_marks(self, typed: [Char]) -> List<Char> {
   decomposed(text_of(rewrite(@tone_rules, typed)))
 }
 
-// Moves the accents that the tone rules put in `marked` back to their vowels. `rules` say where
-// words end.
+// Moves the accents that the tone rules put in `marked` back to their vowels. `rules` are the
+// letter rules that say where words end, and which signs have a meaning.
 fn Table.with_tones_placed(self, typed: [Char], marked: [Char], rules: [Rule]) -> List<Char> {
   if @vowels.is_empty() { return marked }
 
   signs = pieces(@tone_rules, typed)  // Each of these becomes one character.
-  var kinds = signs.map(sign => @kind_of(sign)), at = 0
+  var kinds = signs.map(sign => @kind_of(sign, rules)), at = 0
   for piece in pieces(rules, marked) {
     if piece.is_word_break() { kinds[at..at + piece.from.size].fill(:barrier) }
     at += piece.from.size
@@ -58,7 +58,7 @@ fn Table.with_tones_placed(self, typed: [Char], marked: [Char], rules: [Rule]) -
 const hyphens: List<Char> = "-\u{2010}\u{2011}".char_list()
 
 // `sign` is a tone rule, or a character that has none.
-fn Table.kind_of(self, sign: Rule) -> Kind {
+fn Table.kind_of(self, sign: Rule, rules: [Rule]) -> Kind {
   c = sign.to[0]
   if tone.is_mark(c) {
     was_typed_as_accent = sign.from.all(typed => is_accent(typed))
@@ -67,7 +67,17 @@ fn Table.kind_of(self, sign: Rule) -> Kind {
 
   if @vowels.has(c) { return :vowel }
   if hyphens.has(c) { return :barrier }
+
+  // This may be a tone that hasn't been declared.
+  if tone.is_likely_sign(c) and not mentions(rules, c) and not mentions(@tone_rules, c) {
+    return :barrier
+  }
+
   if is_accent(c) { :accent } else { :consonant }
+}
+
+fn mentions(rules: [Rule], c: Char) -> Bool {
+  rules.any(rule => rule.from.has(c) or rule.to.has(c))
 }
 
 fn Table.respelled(self, marked: [Char]) -> List<Char> {

@@ -192,6 +192,14 @@ test "it passes a sign that's part of its word" {
   expect placed("fu??1 fu?n1", "?? -> ʔ") == "fúʔ fu?ń"
 }
 
+test "it stays after a sign that may be a tone, unless some rule mentions that" {
+  sign = each(tone_signs.filter(c => c is not '1' | '2'))
+  expect placed("ba{sign}n1") == "ba{sign}ń"
+  expect placed("ba{sign}n1", "{sign} -> ʔ") == "báʔn"
+  mention = each("o{sign} -> ɔ", "x -> {sign}", "tone {sign}{sign} -> ◌̄")
+  expect placed("ba{sign}n1", mention) == "bá{sign}n"
+}
+
 test "an accent that was typed as one never moves, and nor does a mark that stands alone" {
   expect placed("soń son1\u{300}") == "soń sóǹ"
   expect placed("son\u{308}", "tone ◌̈ -> ◌̌") == "soň"
