@@ -426,6 +426,16 @@ test "an accent doesn't pass a sign that may be an undeclared tone" with scenari
   })
 }
 
+test "a letter rule still applies if an accent moves in after its first letter" with scenarios {
+  with_words([], () => {
+    expect_respelled(
+      vowel_rules + "an -> ã\naw -> ɔ\nah -> aʔ\no/ -> ø\non -> õ\non1 -> ɔ́n\n",
+      ["ban1", "ban1", "baw2 bah1 so/t1 san12 ta1n kon1 kon2 lan"],
+      ["bã́", "bã́", "bɔ̀ báʔ sǿt sã́̀ tán kɔ́n kõ̀ lã"],
+    )
+  })
+}
+
 test "a bad vowels line is refused, and nothing is written" with scenarios {
   (before, after, message) = each(
     ("vowels a e\n", "vowels o u\n", "table:6: an earlier line lists the vowels"),
