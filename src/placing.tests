@@ -1,5 +1,6 @@
 // Compares the shared spelling with a model that moves accents by hand, one at a time.
 import random
+import unicode
 import ./spelling_table
 import ./tone
 
@@ -102,4 +103,38 @@ test "whatever is typed, no letter changes, and each word keeps its own tones" (
   expect tone.without_marks(moved) == tone.without_marks(unmoved)
   expect moved.filter(c => tone.is_mark(c) or c == ' ')
     == unmoved.filter(c => tone.is_mark(c) or c == ' ')
+}
+
+fn pick(edit rng: random.Rng, choices: [Str]) -> Text { choices[rng.below(choices.size)] }
+
+// A vowel and any consonants after it.
+fn random_rime(edit rng: random.Rng) -> Text {
+  pick(edit rng, ["a", "a", "E", "\u{e3}", "a\u{361}"])
+    + List.filled_by(rng.below(4), _ => pick(edit rng, ["n", "n", "~", "\u{e7}"])).join("")
+}
+
+// What a rule may write, as its first letter and the rest.
+const outputs: List<(Str, Str)> = [("ɔ", ""), ("\u{f5}", ""), ("e", "u"), ("o\u{323}\u{308}", "ʔñ")]
+
+test "a vowels line changes no letter of a word whose tones follow its syllables" (seed: u32) {
+  var rng = random.new(seed), written = Map<Text, (Str, Str)>()
+  for _ in 0..8 {
+    written[random_rime(edit rng)] = outputs[rng.below(outputs.size)]
+  }
+
+  table_text =
+    "tone 1 -> ◌́\ntone 2 -> ◌̀\n" + written.map((from, to) => "{from} -> {to.0}{to.1}\n").join("")
+  spelling = spelling_table.parse(table_text + "vowels a E")
+  plain = spelling_table.parse(table_text)
+  syllables = List.filled_by(1 + rng.below(3), _ => {
+    "b" + random_rime(edit rng) + pick(edit rng, ["", "1", "2", "12", "21"])
+  })
+
+  expect spelling.word(syllables.join("")).toneless() == plain.word(syllables.join("")).toneless()
+
+  // And the tones are on the first letter that a rule for a vowel and its consonants writes.
+  for from, (first, rest) in written {
+    if not from.chars.any(c => c is 'n' | '~' | '\u{e7}') { continue }
+    expect spelling.word("b{from}21").standard == unicode.nfc("b{first}\u{300}\u{301}{rest}")
+  }
 }
