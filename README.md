@@ -79,8 +79,12 @@ row move together, in order. The letter rules apply afterwards. So with the tabl
   which is only a near miss for a reference to them. If moving the tones gives two such words one
   spelling, as `am1ba` and `a1mba` both get `ámba`, the run is refused. To cure that, retype one with
   its accent, as in `aḿba`.
-- An accent may land between a rule's letters, and then the rule doesn't apply. So beside `an -> ã`,
-  `ban1` needs `an1 -> ã́`.
+- An accent that moves in between a rule's first two letters doesn't stop that rule. It goes on the
+  first letter that the rule writes, after that letter's own accents. So `an -> ã` and `ah -> aʔ` turn
+  `ban1 bah1` into `bã́ báʔ`. A rule that spells out the tone, such as `on1 -> ɔ́n`, wins over `on -> õ`.
+- An accent does stop a rule if it was typed between the rule's letters, or lands between later ones.
+  So `an -> ã` doesn't apply to `ta1n`, nor `aan -> ãː` to `baan1`. Those need rules that spell out the
+  tone, such as `aan1 -> ã́ː`.
 
 A second `vowels` line is refused, as is an empty one, and an item that isn't one unaccented character
 or that is a tone sign or mark.

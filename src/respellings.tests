@@ -120,13 +120,18 @@ test is_one_word {
   "kEn1", "kə́n"          => false
   "kE1n", "kə́n"          => true
   "kun1", "kʉn1"         => true
+  "baw1", "bɔ1"          => true
+  "baw1", "bɔ́"           => true
+  "bawt1", "bɔ1t"        => false
+  "baq1", "baʔ1"         => true
+  "baq1", "ba1ʔ"         => false
   "ban1kbaá", "baŋ1kbáa" => false
 }
 
 // For two words that get one spelling.
 fn is_one_word(a: Str, b: Str) -> Bool {
   spelling = spelling_table.parse(
-    "vowels a o E u ʉ\ntone 1 -> ◌́\nng -> ŋ\nnk -> ŋk\nh ->\non1 -> ɔ́n\nÉn -> ə́n\nú -> ʉ́\n"
+    "vowels a o E u ʉ ɔ\naw -> ɔ\naq -> aʔ\ntone 1 -> ◌́\nng -> ŋ\nnk -> ŋk\nh ->\non1 -> ɔ́n\nÉn -> ə́n\nú -> ʉ́\n"
       + shortening
   )
   (first, second) = (spelling.word(a), spelling.word(b))

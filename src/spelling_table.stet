@@ -31,13 +31,13 @@ pub fn Table.word(self, typed: Str) -> Word {
   letters = letters_of(typed)
   marked = @with_tone_marks(letters)
   placed = @with_tones_placed(letters, marked, @unplaced_rules)
-  Word { marked, placed, standard: unicode.nfc(text_of(@respelled(placed))) }
+  Word { marked, placed, standard: unicode.nfc(text_of(@respelled(placed, moves(marked, placed)))) }
 }
 
 fn letters_of(typed: Str) -> List<Char> { decomposed(unicode.words(typed).join(" ")) }
 
 fn Table.with_tone_marks(self, typed: [Char]) -> List<Char> {
-  decomposed(text_of(rewrite(@tone_rules, typed)))
+  output_of(pieces(@tone_rules, typed))
 }
 
 // Moves the accents that the tone rules put in `marked` back to their vowels. `rules` are the
@@ -80,24 +80,105 @@ fn mentions(rules: [Rule], c: Char) -> Bool {
   rules.any(rule => rule.from.has(c) or rule.to.has(c))
 }
 
-fn Table.respelled(self, marked: [Char]) -> List<Char> {
-  // Changing a word's letters never adds, drops, changes or reorders a tone mark.
-  claim tone.melody(result) == tone.melody(marked)
+// A row of accents that have moved back past some letters. The rest are positions after the move.
+data Move { vowel: Size, start: Size, end: Size, letters_passed: Size }
 
-  rewrite(@letter_rules, marked)
+fn moves(marked: [Char], placed: [Char]) -> List<Move> {
+  if marked == placed { return [] }
+
+  typed = letters_before_tones(marked)
+  var found = List<Move>(), latest_letter = 0, letters = 0, tones = 0
+  for at, c in placed {
+    if takes_a_place(c) {
+      latest_letter = at
+      letters += 1
+    }
+
+    if not tone.is_mark(c) { continue }
+    letters_passed = typed[tones] - letters
+    tones += 1
+    if letters_passed <= 0 { continue }
+
+    if edit found.last() is some(row) and row.vowel == latest_letter {
+      row.end = at + 1
+    } else {
+      found.push(Move { vowel: latest_letter, start: at, end: at + 1, letters_passed })
+    }
+  }
+
+  found
 }
 
-fn rewrite(rules: [Rule], word: [Char]) -> List<Char> {
-  spec keeps_tones = every rule in rules { tone.melody(rule.from) == tone.melody(rule.to) }
-  claim if keeps_tones { tone.melody(result) == tone.melody(word) }
+// Rules that only hold at some position in one word, by that position.
+type LocalRules = Map<Size, List<Rule>>
 
-  pieces(rules, word).flat_map(piece => piece.to)
+spec fn keep_tones(rules: [Rule]) -> Bool {
+  every rule in rules { tone.melody(rule.from) == tone.melody(rule.to) }
+}
+
+// The letter rules that accents have moved into, with those accents added to both sides.
+fn Table.carriers(self, placed: [Char], moved: [Move]) -> LocalRules {
+  claim every _, rules in result { keep_tones(rules) }
+
+  var found: LocalRules = Map()
+  for move in moved {
+    // Of two for the same letters, the one that spells out more of the tones has to come first.
+    for rule in @letter_rules
+        .filter(rule => rule.from.has(placed[move.vowel]))
+        .sorted_by(rule => -rule.from.size) {
+      first = rule.from.find_where(c => takes_a_place(c)) else continue
+      if rule.from[first] != placed[move.vowel] or first > move.vowel { continue }
+
+      // Accents that were typed between its letters do stop it.
+      if letter_count(rule.from) > 1 + move.letters_passed { continue }
+
+      // The rule may spell out the first few of them.
+      (at, start) = (move.vowel - first, move.start + tone.melody(rule.from[first..]).size)
+      if start >= move.end { continue }
+      carrier = rule.carrying(placed[start..move.end], start - at) else continue
+      found.get_or_insert(at, []).push(carrier)
+    }
+  }
+
+  found
+}
+
+// The same rule with `accents` at some position in its left side. It's none unless that's inside
+// it, and after any tones that it has.
+fn Rule.carrying(self, accents: [Char], at: Size) -> Rule? {
+  claim if result is some(rule) and tone.melody(@from) == tone.melody(@to) {
+    tone.melody(rule.from) == tone.melody(rule.to)
+  }
+
+  if at >= @from.size or not tone.melody(@from[at..]).is_empty() { return none }
+
+  // They go after the first letter that it writes, and that letter's own accents.
+  var landing = @to.find_where(c => takes_a_place(c)).map(first => first + 1) else @to.size
+  while landing < @to.size
+      and (is_accent(@to[landing]) or not tone.melody(@to[landing..]).is_empty()) {
+    landing += 1
+  }
+
+  Rule { from: @from[..at] + accents + @from[at..], to: @to[..landing] + accents + @to[landing..] }
+}
+
+fn Table.respelled(self, placed: [Char], moved: [Move] = []) -> List<Char> {
+  // Changing a word's letters never adds, drops, changes or reorders a tone mark.
+  claim tone.melody(result) == tone.melody(placed)
+
+  @letter_pieces(placed, moved).flat_map(piece => piece.to)
+}
+
+fn Table.letter_pieces(self, placed: [Char], moved: [Move]) -> List<Rule> {
+  claim tones_written(result) == tone.melody(placed)
+
+  pieces(@letter_rules, placed, @carriers(placed, moved))
 }
 
 // Divides a word among the longest rules that match at each point, so that what one produces is
 // never rewritten. A character that has no rule is a piece that stays as it is.
-fn pieces(rules: [Rule], word: [Char]) -> List<Rule> {
-  spec keeps_tones = every rule in rules { tone.melody(rule.from) == tone.melody(rule.to) }
+fn pieces(rules: [Rule], word: [Char], local: LocalRules = Map()) -> List<Rule> {
+  spec keeps_tones = keep_tones(rules) and every _, more in local { keep_tones(more) }
   claim if keeps_tones { tones_written(result) == tone.melody(word) }
 
   var found = List<Rule>(), at = 0
@@ -105,7 +186,11 @@ fn pieces(rules: [Rule], word: [Char]) -> List<Rule> {
     // The tones written so far are those of the part that has been read.
     invariant if keeps_tones { tones_written(found) == tone.melody(word[..at]) }
 
-    piece = longest_match(rules, word[at..]) else Rule { from: [word[at]], to: [word[at]] }
+    var piece = longest_match(rules, word[at..]) else Rule { from: [word[at]], to: [word[at]] }
+    if local.get(at) is some(more) and longest_match(more, word[at..]) is some(other) {
+      if other.from.size > piece.from.size { piece = other }
+    }
+
     at += piece.from.size
     found.push(piece)
   }
@@ -342,7 +427,8 @@ fn Table.loses_tone(self, a: Word, b: Word) -> Bool {
   (a_unmoved, b_unmoved) = (pieces(@unplaced_rules, a.marked), pieces(@unplaced_rules, b.marked))
   if output_of(a_unmoved) == output_of(b_unmoved) { return @hides_tone(a_unmoved, b_unmoved) }
 
-  (a_moved, b_moved) = (pieces(@letter_rules, a.placed), pieces(@letter_rules, b.placed))
+  a_moved = @letter_pieces(a.placed, moves(a.marked, a.placed))
+  b_moved = @letter_pieces(b.placed, moves(b.marked, b.placed))
   a.typed_places(a_moved) != b.typed_places(b_moved) or @hides_tone(a_moved, b_moved)
 }
 

@@ -217,6 +217,32 @@ test "a letter rule that has a tone sign still applies to the letters that it na
     == "7: an earlier rule is for the same letters"
 }
 
+test "an accent that moves in after a rule's first letter goes on the first letter that it writes" {
+  expect placed("ban1 bant12 ban1a2", "an -> \u{e3}")
+    == "b\u{e3}\u{301} b\u{e3}\u{301}\u{300}t b\u{e3}\u{301}à"
+  expect placed("bang1 ban1", "an -> on\nang -> eŋ") == "béŋ bón"
+  expect placed("ba!ban1 !an1", "tone ! -> ↓\n!an -> ↓on") == "ba↓bán ↓ón"
+  expect placed("bah1", "ah ->") == "b\u{301}"
+}
+
+test "a rule that spells out the tone wins, unless another is for more letters" {
+  rules = each("on -> u\non1 -> ɔ́n\n", "on1 -> ɔ́n\non -> u\n")
+  expect placed("kon1 kon2 kon12 kon21", rules) == "kɔ́n kù kɔ́\u{300}n kù\u{301}"
+  expect placed("kong1", rules + "ong -> eŋ") == "kéŋ"
+  expect placed("kon12", "on1 -> ɔń") == "kɔń\u{300}"
+}
+
+test "an accent still stops a rule if it was typed inside it, or lands further in" {
+  expect placed("ta1n tán", "an -> \u{e3}") == "tán tán"
+  expect placed("tan1t", "ant -> x") == "tánt"
+  expect placed("ban1 taan1", "ban -> x\naan -> x") == "bán taán"
+  expect placed("ba\u{f1}1", "an -> \u{e3}") == "bá\u{f1}"
+}
+
+test "a rule for just the vowel still writes all its letters before the accent" {
+  expect placed("bon1", "o -> eu") == "beún"
+}
+
 test "such a rule can make punctuation part of a word" {
   expect placed("ka?1 ka?2", "a?1 -> áʔ") == "káʔ ka?\u{300}"
   expect parse(with_vowels + "a?1 -> áʔ").words_in("ka?1 ka?b") == ["ka?1", "ka", "b"]
