@@ -436,6 +436,16 @@ test "a letter rule still applies if an accent moves in after its first letter" 
   })
 }
 
+test "a number keeps its digits" with scenarios {
+  with_words([], () => {
+    expect_respelled(
+      each(tone_rules, vowel_rules) + "3 -> ɛ\n",
+      ["ba1", "12", "a2 ba1 1982, 12:45 (2) 31 ko21."],
+      ["bá", "12", "à bá 1982, 12:45 (2) ɛ́ kò́."],
+    )
+  })
+}
+
 test "a bad vowels line is refused, and nothing is written" with scenarios {
   (before, after, message) = each(
     ("vowels a e\n", "vowels o u\n", "table:6: an earlier line lists the vowels"),
