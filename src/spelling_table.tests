@@ -1,3 +1,5 @@
+import random
+
 const sample = """
   # Typed on a French keyboard
   ng -> ŋ
@@ -250,4 +252,35 @@ test "such a rule can make punctuation part of a word" {
 
 test "it can't drop a sign that may be a tone, wherever it writes the accent" {
   expect is_refused_for_a_sign(with_vowels + each("a3n1 -> án", "a3n1 -> ań", "an13 -> án"))
+}
+
+// Each word is drawn with its shared spelling, so the test needn't find where words end.
+fn random_word(edit rng: random.Rng) -> (Text, Text) {
+  words: List<(Text, Text)> = [
+    ("ba1", "bá"),
+    ("2a", "\u{300}a"),
+    ("31", "ɛ́"),
+    ("?2", "ʔ\u{300}"),
+    ("ж1", "ж\u{301}"),
+  ]
+  if rng.below(2) == 0 { return words[rng.below(words.size)] }
+
+  keys = "1122440:-'%+½".char_list()
+  number = text_of(List.filled_by(1 + rng.below(5), _ => keys[rng.below(keys.size)]))
+  (number, number)
+}
+
+test "in any sentence, a word with no letters keeps its digits, and the others get their tones" (
+  seed: u32,
+) {
+  var rng = random.new(seed), typed = "", standard = ""
+  for at in 0..=rng.below(6) {
+    gap = if at == 0 { "" } else { [" ", ", ", ".", "/", " (", "—", "» "][rng.below(7)] }
+    (word, respelled) = random_word(edit rng)
+    typed.add(gap + word)
+    standard.add(gap + respelled)
+  }
+
+  rules = "tone 1 -> ◌́\ntone 2 -> ◌̀\ntone 44 -> ◌̄\n3 -> ɛ\n? -> ʔ\n. -> .\n"
+  expect parse(rules + ["", "vowels a 3"][rng.below(2)]).word(typed).standard == standard
 }
