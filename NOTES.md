@@ -19,8 +19,8 @@
    words that differ in tone.
 9. Each reading or link that I record is applied only to what it describes, or is reported as unused,
    however the lines have shifted.
-10. Without a `vowels` line, no accent moves to a vowel, and every answer is as it was before that line
-    existed.
+10. Without a `vowels` line, no accent moves to a vowel, and none of the rules for moving one has any
+    bearing on an answer.
 11. An accent only ever moves back to the nearest vowel of its own word.
 
 ## Other rules
@@ -79,6 +79,8 @@ Spelling
   first pair under `ngbaá -> ŋbá` and `ŋbáa -> ŋbá`.
 - For that, a word ends at a space, or at sentence punctuation that the table doesn't turn into a
   letter or a tone. An apostrophe, a colon or a hyphen is part of the word.
+- A number ends where a word does. It has no letters if it has nothing that Unicode calls one, apart
+  from tone marks, and no listed vowel. Its tone signs that aren't digits still become marks.
 
 Vowels
 - Two words that get one spelling are one word only if their tones were typed after the same sounds.
@@ -110,7 +112,7 @@ References
 - A comma or a semicolon only splits a field before white space or at its end, and not if the table
   turns that sign into a letter or a tone.
 - A homonym number may follow a space. It may also be attached, unless the table gives that digit a
-  meaning or some headword has digits, since it could then be a tone.
+  meaning or some headword has digits that aren't tone signs, since it could then be a tone.
 - A homonym number only matches a `homonym` field, and is never guessed from the order of entries.
 - Several headwords in one group, such as a word and its variants, share its references and its
   homonym number. A reference never leads to any of its own group's headwords.

@@ -57,6 +57,10 @@ whatever the dictionary holds, a table is also refused if a rule does nothing bu
 those out, as `1 ->` and `a1 -> a` do. `3 -> ɛ`, `o2 -> ɔ` and `- ->` are accepted. Any other
 undeclared sign is the responsibility of the table's author.
 
+A word with no letters keeps its digits, unless a letter rule applies to it. So `1982` and `12:45`
+stay, but with `3 -> ɛ`, `31` gives `ɛ́`, and with `- ->`, the digits of `1-2` are tones. The limit is
+that a tone digit that stands alone, as in `ba 1`, is taken for a number.
+
 If the compiler typed each tone after the whole syllable, list the vowels on one line, anywhere in
 the table:
 

@@ -65,7 +65,10 @@ fn Index.add(edit self, take headword: Headword) {
   proved require headword.typed != "" and headword.homonym != ""
   claim @all == old @all + [old headword]
 
-  if headword.word.standard.bytes.any(byte => byte.is_digit()) { @has_digits_in_headwords = true }
+  if headword.word.standard.chars.any(c => @spelling.is_plain_digit(c)) {
+    @has_digits_in_headwords = true
+  }
+
   if headword.homonym is some(label) { @homonym_labels.add(label) }
 
   @by_toneless.get_or_insert(headword.word.toneless(), []).push(headword)

@@ -44,9 +44,20 @@ fn vowel_for(keys: [Key], at: Size) -> Size? {
   vowel
 }
 
+// What the tone rules make of a key. A word with no letters and no letter rule keeps its digits.
+fn marked_by_hand(keys: [Key], at: Size) -> Text {
+  before = keys[..at].split_where(key => key is :comma | :space)
+  word = before[before.size - 1] + keys[at..].split_where(key => key is :comma | :space)[0]
+  is_number = word.all(key => key is :high | :three | :low | :mid | :downstep | :quote)
+  if is_number and keys[at] is :high { keys[at].typed } else { keys[at].marked }
+}
+
 fn moved_by_hand(keys: [Key]) -> Text {
   var written: List<Text> = keys.map(_ => Text())
-  for at, key in keys { written[vowel_for(keys, at) else at].add(key.marked) }
+  for at in 0..keys.size {
+    written[vowel_for(keys, at) else at].add(marked_by_hand(keys, at))
+  }
+
   written.join("")
 }
 
@@ -58,7 +69,9 @@ fn expect_like_model(spelling: spelling_table.Table, plain: spelling_table.Table
   expect spelling.words_in(typed) == plain.words_in(typed)
 
   // Without a vowels line, each sign is just its mark.
-  expect plain.word(typed) == plain.word(keys.map(key => key.marked).join(""))
+  marked = List.filled_by(keys.size, at => marked_by_hand(keys, at)).join("")
+  expect plain.word(typed) == plain.word(marked)
+  expect word.marked == unicode.nfd(unicode.words(marked).join(" ")).char_list()
 }
 
 test "every text of three keys, before a tone sign, is spelled as the model says" {

@@ -218,9 +218,9 @@ fn split_homonym(index: Index, typed: Str) -> (Word, Text?) {
     return (index.spelling.word(before_label), label)
   }
 
-  // Digits that the table gives a meaning are gone from the standard spelling. If headwords have
-  // digits too, they may be tones that it doesn't mention.
-  (_, digits) = unicode.split_suffix_where(whole.standard, c => c is '0'..='9')
+  // Digits that the table gives a meaning don't count. If headwords have others too, they may be
+  // tones that it doesn't mention.
+  (_, digits) = unicode.split_suffix_where(whole.standard, c => index.spelling.is_plain_digit(c))
   if digits.is_empty() or index.has_digits_in_headwords { return (whole, none) }
   before = typed.strip_suffix(digits) else return (whole, none)
   (index.spelling.word(before), digits)

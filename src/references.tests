@@ -66,6 +66,12 @@ test "a digit that may be a tone isn't taken for a homonym number" {
   expect links_after([`\lx ba`, `\hm 2`, `\lx ba2`], "ba2") == ["3 by spelling"]
 }
 
+test "a number may be a headword, and has no bearing on attached homonym numbers" {
+  lines = [`\lx 12`, `\lx ba.`, `\hm 2`, `\lx ko1`, `\hm 3`]
+  expect links_after(lines, "12, 21, ko13, ba.2", "tone 1 -> ◌́\ntone 2 -> ◌̀")
+    == ["1 by spelling", "none, but near []", "4 by homonym_number", "none, but near []"]
+}
+
 test "a reference to a word's own spelling means its homograph" {
   expect links_in([`\lx bá`, `\ge g`, `\cf bá`, `\lx bá`]) == ["4 by spelling"]
   expect links_in([`\lx bá`, `\ge g`, `\cf bá`]) == ["none, but near []"]

@@ -26,26 +26,63 @@ pub fn Table.empty() -> Table { Table {} }
 
 pub fn Table.word(self, typed: Str) -> Word {
   // The claims about tones compare `marked`, so nothing may have moved in it.
-  claim result.marked == @with_tone_marks(letters_of(typed))
+  claim result.marked == @as_typed(typed)
 
-  letters = letters_of(typed)
-  marked = @with_tone_marks(letters)
-  placed = @with_tones_placed(letters, marked, @unplaced_rules)
+  signs = @signs_in(typed)
+  marked = output_of(signs)
+  placed = @with_tones_placed(signs, marked, @unplaced_rules)
   Word { marked, placed, standard: unicode.nfc(text_of(@respelled(placed, moves(marked, placed)))) }
 }
 
-fn letters_of(typed: Str) -> List<Char> { decomposed(unicode.words(typed).join(" ")) }
+// Its letters, with a mark in place of each tone sign.
+fn Table.as_typed(self, typed: Str) -> List<Char> { output_of(@signs_in(typed)) }
 
-fn Table.with_tone_marks(self, typed: [Char]) -> List<Char> {
-  output_of(pieces(@tone_rules, typed))
+// Divides a text among the tone rules, apart from its numbers. Each piece becomes one character.
+fn Table.signs_in(self, text: Str) -> List<Rule> {
+  typed = decomposed(unicode.words(text).join(" "))
+  signs = pieces(@tone_rules, typed)
+
+  // Finding where words end is slow, and most texts plainly have no number.
+  runs = typed.split_where(c => c.is_space() or punctuation.has(c))
+  if not runs.any(run => @has_digits_and_no_letter(run)) { return signs }
+
+  var kept = List<Rule>()
+  for (part, is_word) in @parts(signs) {
+    is_number = is_word and @is_number(part)
+    for sign in part {
+      if is_number and sign.from.any(c => c.is_digit()) {
+        kept.append(pieces([], sign.from))
+      } else {
+        kept.push(sign)
+      }
+    }
+  }
+
+  kept
 }
 
-// Moves the accents that the tone rules put in `marked` back to their vowels. `rules` are the
-// letter rules that say where words end, and which signs have a meaning.
-fn Table.with_tones_placed(self, typed: [Char], marked: [Char], rules: [Rule]) -> List<Char> {
+fn Table.has_digits_and_no_letter(self, typed: [Char]) -> Bool {
+  typed.any(c => c.is_digit())
+    and not typed.any(c => (unicode.is_letter(c) and not tone.is_mark(c)) or @vowels.has(c))
+}
+
+fn Table.is_number(self, word: [Rule]) -> Bool {
+  typed = input_of(word)
+  @has_digits_and_no_letter(typed)
+    and not @has_letter_rule_for(output_of(word))
+    and not @has_letter_rule_for(typed)
+}
+
+fn Table.has_letter_rule_for(self, word: [Char]) -> Bool {
+  pieces(@unplaced_rules, word).any(piece => @unplaced_rules.has(piece))
+}
+
+// Moves the accents that the tone rules put in `marked` back to their vowels. `signs` has the piece
+// for each of its characters. `rules` are the letter rules that say where words end, and which
+// signs have a meaning.
+fn Table.with_tones_placed(self, signs: [Rule], marked: [Char], rules: [Rule]) -> List<Char> {
   if @vowels.is_empty() { return marked }
 
-  signs = pieces(@tone_rules, typed)  // Each of these becomes one character.
   var kinds = signs.map(sign => @kind_of(sign, rules)), at = 0
   for piece in pieces(rules, marked) {
     if piece.is_word_break() { kinds[at..at + piece.from.size].fill(:barrier) }
@@ -198,6 +235,12 @@ fn pieces(rules: [Rule], word: [Char], local: LocalRules = Map()) -> List<Rule> 
   found
 }
 
+fn input_of(applied: [Rule]) -> List<Char> { applied.flat_map(piece => piece.from) }
+
+fn output_of(applied: [Rule]) -> List<Char> {
+  decomposed(text_of(applied.flat_map(piece => piece.to)))
+}
+
 spec fn tones_written(applied: [Rule]) -> [Char] {
   applied.flat_map(rule => rule.to).filter(c => tone.is_mark(c))
 }
@@ -296,10 +339,11 @@ fn Table.add_vowels(edit self, statement: Statement) {
 
 fn Table.add_letter_rule(edit self, statement: Statement) {
   written = parse_rule(statement, statement.words)
-  unplaced = Rule { from: @with_tone_marks(written.from), to: written.to }
+  signs = pieces(@tone_rules, written.from)
+  unplaced = Rule { from: output_of(signs), to: written.to }
 
   // No word ends inside what one rule matches.
-  rule = Rule { from: @with_tones_placed(written.from, unplaced.from, [unplaced]), to: written.to }
+  rule = Rule { from: @with_tones_placed(signs, unplaced.from, [unplaced]), to: written.to }
   if tone.melody(rule.from) != tone.melody(rule.to) {
     fail statement.mistake("this changes a tone, so it could merge different words")
   }
@@ -350,26 +394,39 @@ fn char_numbered(hex: Str) -> Char? { Char.of(try u32.of(try hex.parse_digits(16
 
 // The words of a sentence, as they were typed.
 pub fn Table.words_in(self, sentence: Str) -> List<Text> {
-  typed = decomposed(sentence)
-  signs = pieces(@tone_rules, typed)  // Each of these becomes one character.
-  var words = List<Text>(), word = List<Char>(), at = 0
-  for piece in pieces(@unplaced_rules, @with_tone_marks(typed)) {
+  signs = pieces(@tone_rules, decomposed(sentence))
+  @parts(signs).filter_map(((part, is_word)) => {
+    if is_word { unicode.nfc(text_of(input_of(part))) } else { none }
+  })
+}
+
+// Divides a text's signs into what ends each word, and the words, which may be empty.
+fn Table.parts(self, signs: [Rule]) -> List<([Rule], Bool)> {
+  from signs
+
+  var found = List<([Rule], Bool)>(), start = 0, at = 0
+  for piece in pieces(@unplaced_rules, output_of(signs)) {
+    end = at + piece.from.size
     if piece.is_word_break() {
-      words.push(text_of(replace(edit word, [])))
-    } else {
-      for sign in signs[at..at + piece.from.size] { word.extend(sign.from) }
+      found.extend([(signs[start..at], true), (signs[at..end], false)])
+      start = end
     }
 
-    at += piece.from.size
+    at = end
   }
 
-  words.push(text_of(word))
-  words.map(each_word => unicode.nfc(each_word))
+  found.push((signs[start..], true))
+  found
 }
 
 pub fn Table.ends_in_punctuation(self, typed: Str) -> Bool {
-  marked = @with_tone_marks(decomposed(typed))
+  marked = output_of(pieces(@tone_rules, decomposed(typed)))
   pieces(@unplaced_rules, marked).last() is some(piece) and piece.is_word_break()
+}
+
+// Whether it's a digit that isn't a tone sign. The shared spelling only has the others in numbers.
+pub fn Table.is_plain_digit(self, c: Char) -> Bool {
+  c.is_digit() and not @tone_rules.any(rule => rule.from == [c])
 }
 
 // The apostrophe, the colon and the hyphen aren't here, since they're often part of a word.
@@ -411,10 +468,7 @@ pub fn Table.merges(self, a: Word, b: Word) -> Bool {
 // table moves those tones. If it gives them one spelling, that's a merge.
 pub proof fn typed_tones_stay_apart(spelling: Table, a: Str, b: Str) {
   claim if spelling.word(a) returns first and spelling.word(b) returns second {
-    if tone.is_only_difference(
-      spelling.with_tone_marks(letters_of(a)),
-      spelling.with_tone_marks(letters_of(b)),
-    ) {
+    if tone.is_only_difference(spelling.as_typed(a), spelling.as_typed(b)) {
       not spelling.are_same(first, second)
         and if first.standard == second.standard { spelling.merges(first, second) }
     }
@@ -430,10 +484,6 @@ fn Table.loses_tone(self, a: Word, b: Word) -> Bool {
   a_moved = @letter_pieces(a.placed, moves(a.marked, a.placed))
   b_moved = @letter_pieces(b.placed, moves(b.marked, b.placed))
   a.typed_places(a_moved) != b.typed_places(b_moved) or @hides_tone(a_moved, b_moved)
-}
-
-fn output_of(applied: [Rule]) -> List<Char> {
-  decomposed(text_of(applied.flat_map(piece => piece.to)))
 }
 
 // A point in the shared spelling. `inside` counts typed letters that have no match of their own
@@ -486,8 +536,8 @@ data Cut { read: Size, written: Size }
 // For two words that get one spelling, whether any part of it comes from a stretch of each that
 // differ only in tone. So baá and báa are told apart even in ngbaá and ŋbáa.
 fn Table.hides_tone(self, a: [Rule], b: [Rule]) -> Bool {
-  a_letters = @letter_by_letter(a.flat_map(piece => piece.from))
-  b_letters = @letter_by_letter(b.flat_map(piece => piece.from))
+  a_letters = @letter_by_letter(input_of(a))
+  b_letters = @letter_by_letter(input_of(b))
   a_cuts = cuts(a).filter(cut => not is_inside_long_sound(a_letters, cut.read))
   b_cuts = cuts(b)
     .filter(cut => not is_inside_long_sound(b_letters, cut.read))

@@ -246,12 +246,24 @@ test "a rule for just the vowel still writes all its letters before the accent" 
 }
 
 test "such a rule can make punctuation part of a word" {
-  expect placed("ka?1 ka?2", "a?1 -> áʔ") == "káʔ ka?\u{300}"
+  expect placed("ka?1 ka?2 ka?2b", "a?1 -> áʔ") == "káʔ ka?2 ka?\u{300}b"
   expect parse(with_vowels + "a?1 -> áʔ").words_in("ka?1 ka?b") == ["ka?1", "ka", "b"]
 }
 
 test "it can't drop a sign that may be a tone, wherever it writes the accent" {
   expect is_refused_for_a_sign(with_vowels + each("a3n1 -> án", "a3n1 -> ań", "an13 -> án"))
+}
+
+test "a word with no letters only has tones if a letter rule applies to it, or it has a vowel" {
+  expect placed("1 1-2 1?") == "1 1-2 1?"
+  expect placed("1-2 12", "- ->") == "\u{301}\u{300} 12"
+  expect placed("31 32 3.", "31 -> ɛ́\n. ->") == "ɛ́ 32 3"
+  expect placed("44 12", "tone 44 -> ◌̄\n4 -> ɥ") == "\u{304} 12"
+  expect parse("tone 1 -> ◌́\nvowels @").word("@1").standard == "@\u{301}"
+}
+
+test "a number's other tone signs still become marks" {
+  expect placed("!12 ꜜ12", "tone ! -> ↓") == "↓12 ꜜ12"
 }
 
 // Each word is drawn with its shared spelling, so the test needn't find where words end.
