@@ -527,6 +527,42 @@ test "the review shows rivals, repairs, unresolved references and leftovers" wit
   })
 }
 
+test "the review lists the lines that have a marker inside them" with scenarios {
+  lines = [
+    `\_sh joined`,
+    `\lx ba`,
+    `\ge dog\lx ko`,
+    `\ge pot \xv ko ba \cf ba`,
+    `\ge a\gem, or \it this`,
+    `\ge a long`,
+    `meaning \pl`,
+    `\cf zo`,
+  ]
+  with_words(lines, () => {
+    write_file("profile", syllable_profile.replace("meaning ", "meaning+"))
+    summary = "1 entry, 0 repaired, 0 doubtful; 1 line left over; 3 lines with markers inside; "
+      + "0 of 1 reference resolved\n"
+    stdout = """
+      Unresolved references
+        line 8: zo wasn't found
+
+      Markers inside lines
+        line 3: \\lx
+        line 4: \\xv
+        line 7: \\pl
+
+      Leftovers
+        line 1: it comes before the first headword: \\_sh joined
+
+      """
+    expect run_command("words -p profile --review")
+      == CommandResult { exit_code: 0, stdout, stderr: summary }
+    expect run_command("words -p profile").stderr == summary
+    meanings = run_json("words -p profile").at("entries").item(0).at("fields").at("meaning")
+    expect meanings.items().map(meaning => meaning.at("line").int()) == [3, 4, 5, 6]
+  })
+}
+
 // Runs a test's commands on sample/words.profile, and fields that are listed as in "lx a, ge b".
 fn with_sample_entries(fields: Str, scene: fn()) {
   lines = fields.split(',').map(field => `\` + field.trim())
