@@ -1,6 +1,10 @@
+import random
+import ./generated
+import ./profile
 import ./references
 import ./samples
 import ./spelling_table { Table }
+import ./typist
 
 fn report_on(lines: [Str]) -> Text {
   nested = samples.nest_linked(lines)
@@ -34,4 +38,36 @@ test "a tab is shown as a space, wherever it's quoted" {
   }
 
   expect not shown.contains("\u{fffd}")
+}
+
+test "whichever line breaks are lost, each line that hides a field is listed, and no other" (
+  seed: u32,
+) {
+  var rng = random.new(seed), manuscript = typist.Manuscript()
+  layout = profile.parse(generated.profile_text(edit rng, marker_count: 12))
+  markers = List
+    .filled_by(1 + rng.below(3), _ => [`\lx`] + generated.fitting_markers(edit rng, layout))
+    .flat_map(entry => entry)
+  for marker in markers { manuscript.add_field(edit rng, marker) }
+
+  // Each line keeps the first marker that it swallows.
+  var lines = List<Text>(), hidden = Map<Size, Text>()
+  for at, field in manuscript.fields {
+    if rng.below(4) == 0 and edit lines.last() is some(above) {
+      above.add(["", " ", "\u{feff}"][rng.below(3)] + field.source[0] + " ")
+      _ = hidden.get_or_insert(lines.size, markers[at])
+    } else {
+      lines.push(field.source[0])
+    }
+
+    lines.extend(field.source[1..])
+  }
+
+  nested = dictionary.nest(layout, source.numbered_lines(lines.join("\n")), 0)
+  shown = report(nested, Index(nested, Table.empty()), [], []).lines()
+  section = shown
+    .split_where(line => line.is_empty())
+    .first_where(part => part.first() == "Markers inside lines")
+  expect (section.map(part => part[1..].map(line => "{line}")) else [])
+    == hidden.map((line, marker) => "  line {line}: {marker}")
 }
