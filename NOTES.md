@@ -32,6 +32,7 @@ Lines
 - A blank line is a source line, so it's listed in the leftovers.
 - Blank and unmarked leftovers aren't repairs, but a field with an unknown marker is one.
 - A field with no text still counts as present, but defines no headword or homonym number.
+- Leftovers are searched for markers inside lines too.
 - Line endings and a byte order mark at the start of the file aren't kept.
 
 Nesting

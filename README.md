@@ -13,6 +13,11 @@ shows up to N rivals of an entry, and not 3. `-d FILE` applies your answers to t
 goes to standard error. The exit code is 0 even if entries were repaired, 2 for a bad option or
 input, and 3 if the output couldn't be written. All files are UTF-8.
 
+A marker only starts a field as a line's first word. If one of the profile's markers comes later in a
+line, before white space or the line's end, it's taken for text. A line break may have been lost there,
+as when two files are joined. So the review lists those lines under `Markers inside lines`, each with
+its first such marker, and the summary counts them if there are any.
+
 ## The profile
 Each line is a field, with its markers and perhaps a role, or a group with its members indented
 under it. They're listed in the order that the compiler meant to type them. The first is the

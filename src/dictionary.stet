@@ -19,8 +19,12 @@ pub data Entry {
 pub type Dictionary {
   pub readonly layout: Profile,
   pub readonly entries: List<Entry>,
+  pub readonly inner_markers: List<InnerMarker>,
   unattached: List<Block>,
 }
+
+// A marker that's taken for text, since it doesn't start its line. A line break may have been lost.
+pub data InnerMarker { line: Size, marker: Text }
 
 pub table Reason     | explanation: Str {
   blank              | "it's blank"
@@ -63,7 +67,13 @@ pub fn nest(
   entries = records.map(fields => Entry(edit finder, fields, max_rivals, decided))
   if not entries.all(entry => entry.passes_audit(layout)) { panic("an entry was nested wrongly") }
 
-  nested = Dictionary { layout, entries, unattached }
+  markers = layout.markers()
+  inner_markers = lines.filter_map(line => InnerMarker {
+    line: line.number,
+    marker: try line.inner_marker(markers),
+  })
+
+  nested = Dictionary { layout, entries, inner_markers, unattached }
   if nested.held_lines() != lines { panic("a line was lost or repeated") }
   nested
 }

@@ -12,9 +12,15 @@ pub fn summary(nested: Dictionary, links: [Link], unused: List<Heading>?) -> Tex
   repaired = nested.entries.count(entry => not entry.best.repairs.is_empty())
   doubtful = nested.entries.count(entry => entry.is_doubtful())
   left = nested.leftovers().filter(leftover => leftover.reason is not :blank)
+  inner = nested.inner_markers.size
   resolved = links.count(link => link.status() is :resolved)
   "{nested.entries.size.with_noun("entry", "entries")}, {repaired} repaired, {doubtful} doubtful; "
     + "{left.sum(leftover => leftover.block.lines.size).with_noun("line", "lines")} left over; "
+    + (if inner == 0 {
+      ""
+    } else {
+      "{inner.with_noun("line with a marker", "lines with markers")} inside; "
+    })
     + "{resolved} of {links.size.with_noun("reference", "references")} resolved"
     + if unused is some(all) {
       "; {all.size.with_noun("decision", "decisions")} unused"
@@ -28,6 +34,10 @@ pub fn report(nested: Dictionary, index: Index, links: [Link], unused: [Heading]
     section("Doubtful entries", nested.entries.flat_map(entry => doubts(nested, entry))),
     section("Repaired entries", nested.entries.flat_map(entry => certain_repairs(nested, entry))),
     section("Unresolved references", links.filter_map(link => link_problem(index, link))),
+    section(
+      "Markers inside lines",
+      nested.inner_markers.map(inner => "line {inner.line}: {inner.marker}"),
+    ),
     section("Leftovers", leftover_lines(nested)),
     section("Unused decisions", unused.map(heading => "line {heading.line}: {heading.kind.name}")),
   ].filter(text => not text.is_empty())

@@ -47,6 +47,20 @@ fn Line.marker(self) -> Text? {
   if word.starts_with(`\`) { word } else { none }
 }
 
+// The first of `markers` that ends one of its words, other than by being its first word.
+pub fn Line.inner_marker(self, markers: [Text]) -> Text? {
+  content = @content()
+  rest = content.strip_prefix(`\`) else content
+  if not rest.contains(`\`) { return none }
+
+  for word in unicode.words(rest) {
+    longest = markers.filter(marker => word.ends_with(marker)).max_by(marker => marker.size)
+    if longest is some(marker) { return marker }
+  }
+
+  none
+}
+
 pub fn blocks(lines: [Line]) -> List<Block> {
   // No line is lost, repeated, changed or reordered.
   claim result.flat_map(block => block.lines) == lines

@@ -34,4 +34,16 @@ test "the Ctrl-Z that ends a DOS file isn't part of its last field" {
   expect summary("\\ge a\r\n\u{1a}")[0] == `1 \ge [a]`
 }
 
+fn inner_marker(text: Str) -> Text? { Line { number: 1, text }.inner_marker([`\lx`, `\ge`]) }
+
+test inner_marker {
+  `\ge a\lx b \ge c`  => `\lx`
+  `\ge\lx b`          => `\lx`
+  `\zz a \ge`         => `\ge`
+  `a\ge`              => `\ge`
+  "\\ge \\lx\u{a0}b"  => `\lx`
+  "\u{feff} \\lx a"   => none
+  `\ge \lxx \LX \lx,` => none
+}
+
 expect summary("").is_empty()
