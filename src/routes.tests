@@ -1,5 +1,6 @@
 import random
 import ./generated
+import ./samples
 
 // The work that an entry takes, as the number of states that the search comes across.
 fn states_tried(layout: Profile, markers: [Text]) -> Size {
@@ -16,4 +17,27 @@ test "unknown markers don't widen the search, wherever they are" (seed: u32) {
   var cluttered = copy markers
   for _ in 0..=rng.below(8) { cluttered.insert(rng.below(cluttered.size + 1), `\zz`) }
   expect states_tried(layout, cluttered) == states_tried(layout, markers)
+}
+
+test "whatever line is always lost, doubled or misplaced, more subentries don't widen the search" (
+  seed: u32,
+) {
+  set_time_limit(120s)
+  var rng = random.new(seed)
+  layout = profile.parse(samples.full_profile_text())
+  var body = "va ps nc pl sn ge gn rf xv xe xn cf nt et".words().map(word => `\` + word)
+  at = rng.below(body.size)
+  match rng.below(3) {
+    0 => _ = body.remove(at)
+    1 => body.insert(at, body[at])
+    else => {
+      line = body.remove(at)
+      body.insert(rng.below(body.size + 1), line)
+    }
+  }
+
+  // The profile has some hundreds of thousands of states.
+  for subentries in [4, 12] {
+    expect states_tried(layout, List.filled(subentries + 1, body).join([`\se`])) < 10_000
+  }
 }

@@ -63,3 +63,35 @@ pub fn nest_linked(lines: [Str], layout: Str = linked_profile_text) -> dictionar
 pub fn signs() -> List<Text> {
   "!\"$%&'()*+,-./:;<=>?@[\\]^_`\{|}~…“”«»‹›–—".char_list().map(c => "{c}")
 }
+
+const full_body = """
+  variant*
+    form \\va
+  part+
+    pos \\ps
+    noun?
+      class   \\nc
+      plural? \\pl
+    sense+
+      number?  \\sn
+      english+ \\ge
+      french*  \\gn
+      example*
+        source? \\rf
+        text    \\xv
+        english \\xe
+        french  \\xn
+      see*
+        word   \\cf
+        gloss? \\ce
+      note* \\nt
+  etymology?
+    etymon \\et
+    gloss? \\eg
+  note* \\nt
+  """
+
+// It nests five deep, and a subentry has all that an entry does.
+pub fn full_profile_text() -> Text {
+  "headword \\lx\n{full_body}\nsubentry*\n  headword \\se\n  {full_body.replace("\n", "\n  ")}"
+}
