@@ -19,7 +19,7 @@ pub fn Strain.plus(self, other: Strain) -> Strain {
   }
 }
 
-data OpenGroup {
+pub data OpenGroup {
   slot: SlotId,
   reached: SlotId,            // the last child that came in order, or at first the group's own slot
   filled: List<SlotId> = [],  // sorted, and without the slots whose count doesn't matter
@@ -31,7 +31,7 @@ data OpenGroup {
 
 // All that the fields so far mean for those to come. The groups are listed from the entry inward.
 pub type State {
-  open: List<OpenGroup>,
+  pub readonly open: List<OpenGroup>,
   // The slots that a field may be moved back to, sorted. Each is here once for every group that has
   // ended without it since the last one that held it.
   pub readonly gaps: List<SlotId> = [],

@@ -1,0 +1,90 @@
+import random
+import ./generated
+import ./samples
+
+fn least_repairs(markers: Str) -> Int {
+  layout = profile.parse(samples.full_profile_text())
+  Forecast(layout, Frozen.of(Chart(layout)), markers.words().map(word => `\` + word))
+    .least_repairs()
+}
+
+test least_repairs {
+  "ps ge xv xe xn"                   => 0
+  "ps ge zz"                         => 1
+  "ps ge rf xv xe rf xv xe"          => 2
+  "ps ge rf xv xn xe"                => 1
+  "ps ge xv xv xv xe xe xe xn xn xn" => 4
+  "et eg ps ge"                      => 1
+}
+
+fn random_prices(edit rng: random.Rng, layout: Profile) -> Prices {
+  Prices {
+    by_slot: layout.slots.map(slot => if slot.count.is_required {
+      rng.below(4) * whole_repair / 3
+    } else {
+      0
+    }),
+  }
+}
+
+// Its groups are inside one another, and the last few are too deep for the chart to follow exactly.
+fn deep_profile_text(edit rng: random.Rng) -> Text {
+  var text = `word \lx`
+  for depth in 0..9 {
+    suffixes = [0, 1].map(_ => profile.Count.all[rng.below(4)].suffix)
+    text.add(
+      "\n{" ".repeat(depth)}group{suffixes[0]}\n{" ".repeat(depth + 1)}field{suffixes[1]} \\{depth}"
+    )
+  }
+
+  text
+}
+
+fn new_gaps(before: State, after: State) -> List<SlotId> {
+  var gaps = copy after.gaps
+  for gap in before.gaps {
+    if gaps.find(gap) is some(at) { _ = gaps.remove(at) }
+  }
+
+  gaps
+}
+
+// The search drops a state if this bound is over its budget, so one that's too high loses readings.
+test "whatever the prices, no reading takes fewer repairs than the bound at any of its states" (
+  seed: u32,
+) {
+  var rng = random.new(seed)
+  layout = profile.parse(
+    if rng.below(8) == 0 {
+      deep_profile_text(edit rng)
+    } else {
+      generated.profile_text(edit rng, marker_count: 5)
+    }
+  )
+  ways = Frozen.of(Chart(layout))
+  for _ in 0..10 {
+    fitting = generated.fitting_markers(edit rng, layout).first_items(12)
+    late = generated.with_late_lines(edit rng, layout, fitting, rng.below(3))
+    fields = generated.with_mistakes(edit rng, layout, late, rng.below(3))
+      .map(marker => layout.slots_for(marker))
+    outlook = Forecast.at_prices(ways, fields, random_prices(edit rng, layout))
+    var state = State.after_headword(), repairs = 0, cost = 0, bounds: List<Int> = [outlook.total()]
+    for at, slots in fields {
+      // The cheapest steps come first, and leave the least room under the bound.
+      steps = state.steps(layout, slots)
+      step = steps[if rng.below(3) == 0 { rng.below(steps.size) } else { 0 }]
+      repairs += step.strain.repairs
+      cost += if step.is_moved_back or step.placement is none {
+        outlook.prices.of_stray(slots)
+      } else {
+        outlook.prices.of_repairs(step.strain.repairs, new_gaps(state, step.next))
+      }
+
+      state = step.next
+      bounds.push(cost + outlook.cost_from(layout, at + 1, state.coarse(layout)))
+    }
+
+    repairs += state.closing_strain(layout).repairs
+    expect bounds.all(bound => bound <= repairs * whole_repair)
+  }
+}
