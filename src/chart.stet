@@ -1,8 +1,8 @@
 // A chart of the ways through a profile, which is far smaller than the search's states.
 //
-// It only follows what comes in order. A field that doesn't is a stray, and leaves no trace. After a
-// group that was moved, it forgets how far the group around it had come. So every reading has a way
-// through the chart, but not every way is a reading.
+// It only follows what comes in order. A field that doesn't is a stray, and leaves no trace. After
+// a group that was moved, it forgets how far the group around it had come. So every reading has a
+// way through the chart, but not every way is a reading.
 import ./nesting { State }
 import ./profile { Profile, Slot, SlotId }
 
@@ -41,7 +41,8 @@ pub fn Chart.new(layout: Profile) -> Chart {
   var ids = Map<Spot, SpotId>(), waiting: List<Spot> = [start]
   while waiting.pop() is some(spot) { number(layout, spot, edit ids, edit waiting) }
 
-  exits = ids.keys().map(spot => spot.exits(layout).map(((action, to)) => Exit { action, to: ids[to] }))
+  exits =
+    ids.keys().map(spot => spot.exits(layout).map(((action, to)) => Exit { action, to: ids[to] }))
   last = layout.slots[profile.entry].children.last() else panic("an entry has a headword")
   Chart { exits, end: ids[Spot { ..start, reached: last }], ids }
 }
@@ -59,12 +60,12 @@ fn number(layout: Profile, spot: Spot, edit ids: Map<Spot, SpotId>, edit waiting
 }
 
 fn Spot.of(state: State) -> Spot {
-  var spot = Spot { group: profile.entry, reached: state.open[0].reached, phase: :open, were_moved: [] }
-  for group in state.open[1..] {
-    spot = Spot { ..spot.starting(group.slot, is_moved: spot.reached != group.slot), reached: group.reached, phase: :open }
-  }
+  were_moved = List.filled_by(state.open.size - 1, depth => {
+    state.open[depth].reached != state.open[depth + 1].slot or depth >= exact_depth
+  })
 
-  spot
+  innermost = state.open[were_moved.size]
+  Spot { group: innermost.slot, reached: innermost.reached, phase: :open, were_moved }
 }
 
 fn Spot.starting(self, group: SlotId, is_moved: Bool) -> Spot {
@@ -89,7 +90,9 @@ fn Spot.in_order(self, layout: Profile, child: SlotId) -> (Action, Spot) {
 fn Spot.exits(self, layout: Profile) -> List<(Action, Spot)> {
   Slot { children, ancestors, .. } = layout.slots[@group]
   if @phase is :resuming {
-    return ([@group] + children).map(reached => (Action.nothing, Spot { ..self, reached, phase: :open }))
+    return ([@group] + children).map(
+      reached => (Action.nothing, Spot { ..self, reached, phase: :open })
+    )
   }
 
   var exits = List<(Action, Spot)>()

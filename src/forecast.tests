@@ -17,14 +17,19 @@ test least_repairs {
   "et eg ps ge"                      => 1
 }
 
+// Prices that some made-up bill has pushed away from halves, often to their limits.
 fn random_prices(edit rng: random.Rng, layout: Profile) -> Prices {
-  Prices {
-    by_slot: layout.slots.map(slot => if slot.count.is_required {
-      rng.below(4) * whole_repair / 3
-    } else {
-      0
-    }),
+  var prices = Prices.halves(layout), bill = Bill(prices)
+  for _ in 0..rng.below(30) {
+    slot = rng.below(layout.slots.size)
+    if rng.below(2) == 0 { bill.add_passing(prices, slot) } else { bill.add_stray(prices, [slot]) }
   }
+
+  for least in 0..=rng.below(30) {
+    prices = prices.raising([bill], least * whole_repair) else break
+  }
+
+  prices
 }
 
 // Its groups are inside one another, and the last few are too deep for the chart to follow exactly.

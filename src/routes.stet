@@ -6,10 +6,19 @@
 //
 // They forget their gaps too. So going forward only gives a lower bound on the repairs, and the
 // exact count is made on the way back, by the plans of ./gaps.
+//
+// An entry that needs many repairs could spend them all on its first few fields, and so reach
+// almost any state. Then a ./forecast keeps back those that the later fields will need.
+import ./chart { Chart }
+import ./forecast { Forecast }
 import ./gaps { Bound, Plan, Pool, Pools }
 import ./nesting { State }
+import ./pricing { Prices, whole_repair }
 import ./profile { Profile, SlotId }
 import ./reading { Placement }
+
+// A forecast is worth its time once a layer has more states than this.
+const usual_crowd = 30
 
 type StateId = Size
 
@@ -24,12 +33,21 @@ data Move { to: StateId, repairs: Size, effect: Size }
 // For one marker, the pools that it could be moved back to and the moves that are known so far.
 data Moves { pools: List<Pool>, from: Map<StateId, List<Move>> = Map() }
 
+// The least that any route to a state takes, in repairs and at a forecast's prices.
+data Arrival { bound: Bound, cost: Int }
+
 // The states that can be reached after some field.
-type Layer = Map<StateId, Bound>
+type Layer = Map<StateId, Arrival>
+
+// A layer for each field, which has the states on all routes that take at most `limit` repairs.
+data Sweep { layers: List<Layer>, limit: Int }
 
 pub type Finder {
   pub readonly layout: Profile,
+  crowd: Size,
   pools: Pools,
+  halves: Prices,               // for when there's no forecast
+  ways: Frozen<Chart>? = none,  // made when it's first needed
   known: List<Known> = [],
   ids: Map<State, StateId> = Map(),
   effects: Map<Effect, Size> = Map(),  // each with its position
@@ -54,7 +72,9 @@ fn Stops.add(edit self, id: StateId, take stop: Stop) {
 // The fewest repairs that an entry needs, and the stops after each field that may lead to so few.
 pub type Routes { pub readonly repairs: Size, stops: List<Stops> }
 
-pub fn Finder.new(layout: Profile) -> Finder { Finder { layout, pools: Pools(layout) } }
+pub fn Finder.new(layout: Profile, crowd: Size = usual_crowd) -> Finder {
+  Finder { layout, crowd, pools: Pools(layout), halves: Prices.halves(layout) }
+}
 
 // `markers` has one for each field after the headword.
 pub fn Finder.cheapest_routes(edit self, markers: [Text]) -> Routes {
@@ -62,11 +82,37 @@ pub fn Finder.cheapest_routes(edit self, markers: [Text]) -> Routes {
   // every field can be set aside.
   var budget = 0, ruled_out = -1
   loop {
-    (layers, limit) = @layers_within(markers, budget)
-    if @routes_within(markers, layers, ruled_out, limit) is some(routes) { return routes }
-    ruled_out = limit
+    sweep = @sweep(markers, budget, none)
+    if @routes_within(markers, sweep, ruled_out) is some(routes) { return routes }
+    ruled_out = sweep.limit
+    if sweep.layers.any(layer => layer.size > @crowd) {
+      return @routes_by_forecast(markers, ruled_out)
+    }
+
     budget += 1 + budget / 2
   }
+}
+
+// For an entry that needs more than `too_few` repairs.
+fn Finder.routes_by_forecast(edit self, markers: [Text], too_few: Int) -> Routes {
+  ways = @ways else Frozen.of(Chart(@layout))
+  @ways = ways
+  outlook = Forecast(@layout, ways, markers)
+  var ruled_out = max(too_few, outlook.least_repairs() - 1), step = 1, last_size = 0
+  loop {
+    sweep = @sweep(markers, ruled_out + step - @unknown_count(markers), outlook)
+    if @routes_within(markers, sweep, ruled_out) is some(routes) { return routes }
+    ruled_out = sweep.limit
+
+    // Each repair too many multiplies the states, so it only hurries once most have been reached.
+    size = sweep.layers.sum(layer => layer.size)
+    if size < 3 * last_size { step *= 2 }
+    last_size = size
+  }
+}
+
+fn Finder.unknown_count(self, markers: [Text]) -> Size {
+  markers.count(marker => @layout.slots_for(marker).is_empty())
 }
 
 // The slots that are contested in `state`, after the field `at`. It's none if a route that took
@@ -82,9 +128,12 @@ pub fn Finder.contested(self, routes: Routes, at: Size, state: State, repairs: S
   stop.contested[..]
 }
 
-// Returns a layer for each field, and the most repairs that those allow for.
-fn Finder.layers_within(edit self, markers: [Text], budget: Int) -> (List<Layer>, Int) {
-  var layers: List<Layer> = [Map.of_pairs([(@id_of(State.after_headword()), Bound(@pools, 0))])]
+// `budget` is for the repairs other than those of unknown markers.
+fn Finder.sweep(edit self, markers: [Text], budget: Int, outlook: read Forecast?) -> Sweep {
+  start = Arrival { bound: Bound(@pools, 0), cost: 0 }
+  var layers: List<Layer> = [Map.of_pairs([(@id_of(State.after_headword()), start)])]
+  prices = outlook?.prices else @halves
+  most_cost = (budget + @unknown_count(markers)) * whole_repair
   var limit = budget
   for at, marker in markers {
     // An unknown marker takes a repair on every route. If the budget had to cover that, the fields
@@ -92,23 +141,25 @@ fn Finder.layers_within(edit self, markers: [Text], budget: Int) -> (List<Layer>
     if @layout.slots_for(marker).is_empty() { limit += 1 }
 
     @learn_moves(layers[at], marker)
-    layers.push(@advance(layers[at], @moves_by_marker[marker], limit))
+    var layer = @advance(layers[at], marker, prices, limit)
+    if outlook is some(ahead) {
+      layer.retain((id, arrival) => {
+        arrival.cost + ahead.cost_from(@layout, at + 1, @known[id].state) <= most_cost
+      })
+    }
+
+    layers.push(layer)
   }
 
-  (layers, limit)
+  Sweep { layers, limit }
 }
 
 // The bound is seldom far too low, and staying close to it leaves few states to go back through.
-fn Finder.routes_within(
-  self,
-  markers: [Text],
-  layers: [Layer],
-  ruled_out: Int,
-  limit: Int,
-) -> Routes? {
-  least = try layers[markers.size].map((id, bound) => bound.repairs + @known[id].closing).min()
-  for most in max(least, ruled_out + 1)..=limit {
-    if @trace_back(markers, layers, most) is some(routes) { return routes }
+fn Finder.routes_within(self, markers: [Text], sweep: Sweep, ruled_out: Int) -> Routes? {
+  ends = sweep.layers[markers.size]
+  least = try ends.map((id, arrival) => arrival.bound.repairs + @known[id].closing).min()
+  for most in max(least, ruled_out + 1)..=sweep.limit {
+    if @trace_back(markers, sweep.layers, most) is some(routes) { return routes }
   }
 
   none
@@ -118,7 +169,7 @@ fn Finder.routes_within(
 // repairs.
 fn Finder.trace_back(self, markers: [Text], layers: [Layer], most: Int) -> Routes? {
   var kept = Stops {}, stops = List<Stops>()
-  for id, bound in layers[markers.size] {
+  for id, Arrival { bound, .. } in layers[markers.size] {
     closing = @known[id].closing
     if bound.repairs + closing <= most { kept.add(id, Stop { plans: [Plan(@pools, closing)] }) }
   }
@@ -136,7 +187,7 @@ fn Finder.trace_back(self, markers: [Text], layers: [Layer], most: Int) -> Route
 
 fn Finder.stops_before(self, later: Stops, moves: Moves, layer: Layer, most: Int) -> Stops {
   var earlier = Stops {}
-  for id, bound in layer {
+  for id, Arrival { bound, .. } in layer {
     if bound.repairs + later.to_come > most { continue }
 
     ways = @ways_on(id, later, moves, most - bound.repairs)
@@ -188,25 +239,36 @@ fn contested_before(layout: Profile, placement: Placement, later: [SlotId]) -> L
   later.filter(other => not layout.slots[other].ancestors.has(started))
 }
 
-fn Finder.advance(self, layer: Layer, moves: Moves, budget: Int) -> Layer {
+fn Finder.advance(self, layer: Layer, marker: Text, prices: Prices, budget: Int) -> Layer {
+  moves = @moves_by_marker[marker]
+  stray = prices.of_stray(@layout.slots_for(marker))
   var next: Layer = Map()
-  for id, bound in layer {
-    if moves.pools.is_empty() { @arrive(edit next, id, bound.plus(Bound(@pools, 1)), budget) }
+  for id, Arrival { bound, cost } in layer {
+    if moves.pools.is_empty() {
+      @arrive(edit next, id, bound.plus(Bound(@pools, 1)), cost + whole_repair, budget)
+    }
 
-    for pool in moves.pools { @arrive(edit next, id, bound.moving_back(pool), budget) }
+    for pool in moves.pools {
+      @arrive(edit next, id, bound.moving_back(pool), cost + stray, budget)
+    }
+
     for move in moves.from[id] {
       if bound.repairs + move.repairs > budget { continue }
-      @arrive(edit next, move.to, bound.plus(@effects.key_at(move.effect).cost), budget)
+      effect = @effects.key_at(move.effect)
+      price = prices.of_repairs(move.repairs, effect.gaps)
+      @arrive(edit next, move.to, bound.plus(effect.cost), cost + price, budget)
     }
   }
 
   next
 }
 
-fn Finder.arrive(self, edit layer: Layer, id: StateId, bound: Bound, budget: Int) {
+fn Finder.arrive(self, edit layer: Layer, id: StateId, bound: Bound, cost: Int, budget: Int) {
   if bound.repairs + @known[id].owed > budget { return }
 
-  layer.get_or_insert(id, bound).include(bound)
+  edit least = layer.get_or_insert(id, Arrival { bound, cost })
+  least.bound.include(bound)
+  least.cost = min(least.cost, cost)
 }
 
 fn Finder.learn_moves(edit self, layer: Layer, marker: Text) {

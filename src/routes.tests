@@ -3,8 +3,8 @@ import ./generated
 import ./samples
 
 // The work that an entry takes, as the number of states that the search comes across.
-fn states_tried(layout: Profile, markers: [Text]) -> Size {
-  var finder = Finder(layout)
+fn states_tried(layout: Profile, markers: [Text], crowd: Size = usual_crowd) -> Size {
+  var finder = Finder(layout, crowd)
   _ = finder.cheapest_routes(markers)
   finder.known.size
 }
@@ -37,7 +37,7 @@ test "whatever line is always lost, doubled or misplaced, more subentries don't 
   }
 
   // The profile has some hundreds of thousands of states.
-  for subentries in [4, 12] {
-    expect states_tried(layout, List.filled(subentries + 1, body).join([`\se`])) < 10_000
-  }
+  (short, long) = (List.filled(5, body).join([`\se`]), List.filled(13, body).join([`\se`]))
+  expect states_tried(layout, long, crowd: 0) < 10_000
+  expect states_tried(layout, long) <= 2 * states_tried(layout, short)
 }

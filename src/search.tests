@@ -262,6 +262,25 @@ test "and for entries whose required lines come late" (seed: u32) {
   }
 }
 
+test "a forecast changes no reading, and not their order" (seed: u32) {
+  set_time_limit(120s)
+  var rng = random.new(seed)
+  layout = profile.parse(
+    if rng.below(4) > 0 {
+      generated.profile_text(edit rng, marker_count: 3 + rng.below(6))
+    } else {
+      shared_markers_profile
+    }
+  )
+  var always = Finder(layout, crowd: 0), without = Finder(layout, crowd: Size.largest())
+  for _ in 0..5 {
+    fitting = generated.fitting_markers(edit rng, layout).first_items(14)
+    late = generated.with_late_lines(edit rng, layout, fitting, rng.below(3))
+    markers = generated.with_mistakes(edit rng, layout, late, rng.below(5))
+    expect best_readings(edit always, markers, 50) == best_readings(edit without, markers, 50)
+  }
+}
+
 // The fields of each example, by their positions in the entry.
 fn examples_in(layout: profile.Profile, found: Reading) -> List<List<Size>> {
   found.nodes
