@@ -2,13 +2,14 @@
 //
 // A gap is a required field that a group ended without, and is named by its slot. It has cost one
 // repair, and it saves at most one, since a field that's moved back could be set aside instead.
+import ./pricing { Prices, whole_repair }
 import ./profile { Profile, SlotId }
 
 // A Bound tells this many kinds of gap apart. Pools that share a kind only make it looser.
 const kinds = 4
 
 // Slots that may have gaps and have the same markers, as a run of places among all such slots.
-pub type Pool { start: Size, end: Size, kind: Size }
+pub type Pool { start: Size, end: Size, kind: Size, first_slot: SlotId }
 
 pub type Pools { all: List<Pool> = [], places: Map<SlotId, (Pool, Size)> = Map() }
 
@@ -22,6 +23,7 @@ pub fn Pools.new(layout: Profile) -> Pools {
       start: pools.places.size,
       end: pools.places.size + members.size,
       kind: pools.all.size % kinds,
+      first_slot: members[0],
     }
 
     pools.all.push(pool)
@@ -104,6 +106,13 @@ pub fn Plan.repairs_with(self, pools: Pools, gaps: [SlotId]) -> Size {
   var plan = self
   for gap in gaps { plan.fill(pools, gap) }
   plan.repairs + plan.late
+}
+
+// The least that it can cost, where each late field shares a repair with some earlier gap.
+pub fn Plan.cost(self, pools: Pools, prices: Prices) -> Int {
+  if @late == 0 { return @repairs * whole_repair }
+  @repairs * whole_repair
+    + pools.all.sum(pool => @late_in(pool) * prices.of_stray([pool.first_slot]))
 }
 
 // Whether it's sure to take no more repairs than another plan, whatever gaps there are.

@@ -70,3 +70,13 @@ test "dropping plans never costs a repair, whatever gaps there are" (seed: u32) 
       == all.map(plan => plan.repairs_with(pools, gaps)).min()
   }
 }
+
+test "a plan and the gaps before it never cost more than their repairs" (seed: u32) {
+  var rng = random.new(seed)
+  layout = profile.parse(profile_text)
+  (pools, prices) = (Pools(layout), Prices.halves(layout))
+  plan = plan_for(pools, random_events(edit rng), rng.below(3))
+  gaps = List.filled_by(rng.below(7), _ => random_slot(edit rng))
+  expect prices.of_repairs(gaps.size, gaps) + plan.cost(pools, prices)
+    <= (gaps.size + plan.repairs_with(pools, gaps)) * whole_repair
+}

@@ -40,7 +40,7 @@ data Arrival { bound: Bound, cost: Int }
 type Layer = Map<StateId, Arrival>
 
 // A layer for each field, which has the states on all routes that take at most `limit` repairs.
-data Sweep { layers: List<Layer>, limit: Int }
+data Sweep { layers: List<Layer>, limit: Int, prices: Prices }
 
 pub type Finder {
   pub readonly layout: Profile,
@@ -151,7 +151,7 @@ fn Finder.sweep(edit self, markers: [Text], budget: Int, outlook: read Forecast?
     layers.push(layer)
   }
 
-  Sweep { layers, limit }
+  Sweep { layers, limit, prices }
 }
 
 // The bound is seldom far too low, and staying close to it leaves few states to go back through.
@@ -159,7 +159,7 @@ fn Finder.routes_within(self, markers: [Text], sweep: Sweep, ruled_out: Int) -> 
   ends = sweep.layers[markers.size]
   least = try ends.map((id, arrival) => arrival.bound.repairs + @known[id].closing).min()
   for most in max(least, ruled_out + 1)..=sweep.limit {
-    if @trace_back(markers, sweep.layers, most) is some(routes) { return routes }
+    if @trace_back(markers, sweep, most) is some(routes) { return routes }
   }
 
   none
@@ -167,7 +167,8 @@ fn Finder.routes_within(self, markers: [Text], sweep: Sweep, ruled_out: Int) -> 
 
 // Goes back from the endings, and keeps the states that may be on a route with at `most` so many
 // repairs.
-fn Finder.trace_back(self, markers: [Text], layers: [Layer], most: Int) -> Routes? {
+fn Finder.trace_back(self, markers: [Text], sweep: Sweep, most: Int) -> Routes? {
+  Sweep { layers, prices, .. } = sweep
   var kept = Stops {}, stops = List<Stops>()
   for id, Arrival { bound, .. } in layers[markers.size] {
     closing = @known[id].closing
@@ -175,7 +176,7 @@ fn Finder.trace_back(self, markers: [Text], layers: [Layer], most: Int) -> Route
   }
 
   for at, marker in reverse markers {
-    earlier = @stops_before(kept, @moves_by_marker[marker], layers[at], most)
+    earlier = @stops_before(kept, @moves_by_marker[marker], layers[at], prices, most)
     if earlier.by_state.is_empty() { return none }
     stops.push(replace(edit kept, earlier))
   }
@@ -185,13 +186,23 @@ fn Finder.trace_back(self, markers: [Text], layers: [Layer], most: Int) -> Route
   Routes { repairs, stops }
 }
 
-fn Finder.stops_before(self, later: Stops, moves: Moves, layer: Layer, most: Int) -> Stops {
+fn Finder.stops_before(
+  self,
+  later: Stops,
+  moves: Moves,
+  layer: Layer,
+  prices: Prices,
+  most: Int,
+) -> Stops {
   var earlier = Stops {}
-  for id, Arrival { bound, .. } in layer {
+  for id, Arrival { bound, cost } in layer {
     if bound.repairs + later.to_come > most { continue }
 
-    ways = @ways_on(id, later, moves, most - bound.repairs)
-      .filter(way => bound.with_plan(@pools, way.plan) <= most)
+    ways = @ways_on(id, later, moves, most - bound.repairs).filter(way => {
+      bound.with_plan(@pools, way.plan) <= most
+        and cost + way.plan.cost(@pools, prices) <= most * whole_repair
+    })
+
     with_no_gaps = ways.map(way => way.plan.repairs_with(@pools, [])).min() else continue
     var stop = Stop {}
     for way in ways {

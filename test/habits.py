@@ -81,3 +81,8 @@ for size in [30, 300]:
     assert [[field["line"] for field in each.values()] for each in examples] == [
         [17 + at, 17 + size + at, 17 + 2 * size + at] for at in range(size)
     ]
+
+runs = "ps ge " + "xv " * 30 + "xe " * 30 + "xn " * 30
+entry = nest("12 subentries with 30 texts each, and then their translations", [runs] * 13)
+assert not entry["doubtful"]
+assert [kind for kind, _, _ in repairs(entry)] == ["moved"] * 58 * 13
