@@ -64,7 +64,7 @@ fn moved_by_hand(keys: [Key]) -> Text {
 fn expect_like_model(spelling: spelling_table.Table, plain: spelling_table.Table, keys: [Key]) {
   typed = keys.map(key => key.typed).join("")
   (word, by_hand) = (spelling.word(typed), plain.word(moved_by_hand(keys)))
-  expect word.placed == by_hand.marked and word.standard == by_hand.standard
+  expect word.placed() == by_hand.marked and word.standard == by_hand.standard
   expect word.marked == plain.word(typed).marked
   expect spelling.words_in(typed) == plain.words_in(typed)
 
@@ -112,7 +112,7 @@ test "words that have a tone after each syllable are the same only if their tone
 test "whatever is typed, no letter changes, and each word keeps its own tones" (odd: Text) {
   (spelling, plain) = (spelling_table.parse(rules + "vowels a E"), spelling_table.parse(rules))
   sentence = "ban{odd}1 {odd}n..a{odd}n1"
-  (moved, unmoved) = (spelling.word(sentence).placed, plain.word(sentence).marked)
+  (moved, unmoved) = (spelling.word(sentence).placed(), plain.word(sentence).marked)
   expect tone.without_marks(moved) == tone.without_marks(unmoved)
   expect moved.filter(c => tone.is_mark(c) or c == ' ')
     == unmoved.filter(c => tone.is_mark(c) or c == ' ')

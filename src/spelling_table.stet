@@ -16,11 +16,15 @@ pub type Table {
 
 pub type Word {
   pub readonly marked: List<Char>,  // decomposed, with real tone marks where their signs were typed
-  pub readonly placed: List<Char>,  // the same, once any accents have moved to their vowels
+  moved: List<Char>,  // the same with its accents on their vowels, or empty if none moves
   pub readonly standard: Text,
 }
 
 Word is Ordered
+
+pub fn Word.placed(self) -> [Char] {
+  if @moved.is_empty() { @marked } else { @moved }
+}
 
 pub fn Table.empty() -> Table { Table {} }
 
@@ -31,7 +35,8 @@ pub fn Table.word(self, typed: Str) -> Word {
   signs = @signs_in(typed)
   marked = output_of(signs)
   placed = @with_tones_placed(signs, marked, @unplaced_rules)
-  Word { marked, placed, standard: unicode.nfc(text_of(@respelled(placed, moves(marked, placed)))) }
+  standard = unicode.nfc(text_of(@respelled(placed, moves(marked, placed))))
+  Word { marked, moved: if placed == marked { [] } else { placed }, standard }
 }
 
 // Its letters, with a mark in place of each tone sign.
@@ -481,8 +486,8 @@ fn Table.loses_tone(self, a: Word, b: Word) -> Bool {
   (a_unmoved, b_unmoved) = (pieces(@unplaced_rules, a.marked), pieces(@unplaced_rules, b.marked))
   if output_of(a_unmoved) == output_of(b_unmoved) { return @hides_tone(a_unmoved, b_unmoved) }
 
-  a_moved = @letter_pieces(a.placed, moves(a.marked, a.placed))
-  b_moved = @letter_pieces(b.placed, moves(b.marked, b.placed))
+  a_moved = @letter_pieces(a.placed(), moves(a.marked, a.placed()))
+  b_moved = @letter_pieces(b.placed(), moves(b.marked, b.placed()))
   a.typed_places(a_moved) != b.typed_places(b_moved) or @hides_tone(a_moved, b_moved)
 }
 
@@ -509,7 +514,7 @@ fn Word.typed_places(self, applied: [Rule]) -> List<Place> {
   }
 
   places.push(Place { letters_before: written })
-  (typed, placed) = (letters_before_tones(@marked), letters_before_tones(@placed))
+  (typed, placed) = (letters_before_tones(@marked), letters_before_tones(@placed()))
   shown = letters_before_tones(output_of(applied))
   List.filled_by(typed.size, at => {
     if typed[at] == placed[at] { Place { letters_before: shown[at] } } else { places[typed[at]] }
