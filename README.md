@@ -191,18 +191,19 @@ Entries and headwords are identified by their line numbers.
 
 Tones and spelling
 - A table's letter rules never add, drop, change or reorder a word's tone marks.
-- Two fields or words with the same letters and different tone marks never get one shared spelling.
-  The run is only refused for that if two that were typed differently would get the same one.
-  Dividing a sentence into words is only tested.
+- Two fields or words that were typed with the same letters, and with different tones or with their
+  tones in different places, are never one word and never get one shared spelling. That holds with or
+  without a `vowels` line. The run is only refused for that if two that were typed differently would
+  get the same one. Dividing a sentence into words is only tested.
 - With a `vowels` line, an accent only moves back to the nearest vowel of its own word, and only if
   that has no tone mark. It passes no hyphen or other tone mark. Every accent that can move does, and
   nothing else is moved, lost or repeated. The proof covers choosing each character's new place.
-  Recognizing vowels, hyphens, ends of words and movable accents, and then putting the characters in
-  those places, are only tested.
+  Recognizing vowels, hyphens, undeclared signs, ends of words and movable accents, and then putting
+  the characters in those places, are only tested. So is where a letter rule writes such an accent.
 
 References
 - A reference never leads to a headword with other tone marks, or with the same marks in another
-  order. If the two have the same letters, the marks are in the same places too.
+  order. If the two have the same letters, the marks were typed in the same places too.
 - It never leads to a headword of the entry or subentry that makes it, or to one without the homonym
   number that it gives. A blank field is never a target.
 - Before any recorded links apply, it finds every other headword that has its spelling, its tones and
@@ -221,16 +222,14 @@ Lines and files
   the output to, with `>` or `>>`, isn't checked.
 
 Where the proofs about tones stop
-- They compare words after the `tone` rules have applied and any accents have moved, and not as they
-  were typed. So with a `vowels` line, `ban1` and `ba1n` have the same tones.
-- They don't cover a tone sign that no `tone` rule declares, even a digit. A moving accent passes such
-  a sign, so with a `vowels` line and no rule for 3, `ban13` and `ban31` become one word, with no
-  warning (see REVIEWS.md).
-- Which characters are tone marks, applying the `tone` rules, and Unicode normalization are only
-  tested.
-- So is noticing that two words with different letters, such as `ngbaá` and `ŋbáa`, have a tone in
-  different places. Once that's noticed, it's proved that they aren't matched, and can't both be given
-  one spelling.
+- They take a tone sign that no `tone` rule declares for a letter, even a digit. So `ban13` and `ban31`
+  are proved to stay apart, since the 1 is in different places, but `ban3` and `ban4` are only as
+  different as the letter rules leave them.
+- Which characters are tone marks, applying the `tone` rules, telling numbers from words, and Unicode
+  normalization are only tested.
+- So is noticing that two words with different letters, such as `ngbaá` and `ŋbáa`, or `kEng2` and
+  `kE2ŋ`, have a tone in different places. Once that's noticed, it's proved that they aren't matched,
+  and can't both be given one spelling.
 
 **Checked on every run**
 
@@ -252,6 +251,8 @@ tested.
   of 9 to 16 fields with up to four mistakes, and entries of 5 to 12 with up to four required lines
   typed late, unless they have too many trees for the model.
   Which of several equal readings is chosen is only tested on examples.
+- The forecast that speeds up untidy entries never exceeds a reading's repairs, and changes neither
+  the readings nor their order. That's tried on random profiles and entries.
 - Preferences keep the readings that counting in each of them would, in the same order, and an
   outline finds the first reading that has it, or none. That's tried on random doubtful entries, whose
   values may repeat. A reading that's pasted from the review is applied, with odd text and names, and
@@ -267,10 +268,14 @@ tested.
   tried from the typed file to the output, on random profiles, with wrapped and blank lines, any line
   ending and accents in several encodings.
 - Words that differ only in tone stay apart however their other letters were typed, on random tables,
-  and whichever punctuation sign stands for the tone.
+  with a `vowels` line or without, and whichever punctuation sign stands for the tone.
 - Accents move to their vowels as a model says, and stay where they were typed without a `vowels`
-  line. That's tried on every three of 19 letters and signs before a tone sign, and on random
+  line. That's tried on every three of 21 letters and signs before a tone sign, and on random
   sentences of them.
+- A `vowels` line changes no letter of a word whose tones follow its syllables, on random tables whose
+  rules start at a vowel. Numbers keep their digits, in random sentences.
+- Each line that has swallowed a field is listed, and no other, in random files that have lost any of
+  their line breaks.
 - A rule is refused if it only drops digits or signs that may be tones. That's tried on each such
   sign, and on every rule of up to three characters a side, from a set of four.
 - Reading a profile, a spelling table or a decisions file, and the review's wording, are tested on
@@ -278,17 +283,26 @@ tested.
 
 ## Speed
 With a profile of about 50 lines and one line in twenty misplaced or lost, 2,000 entries take about
-a second, and 50,000 (1.3 million lines) take 22 seconds and 2 GB. The search is exact, so it slows
-down as one entry needs more repairs, not counting unknown markers, and as the profile nests deeper.
-One such entry of 1,000 lines takes 17 seconds and 2 GB. One with 30 texts and then 30 translations
-takes a hundredth of a second, or two seconds if it has other senses and a subentry too, and the
-profile has four kinds of example. A shuffled entry of 40 lines can take seconds if many required
-fields share its markers. The worst case found is many optional groups that share a marker: with 13
-of them, an entry that has them all backwards takes half a minute, and each further group multiplies
-that.
+a second, and 50,000 (1.3 million lines) take 25 seconds and 2 GB.
+
+An entry that repeats a habit is quick, however many repairs that takes. On the profile of
+test/habits.py, which nests five deep, 200 subentries that lack their French or have it first take
+half a second. So do 300 texts that are followed by their translations in two languages.
+
+The search is exact, so these remain slow, and more so as the profile nests deeper:
+- One long entry with many unrelated mistakes, not counting unknown markers. With one line in twenty
+  misplaced or lost, 1,000 lines take 4 to 15 seconds and up to 0.5 GB. On that deeper profile, 300
+  lines took 8 seconds, and 1,000 took over a minute and 3 GB.
+- Entries whose headword marker isn't the profile's, since they're all read as one. 100 of them take
+  half a minute and 1.6 GB.
+- Many long runs of late translations in one entry. 20 subentries with 30 each take 3 seconds, and the
+  time grows faster than the entry does.
+- A shuffled entry of 40 lines, which can take seconds if many required fields share its markers.
+- Many optional groups that share a marker. With 13 of them, an entry that has them all backwards takes
+  half a minute, and each further group multiplies that.
 
 Decisions add little to that. With 3,000 of them, 30,000 entries of five lines take under 2 seconds,
-and 30,000 untidy ones on that long profile take about 15, as they do without. An entry's readings
+and 30,000 untidy ones on the first of those profiles take about 15, as they do without. An entry's readings
 are never listed to choose among them, so one that has a million takes a tenth of a second or less.
 
 A `vowels` line makes respelling slower. 50,000 entries of ten long words each take 5 seconds with
