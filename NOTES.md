@@ -1,12 +1,5 @@
 # Notes
 
-## Open questions
-- Does `ang -> ãŋ` apply to `ban1ga2`? The accent moves in between the rule's first two letters, but it
-  was also typed between the rule's letters. It's taken to stop the rule, as it does without a `vowels`
-  line.
-- With `on1 -> ɔ́n` and `ong -> oŋ`, which applies to `kong1`? It's taken to be the one for more letters,
-  as it is without a `vowels` line. A rule that spells out the tone wins over one for the same letters.
-
 ## Rules that must always hold
 1. Every line that I typed is in exactly one field or in the leftovers.
 2. My spelling and tone marks come out exactly as I typed them.
@@ -95,6 +88,10 @@ Vowels
   same letters as `ón -> ɔ́n`.
 - A rule may spell out just the first of several accents that move together, so `on1 -> ɔ́n` applies to
   `kon12`. The others follow its tone, wherever it writes that.
+- An accent that was typed between a rule's letters stops it, even if it then moves in between the first
+  two. So `ang -> ãŋ` doesn't apply to `ban1ga2`.
+- A rule for more letters wins over one that spells out the tone. So with `on1 -> ɔ́n` and `ong -> oŋ`,
+  `kong1` gives `kóŋ`.
 - If a rule writes no letter, an accent that moved into it stays on whatever comes before.
 - Where a word ends is judged before any accent moves.
 - A hyphen is `-`, U+2010 or U+2011, as typed. It stops an accent even if a letter rule drops or
