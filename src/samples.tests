@@ -95,3 +95,6 @@ const full_body = """
 pub fn full_profile_text() -> Text {
   "headword \\lx\n{full_body}\nsubentry*\n  headword \\se\n  {full_body.replace("\n", "\n  ")}"
 }
+
+// A file whose lines are listed with bars between them, as in `\lx a|\ge b`.
+pub fn lines(listed: Str) -> Text { listed.replace("|", "\n") + "\n" }
