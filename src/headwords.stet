@@ -3,7 +3,7 @@ import ./dictionary { Dictionary, Entry }
 import ./profile { Role }
 import ./reading { Node }
 import ./source { Block }
-import ./spelling_table { Table, Word }
+import ./spelling/spelling_table { Table, Word }
 
 // Its line is what identifies it. `owner` identifies its entry or subentry, which may have several.
 pub data Headword { line: Size, owner: Size, typed: Text, word: Word, homonym: Text? }

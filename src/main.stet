@@ -11,11 +11,11 @@ import ./output
 import ./profile
 import ./recorded_links
 import ./references
-import ./respellings { Respellings }
+import ./spelling/respellings { Respellings }
 import ./review
 import ./settings_file { Mistake }
 import ./source
-import ./spelling_table { Table }
+import ./spelling/spelling_table { Table }
 
 // The output is the only file that's written, and only `run` writes it.
 claim never uses files except [files.read, io.save_or_print]

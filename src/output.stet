@@ -6,7 +6,7 @@ import ./headwords { Headword, Index }
 import ./profile { Slot }
 import ./reading { NodeId, Reading, Repair }
 import ./references { Link }
-import ./respellings { Respellings }
+import ./spelling/respellings { Respellings }
 import ./source { Block }
 
 data FieldJson is Json { value: Text, standard: Text?, line: Size, source: List<Text> }

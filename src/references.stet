@@ -3,8 +3,8 @@ import unicode
 import ./dictionary { Dictionary, Entry }
 import ./headwords { Headword, Index }
 import ./reading { NodeId }
-import ./spelling_table { Table, Word }
-import ./tone
+import ./spelling/spelling_table { Table, Word }
+import ./spelling/tone
 
 // What narrowed a reference down to its targets.
 pub type Basis = spelling | homonym_number | back_reference | decision

@@ -1,6 +1,6 @@
 import random
 import ./samples
-import ./spelling_table
+import ./spelling/spelling_table
 
 // Describes the references of an entry for "ko" that follows the given lines.
 fn links_after(lines: [Str], typed: Str, table_text: Str = "") -> List<Text> {

@@ -3,7 +3,7 @@ import ./generated
 import ./profile
 import ./references
 import ./samples
-import ./spelling_table { Table }
+import ./spelling/spelling_table { Table }
 import ./typist
 
 fn report_on(lines: [Str]) -> Text {

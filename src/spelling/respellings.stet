@@ -1,8 +1,8 @@
 // The shared spellings that a dictionary's words get. The output takes them only from here, so it
 // can't show one that merges two words.
-import ./dictionary { Dictionary, Entry }
-import ./settings_file { Mistake }
-import ./source { Block }
+import ../dictionary { Dictionary, Entry }
+import ../settings_file { Mistake }
+import ../source { Block }
 import ./spelling_table { Table, Word }
 
 data Occurrence { line: Size, typed: Text }

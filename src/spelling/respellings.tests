@@ -1,8 +1,8 @@
 import random
-import ./headwords
-import ./profile
-import ./references
-import ./samples
+import ../headwords
+import ../profile
+import ../references
+import ../samples
 
 // Either tone on a long vowel ends up on a short one.
 const shortening = "aá -> á\náa -> á"

@@ -1,7 +1,7 @@
 // A spelling table turns one compiler's habits into the spelling that the database shares.
 import unicode
 import ./placing { Kind }
-import ./settings_file { Statement }
+import ../settings_file { Statement }
 import ./tone
 
 data Rule { from: List<Char>, to: List<Char> }
