@@ -58,7 +58,7 @@ Spelling
   its own.
 - A tone mark comes after all that its letter became, so `ə -> eu` turns `ə́` into `eú`. A rule can
   put it elsewhere, as `ə́ -> éu` does.
-- Tone marks are the usual tone accents, tone letters, step arrows and raised digits (src/tone.stet).
+- Tone marks are the usual tone accents, tone letters, step arrows and raised digits (src/spelling/tone.stet).
   Any other sign is a letter until a `tone` rule declares it. Two signs can't share a mark.
 - A table can't turn one tone mark into another, or into a letter, so `tone ¹ -> ◌́` and `è -> ɛ` are
   refused.

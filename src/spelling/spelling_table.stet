@@ -1,14 +1,18 @@
 // A spelling table turns one compiler's habits into the spelling that the database shares.
 import unicode
+import ./characters {
+  decomposed, is_accent, letter_count, letters_before_tones, takes_a_place, text_of,
+}
 import ./placing { Kind }
 import ../settings_file { Statement }
 import ./tone
+import ./tone_signs { Sign, ToneRule }
 
 data Rule { from: List<Char>, to: List<Char> }
 
 pub type Table {
-  tone_rules: List<Rule> = [],  // from the compiler's signs for tones to tone marks
-  vowels: List<Char> = [],      // as the compiler typed them
+  tone_rules: List<ToneRule> = [],
+  vowels: List<Char> = [],  // as the compiler typed them
   letter_rules: List<Rule> = [],
   unplaced_rules: List<Rule> = [],  // the same before any accent moves, which say where words end
 }
@@ -33,30 +37,30 @@ pub fn Table.word(self, typed: Str) -> Word {
   claim result.marked == @as_typed(typed)
 
   signs = @signs_in(typed)
-  marked = output_of(signs)
+  marked = tone_signs.meaning_of(signs)
   placed = @with_tones_placed(signs, marked, @unplaced_rules)
   standard = unicode.nfc(text_of(@respelled(placed, moves(marked, placed))))
   Word { marked, moved: if placed == marked { [] } else { placed }, standard }
 }
 
 // Its letters, with a mark in place of each tone sign.
-fn Table.as_typed(self, typed: Str) -> List<Char> { output_of(@signs_in(typed)) }
+fn Table.as_typed(self, typed: Str) -> List<Char> { tone_signs.meaning_of(@signs_in(typed)) }
 
-// Divides a text among the tone rules, apart from its numbers. Each piece becomes one character.
-fn Table.signs_in(self, text: Str) -> List<Rule> {
+// Divides a text into signs. The digits of its numbers aren't tone signs.
+fn Table.signs_in(self, text: Str) -> List<Sign> {
   typed = decomposed(unicode.words(text).join(" "))
-  signs = pieces(@tone_rules, typed)
+  signs = tone_signs.divide(@tone_rules, typed)
 
   // Finding where words end is slow, and most texts plainly have no number.
   runs = typed.split_where(c => c.is_space() or punctuation.has(c))
   if not runs.any(run => @has_digits_and_no_letter(run)) { return signs }
 
-  var kept = List<Rule>()
+  var kept = List<Sign>()
   for (part, is_word) in @parts(signs) {
     is_number = is_word and @is_number(part)
     for sign in part {
-      if is_number and sign.from.any(c => c.is_digit()) {
-        kept.append(pieces([], sign.from))
+      if is_number and sign.typed.any(c => c.is_digit()) {
+        kept.append(sign.typed.map(c => Sign.plain(c)))
       } else {
         kept.push(sign)
       }
@@ -71,10 +75,10 @@ fn Table.has_digits_and_no_letter(self, typed: [Char]) -> Bool {
     and not typed.any(c => (unicode.is_letter(c) and not tone.is_mark(c)) or @vowels.has(c))
 }
 
-fn Table.is_number(self, word: [Rule]) -> Bool {
-  typed = input_of(word)
+fn Table.is_number(self, word: [Sign]) -> Bool {
+  typed = tone_signs.as_typed(word)
   @has_digits_and_no_letter(typed)
-    and not @has_letter_rule_for(output_of(word))
+    and not @has_letter_rule_for(tone_signs.meaning_of(word))
     and not @has_letter_rule_for(typed)
 }
 
@@ -82,10 +86,10 @@ fn Table.has_letter_rule_for(self, word: [Char]) -> Bool {
   pieces(@unplaced_rules, word).any(piece => @unplaced_rules.has(piece))
 }
 
-// Moves the accents that the tone rules put in `marked` back to their vowels. `signs` has the piece
+// Moves the accents that the tone rules put in `marked` back to their vowels. `signs` has the sign
 // for each of its characters. `rules` are the letter rules that say where words end, and which
 // signs have a meaning.
-fn Table.with_tones_placed(self, signs: [Rule], marked: [Char], rules: [Rule]) -> List<Char> {
+fn Table.with_tones_placed(self, signs: [Sign], marked: [Char], rules: [Rule]) -> List<Char> {
   if @vowels.is_empty() { return marked }
 
   var kinds = signs.map(sign => @kind_of(sign, rules)), at = 0
@@ -94,16 +98,15 @@ fn Table.with_tones_placed(self, signs: [Rule], marked: [Char], rules: [Rule]) -
     at += piece.from.size
   }
 
-  decomposed(text_of(placing.order(kinds).map(position => signs[position].to[0])))
+  decomposed(text_of(placing.order(kinds).map(position => signs[position].meaning)))
 }
 
 const hyphens: List<Char> = "-\u{2010}\u{2011}".char_list()
 
-// `sign` is a tone rule, or a character that has none.
-fn Table.kind_of(self, sign: Rule, rules: [Rule]) -> Kind {
-  c = sign.to[0]
+fn Table.kind_of(self, sign: Sign, rules: [Rule]) -> Kind {
+  c = sign.meaning
   if tone.is_mark(c) {
-    was_typed_as_accent = sign.from.all(typed => is_accent(typed))
+    was_typed_as_accent = sign.typed.all(typed => is_accent(typed))
     return if is_accent(c) and not was_typed_as_accent { :loose_tone } else { :barrier }
   }
 
@@ -111,7 +114,9 @@ fn Table.kind_of(self, sign: Rule, rules: [Rule]) -> Kind {
   if hyphens.has(c) { return :barrier }
 
   // This may be a tone that hasn't been declared.
-  if tone.is_likely_sign(c) and not mentions(rules, c) and not mentions(@tone_rules, c) {
+  if tone.is_likely_sign(c)
+      and not mentions(rules, c)
+      and not @tone_rules.any(rule => rule.sign.has(c)) {
     return :barrier
   }
 
@@ -255,31 +260,7 @@ fn longest_match(rules: [Rule], rest: [Char]) -> Rule? {
     rules.has(rule) and rest.first_items(rule.from.size) == rule.from
   }
 
-  rules
-    .filter(rule => rest.first_items(rule.from.size) == rule.from)
-    .filter(rule => not changes_letter(rest[rule.from.size..]))
-    .max_by(rule => rule.from.size)
-}
-
-// A rule for e applies to é, which is the same letter with a tone, but not to ë.
-fn changes_letter(following: [Char]) -> Bool {
-  for c in following {
-    if not is_accent(c) { break }
-    if not tone.is_mark(c) { return true }
-  }
-
-  false
-}
-
-// Whether it sits on the character before it.
-fn is_accent(c: Char) -> Bool { unicode.category(c) is :nonspacing_mark }
-
-fn decomposed(text: Str) -> List<Char> { unicode.nfd(text).char_list() }
-
-fn text_of(chars: [Char]) -> Text {
-  var text = ""
-  for c in chars { text.push_char(c) }
-  text
+  rules.filter(rule => characters.begins_with(rest, rule.from)).max_by(rule => rule.from.size)
 }
 
 pub fn parse(text: Str) -> Table {
@@ -306,16 +287,16 @@ pub fn parse(text: Str) -> Table {
 fn is_tone_rule(statement: Statement) -> Bool { statement.words is ["tone", _, "->", ..] }
 
 fn Table.add_tone_rule(edit self, statement: Statement) {
-  rule = parse_rule(statement, statement.words[1..])
-  if rule.from.any(c => tone.is_mark(c)) or not (rule.to is [mark] and tone.is_mark(mark)) {
+  Rule { from: sign, to } = parse_rule(statement, statement.words[1..])
+  if sign.any(c => tone.is_mark(c)) or not (to is [mark] and tone.is_mark(mark)) {
     fail statement.mistake("a tone rule turns a sign that isn't a tone mark into one tone mark")
   }
 
-  if @tone_rules.any(other => other.from == rule.from or other.to == rule.to) {
+  if @tone_rules.any(other => other.sign == sign or other.mark == to[0]) {
     fail statement.mistake("an earlier tone rule has the same sign or the same mark")
   }
 
-  @tone_rules.push(rule)
+  @tone_rules.push(ToneRule { sign, mark: to[0] })
 }
 
 fn is_vowels_line(statement: Statement) -> Bool {
@@ -330,7 +311,7 @@ fn Table.add_vowels(edit self, statement: Statement) {
 
   for item in statement.words[1..] {
     letters = parse_letters(statement, item)
-    if letters is [c] and tone.is_mark(c) or @tone_rules.any(rule => rule.from == letters) {
+    if letters is [c] and tone.is_mark(c) or @tone_rules.any(rule => rule.sign == letters) {
       fail statement.mistake("{item} is a tone, so it can't be a vowel")
     }
 
@@ -344,8 +325,8 @@ fn Table.add_vowels(edit self, statement: Statement) {
 
 fn Table.add_letter_rule(edit self, statement: Statement) {
   written = parse_rule(statement, statement.words)
-  signs = pieces(@tone_rules, written.from)
-  unplaced = Rule { from: output_of(signs), to: written.to }
+  signs = tone_signs.divide(@tone_rules, written.from)
+  unplaced = Rule { from: tone_signs.meaning_of(signs), to: written.to }
 
   // No word ends inside what one rule matches.
   rule = Rule { from: @with_tones_placed(signs, unplaced.from, [unplaced]), to: written.to }
@@ -399,18 +380,18 @@ fn char_numbered(hex: Str) -> Char? { Char.of(try u32.of(try hex.parse_digits(16
 
 // The words of a sentence, as they were typed.
 pub fn Table.words_in(self, sentence: Str) -> List<Text> {
-  signs = pieces(@tone_rules, decomposed(sentence))
+  signs = tone_signs.divide(@tone_rules, decomposed(sentence))
   @parts(signs).filter_map(((part, is_word)) => {
-    if is_word { unicode.nfc(text_of(input_of(part))) } else { none }
+    if is_word { unicode.nfc(text_of(tone_signs.as_typed(part))) } else { none }
   })
 }
 
 // Divides a text's signs into what ends each word, and the words, which may be empty.
-fn Table.parts(self, signs: [Rule]) -> List<([Rule], Bool)> {
+fn Table.parts(self, signs: [Sign]) -> List<([Sign], Bool)> {
   from signs
 
-  var found = List<([Rule], Bool)>(), start = 0, at = 0
-  for piece in pieces(@unplaced_rules, output_of(signs)) {
+  var found = List<([Sign], Bool)>(), start = 0, at = 0
+  for piece in pieces(@unplaced_rules, tone_signs.meaning_of(signs)) {
     end = at + piece.from.size
     if piece.is_word_break() {
       found.extend([(signs[start..at], true), (signs[at..end], false)])
@@ -425,13 +406,13 @@ fn Table.parts(self, signs: [Rule]) -> List<([Rule], Bool)> {
 }
 
 pub fn Table.ends_in_punctuation(self, typed: Str) -> Bool {
-  marked = output_of(pieces(@tone_rules, decomposed(typed)))
+  marked = tone_signs.meaning_of(tone_signs.divide(@tone_rules, decomposed(typed)))
   pieces(@unplaced_rules, marked).last() is some(piece) and piece.is_word_break()
 }
 
 // Whether it's a digit that isn't a tone sign. The shared spelling only has the others in numbers.
 pub fn Table.is_plain_digit(self, c: Char) -> Bool {
-  c.is_digit() and not @tone_rules.any(rule => rule.from == [c])
+  c.is_digit() and not @tone_rules.any(rule => rule.sign == [c])
 }
 
 // The apostrophe, the colon and the hyphen aren't here, since they're often part of a word.
@@ -519,20 +500,6 @@ fn Word.typed_places(self, applied: [Rule]) -> List<Place> {
   List.filled_by(typed.size, at => {
     if typed[at] == placed[at] { Place { letters_before: shown[at] } } else { places[typed[at]] }
   })
-}
-
-fn letter_count(word: [Char]) -> Size { word.count(c => takes_a_place(c)) }
-
-fn takes_a_place(c: Char) -> Bool { not is_accent(c) and not tone.is_mark(c) }
-
-fn letters_before_tones(word: [Char]) -> List<Size> {
-  var counts = List<Size>(), letters = 0
-  for c in word {
-    if tone.is_mark(c) { counts.push(letters) }
-    if takes_a_place(c) { letters += 1 }
-  }
-
-  counts
 }
 
 // A point between two pieces of a word: how much of it has been read, and how much written.

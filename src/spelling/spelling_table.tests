@@ -74,7 +74,7 @@ test "a table that could merge tones is refused" {
   expect mistake_in("ńg -> ŋ́") == "none"
 }
 
-const tone_signs: List<Char> = "0123456789´`^¯".char_list()
+const likely_signs: List<Char> = "0123456789´`^¯".char_list()
 
 fn is_refused_for_a_sign(text: Str) -> Bool { mistake_in(text).contains("may be a tone") }
 
@@ -82,7 +82,7 @@ fn is_refused_for_a_sign(text: Str) -> Bool { mistake_in(text).contains("may be 
 fn remainders(letters: Str) -> List<Text> {
   var found: List<Text> = [""]
   for c in letters.chars {
-    found = found.map(start => "{start}{c}") + if tone_signs.has(c) { found } else { [] }
+    found = found.map(start => "{start}{c}") + if likely_signs.has(c) { found } else { [] }
   }
 
   found
@@ -103,7 +103,7 @@ test "a rule is refused exactly if all that it does is to leave out signs that m
 
 test "those are the digits and four accents, however they're written" {
   c = Char(u8(each(0x21..=0xbf)))
-  expect is_refused_for_a_sign("U+{Int(c).hex(4)} ->") == tone_signs.has(c)
+  expect is_refused_for_a_sign("U+{Int(c).hex(4)} ->") == likely_signs.has(c)
 }
 
 test "declaring one sign doesn't let a rule drop another" {
@@ -195,7 +195,7 @@ test "it passes a sign that's part of its word" {
 }
 
 test "it stays after a sign that may be a tone, unless some rule mentions that" {
-  sign = each(tone_signs.filter(c => c is not '1' | '2'))
+  sign = each(likely_signs.filter(c => c is not '1' | '2'))
   expect placed("ba{sign}n1") == "ba{sign}ń"
   expect placed("ba{sign}n1", "{sign} -> ʔ") == "báʔn"
   mention = each("o{sign} -> ɔ", "x -> {sign}", "tone {sign}{sign} -> ◌̄")
