@@ -3,20 +3,18 @@ import unicode
 import ./characters {
   decomposed, is_accent, letter_count, letters_before_tones, takes_a_place, text_of,
 }
+import ./letter_rules { LetterRule, LocalPieces, Piece, input_of, output_of }
 import ./placing { Kind }
 import ../settings_file { Statement }
 import ./tone
 import ./tone_signs { Sign, ToneRule }
 
-data Rule { from: List<Char>, to: List<Char> }
-
 pub type Table {
   tone_rules: List<ToneRule> = [],
   vowels: List<Char> = [],  // as the compiler typed them
-  letter_rules: List<Rule> = [],
-  unplaced_rules: List<Rule> = [],  // the same before any accent moves, which say where words end
+  letter_rules: List<LetterRule> = [],
 }
-  claim every rule in @letter_rules { tone.melody(rule.from) == tone.melody(rule.to) }
+  claim every rule in @letter_rules { tone.melody(rule.after_moves) == tone.melody(rule.to) }
 
 pub type Word {
   pub readonly marked: List<Char>,  // decomposed, with real tone marks where their signs were typed
@@ -38,7 +36,7 @@ pub fn Table.word(self, typed: Str) -> Word {
 
   signs = @signs_in(typed)
   marked = tone_signs.meaning_of(signs)
-  placed = @with_tones_placed(signs, marked, @unplaced_rules)
+  placed = @with_tones_placed(signs, marked, @letter_rules)
   standard = unicode.nfc(text_of(@respelled(placed, moves(marked, placed))))
   Word { marked, moved: if placed == marked { [] } else { placed }, standard }
 }
@@ -78,23 +76,19 @@ fn Table.has_digits_and_no_letter(self, typed: [Char]) -> Bool {
 fn Table.is_number(self, word: [Sign]) -> Bool {
   typed = tone_signs.as_typed(word)
   @has_digits_and_no_letter(typed)
-    and not @has_letter_rule_for(tone_signs.meaning_of(word))
-    and not @has_letter_rule_for(typed)
-}
-
-fn Table.has_letter_rule_for(self, word: [Char]) -> Bool {
-  pieces(@unplaced_rules, word).any(piece => @unplaced_rules.has(piece))
+    and not letter_rules.any_applies(@letter_rules, tone_signs.meaning_of(word))
+    and not letter_rules.any_applies(@letter_rules, typed)
 }
 
 // Moves the accents that the tone rules put in `marked` back to their vowels. `signs` has the sign
 // for each of its characters. `rules` are the letter rules that say where words end, and which
 // signs have a meaning.
-fn Table.with_tones_placed(self, signs: [Sign], marked: [Char], rules: [Rule]) -> List<Char> {
+fn Table.with_tones_placed(self, signs: [Sign], marked: [Char], rules: [LetterRule]) -> List<Char> {
   if @vowels.is_empty() { return marked }
 
   var kinds = signs.map(sign => @kind_of(sign, rules)), at = 0
-  for piece in pieces(rules, marked) {
-    if piece.is_word_break() { kinds[at..at + piece.from.size].fill(:barrier) }
+  for piece in letter_rules.pieces_before_moves(rules, marked) {
+    if is_word_break(piece) { kinds[at..at + piece.from.size].fill(:barrier) }
     at += piece.from.size
   }
 
@@ -103,7 +97,7 @@ fn Table.with_tones_placed(self, signs: [Sign], marked: [Char], rules: [Rule]) -
 
 const hyphens: List<Char> = "-\u{2010}\u{2011}".char_list()
 
-fn Table.kind_of(self, sign: Sign, rules: [Rule]) -> Kind {
+fn Table.kind_of(self, sign: Sign, rules: [LetterRule]) -> Kind {
   c = sign.meaning
   if tone.is_mark(c) {
     was_typed_as_accent = sign.typed.all(typed => is_accent(typed))
@@ -115,16 +109,12 @@ fn Table.kind_of(self, sign: Sign, rules: [Rule]) -> Kind {
 
   // This may be a tone that hasn't been declared.
   if tone.is_likely_sign(c)
-      and not mentions(rules, c)
+      and not rules.any(rule => rule.mentions(c))
       and not @tone_rules.any(rule => rule.sign.has(c)) {
     return :barrier
   }
 
   if is_accent(c) { :accent } else { :consonant }
-}
-
-fn mentions(rules: [Rule], c: Char) -> Bool {
-  rules.any(rule => rule.from.has(c) or rule.to.has(c))
 }
 
 // A row of accents that have moved back past some letters. The rest are positions after the move.
@@ -156,33 +146,26 @@ fn moves(marked: [Char], placed: [Char]) -> List<Move> {
   found
 }
 
-// Rules that only hold at some position in one word, by that position.
-type LocalRules = Map<Size, List<Rule>>
-
-spec fn keep_tones(rules: [Rule]) -> Bool {
-  every rule in rules { tone.melody(rule.from) == tone.melody(rule.to) }
-}
-
 // The letter rules that accents have moved into, with those accents added to both sides.
-fn Table.carriers(self, placed: [Char], moved: [Move]) -> LocalRules {
-  claim every _, rules in result { keep_tones(rules) }
+fn Table.carriers(self, placed: [Char], moved: [Move]) -> LocalPieces {
+  claim letter_rules.all_keep_tones(result)
 
-  var found: LocalRules = Map()
+  var found: LocalPieces = Map()
   for move in moved {
     // Of two for the same letters, the one that spells out more of the tones has to come first.
     for rule in @letter_rules
-        .filter(rule => rule.from.has(placed[move.vowel]))
-        .sorted_by(rule => -rule.from.size) {
-      first = rule.from.find_where(c => takes_a_place(c)) else continue
-      if rule.from[first] != placed[move.vowel] or first > move.vowel { continue }
+        .filter(rule => rule.after_moves.has(placed[move.vowel]))
+        .sorted_by(rule => -rule.after_moves.size) {
+      first = rule.after_moves.find_where(c => takes_a_place(c)) else continue
+      if rule.after_moves[first] != placed[move.vowel] or first > move.vowel { continue }
 
       // Accents that were typed between its letters do stop it.
-      if letter_count(rule.from) > 1 + move.letters_passed { continue }
+      if letter_count(rule.after_moves) > 1 + move.letters_passed { continue }
 
       // The rule may spell out the first few of them.
-      (at, start) = (move.vowel - first, move.start + tone.melody(rule.from[first..]).size)
+      (at, start) = (move.vowel - first, move.start + tone.melody(rule.after_moves[first..]).size)
       if start >= move.end { continue }
-      carrier = rule.carrying(placed[start..move.end], start - at) else continue
+      carrier = carrying(rule, placed[start..move.end], start - at) else continue
       found.get_or_insert(at, []).push(carrier)
     }
   }
@@ -190,23 +173,24 @@ fn Table.carriers(self, placed: [Char], moved: [Move]) -> LocalRules {
   found
 }
 
-// The same rule with `accents` at some position in its left side. It's none unless that's inside
-// it, and after any tones that it has.
-fn Rule.carrying(self, accents: [Char], at: Size) -> Rule? {
-  claim if result is some(rule) and tone.melody(@from) == tone.melody(@to) {
-    tone.melody(rule.from) == tone.melody(rule.to)
+// What a rule makes of its letters with `accents` at some position among them. It's none unless
+// that's inside them, and after any tones that they have.
+fn carrying(rule: LetterRule, accents: [Char], at: Size) -> Piece? {
+  claim if result is some(piece) and tone.melody(rule.after_moves) == tone.melody(rule.to) {
+    tone.melody(piece.from) == tone.melody(piece.to)
   }
 
-  if at >= @from.size or not tone.melody(@from[at..]).is_empty() { return none }
+  LetterRule { after_moves: from, to, .. } = rule
+  if at >= from.size or not tone.melody(from[at..]).is_empty() { return none }
 
   // They go after the first letter that it writes, and that letter's own accents.
-  var landing = @to.find_where(c => takes_a_place(c)).map(first => first + 1) else @to.size
-  while landing < @to.size
-      and (is_accent(@to[landing]) or not tone.melody(@to[landing..]).is_empty()) {
+  var landing = to.find_where(c => takes_a_place(c)).map(first => first + 1) else to.size
+  while landing < to.size
+      and (is_accent(to[landing]) or not tone.melody(to[landing..]).is_empty()) {
     landing += 1
   }
 
-  Rule { from: @from[..at] + accents + @from[at..], to: @to[..landing] + accents + @to[landing..] }
+  Piece { from: from[..at] + accents + from[at..], to: to[..landing] + accents + to[landing..] }
 }
 
 fn Table.respelled(self, placed: [Char], moved: [Move] = []) -> List<Char> {
@@ -216,51 +200,10 @@ fn Table.respelled(self, placed: [Char], moved: [Move] = []) -> List<Char> {
   @letter_pieces(placed, moved).flat_map(piece => piece.to)
 }
 
-fn Table.letter_pieces(self, placed: [Char], moved: [Move]) -> List<Rule> {
-  claim tones_written(result) == tone.melody(placed)
+fn Table.letter_pieces(self, placed: [Char], moved: [Move]) -> List<Piece> {
+  claim letter_rules.tones_written(result) == tone.melody(placed)
 
-  pieces(@letter_rules, placed, @carriers(placed, moved))
-}
-
-// Divides a word among the longest rules that match at each point, so that what one produces is
-// never rewritten. A character that has no rule is a piece that stays as it is.
-fn pieces(rules: [Rule], word: [Char], local: LocalRules = Map()) -> List<Rule> {
-  spec keeps_tones = keep_tones(rules) and every _, more in local { keep_tones(more) }
-  claim if keeps_tones { tones_written(result) == tone.melody(word) }
-
-  var found = List<Rule>(), at = 0
-  while at < word.size {
-    // The tones written so far are those of the part that has been read.
-    invariant if keeps_tones { tones_written(found) == tone.melody(word[..at]) }
-
-    var piece = longest_match(rules, word[at..]) else Rule { from: [word[at]], to: [word[at]] }
-    if local.get(at) is some(more) and longest_match(more, word[at..]) is some(other) {
-      if other.from.size > piece.from.size { piece = other }
-    }
-
-    at += piece.from.size
-    found.push(piece)
-  }
-
-  found
-}
-
-fn input_of(applied: [Rule]) -> List<Char> { applied.flat_map(piece => piece.from) }
-
-fn output_of(applied: [Rule]) -> List<Char> {
-  decomposed(text_of(applied.flat_map(piece => piece.to)))
-}
-
-spec fn tones_written(applied: [Rule]) -> [Char] {
-  applied.flat_map(rule => rule.to).filter(c => tone.is_mark(c))
-}
-
-fn longest_match(rules: [Rule], rest: [Char]) -> Rule? {
-  claim if result is some(rule) {
-    rules.has(rule) and rest.first_items(rule.from.size) == rule.from
-  }
-
-  rules.filter(rule => characters.begins_with(rest, rule.from)).max_by(rule => rule.from.size)
+  letter_rules.pieces_after_moves(@letter_rules, placed, @carriers(placed, moved))
 }
 
 pub fn parse(text: Str) -> Table {
@@ -287,7 +230,7 @@ pub fn parse(text: Str) -> Table {
 fn is_tone_rule(statement: Statement) -> Bool { statement.words is ["tone", _, "->", ..] }
 
 fn Table.add_tone_rule(edit self, statement: Statement) {
-  Rule { from: sign, to } = parse_rule(statement, statement.words[1..])
+  (sign, to) = parse_sides(statement, statement.words[1..])
   if sign.any(c => tone.is_mark(c)) or not (to is [mark] and tone.is_mark(mark)) {
     fail statement.mistake("a tone rule turns a sign that isn't a tone mark into one tone mark")
   }
@@ -324,49 +267,50 @@ fn Table.add_vowels(edit self, statement: Statement) {
 }
 
 fn Table.add_letter_rule(edit self, statement: Statement) {
-  written = parse_rule(statement, statement.words)
-  signs = tone_signs.divide(@tone_rules, written.from)
-  unplaced = Rule { from: tone_signs.meaning_of(signs), to: written.to }
+  (typed, to) = parse_sides(statement, statement.words)
+  signs = tone_signs.divide(@tone_rules, typed)
+  before_moves = tone_signs.meaning_of(signs)
 
-  // No word ends inside what one rule matches.
-  rule = Rule { from: @with_tones_placed(signs, unplaced.from, [unplaced]), to: written.to }
-  if tone.melody(rule.from) != tone.melody(rule.to) {
+  // Its accents move as if it were the only letter rule, since no word ends inside what it matches.
+  alone = LetterRule { before_moves, after_moves: before_moves, to }
+  after_moves = @with_tones_placed(signs, before_moves, [alone])
+  if tone.melody(after_moves) != tone.melody(to) {
     fail statement.mistake("this changes a tone, so it could merge different words")
   }
 
-  if (unplaced.dropped_tone_sign() else rule.dropped_tone_sign()) is some(sign) {
+  if (dropped_tone_sign(before_moves, to) else dropped_tone_sign(after_moves, to)) is some(sign) {
     fail statement.mistake(
       "this drops {sign}, which may be a tone; a tone rule declares one, as in: tone {sign} -> ◌́"
     )
   }
 
-  if @letter_rules.any(other => other.from == rule.from) {
+  if @letter_rules.any(other => other.after_moves == after_moves) {
     fail statement.mistake("an earlier rule is for the same letters")
   }
 
-  @letter_rules.push(rule)
-  @unplaced_rules.push(unplaced)
+  @letter_rules.push(LetterRule { before_moves, after_moves, to })
 }
 
 // If all that a rule does is to leave out signs that may be tones, the first of them.
-fn Rule.dropped_tone_sign(self) -> Char? {
+fn dropped_tone_sign(from: [Char], to: [Char]) -> Char? {
   var kept = 0, dropped = List<Char>()
-  for c in @from {
-    if @to.get(kept) == c { kept += 1 } else { dropped.push(c) }
+  for c in from {
+    if to.get(kept) == c { kept += 1 } else { dropped.push(c) }
   }
 
-  if kept < @to.size or not dropped.all(c => tone.is_likely_sign(c)) { return none }
+  if kept < to.size or not dropped.all(c => tone.is_likely_sign(c)) { return none }
   try dropped.first()
 }
 
-fn parse_rule(statement: Statement, words: [Text]) -> Rule {
+// What's on each side of a rule's arrow.
+fn parse_sides(statement: Statement, words: [Text]) -> (List<Char>, List<Char>) {
   if words is not ([_, "->"] | [_, "->", _]) {
     fail statement.mistake("expected a rule such as: ng -> ŋ")
   }
 
   from = parse_letters(statement, words[0])
   if from.is_empty() { fail statement.mistake("there's nothing to replace") }
-  Rule { from, to: parse_letters(statement, words.get(2) else "") }
+  (from, parse_letters(statement, words.get(2) else ""))
 }
 
 // An accent can be written on a dotted circle, and any one character by its number.
@@ -391,9 +335,9 @@ fn Table.parts(self, signs: [Sign]) -> List<([Sign], Bool)> {
   from signs
 
   var found = List<([Sign], Bool)>(), start = 0, at = 0
-  for piece in pieces(@unplaced_rules, tone_signs.meaning_of(signs)) {
+  for piece in letter_rules.pieces_before_moves(@letter_rules, tone_signs.meaning_of(signs)) {
     end = at + piece.from.size
-    if piece.is_word_break() {
+    if is_word_break(piece) {
       found.extend([(signs[start..at], true), (signs[at..end], false)])
       start = end
     }
@@ -407,7 +351,8 @@ fn Table.parts(self, signs: [Sign]) -> List<([Sign], Bool)> {
 
 pub fn Table.ends_in_punctuation(self, typed: Str) -> Bool {
   marked = tone_signs.meaning_of(tone_signs.divide(@tone_rules, decomposed(typed)))
-  pieces(@unplaced_rules, marked).last() is some(piece) and piece.is_word_break()
+  letter_rules.pieces_before_moves(@letter_rules, marked).last() is some(piece)
+    and is_word_break(piece)
 }
 
 // Whether it's a digit that isn't a tone sign. The shared spelling only has the others in numbers.
@@ -419,9 +364,10 @@ pub fn Table.is_plain_digit(self, c: Char) -> Bool {
 const punctuation: List<Char> = `,;.!?…/()[]"“”„«»‹›–—`.char_list()
 
 // A space, or punctuation that the table doesn't turn into a letter, as in `? -> ʔ`.
-fn Rule.is_word_break(self) -> Bool {
-  @from.all(c => c.is_space())
-    or (@from.all(c => punctuation.has(c)) and @to.all(c => punctuation.has(c) or c.is_space()))
+fn is_word_break(piece: Piece) -> Bool {
+  piece.from.all(c => c.is_space())
+    or (piece.from.all(c => punctuation.has(c))
+      and piece.to.all(c => punctuation.has(c) or c.is_space()))
 }
 
 // Whether two words are one and the same in the shared spelling.
@@ -464,7 +410,10 @@ pub proof fn typed_tones_stay_apart(spelling: Table, a: Str, b: Str) {
 // For two words that get one spelling from different letters, whether their tones differed.
 fn Table.loses_tone(self, a: Word, b: Word) -> Bool {
   // If it's the letter rules alone that give them one spelling, moving accents has no bearing.
-  (a_unmoved, b_unmoved) = (pieces(@unplaced_rules, a.marked), pieces(@unplaced_rules, b.marked))
+  (a_unmoved, b_unmoved) = (
+    letter_rules.pieces_before_moves(@letter_rules, a.marked),
+    letter_rules.pieces_before_moves(@letter_rules, b.marked),
+  )
   if output_of(a_unmoved) == output_of(b_unmoved) { return @hides_tone(a_unmoved, b_unmoved) }
 
   a_moved = @letter_pieces(a.placed(), moves(a.marked, a.placed()))
@@ -477,7 +426,7 @@ fn Table.loses_tone(self, a: Word, b: Word) -> Bool {
 data Place { letters_before: Size, inside: Size = 0 }
 
 // Where each of its tones would be in the shared spelling, if it hadn't moved to its vowel.
-fn Word.typed_places(self, applied: [Rule]) -> List<Place> {
+fn Word.typed_places(self, applied: [Piece]) -> List<Place> {
   var places = List<Place>(), written = 0  // the place before each typed letter, and then the end
   for piece in applied {
     (from, to) = (letter_count(piece.from), letter_count(piece.to))
@@ -507,7 +456,7 @@ data Cut { read: Size, written: Size }
 
 // For two words that get one spelling, whether any part of it comes from a stretch of each that
 // differ only in tone. So baá and báa are told apart even in ngbaá and ŋbáa.
-fn Table.hides_tone(self, a: [Rule], b: [Rule]) -> Bool {
+fn Table.hides_tone(self, a: [Piece], b: [Piece]) -> Bool {
   a_letters = @letter_by_letter(input_of(a))
   b_letters = @letter_by_letter(input_of(b))
   a_cuts = cuts(a).filter(cut => not is_inside_long_sound(a_letters, cut.read))
@@ -532,7 +481,7 @@ fn Table.hides_tone(self, a: [Rule], b: [Rule]) -> Bool {
   false
 }
 
-fn cuts(applied: [Rule]) -> List<Cut> {
+fn cuts(applied: [Piece]) -> List<Cut> {
   var cut = Cut { read: 0, written: 0 }, found: List<Cut> = [cut]
   for piece in applied {
     cut = Cut { read: cut.read + piece.from.size, written: cut.written + piece.to.size }
