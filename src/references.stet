@@ -5,6 +5,7 @@ import ./headwords { Headword, Index }
 import ./reading { NodeId }
 import ./spelling/spelling_table { Table, Word }
 import ./spelling/tone
+import ./spelling/word_ends
 
 // What narrowed a reference down to its targets.
 pub type Basis = spelling | homonym_number | back_reference | decision
@@ -202,7 +203,7 @@ fn separators(spelling: Table, list: Str) -> List<Size> {
     if list[at + 1..].chars.first() is some(next) and not next.is_space() { continue }
 
     (_, word) = unicode.split_suffix_where(list[..at + 1], before => not before.is_space())
-    if spelling.ends_in_punctuation(word) { found.push(at) }
+    if word_ends.ends_in_punctuation(spelling, word) { found.push(at) }
   }
 
   found

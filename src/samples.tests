@@ -59,6 +59,19 @@ pub fn nest_linked(lines: [Str], layout: Str = linked_profile_text) -> dictionar
   dictionary.nest(profile.parse(layout), source.numbered_lines(lines.join("\n")), 3)
 }
 
+pub const french_keyboard_table = """
+  # Typed on a French keyboard
+  ng -> ŋ
+  n -> ɲ
+  e -> ə
+  ə -> x
+  aa -> a
+  - ->
+  U+0023 -> ʔ
+  tone 1 -> ◌́
+  tone 2 -> U+0300
+  """
+
 // What a compiler might type for a tone or a letter. A table has to write # as U+0023.
 pub fn signs() -> List<Text> {
   "!\"$%&'()*+,-./:;<=>?@[\\]^_`\{|}~…“”«»‹›–—".char_list().map(c => "{c}")

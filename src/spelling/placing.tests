@@ -3,6 +3,7 @@ import random
 import unicode
 import ./spelling_table
 import ./tone
+import ./word_ends
 
 const rules =
   "E -> ə\nng -> ŋ\naa -> aː\n? -> ʔ\n7 -> ʔ\n- ->\ntone 1 -> ◌́\ntone .. -> ◌̀\ntone ! -> ↓\n"
@@ -66,7 +67,7 @@ fn expect_like_model(spelling: spelling_table.Table, plain: spelling_table.Table
   (word, by_hand) = (spelling.word(typed), plain.word(moved_by_hand(keys)))
   expect word.placed() == by_hand.marked and word.standard == by_hand.standard
   expect word.marked == plain.word(typed).marked
-  expect spelling.words_in(typed) == plain.words_in(typed)
+  expect word_ends.words_in(spelling, typed) == word_ends.words_in(plain, typed)
 
   // Without a vowels line, each sign is just its mark.
   marked = List.filled_by(keys.size, at => marked_by_hand(keys, at)).join("")

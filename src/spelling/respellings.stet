@@ -4,6 +4,7 @@ import ../dictionary { Dictionary, Entry }
 import ../settings_file { Mistake }
 import ../source { Block }
 import ./spelling_table { Table, Word }
+import ./word_ends
 
 data Occurrence { line: Size, typed: Text }
 
@@ -36,7 +37,9 @@ pub fn Respellings.new(nested: Dictionary, spelling: Table) -> Respellings {
       line = field.line_number()
       value = field.value()
       respellings.add(Occurrence { line, typed: value })
-      for typed in spelling.words_in(value) { respellings.add(Occurrence { line, typed }) }
+      for typed in word_ends.words_in(spelling, value) {
+        respellings.add(Occurrence { line, typed })
+      }
     }
   }
 

@@ -8,11 +8,12 @@ import ./placing { Kind }
 import ../settings_file { Statement }
 import ./tone
 import ./tone_signs { Sign, ToneRule }
+import ./word_ends
 
 pub type Table {
-  tone_rules: List<ToneRule> = [],
-  vowels: List<Char> = [],  // as the compiler typed them
-  letter_rules: List<LetterRule> = [],
+  pub readonly tone_rules: List<ToneRule> = [],
+  pub readonly vowels: List<Char> = [],  // as the compiler typed them
+  pub readonly letter_rules: List<LetterRule> = [],
 }
   claim every rule in @letter_rules { tone.melody(rule.after_moves) == tone.melody(rule.to) }
 
@@ -50,11 +51,11 @@ fn Table.signs_in(self, text: Str) -> List<Sign> {
   signs = tone_signs.divide(@tone_rules, typed)
 
   // Finding where words end is slow, and most texts plainly have no number.
-  runs = typed.split_where(c => c.is_space() or punctuation.has(c))
+  runs = typed.split_where(c => word_ends.may_end_word(c))
   if not runs.any(run => @has_digits_and_no_letter(run)) { return signs }
 
   var kept = List<Sign>()
-  for (part, is_word) in @parts(signs) {
+  for (part, is_word) in word_ends.parts(self, signs) {
     is_number = is_word and @is_number(part)
     for sign in part {
       if is_number and sign.typed.any(c => c.is_digit()) {
@@ -88,7 +89,7 @@ fn Table.with_tones_placed(self, signs: [Sign], marked: [Char], rules: [LetterRu
 
   var kinds = signs.map(sign => @kind_of(sign, rules)), at = 0
   for piece in letter_rules.pieces_before_moves(rules, marked) {
-    if is_word_break(piece) { kinds[at..at + piece.from.size].fill(:barrier) }
+    if word_ends.is_word_break(piece) { kinds[at..at + piece.from.size].fill(:barrier) }
     at += piece.from.size
   }
 
@@ -322,52 +323,9 @@ fn parse_letters(statement: Statement, word: Str) -> List<Char> {
 
 fn char_numbered(hex: Str) -> Char? { Char.of(try u32.of(try hex.parse_digits(16))) }
 
-// The words of a sentence, as they were typed.
-pub fn Table.words_in(self, sentence: Str) -> List<Text> {
-  signs = tone_signs.divide(@tone_rules, decomposed(sentence))
-  @parts(signs).filter_map(((part, is_word)) => {
-    if is_word { unicode.nfc(text_of(tone_signs.as_typed(part))) } else { none }
-  })
-}
-
-// Divides a text's signs into what ends each word, and the words, which may be empty.
-fn Table.parts(self, signs: [Sign]) -> List<([Sign], Bool)> {
-  from signs
-
-  var found = List<([Sign], Bool)>(), start = 0, at = 0
-  for piece in letter_rules.pieces_before_moves(@letter_rules, tone_signs.meaning_of(signs)) {
-    end = at + piece.from.size
-    if is_word_break(piece) {
-      found.extend([(signs[start..at], true), (signs[at..end], false)])
-      start = end
-    }
-
-    at = end
-  }
-
-  found.push((signs[start..], true))
-  found
-}
-
-pub fn Table.ends_in_punctuation(self, typed: Str) -> Bool {
-  marked = tone_signs.meaning_of(tone_signs.divide(@tone_rules, decomposed(typed)))
-  letter_rules.pieces_before_moves(@letter_rules, marked).last() is some(piece)
-    and is_word_break(piece)
-}
-
 // Whether it's a digit that isn't a tone sign. The shared spelling only has the others in numbers.
 pub fn Table.is_plain_digit(self, c: Char) -> Bool {
   c.is_digit() and not @tone_rules.any(rule => rule.sign == [c])
-}
-
-// The apostrophe, the colon and the hyphen aren't here, since they're often part of a word.
-const punctuation: List<Char> = `,;.!?…/()[]"“”„«»‹›–—`.char_list()
-
-// A space, or punctuation that the table doesn't turn into a letter, as in `? -> ʔ`.
-fn is_word_break(piece: Piece) -> Bool {
-  piece.from.all(c => c.is_space())
-    or (piece.from.all(c => punctuation.has(c))
-      and piece.to.all(c => punctuation.has(c) or c.is_space()))
 }
 
 // Whether two words are one and the same in the shared spelling.

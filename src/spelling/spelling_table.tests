@@ -1,22 +1,10 @@
 import random
+import ../samples
 
-const sample = """
-  # Typed on a French keyboard
-  ng -> ŋ
-  n -> ɲ
-  e -> ə
-  ə -> x
-  aa -> a
-  - ->
-  U+0023 -> ʔ
-  tone 1 -> ◌́
-  tone 2 -> U+0300
-  """
-
-fn standard(typed: Str) -> Text { parse(sample).word(typed).standard }
+fn standard(typed: Str) -> Text { parse(samples.french_keyboard_table).word(typed).standard }
 
 fn are_same(a: Str, b: Str) -> Bool {
-  spelling = parse(sample)
+  spelling = parse(samples.french_keyboard_table)
   spelling.are_same(spelling.word(a), spelling.word(b))
 }
 
@@ -120,13 +108,8 @@ test "other mistakes are reported with their line" {
 }
 
 test "any word keeps its tones in the shared spelling" (typed: Text) {
-  word = parse(sample).word(typed)
+  word = parse(samples.french_keyboard_table).word(typed)
   expect tone.melody(decomposed(word.standard)) == tone.melody(word.marked)
-}
-
-test "dividing any sentence into words loses only spaces and punctuation" (typed: Text) {
-  kept = decomposed(typed).filter(c => not c.is_space() and not punctuation.has(c))
-  expect parse(sample).words_in(typed).flat_map(word => decomposed(word)) == kept
 }
 
 test "the vowels are listed as they were typed, anywhere in the table" {
@@ -247,7 +230,7 @@ test "a rule for just the vowel still writes all its letters before the accent" 
 
 test "such a rule can make punctuation part of a word" {
   expect placed("ka?1 ka?2 ka?2b", "a?1 -> áʔ") == "káʔ ka?2 ka?\u{300}b"
-  expect parse(with_vowels + "a?1 -> áʔ").words_in("ka?1 ka?b") == ["ka?1", "ka", "b"]
+  expect word_ends.words_in(parse(with_vowels + "a?1 -> áʔ"), "ka?1 ka?b") == ["ka?1", "ka", "b"]
 }
 
 test "it can't drop a sign that may be a tone, wherever it writes the accent" {
