@@ -1,4 +1,4 @@
-// Moves the accent for a tone that was typed after its syllable back to the syllable's vowel.
+// Decides which accents move back to their vowels, knowing only what kind each character is.
 
 // What a character of a decomposed text is, to an accent that may move.
 pub type Kind =
@@ -8,14 +8,19 @@ pub type Kind =
   | loose_tone  // an accent that stands for a tone sign
   | barrier     // any other tone, a sign that may be one, a hyphen, or what ends a word
 
-// The characters' positions, in the order that they're to be written.
-pub fn order(kinds: [Kind]) -> List<Size> {
-  claim result.size == kinds.size and has_each_once(result)
-  claim passes_only_consonants(kinds, result)
-  claim lands_on_toneless_vowels(kinds, result)
-  claim moves_all_that_can(kinds, result)
+// Some loose tones in a row that move back together, past consonants, to the vowel at a position.
+pub data Row { vowel: Size, tones: Size }
 
-  var positions = List<Size>()
+// `positions` has the characters' positions, in the order that they're to be written.
+pub data Order { positions: List<Size>, moved: List<Row> }
+
+pub fn order(kinds: [Kind]) -> Order {
+  claim result.positions.size == kinds.size and has_each_once(result.positions)
+  claim passes_only_consonants(kinds, result.positions)
+  claim lands_on_toneless_vowels(kinds, result.positions)
+  claim moves_all_that_can(kinds, result.positions)
+
+  var positions = List<Size>(), moved = List<Row>()
   while positions.size < kinds.size {
     at = positions.size
     positions.push(at)
@@ -25,10 +30,11 @@ pub fn order(kinds: [Kind]) -> List<Size> {
     tones_start = skip(kinds, vowel_end, kind => kind is :consonant | :accent)
     tones_end = skip(kinds, tones_start, kind => kind is :loose_tone)
     tones = run(tones_start, tones_end)
+    if vowel_end < tones_start < tones_end { moved.push(Row { vowel: at, tones: tones.size }) }
     positions.append(run(at + 1, vowel_end) + tones + run(vowel_end, tones_start))
   }
 
-  positions
+  Order { positions, moved }
 }
 
 fn run(start: Size, end: Size) -> List<Size> {

@@ -4,7 +4,7 @@ import ./characters {
   decomposed, is_accent, letter_count, letters_before_tones, takes_a_place, text_of,
 }
 import ./letter_rules { LetterRule, LocalPieces, Piece, input_of, output_of }
-import ./placing { Kind }
+import ./moves { Move, Moved, Mover }
 import ../settings_file { Statement }
 import ./tone
 import ./tone_signs { Sign, ToneRule }
@@ -19,14 +19,22 @@ pub type Table {
 
 pub type Word {
   pub readonly marked: List<Char>,  // decomposed, with real tone marks where their signs were typed
-  moved: List<Char>,  // the same with its accents on their vowels, or empty if none moves
+  // It's none if no accent moves. References hold copies of their targets' words, so a second text
+  // in each would add up in a large dictionary.
+  moved: Frozen<Moved>?,
   pub readonly standard: Text,
 }
 
-Word is Ordered
-
 pub fn Word.placed(self) -> [Char] {
-  if @moved.is_empty() { @marked } else { @moved }
+  if @moved is some(moved) { moved.text } else { @marked }
+}
+
+fn Word.moves(self) -> [Move] {
+  if @moved is some(moved) { moved.moves } else { [] }
+}
+
+pub fn Table.mover(self) -> Mover {
+  Mover { vowels: @vowels, tone_rules: @tone_rules, letter_rules: @letter_rules }
 }
 
 pub fn Table.empty() -> Table { Table {} }
@@ -37,9 +45,10 @@ pub fn Table.word(self, typed: Str) -> Word {
 
   signs = @signs_in(typed)
   marked = tone_signs.meaning_of(signs)
-  placed = @with_tones_placed(signs, marked, @letter_rules)
-  standard = unicode.nfc(text_of(@respelled(placed, moves(marked, placed))))
-  Word { marked, moved: if placed == marked { [] } else { placed }, standard }
+  moved = @mover().move_accents(signs, marked).map(found => Frozen.of(found))
+  var word = Word { marked, moved, standard: "" }
+  word.standard = unicode.nfc(text_of(@respelled(word.placed(), word.moves())))
+  word
 }
 
 // Its letters, with a mark in place of each tone sign.
@@ -79,72 +88,6 @@ fn Table.is_number(self, word: [Sign]) -> Bool {
   @has_digits_and_no_letter(typed)
     and not letter_rules.any_applies(@letter_rules, tone_signs.meaning_of(word))
     and not letter_rules.any_applies(@letter_rules, typed)
-}
-
-// Moves the accents that the tone rules put in `marked` back to their vowels. `signs` has the sign
-// for each of its characters. `rules` are the letter rules that say where words end, and which
-// signs have a meaning.
-fn Table.with_tones_placed(self, signs: [Sign], marked: [Char], rules: [LetterRule]) -> List<Char> {
-  if @vowels.is_empty() { return marked }
-
-  var kinds = signs.map(sign => @kind_of(sign, rules)), at = 0
-  for piece in letter_rules.pieces_before_moves(rules, marked) {
-    if word_ends.is_word_break(piece) { kinds[at..at + piece.from.size].fill(:barrier) }
-    at += piece.from.size
-  }
-
-  decomposed(text_of(placing.order(kinds).map(position => signs[position].meaning)))
-}
-
-const hyphens: List<Char> = "-\u{2010}\u{2011}".char_list()
-
-fn Table.kind_of(self, sign: Sign, rules: [LetterRule]) -> Kind {
-  c = sign.meaning
-  if tone.is_mark(c) {
-    was_typed_as_accent = sign.typed.all(typed => is_accent(typed))
-    return if is_accent(c) and not was_typed_as_accent { :loose_tone } else { :barrier }
-  }
-
-  if @vowels.has(c) { return :vowel }
-  if hyphens.has(c) { return :barrier }
-
-  // This may be a tone that hasn't been declared.
-  if tone.is_likely_sign(c)
-      and not rules.any(rule => rule.mentions(c))
-      and not @tone_rules.any(rule => rule.sign.has(c)) {
-    return :barrier
-  }
-
-  if is_accent(c) { :accent } else { :consonant }
-}
-
-// A row of accents that have moved back past some letters. The rest are positions after the move.
-data Move { vowel: Size, start: Size, end: Size, letters_passed: Size }
-
-fn moves(marked: [Char], placed: [Char]) -> List<Move> {
-  if marked == placed { return [] }
-
-  typed = letters_before_tones(marked)
-  var found = List<Move>(), latest_letter = 0, letters = 0, tones = 0
-  for at, c in placed {
-    if takes_a_place(c) {
-      latest_letter = at
-      letters += 1
-    }
-
-    if not tone.is_mark(c) { continue }
-    letters_passed = typed[tones] - letters
-    tones += 1
-    if letters_passed <= 0 { continue }
-
-    if edit found.last() is some(row) and row.vowel == latest_letter {
-      row.end = at + 1
-    } else {
-      found.push(Move { vowel: latest_letter, start: at, end: at + 1, letters_passed })
-    }
-  }
-
-  found
 }
 
 // The letter rules that accents have moved into, with those accents added to both sides.
@@ -274,7 +217,8 @@ fn Table.add_letter_rule(edit self, statement: Statement) {
 
   // Its accents move as if it were the only letter rule, since no word ends inside what it matches.
   alone = LetterRule { before_moves, after_moves: before_moves, to }
-  after_moves = @with_tones_placed(signs, before_moves, [alone])
+  moved = Mover { ..@mover(), letter_rules: [alone] }.move_accents(signs, before_moves)
+  after_moves = moved?.text else before_moves
   if tone.melody(after_moves) != tone.melody(to) {
     fail statement.mistake("this changes a tone, so it could merge different words")
   }
@@ -351,7 +295,10 @@ pub fn Table.merges(self, a: Word, b: Word) -> Bool {
   claim if result { a.standard == b.standard and a.marked != b.marked }
 
   if a.standard != b.standard or a.marked == b.marked { return false }
-  tone.is_only_difference(a.marked, b.marked) or @loses_tone(min(a, b), max(a, b))
+  if tone.is_only_difference(a.marked, b.marked) { return true }
+
+  // The answer mustn't depend on which word comes first.
+  if a.marked < b.marked { @loses_tone(a, b) } else { @loses_tone(b, a) }
 }
 
 // Words that were typed with the same letters and different tones are never one word, wherever the
@@ -374,8 +321,8 @@ fn Table.loses_tone(self, a: Word, b: Word) -> Bool {
   )
   if output_of(a_unmoved) == output_of(b_unmoved) { return @hides_tone(a_unmoved, b_unmoved) }
 
-  a_moved = @letter_pieces(a.placed(), moves(a.marked, a.placed()))
-  b_moved = @letter_pieces(b.placed(), moves(b.marked, b.placed()))
+  a_moved = @letter_pieces(a.placed(), a.moves())
+  b_moved = @letter_pieces(b.placed(), b.moves())
   a.typed_places(a_moved) != b.typed_places(b_moved) or @hides_tone(a_moved, b_moved)
 }
 

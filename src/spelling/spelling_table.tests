@@ -210,6 +210,12 @@ test "an accent that moves in after a rule's first letter goes on the first lett
   expect placed("bah1", "ah ->") == "b\u{301}"
 }
 
+test "a rule goes by where an accent is once the marks on each letter are in Unicode's order" {
+  expect placed("ba\u{361}n1", "a\u{361}n -> o") == "bó"
+  expect placed("ban1\u{a9c0}", "an\u{a9c0} -> o") == "bó"
+  expect placed("ba\u{a9c0}n1", "a\u{a9c0}n -> o") == "b\u{e1}\u{a9c0}n"
+}
+
 test "a rule that spells out the tone wins, unless another is for more letters" {
   rules = each("on -> u\non1 -> ɔ́n\n", "on1 -> ɔ́n\non -> u\n")
   expect placed("kon1 kon2 kon12 kon21", rules) == "kɔ́n kù kɔ́\u{300}n kù\u{301}"
