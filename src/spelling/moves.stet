@@ -28,16 +28,18 @@ pub fn Mover.move_accents(self, signs: [Sign], before_moves: [Char]) -> Moved? {
   Moved { text, moves: order.moved.filter_map(row => located(row, before_moves, text)) }
 }
 
-// Normalizing reorders the marks around a letter. An accent goes before a tie, and after a few
-// marks that count as letters, such as Javanese's U+A9C0. So a row's positions are looked up from
+// Normalizing reorders the marks on a letter. It puts an accent before a tie, and after a few marks
+// that count as letters, such as Javanese's U+A9C0. So a row's exact positions are looked up near
 // its vowel, and it's none if it has only passed such marks.
 fn located(row: placing.Row, before_moves: [Char], after_moves: [Char]) -> Move? {
-  start = next_tone(after_moves, row.vowel)
+  start = next_tone(after_moves, last_letter(after_moves[..row.vowel + 1]))
   letters_passed = characters.letter_count(before_moves[start..next_tone(before_moves, start)])
   if letters_passed == 0 { return none }
+  Move { vowel: last_letter(after_moves[..start]), start, end: start + row.tones, letters_passed }
+}
 
-  vowel = try after_moves[..start].find_last_where(c => characters.takes_a_place(c))
-  Move { vowel, start, end: start + row.tones, letters_passed }
+fn last_letter(text: [Char]) -> Size {
+  text.find_last_where(c => characters.takes_a_place(c)) else panic("a row has a vowel")
 }
 
 fn next_tone(text: [Char], from: Size) -> Size {

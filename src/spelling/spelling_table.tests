@@ -216,6 +216,12 @@ test "a rule goes by where an accent is once the marks on each letter are in Uni
   expect placed("ba\u{a9c0}n1", "a\u{a9c0}n -> o") == "b\u{e1}\u{a9c0}n"
 }
 
+test "an accent finds a listed vowel that Unicode's order has put before other marks" {
+  spelling = parse("vowels U+A9C0\ntone 1 -> ◌́")
+  expect spelling.word("b\u{361}\u{361}1\u{a9c0}n1").standard
+    == "b\u{a9c0}\u{301}\u{301}\u{361}\u{361}n"
+}
+
 test "a rule that spells out the tone wins, unless another is for more letters" {
   rules = each("on -> u\non1 -> ɔ́n\n", "on1 -> ɔ́n\non -> u\n")
   expect placed("kon1 kon2 kon12 kon21", rules) == "kɔ́n kù kɔ́\u{300}n kù\u{301}"
