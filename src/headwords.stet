@@ -3,7 +3,9 @@ import ./dictionary { Dictionary, Entry }
 import ./profile { Role }
 import ./reading { Node }
 import ./source { Block }
-import ./spelling/spelling_table { Table, Word }
+import ./spelling/merging
+import ./spelling/shared_spelling { Word }
+import ./spelling/spelling_table { Table }
 
 // Its line is what identifies it. `owner` identifies its entry or subentry, which may have several.
 pub data Headword { line: Size, owner: Size, typed: Text, word: Word, homonym: Text? }
@@ -51,7 +53,7 @@ pub fn Index.new(nested: Dictionary, spelling: Table) -> Index {
           line: field.line_number(),
           owner,
           typed,
-          word: spelling.word(typed),
+          word: Word(spelling, typed),
           homonym,
         })
       }
@@ -85,15 +87,15 @@ pub fn Index.alike(self, word: Word) -> [Headword] {
 // The headwords that are this very word.
 pub fn Index.homographs(self, word: Word) -> List<Headword> {
   // Looking a word up finds all that reading through the whole dictionary would.
-  claim result == @all.filter(headword => @spelling.are_same(headword.word, word))
+  claim result == @all.filter(headword => merging.are_same(@spelling, headword.word, word))
 
   proof filter_twice(
     @all,
     h => h.word.toneless() == word.toneless(),
-    h => @spelling.are_same(h.word, word),
-    h => @spelling.are_same(h.word, word),
+    h => merging.are_same(@spelling, h.word, word),
+    h => merging.are_same(@spelling, h.word, word),
   )
-  @alike(word).filter(headword => @spelling.are_same(headword.word, word))
+  @alike(word).filter(headword => merging.are_same(@spelling, headword.word, word))
 }
 
 pub proof fn filter_twice(

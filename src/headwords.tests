@@ -3,7 +3,7 @@ import ./samples
 fn alike(lines: [Str], typed: Str) -> List<(Size, Text?)> {
   spelling = Table.empty()
   index = Index(samples.nest_linked(lines), spelling)
-  index.alike(spelling.word(typed)).map(headword => (headword.line, headword.homonym))
+  index.alike(Word(spelling, typed)).map(headword => (headword.line, headword.homonym))
 }
 
 test "entries and subentries are found by their letters, each with its own homonym number" {

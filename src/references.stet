@@ -3,7 +3,9 @@ import unicode
 import ./dictionary { Dictionary, Entry }
 import ./headwords { Headword, Index }
 import ./reading { NodeId }
-import ./spelling/spelling_table { Table, Word }
+import ./spelling/merging
+import ./spelling/shared_spelling { Word }
+import ./spelling/spelling_table { Table }
 import ./spelling/tone
 import ./spelling/word_ends
 
@@ -24,8 +26,8 @@ pub type Link {
 }
   // A reference never leads to a word with other tones, or back to the entry that makes it.
   claim every target in @targets {
-    tone.melody(target.word.marked) == tone.melody(@word.marked)
-      and not tone.is_only_difference(target.word.marked, @word.marked)
+    tone.melody(target.word.before_moves) == tone.melody(@word.before_moves)
+      and not tone.is_only_difference(target.word.before_moves, @word.before_moves)
       and target.owner != @mention.owner
   }
 
@@ -34,7 +36,7 @@ pub type Link {
 
 // Whether a reference could mean a headword, going by its own text.
 spec fn could_mean(index: Index, link: Link, headword: Headword) -> Bool {
-  index.spelling.are_same(headword.word, link.word)
+  merging.are_same(index.spelling, headword.word, link.word)
     and headword.owner != link.mention.owner
     and (link.homonym is none or headword.homonym == link.homonym)
 }
@@ -103,8 +105,8 @@ fn link_all(index: Index, mentions: [Mention]) -> List<Link> {
 
   // Text that's a headword as it stands is never taken for another word and a number.
   claim every link in result {
-    typed = index.spelling.word(link.mention.typed)
-    if index.all.any(headword => index.spelling.are_same(headword.word, typed)) {
+    typed = Word(index.spelling, link.mention.typed)
+    if index.all.any(headword => merging.are_same(index.spelling, headword.word, typed)) {
       link.word == typed and link.homonym is none
     }
   }
@@ -211,12 +213,12 @@ fn separators(spelling: Table, list: Str) -> List<Size> {
 
 // Separates "bá 2" or "bá2" into a word and its homonym number, unless that's itself a headword.
 fn split_homonym(index: Index, typed: Str) -> (Word, Text?) {
-  whole = index.spelling.word(typed)
+  whole = Word(index.spelling, typed)
   if index.defines(whole) { return (whole, none) }
 
   (before_label, label) = unicode.split_suffix_where(typed, c => not c.is_space())
   if not before_label.is_empty() and index.is_homonym_label(label) {
-    return (index.spelling.word(before_label), label)
+    return (Word(index.spelling, before_label), label)
   }
 
   // Digits that the table gives a meaning don't count. If headwords have others too, they may be
@@ -224,7 +226,7 @@ fn split_homonym(index: Index, typed: Str) -> (Word, Text?) {
   (_, digits) = unicode.split_suffix_where(whole.standard, c => index.spelling.is_plain_digit(c))
   if digits.is_empty() or index.has_digits_in_headwords { return (whole, none) }
   before = typed.strip_suffix(digits) else return (whole, none)
-  (index.spelling.word(before), digits)
+  (Word(index.spelling, before), digits)
 }
 
 fn link_for(index: Index, mention: Mention) -> Link {
@@ -243,7 +245,7 @@ fn Link.possible_targets(self, index: Index) -> List<Headword> {
 
   proof headwords.filter_twice(
     index.all,
-    h => index.spelling.are_same(h.word, @word),
+    h => merging.are_same(index.spelling, h.word, @word),
     h => h.owner != @mention.owner and (@homonym is none or h.homonym == @homonym),
     h => could_mean(index, self, h),
   )

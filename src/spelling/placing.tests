@@ -1,6 +1,7 @@
 // Compares the shared spelling with a model that moves accents by hand, one at a time.
 import random
 import unicode
+import ./shared_spelling { Word }
 import ./spelling_table
 import ./tone
 import ./word_ends
@@ -64,15 +65,15 @@ fn moved_by_hand(keys: [Key]) -> Text {
 
 fn expect_like_model(spelling: spelling_table.Table, plain: spelling_table.Table, keys: [Key]) {
   typed = keys.map(key => key.typed).join("")
-  (word, by_hand) = (spelling.word(typed), plain.word(moved_by_hand(keys)))
-  expect word.placed() == by_hand.marked and word.standard == by_hand.standard
-  expect word.marked == plain.word(typed).marked
+  (word, by_hand) = (Word(spelling, typed), Word(plain, moved_by_hand(keys)))
+  expect word.after_moves() == by_hand.before_moves and word.standard == by_hand.standard
+  expect word.before_moves == Word(plain, typed).before_moves
   expect word_ends.words_in(spelling, typed) == word_ends.words_in(plain, typed)
 
   // Without a vowels line, each sign is just its mark.
   marked = List.filled_by(keys.size, at => marked_by_hand(keys, at)).join("")
-  expect plain.word(typed) == plain.word(marked)
-  expect word.marked == unicode.nfd(unicode.words(marked).join(" ")).char_list()
+  expect Word(plain, typed) == Word(plain, marked)
+  expect word.before_moves == unicode.nfd(unicode.words(marked).join(" ")).char_list()
 }
 
 test "every text of three keys, before a tone sign, is spelled as the model says" {
@@ -104,7 +105,7 @@ test "words that have a tone after each syllable are the same only if their tone
   syllables = each(["ban", "ga"], ["ba", "n"], ["n", "gEn"], ["ban", "n"], ["baan-", "ta?"])
   tones = ["1", "..", "1..", "..1", "1!"]
   words = tones.flat_map(first => {
-    tones.map(second => spelling.word("{syllables[0]}{first}{syllables[1]}{second}"))
+    tones.map(second => Word(spelling, "{syllables[0]}{first}{syllables[1]}{second}"))
   })
 
   expect Set.of(words.map(word => word.standard)).size == words.size
@@ -113,7 +114,7 @@ test "words that have a tone after each syllable are the same only if their tone
 test "whatever is typed, no letter changes, and each word keeps its own tones" (odd: Text) {
   (spelling, plain) = (spelling_table.parse(rules + "vowels a E"), spelling_table.parse(rules))
   sentence = "ban{odd}1 {odd}n..a{odd}n1"
-  (moved, unmoved) = (spelling.word(sentence).placed(), plain.word(sentence).marked)
+  (moved, unmoved) = (Word(spelling, sentence).after_moves(), Word(plain, sentence).before_moves)
   expect tone.without_marks(moved) == tone.without_marks(unmoved)
   expect moved.filter(c => tone.is_mark(c) or c == ' ')
     == unmoved.filter(c => tone.is_mark(c) or c == ' ')
@@ -144,11 +145,11 @@ test "a vowels line changes no letter of a word whose tones follow its syllables
     "b" + random_rime(edit rng) + pick(edit rng, ["", "1", "2", "12", "21"])
   })
 
-  expect spelling.word(syllables.join("")).toneless() == plain.word(syllables.join("")).toneless()
+  expect Word(spelling, syllables.join("")).toneless() == Word(plain, syllables.join("")).toneless()
 
   // And the tones are on the first letter that a rule for a vowel and its consonants writes.
   for from, (first, rest) in written {
     if not from.chars.any(c => c is 'n' | '~' | '\u{e7}') { continue }
-    expect spelling.word("b{from}21").standard == unicode.nfc("b{first}\u{300}\u{301}{rest}")
+    expect Word(spelling, "b{from}21").standard == unicode.nfc("b{first}\u{300}\u{301}{rest}")
   }
 }

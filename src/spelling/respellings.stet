@@ -3,7 +3,9 @@
 import ../dictionary { Dictionary, Entry }
 import ../settings_file { Mistake }
 import ../source { Block }
-import ./spelling_table { Table, Word }
+import ./merging
+import ./shared_spelling { Word }
+import ./spelling_table { Table }
 import ./word_ends
 
 data Occurrence { line: Size, typed: Text }
@@ -15,9 +17,9 @@ pub type Respellings {
 }
   // No difference in tone between two words is lost.
   claim every _, a in @words {
-    every _, b in @words { not @spelling.merges(a, b) }
+    every _, b in @words { not merging.merges(@spelling, a, b) }
   }
-  claim every typed, word in @words { word == @spelling.word(typed) }
+  claim every typed, word in @words { word == Word(@spelling, typed) }
 
   // So a new word only has to be compared with those that have its shared spelling.
   claim every _, occurrences in @by_standard {
@@ -59,16 +61,18 @@ fn respelled_fields(nested: Dictionary, entry: Entry) -> List<Block> {
 
 fn Respellings.add(edit self, occurrence: Occurrence) {
   // A word is refused exactly when it would be merged with an earlier one.
-  claim fails
-    == any _, earlier in old @words { @spelling.merges(earlier, @spelling.word(occurrence.typed)) }
+  claim fails == any _, earlier in old @words {
+    merging.merges(@spelling, earlier, Word(@spelling, occurrence.typed))
+  }
+
   claim if succeeds { @words.has(occurrence.typed) }
   claim every typed, _ in old @words { @words.has(typed) }
 
   if @words.has(occurrence.typed) { return }
 
-  word = @spelling.word(occurrence.typed)
+  word = Word(@spelling, occurrence.typed)
   for other in @by_standard.get(word.standard) else [] {
-    if @spelling.merges(@words[other.typed], word) {
+    if merging.merges(@spelling, @words[other.typed], word) {
       message = "{occurrence.typed} differs only in tone from {other.typed} on line {other.line}, "
         + "but the spelling table makes both {word.standard}"
       fail Mistake { line: occurrence.line, message }

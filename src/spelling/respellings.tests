@@ -134,9 +134,9 @@ fn is_one_word(a: Str, b: Str) -> Bool {
     "vowels a o E u ʉ ɔ\naw -> ɔ\naq -> aʔ\ntone 1 -> ◌́\nng -> ŋ\nnk -> ŋk\nh ->\non1 -> ɔ́n\nÉn -> ə́n\nú -> ʉ́\n"
       + shortening
   )
-  (first, second) = (spelling.word(a), spelling.word(b))
+  (first, second) = (Word(spelling, a), Word(spelling, b))
   expect first.standard == second.standard
-  spelling.are_same(first, second)
+  merging.are_same(spelling, first, second)
 }
 
 // Letters, each with no tone or with one of two.
@@ -181,9 +181,9 @@ test "whatever the table, two words that differ only in tone stay apart or are r
     if rng.below(4) == 0 { second.tones[moved] = rng.below(3) }
     a = first.typed(accents)
     b = second.typed(if rng.below(2) == 0 { accents } else { digits })
-    expect spelling.are_same(spelling.word(a), spelling.word(b)) == (first == second)
+    expect merging.are_same(spelling, Word(spelling, a), Word(spelling, b)) == (first == second)
 
-    would_merge = first != second and spelling.word(a).standard == spelling.word(b).standard
+    would_merge = first != second and Word(spelling, a).standard == Word(spelling, b).standard
     lines = [`\lx ` + a, `\pl ko ` + b + "."]
     expect (refusal(lines.map(line => line[..]), table_text) is not none) == would_merge
   }
@@ -222,7 +222,7 @@ test "how the other letters were typed has no bearing on whether tones are kept 
     (a, b) = with_consonants(edit rng, first.typed(accents), second.typed(digits))
     expect is_found(a, b, table_text) == (first == second)
 
-    would_merge = first != second and spelling.word(a).standard == spelling.word(b).standard
+    would_merge = first != second and Word(spelling, a).standard == Word(spelling, b).standard
     lines = [`\lx ` + a, `\lx ` + b]
     expect (refusal(lines.map(line => line[..]), table_text) is not none) == would_merge
   }
@@ -282,7 +282,7 @@ test "with a vowels line or without, words are one just if their tones were type
     (a, b) = (typed_somehow(edit rng, word, first), typed_somehow(edit rng, word, second))
     expect is_found(a, b, table_text) == (first == second)
 
-    would_merge = first != second and spelling.word(a).standard == spelling.word(b).standard
+    would_merge = first != second and Word(spelling, a).standard == Word(spelling, b).standard
     lines = [`\lx ` + a, `\pl ko ` + b + "."]
     expect (refusal(lines.map(line => line[..]), table_text) is not none) == would_merge
   }

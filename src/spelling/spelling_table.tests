@@ -1,11 +1,15 @@
 import random
 import ../samples
+import ./characters { text_of }
+import ./merging
+import ./shared_spelling { Word }
+import ./word_ends
 
-fn standard(typed: Str) -> Text { parse(samples.french_keyboard_table).word(typed).standard }
+fn standard(typed: Str) -> Text { Word(parse(samples.french_keyboard_table), typed).standard }
 
 fn are_same(a: Str, b: Str) -> Bool {
   spelling = parse(samples.french_keyboard_table)
-  spelling.are_same(spelling.word(a), spelling.word(b))
+  merging.are_same(spelling, Word(spelling, a), Word(spelling, b))
 }
 
 test "the longest rule applies, once" {
@@ -44,7 +48,7 @@ test "nor are they when a rule hides where the tone was" {
 }
 
 test "a table may be two files that were joined, each with its byte order mark" {
-  expect parse("E -> ə\n\u{feff}ng -> ŋ").word("ngE").standard == "ŋə"
+  expect Word(parse("E -> ə\n\u{feff}ng -> ŋ"), "ngE").standard == "ŋə"
 }
 
 fn mistake_in(text: Str) -> Text {
@@ -108,8 +112,8 @@ test "other mistakes are reported with their line" {
 }
 
 test "any word keeps its tones in the shared spelling" (typed: Text) {
-  word = parse(samples.french_keyboard_table).word(typed)
-  expect tone.melody(decomposed(word.standard)) == tone.melody(word.marked)
+  word = Word(parse(samples.french_keyboard_table), typed)
+  expect tone.melody(decomposed(word.standard)) == tone.melody(word.before_moves)
 }
 
 test "the vowels are listed as they were typed, anywhere in the table" {
@@ -135,14 +139,14 @@ test "a tone sign or mark isn't a vowel" {
 }
 
 test "a rule for the letters of the word vowels is still a rule" {
-  expect parse("vowels -> x").word("vowels").standard == "x"
-  expect parse("vowels ->").word("avowels").standard == "a"
+  expect Word(parse("vowels -> x"), "vowels").standard == "x"
+  expect Word(parse("vowels ->"), "avowels").standard == "a"
 }
 
 const with_vowels = "vowels a e i o u E\ntone 1 -> ◌́\ntone 2 -> ◌̀\nE -> ə\nng -> ŋ\n"
 
 fn placed(typed: Str, more_rules: Str = "") -> Text {
-  parse(with_vowels + more_rules).word(typed).standard
+  Word(parse(with_vowels + more_rules), typed).standard
 }
 
 test "a tone rule's accent moves back to the nearest vowel, before the letter rules apply" {
@@ -218,7 +222,7 @@ test "a rule goes by where an accent is once the marks on each letter are in Uni
 
 test "an accent finds a listed vowel that Unicode's order has put before other marks" {
   spelling = parse("vowels U+A9C0\ntone 1 -> ◌́")
-  expect spelling.word("b\u{361}\u{361}1\u{a9c0}n1").standard
+  expect Word(spelling, "b\u{361}\u{361}1\u{a9c0}n1").standard
     == "b\u{a9c0}\u{301}\u{301}\u{361}\u{361}n"
 }
 
@@ -254,7 +258,7 @@ test "a word with no letters only has tones if a letter rule applies to it, or i
   expect placed("1-2 12", "- ->") == "\u{301}\u{300} 12"
   expect placed("31 32 3.", "31 -> ɛ́\n. ->") == "ɛ́ 32 3"
   expect placed("44 12", "tone 44 -> ◌̄\n4 -> ɥ") == "\u{304} 12"
-  expect parse("tone 1 -> ◌́\nvowels @").word("@1").standard == "@\u{301}"
+  expect Word(parse("tone 1 -> ◌́\nvowels @"), "@1").standard == "@\u{301}"
 }
 
 test "a number's other tone signs still become marks" {
@@ -289,5 +293,5 @@ test "in any sentence, a word with no letters keeps its digits, and the others g
   }
 
   rules = "tone 1 -> ◌́\ntone 2 -> ◌̀\ntone 44 -> ◌̄\n3 -> ɛ\n? -> ʔ\n. -> .\n"
-  expect parse(rules + ["", "vowels a 3"][rng.below(2)]).word(typed).standard == standard
+  expect Word(parse(rules + ["", "vowels a 3"][rng.below(2)]), typed).standard == standard
 }
