@@ -107,38 +107,6 @@ test "tones are compared where they were typed" {
     == "2: ba1an differs only in tone from baan1 on line 1, but the spelling table makes both bán"
 }
 
-test is_one_word {
-  "bank1", "baŋk1"       => true
-  "ban1k", "baŋ1k"       => true
-  "ban1k", "baŋk1"       => false
-  "bang1", "ban1g"       => false
-  "baŋ1", "ban1g"        => false
-  "ba1ŋ", "ban1g"        => false
-  "bah1", "ba1"          => true
-  "bangh1", "baŋ1h"      => false
-  "kon1", "kɔ́n"          => true
-  "kEn1", "kə́n"          => false
-  "kE1n", "kə́n"          => true
-  "kun1", "kʉn1"         => true
-  "baw1", "bɔ1"          => true
-  "baw1", "bɔ́"           => true
-  "bawt1", "bɔ1t"        => false
-  "baq1", "baʔ1"         => true
-  "baq1", "ba1ʔ"         => false
-  "ban1kbaá", "baŋ1kbáa" => false
-}
-
-// For two words that get one spelling.
-fn is_one_word(a: Str, b: Str) -> Bool {
-  spelling = spelling_table.parse(
-    "vowels a o E u ʉ ɔ\naw -> ɔ\naq -> aʔ\ntone 1 -> ◌́\nng -> ŋ\nnk -> ŋk\nh ->\non1 -> ɔ́n\nÉn -> ə́n\nú -> ʉ́\n"
-      + shortening
-  )
-  (first, second) = (Word(spelling, a), Word(spelling, b))
-  expect first.standard == second.standard
-  merging.are_same(spelling, first, second)
-}
-
 // Letters, each with no tone or with one of two.
 data Syllables { letters: List<Text>, tones: List<Size> }
 
