@@ -1,6 +1,6 @@
 import random
 import ./generated
-import ./model
+import ./search/model
 import ./reading { Placement, Repair }
 import ./samples
 

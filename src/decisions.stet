@@ -4,7 +4,7 @@ import ./profile { Profile, Slot, SlotId }
 import ./quoting { Quote }
 import ./recorded_links { Origin, RecordedLink }
 import ./recorded_readings { RecordedReadings }
-import ./search { Preference }
+import ./search/search { Preference }
 import ./settings_file { Indents, Statement }
 
 pub type Kind = reading | link

@@ -3,8 +3,8 @@ import ./audit
 import ./decisions { Decisions }
 import ./profile { Profile }
 import ./reading { NodeId, Reading }
-import ./routes { Finder }
-import ./search { Ties }
+import ./search/routes { Finder }
+import ./search/search { Ties }
 import ./source { Block, Line }
 
 pub data Entry {

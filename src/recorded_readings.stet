@@ -3,7 +3,7 @@ import ./outline { Outline }
 import ./profile { Profile }
 import ./quoting { Quote }
 import ./reading { Reading }
-import ./search { Ties }
+import ./search/search { Ties }
 import ./settings_file { Mistake }
 import ./source { Block }
 

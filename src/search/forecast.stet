@@ -5,7 +5,7 @@
 import ./chart { Chart, Exit }
 import ./nesting { State }
 import ./pricing { Bill, Prices, whole_repair }
-import ./profile { Profile, SlotId }
+import ../profile { Profile, SlotId }
 
 // This is far above any real cost, and far below an overflow.
 const impossible = 1 << 60

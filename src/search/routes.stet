@@ -14,8 +14,8 @@ import ./forecast { Forecast }
 import ./gaps { Bound, Plan, Pool, Pools }
 import ./nesting { State }
 import ./pricing { Prices, whole_repair }
-import ./profile { Profile, SlotId }
-import ./reading { Placement }
+import ../profile { Profile, SlotId }
+import ../reading { Placement }
 
 // A forecast is worth its time once a layer has more states than this.
 const usual_crowd = 30

@@ -1,6 +1,6 @@
 import random
-import ./generated
-import ./samples
+import ../generated
+import ../samples
 
 fn least_repairs(markers: Str) -> Int {
   layout = profile.parse(samples.full_profile_text())

@@ -1,7 +1,7 @@
 // One repair can mend both a field that's out of order and a required slot that was passed without
 // it. So the two can share its cost: the slot pays a price, and the field pays the rest. Whatever
 // the prices, a reading then costs no more than its repairs.
-import ./profile { Profile, SlotId }
+import ../profile { Profile, SlotId }
 
 // Costs are counted in parts of a repair.
 pub const whole_repair = 1 << 16

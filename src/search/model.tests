@@ -1,7 +1,7 @@
 // A slow model of the search. It tries every tree and every choice of what to call moved, first
 // with no repairs, then with one, and so on.
-import ./profile { Profile, SlotId }
-import ./reading { Repair }
+import ../profile { Profile, SlotId }
+import ../reading { Repair }
 
 // A field, or a group and its first field. The entry is item 0, and is its own parent.
 pub data Item { slot: SlotId, parent: Size, field: Size }

@@ -1,4 +1,4 @@
-import ./samples
+import ../samples
 
 // Takes the most natural step for each marker but the last, and describes the steps for that one.
 fn last_steps(markers: Str) -> List<Text> {

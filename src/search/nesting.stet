@@ -1,6 +1,6 @@
 // The ways in which one more field can join a partly nested entry, and what each of them costs.
-import ./profile { Profile, SlotId }
-import ./reading { Placement }
+import ../profile { Profile, SlotId }
+import ../reading { Placement }
 
 // Costs compare field by field, so the later ones only break ties.
 pub data Strain {

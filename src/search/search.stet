@@ -1,10 +1,10 @@
 // Finds the least strained readings of an entry. It follows the routes that need the fewest repairs
 // forward, to find the least strained way to each state, and then collects readings from the end.
 import ./nesting { State, Step, Strain }
-import ./outline { Outline, Unmatched }
-import ./profile { Profile, SlotId }
-import ./quoting { Quote }
-import ./reading { Placement, Reading }
+import ../outline { Outline, Unmatched }
+import ../profile { Profile, SlotId }
+import ../quoting { Quote }
+import ../reading { Placement, Reading }
 import ./routes { Finder, Routes }
 
 // `to` is a position among the states after the field.

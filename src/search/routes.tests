@@ -1,6 +1,6 @@
 import random
-import ./generated
-import ./samples
+import ../generated
+import ../samples
 
 // The work that an entry takes, as the number of states that the search comes across.
 fn states_tried(layout: Profile, markers: [Text], crowd: Size = usual_crowd) -> Size {
