@@ -17,9 +17,9 @@ pub type Forecast {
 }
 
 // `markers` has one for each field after the headword.
-pub fn Forecast.new(layout: Profile, ways: Frozen<Chart>, markers: [Text]) -> Forecast {
+pub fn Forecast.new(layout: Profile, chart: Frozen<Chart>, markers: [Text]) -> Forecast {
   fields = markers.map(marker => layout.slots_for(marker))
-  var best = Forecast.at_prices(ways, fields, Prices.halves(layout))
+  var best = Forecast.at_prices(chart, fields, Prices.halves(layout))
 
   // It tries prices at which all the ways that have been cheapest so far would cost `gain` more
   // than the best bound. Either they raise it, or they turn up another way, or it hopes for less.
@@ -31,7 +31,7 @@ pub fn Forecast.new(layout: Profile, ways: Frozen<Chart>, markers: [Text]) -> Fo
       continue
     }
 
-    tried = Forecast.at_prices(ways, fields, raised)
+    tried = Forecast.at_prices(chart, fields, raised)
     bill = tried.cheapest_bill(fields)
     if bills.has(bill) and tried.total() <= best.total() + gain / 2 { gain /= 2 }
     bills.push_unique(bill)
@@ -71,13 +71,13 @@ fn Forecast.next(self, fields: [[SlotId]], at: Size) -> Next? {
   Next { slots, stray: @prices.of_stray(slots), costs: @costs[at + 1] }
 }
 
-fn Forecast.at_prices(ways: Frozen<Chart>, fields: [[SlotId]], prices: Prices) -> Forecast {
-  var found = Forecast { chart: ways, prices, costs: List.filled(fields.size + 1, List<Int>()) }
+fn Forecast.at_prices(chart: Frozen<Chart>, fields: [[SlotId]], prices: Prices) -> Forecast {
+  var found = Forecast { chart, prices, costs: List.filled(fields.size + 1, List<Int>()) }
   for at in reverse 0..found.costs.size {
     next = found.next(fields, at)
     var costs = List<Int>()
-    for spot, exits in ways.exits {
-      var least = if next is none and spot == ways.end { 0 } else { impossible }
+    for spot, exits in chart.exits {
+      var least = if next is none and spot == chart.end { 0 } else { impossible }
       for exit in exits { least = min(least, cost_by(exit, prices, costs, next)) }
       costs.push(least)
     }

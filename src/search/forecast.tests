@@ -66,27 +66,30 @@ test "whatever the prices, no reading takes fewer repairs than the bound at any 
       generated.profile_text(edit rng, marker_count: 5)
     }
   )
-  ways = Frozen.of(Chart(layout))
+  chart = Frozen.of(Chart(layout))
   for _ in 0..10 {
     fitting = generated.fitting_markers(edit rng, layout).first_items(12)
     late = generated.with_late_lines(edit rng, layout, fitting, rng.below(3))
     fields = generated.with_mistakes(edit rng, layout, late, rng.below(3))
       .map(marker => layout.slots_for(marker))
-    outlook = Forecast.at_prices(ways, fields, random_prices(edit rng, layout))
-    var state = State.after_headword(), repairs = 0, cost = 0, bounds: List<Int> = [outlook.total()]
+    forecast = Forecast.at_prices(chart, fields, random_prices(edit rng, layout))
+    var state = State.after_headword()
+    var repairs = 0
+    var cost = 0
+    var bounds: List<Int> = [forecast.total()]
     for at, slots in fields {
       // The cheapest steps come first, and leave the least room under the bound.
       steps = state.steps(layout, slots)
       step = steps[if rng.below(3) == 0 { rng.below(steps.size) } else { 0 }]
       repairs += step.strain.repairs
       cost += if step.is_moved_back or step.placement is none {
-        outlook.prices.of_stray(slots)
+        forecast.prices.of_stray(slots)
       } else {
-        outlook.prices.of_repairs(step.strain.repairs, new_gaps(state, step.next))
+        forecast.prices.of_repairs(step.strain.repairs, new_gaps(state, step.next))
       }
 
       state = step.next
-      bounds.push(cost + outlook.cost_from(layout, at + 1, state.coarse(layout)))
+      bounds.push(cost + forecast.cost_from(layout, at + 1, state.coarse(layout)))
     }
 
     repairs += state.closing_strain(layout).repairs

@@ -142,9 +142,9 @@ pub fn add_plan(edit plans: List<Plan>, pools: Pools, take plan: Plan) {
   plans.push(plan)
 }
 
-// What a move costs, or the least that any route to some state does. Besides all the repairs, it
-// counts them without those for gaps that are still open, and without those for each kind of gap. A
-// route can only have as many gaps as it has repairs above those counts.
+// The repairs that a transition takes, or the fewest that any route to some state does. Besides all
+// of them, it counts them without those for gaps that are still open, and without those for each
+// kind of gap. A route can only have as many gaps as it has repairs above those counts.
 pub type Bound { pub readonly repairs: u32, without_gaps: u32, without_kind: [u32; kinds] }
 
 pub fn Bound.new(pools: Pools, repairs: Size, gaps: [SlotId] = []) -> Bound {

@@ -1,17 +1,14 @@
 // Narrows the search down to the routes through an entry that need the fewest repairs.
 //
-// Whether an optional field is already filled only decides if a line is moved or set aside, and
-// either is one repair. So repairs can be counted on coarse states, which forget that. There are
-// few enough of those to number them, and to remember their steps from one entry to the next.
-//
-// They forget their gaps too. So going forward only gives a lower bound on the repairs, and the
-// exact count is made on the way back, by the plans of ./gaps.
+// The ./coarse_states forget their gaps. So going forward only gives a lower bound on the repairs,
+// and the exact count is made on the candidate back, by the plans of ./gaps.
 //
 // An entry that needs many repairs could spend them all on its first few fields, and so reach
 // almost any state. Then a ./forecast keeps back those that the later fields will need.
 import ./chart { Chart }
+import ./coarse_states { CoarseStates, StateId, Transitions }
 import ./forecast { Forecast }
-import ./gaps { Bound, Plan, Pool, Pools }
+import ./gaps { Bound, Plan }
 import ./nesting { State }
 import ./pricing { Prices, whole_repair }
 import ../profile { Profile, SlotId }
@@ -19,19 +16,6 @@ import ../reading { Placement }
 
 // A forecast is worth its time once a layer has more states than this.
 const usual_crowd = 30
-
-type StateId = Size
-
-data Known { state: State, closing: Size, owed: Size }
-
-// Where a move puts its field, and the gaps that it leaves. Many moves share each one.
-data Effect { placement: Placement, gaps: List<SlotId>, cost: Bound }
-
-// A field that's set aside or moved back needs no move, since it leaves a coarse state as it is.
-data Move { to: StateId, repairs: Size, effect: Size }
-
-// For one marker, the pools that it could be moved back to and the moves that are known so far.
-data Moves { pools: List<Pool>, from: Map<StateId, List<Move>> = Map() }
 
 // The least that any route to a state takes, in repairs and at a forecast's prices.
 data Arrival { bound: Bound, cost: Int }
@@ -45,13 +29,9 @@ data Sweep { layers: List<Layer>, limit: Int, prices: Prices }
 pub type Finder {
   pub readonly layout: Profile,
   crowd: Size,
-  pools: Pools,
-  halves: Prices,               // for when there's no forecast
-  ways: Frozen<Chart>? = none,  // made when it's first needed
-  known: List<Known> = [],
-  ids: Map<State, StateId> = Map(),
-  effects: Map<Effect, Size> = Map(),  // each with its position
-  moves_by_marker: Map<Text, Moves> = Map(),
+  states: CoarseStates,
+  halves: Prices,                // for when there's no forecast
+  chart: Frozen<Chart>? = none,  // made when it's first needed
 }
 
 // The plans for going on from a coarse state. `contested` has the slots of its open groups that a
@@ -59,7 +39,7 @@ pub type Finder {
 data Stop { plans: List<Plan> = [], contested: List<SlotId> = [] }
 
 // One of those plans, with the slots that it contests.
-data Way { plan: Plan, contested: List<SlotId> }
+data Candidate { plan: Plan, contested: List<SlotId> }
 
 // The stops after some field, and the fewest repairs in any of their plans.
 data Stops { by_state: Map<StateId, Stop> = Map(), to_come: Size = Size.largest() }
@@ -73,7 +53,7 @@ fn Stops.add(edit self, id: StateId, take stop: Stop) {
 pub type Routes { pub readonly repairs: Size, stops: List<Stops> }
 
 pub fn Finder.new(layout: Profile, crowd: Size = usual_crowd) -> Finder {
-  Finder { layout, crowd, pools: Pools(layout), halves: Prices.halves(layout) }
+  Finder { layout, crowd, states: CoarseStates(layout), halves: Prices.halves(layout) }
 }
 
 // `markers` has one for each field after the headword.
@@ -95,12 +75,12 @@ pub fn Finder.cheapest_routes(edit self, markers: [Text]) -> Routes {
 
 // For an entry that needs more than `too_few` repairs.
 fn Finder.routes_by_forecast(edit self, markers: [Text], too_few: Int) -> Routes {
-  ways = @ways else Frozen.of(Chart(@layout))
-  @ways = ways
-  outlook = Forecast(@layout, ways, markers)
-  var ruled_out = max(too_few, outlook.least_repairs() - 1), step = 1, last_size = 0
+  chart = @chart else Frozen.of(Chart(@layout))
+  @chart = chart
+  forecast = Forecast(@layout, chart, markers)
+  var ruled_out = max(too_few, forecast.least_repairs() - 1), step = 1, last_size = 0
   loop {
-    sweep = @sweep(markers, ruled_out + step - @unknown_count(markers), outlook)
+    sweep = @sweep(markers, ruled_out + step - @unknown_count(markers), forecast)
     if @routes_within(markers, sweep, ruled_out) is some(routes) { return routes }
     ruled_out = sweep.limit
 
@@ -120,8 +100,10 @@ fn Finder.unknown_count(self, markers: [Text]) -> Size {
 pub fn Finder.contested(self, routes: Routes, at: Size, state: State, repairs: Size) -> [SlotId]? {
   if repairs + routes.stops[at].to_come > routes.repairs { return none }
 
-  stop = try routes.stops[at].by_state.get(try @ids.get(state.coarse(@layout)))
-  if stop.plans.all(plan => repairs + plan.repairs_with(@pools, state.gaps) > routes.repairs) {
+  stop = try routes.stops[at].by_state.get(try @states.find(state))
+  if stop.plans.all(
+    plan => repairs + plan.repairs_with(@states.pools, state.gaps) > routes.repairs
+  ) {
     return none
   }
 
@@ -129,10 +111,10 @@ pub fn Finder.contested(self, routes: Routes, at: Size, state: State, repairs: S
 }
 
 // `budget` is for the repairs other than those of unknown markers.
-fn Finder.sweep(edit self, markers: [Text], budget: Int, outlook: read Forecast?) -> Sweep {
-  start = Arrival { bound: Bound(@pools, 0), cost: 0 }
-  var layers: List<Layer> = [Map.of_pairs([(@id_of(State.after_headword()), start)])]
-  prices = outlook?.prices else @halves
+fn Finder.sweep(edit self, markers: [Text], budget: Int, forecast: read Forecast?) -> Sweep {
+  start = Arrival { bound: Bound(@states.pools, 0), cost: 0 }
+  var layers: List<Layer> = [Map.of_pairs([(coarse_states.start, start)])]
+  prices = forecast?.prices else @halves
   most_cost = (budget + @unknown_count(markers)) * whole_repair
   var limit = budget
   for at, marker in markers {
@@ -140,11 +122,11 @@ fn Finder.sweep(edit self, markers: [Text], budget: Int, outlook: read Forecast?
     // before it could spend it on needless ones.
     if @layout.slots_for(marker).is_empty() { limit += 1 }
 
-    @learn_moves(layers[at], marker)
+    @states.learn(marker, layers[at].keys())
     var layer = @advance(layers[at], marker, prices, limit)
-    if outlook is some(ahead) {
+    if forecast is some(given) {
       layer.retain((id, arrival) => {
-        arrival.cost + ahead.cost_from(@layout, at + 1, @known[id].state) <= most_cost
+        arrival.cost + given.cost_from(@layout, at + 1, @states.known[id].state) <= most_cost
       })
     }
 
@@ -157,7 +139,7 @@ fn Finder.sweep(edit self, markers: [Text], budget: Int, outlook: read Forecast?
 // The bound is seldom far too low, and staying close to it leaves few states to go back through.
 fn Finder.routes_within(self, markers: [Text], sweep: Sweep, ruled_out: Int) -> Routes? {
   ends = sweep.layers[markers.size]
-  least = try ends.map((id, arrival) => arrival.bound.repairs + @known[id].closing).min()
+  least = try ends.map((id, arrival) => arrival.bound.repairs + @states.known[id].closing).min()
   for most in max(least, ruled_out + 1)..=sweep.limit {
     if @trace_back(markers, sweep, most) is some(routes) { return routes }
   }
@@ -171,25 +153,28 @@ fn Finder.trace_back(self, markers: [Text], sweep: Sweep, most: Int) -> Routes? 
   Sweep { layers, prices, .. } = sweep
   var kept = Stops {}, stops = List<Stops>()
   for id, Arrival { bound, .. } in layers[markers.size] {
-    closing = @known[id].closing
-    if bound.repairs + closing <= most { kept.add(id, Stop { plans: [Plan(@pools, closing)] }) }
+    closing = @states.known[id].closing
+    if bound.repairs + closing <= most {
+      kept.add(id, Stop { plans: [Plan(@states.pools, closing)] })
+    }
   }
 
   for at, marker in reverse markers {
-    earlier = @stops_before(kept, @moves_by_marker[marker], layers[at], prices, most)
+    earlier = @stops_before(kept, @states.by_marker[marker], layers[at], prices, most)
     if earlier.by_state.is_empty() { return none }
     stops.push(replace(edit kept, earlier))
   }
 
   stops.reverse()
-  repairs = try kept.by_state.value_at(0).plans.map(plan => plan.repairs_with(@pools, [])).min()
+  repairs =
+    try kept.by_state.value_at(0).plans.map(plan => plan.repairs_with(@states.pools, [])).min()
   Routes { repairs, stops }
 }
 
 fn Finder.stops_before(
   self,
   later: Stops,
-  moves: Moves,
+  transitions: Transitions,
   layer: Layer,
   prices: Prices,
   most: Int,
@@ -198,18 +183,21 @@ fn Finder.stops_before(
   for id, Arrival { bound, cost } in layer {
     if bound.repairs + later.to_come > most { continue }
 
-    ways = @ways_on(id, later, moves, most - bound.repairs).filter(way => {
-      bound.with_plan(@pools, way.plan) <= most
-        and cost + way.plan.cost(@pools, prices) <= most * whole_repair
-    })
+    candidates = @candidates_from(id, later, transitions, most - bound.repairs)
+      .filter(candidate => {
+        bound.with_plan(@states.pools, candidate.plan) <= most
+          and cost + candidate.plan.cost(@states.pools, prices) <= most * whole_repair
+      })
 
-    with_no_gaps = ways.map(way => way.plan.repairs_with(@pools, [])).min() else continue
+    with_no_gaps = candidates.map(candidate => candidate.plan.repairs_with(@states.pools, [])).min()
+      else continue
     var stop = Stop {}
-    for way in ways {
-      if way.plan.repairs > with_no_gaps { continue }  // No gaps could make it one of the best.
+    for candidate in candidates {
+      // No gaps could make it one of the best.
+      if candidate.plan.repairs > with_no_gaps { continue }
 
-      gaps.add_plan(edit stop.plans, @pools, way.plan)
-      for slot in way.contested { stop.contested.push_unique(slot) }
+      gaps.add_plan(edit stop.plans, @states.pools, candidate.plan)
+      for slot in candidate.contested { stop.contested.push_unique(slot) }
     }
 
     earlier.add(id, stop)
@@ -218,29 +206,41 @@ fn Finder.stops_before(
   earlier
 }
 
-// The ways from a state through one field to a later stop, apart from some that cost over `spare`.
-fn Finder.ways_on(self, from: StateId, later: Stops, moves: Moves, spare: Int) -> List<Way> {
-  var ways = List<Way>()
-  for move in moves.from[from] {
-    if move.repairs + later.to_come > spare { continue }
-    next = later.by_state.get(move.to) else continue
-    effect = @effects.key_at(move.effect)
+// The plans that lead from a state through one field to a later stop, apart from some that take
+// more than `spare` repairs.
+fn Finder.candidates_from(
+  self,
+  from: StateId,
+  later: Stops,
+  transitions: Transitions,
+  spare: Int,
+) -> List<Candidate> {
+  var candidates = List<Candidate>()
+  for transition in transitions.from[from] {
+    if transition.repairs + later.to_come > spare { continue }
+    next = later.by_state.get(transition.to) else continue
+    effect = @states.effect_of(transition)
     for rest in next.plans {
-      if move.repairs + rest.repairs > spare { continue }
-      ways.push(Way {
-        plan: rest.placing(@pools, effect.placement.slot, move.repairs, effect.gaps),
+      if transition.repairs + rest.repairs > spare { continue }
+      candidates.push(Candidate {
+        plan: rest.placing(@states.pools, effect.placement.slot, transition.repairs, effect.gaps),
         contested: contested_before(@layout, effect.placement, next.contested),
       })
     }
   }
 
-  Stop { plans, contested } = later.by_state.get(from) else return ways
+  Stop { plans, contested } = later.by_state.get(from) else return candidates
   for rest in plans {
-    if moves.pools.is_empty() { ways.push(Way { plan: rest.setting_aside(), contested }) }
-    for pool in moves.pools { ways.push(Way { plan: rest.moving_back(pool), contested }) }
+    if transitions.pools.is_empty() {
+      candidates.push(Candidate { plan: rest.setting_aside(), contested })
+    }
+
+    for pool in transitions.pools {
+      candidates.push(Candidate { plan: rest.moving_back(pool), contested })
+    }
   }
 
-  ways
+  candidates
 }
 
 // A field that goes into a new group doesn't compete with any in the group before it.
@@ -251,23 +251,23 @@ fn contested_before(layout: Profile, placement: Placement, later: [SlotId]) -> L
 }
 
 fn Finder.advance(self, layer: Layer, marker: Text, prices: Prices, budget: Int) -> Layer {
-  moves = @moves_by_marker[marker]
+  transitions = @states.by_marker[marker]
   stray = prices.of_stray(@layout.slots_for(marker))
   var next: Layer = Map()
   for id, Arrival { bound, cost } in layer {
-    if moves.pools.is_empty() {
-      @arrive(edit next, id, bound.plus(Bound(@pools, 1)), cost + whole_repair, budget)
+    if transitions.pools.is_empty() {
+      @arrive(edit next, id, bound.plus(Bound(@states.pools, 1)), cost + whole_repair, budget)
     }
 
-    for pool in moves.pools {
+    for pool in transitions.pools {
       @arrive(edit next, id, bound.moving_back(pool), cost + stray, budget)
     }
 
-    for move in moves.from[id] {
-      if bound.repairs + move.repairs > budget { continue }
-      effect = @effects.key_at(move.effect)
-      price = prices.of_repairs(move.repairs, effect.gaps)
-      @arrive(edit next, move.to, bound.plus(effect.cost), cost + price, budget)
+    for transition in transitions.from[id] {
+      if bound.repairs + transition.repairs > budget { continue }
+      effect = @states.effect_of(transition)
+      price = prices.of_repairs(transition.repairs, effect.gaps)
+      @arrive(edit next, transition.to, bound.plus(effect.bound), cost + price, budget)
     }
   }
 
@@ -275,43 +275,9 @@ fn Finder.advance(self, layer: Layer, marker: Text, prices: Prices, budget: Int)
 }
 
 fn Finder.arrive(self, edit layer: Layer, id: StateId, bound: Bound, cost: Int, budget: Int) {
-  if bound.repairs + @known[id].owed > budget { return }
+  if bound.repairs + @states.known[id].owed > budget { return }
 
   edit least = layer.get_or_insert(id, Arrival { bound, cost })
   least.bound.include(bound)
   least.cost = min(least.cost, cost)
-}
-
-fn Finder.learn_moves(edit self, layer: Layer, marker: Text) {
-  learned = @moves_by_marker.get_or_insert_by(marker, () => Moves {
-    pools: @pools.of(@layout.slots_for(marker)),
-  })
-
-  for from in layer.keys().filter(id => not learned.from.has(id)) {
-    var moves = List<Move>()
-    for step in @known[from].state.steps(@layout, @layout.slots_for(marker)) {
-      effect = Effect {
-        placement: step.placement else continue,
-        gaps: step.next.gaps,
-        cost: Bound(@pools, step.strain.repairs, step.next.gaps),
-      }
-
-      moves.push_unique(Move {
-        to: @id_of(step.next.coarse(@layout)),
-        repairs: step.strain.repairs,
-        effect: @effects.get_or_insert(effect, @effects.size),
-      })
-    }
-
-    @moves_by_marker[marker].from[from] = moves
-  }
-}
-
-fn Finder.id_of(edit self, state: State) -> StateId {
-  if @ids.get(state) is some(id) { return id }
-
-  closing = state.closing_strain(@layout).repairs
-  @known.push(Known { state, closing, owed: state.repairs_owed(@layout) })
-  @ids[state] = @known.size - 1
-  @known.size - 1
 }

@@ -6,7 +6,7 @@ import ../samples
 fn states_tried(layout: Profile, markers: [Text], crowd: Size = usual_crowd) -> Size {
   var finder = Finder(layout, crowd)
   _ = finder.cheapest_routes(markers)
-  finder.known.size
+  finder.states.known.size
 }
 
 test "unknown markers don't widen the search, wherever they are" (seed: u32) {
