@@ -3,7 +3,7 @@ import ./audit
 import ./decisions { Decisions }
 import ./profile { Profile }
 import ./reading { NodeId, Reading }
-import ./search/routes { Finder }
+import ./search/finder { Finder }
 import ./search/search { Ties }
 import ./source { Block, Line }
 
@@ -84,13 +84,13 @@ fn markers_of(fields: [Block]) -> List<Text> {
 
 fn Entry.new(edit finder: Finder, fields: [Block], max_rivals: Size, decided: Decisions) -> Entry {
   var ties = Ties(edit finder, markers_of(fields[1..])), is_decided = false
-  if decided.readings.settle(finder.layout, fields, ties) is some(settled) {
+  if decided.readings.settle(finder.layout(), fields, ties) is some(settled) {
     return Entry {
       fields,
       best: settled.reading,
       rivals: [],
       has_more_rivals: false,
-      is_decided: ties.first_readings(finder.layout, 2).size > 1,
+      is_decided: ties.first_readings(finder.layout(), 2).size > 1,
       recorded_at: settled.lines,
     }
   }
@@ -100,7 +100,7 @@ fn Entry.new(edit finder: Finder, fields: [Block], max_rivals: Size, decided: De
   }
 
   // One more than the best and its rivals shows whether any are left out.
-  readings = ties.first_readings(finder.layout, max_rivals + 2)
+  readings = ties.first_readings(finder.layout(), max_rivals + 2)
   Entry {
     fields,
     best: readings[0],
@@ -126,7 +126,7 @@ pub fn Entry.line_number(self) -> Size { @fields[0].line_number() }
 pub fn Entry.is_doubtful(self) -> Bool { not @rivals.is_empty() or @has_more_rivals }
 
 pub fn Dictionary.reason_set_aside(self, field: Block) -> Reason {
-  is_known = field.marker is some(marker) and not @layout.slots_for(marker).is_empty()
+  is_known = field.marker is some(marker) and @layout.knows(marker)
   if is_known { :no_room } else { :unknown_marker }
 }
 

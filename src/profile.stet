@@ -46,6 +46,12 @@ pub fn Slot.may_have_gaps(self) -> Bool {
 // The fields that a line with this marker could fill.
 pub fn Profile.slots_for(self, marker: Str) -> [SlotId] { @by_marker.get(marker) else return [] }
 
+pub fn Profile.knows(self, marker: Str) -> Bool { not @slots_for(marker).is_empty() }
+
+pub fn Profile.unknown_count(self, markers: [Text]) -> Size {
+  markers.count(marker => not @knows(marker))
+}
+
 pub fn Profile.markers(self) -> List<Text> { @by_marker.keys() }
 
 pub fn Profile.starts_entry(self, marker: Str) -> Bool { @slots_for(marker).has(headword) }

@@ -5,7 +5,9 @@ import ../outline { Outline, Unmatched }
 import ../profile { Profile, SlotId }
 import ../quoting { Quote }
 import ../reading { Placement, Reading }
-import ./routes { Finder, Routes }
+import ./coarse_states { CoarseStates }
+import ./finder { Finder }
+import ./routes { Routes }
 
 // `to` is a position among the states after the field.
 data Edge { to: Size, strain: Strain, placement: Placement?, replaces: Bool, missing: Int }
@@ -35,14 +37,14 @@ data Scores { least: Int, most: Int }
 
 // `markers` has one for each field after the headword.
 pub fn Ties.new(edit finder: Finder, markers: [Text]) -> Ties {
-  require not markers.any(marker => finder.layout.starts_entry(marker))
+  require not markers.any(marker => finder.layout().starts_entry(marker))
 
   cheapest = finder.cheapest_routes(markers)
-  layout = finder.layout
+  layout = finder.layout()
   var states: List<(State, Strain)> = [(State.after_headword(), Strain {})]
   var edges_by_field = List<List<List<Edge>>>()
   for at, marker in markers {
-    (next_states, edges) = expand(finder, cheapest, at, layout.slots_for(marker), states)
+    (next_states, edges) = expand(finder.states, cheapest, at, layout.slots_for(marker), states)
     states = next_states
     edges_by_field.push(edges)
   }
@@ -143,13 +145,13 @@ fn Ties.reading_of(self, layout: Profile, choices: [Choice], ending: Ending) -> 
 // Returns the states after one more field, and for each state before it, the edges that are among
 // the cheapest ways to them.
 fn expand(
-  finder: Finder,
+  coarse: CoarseStates,
   cheapest: Routes,
   at: Size,
   slots: [SlotId],
   before: [(State, Strain)],
 ) -> (List<(State, Strain)>, List<List<Edge>>) {
-  layout = finder.layout
+  layout = coarse.layout
   var states = List<(State, Strain)>(), positions = Map<State, Size>(), edges = List<List<Edge>>()
   with_gaps = before.filter(((state, _)) => not state.gaps.is_empty())
   for (state, strain_so_far) in before {
@@ -162,7 +164,7 @@ fn expand(
     var from_here = List<Edge>()
     for step in state.steps(layout, slots) {
       strain = strain_so_far.plus(step.strain)
-      contested = finder.contested(cheapest, at, step.next, strain.repairs) else continue
+      contested = cheapest.contested(coarse, at, step.next, strain.repairs) else continue
 
       // Otherwise each pair of swapped lines would double the states, as either could be the moved
       // one.

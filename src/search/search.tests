@@ -6,7 +6,7 @@ import ../samples
 
 fn best_readings(edit finder: Finder, markers: [Text], wanted: Size) -> List<Reading> {
   ties = Ties(edit finder, markers)
-  ties.first_readings(finder.layout, wanted)
+  ties.first_readings(finder.layout(), wanted)
 }
 
 fn sketches(
@@ -167,7 +167,7 @@ fn expect_readings(edit finder: Finder, markers: [Text], solutions: [model.Solut
 }
 
 fn expect_modeled(edit finder: Finder, markers: [Text]) {
-  solutions = model.with_fewest_repairs(finder.layout, markers, Int.max_value())
+  solutions = model.with_fewest_repairs(finder.layout(), markers, Int.max_value())
     else panic("there's no limit")
   expect_readings(edit finder, markers, solutions)
 }
@@ -305,7 +305,7 @@ test "however many texts come before their translations, each gets its own" (see
     }
   }
 
-  expect best_readings(edit finder, markers, 2).map(found => examples_in(finder.layout, found))
+  expect best_readings(edit finder, markers, 2).map(found => examples_in(finder.layout(), found))
     == [pairs]
 }
 

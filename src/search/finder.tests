@@ -1,5 +1,6 @@
 import random
 import ../generated
+import ../profile
 import ../samples
 
 // The work that an entry takes, as the number of states that the search comes across.
