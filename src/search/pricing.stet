@@ -67,6 +67,11 @@ fn dot(a: [F64], b: [F64]) -> F64 {
 fn Demand.shortfall(self, amounts: [F64]) -> F64 { @least - dot(@times, amounts) }
 
 // Prices near these at which each of the bills comes to about `least` or more, if it finds any.
+//
+// Those demands are linear inequalities, and so are the limits on each price. They're solved by
+// Agmon and Motzkin's relaxation method, which keeps stepping just far enough to meet the one
+// that's furthest from being met. Each step is deflected by the last, as in Camerini, Fratta and
+// Maffioli's subgradient method.
 pub fn Prices.raising(self, bills: [Bill], least: Int) -> Prices? {
   var demands = bills.map(bill => Demand {
     times: bill.times.map(times => F64(times)),

@@ -1,5 +1,27 @@
-// Finds the least strained readings of an entry. It follows the routes that need the fewest repairs
-// forward, to find the least strained way to each state, and then collects readings from the end.
+// Finds the least strained readings of an entry. This is the way into the folder, whose modules fit
+// together like this.
+//
+// These decide the answer:
+// - ./nesting lists the steps by which one more field can join a state, and the strain of each. A
+//   route takes one step for each field.
+// - This module follows routes forward, to find the least strained way to each state, and then
+//   collects readings from the end.
+//
+// There are far too many routes to follow them all. So the fewest repairs are counted first, and
+// only the routes that can end with so few are followed. That count has to be exact:
+// - ./finder tries ever higher limits on the repairs, until some route is within one.
+// - ./coarse_states has states that forget all that the count can do without, and their gaps too.
+// - ./sweep goes forward over those, and keeps the ones that may be within the limit.
+// - ./routes goes back over the sweep, and counts exactly.
+// - ./gaps does the counting for fields that are moved back: a bound for the sweep, and plans for
+//   the way back.
+//
+// These only bear on speed. They give a lower bound on what the rest of an entry will take, by
+// which a crowded sweep drops states early. A bound that's too low only costs time, but one that
+// was too high would lose readings.
+// - ./chart is a much smaller map of the profile, which has a way for every reading.
+// - ./pricing shares a repair between a stray field and the slot that was passed without it.
+// - ./forecast finds the cheapest way through the chart, at the prices that make it dearest.
 import ./nesting { State, Step, Strain }
 import ../outline { Outline, Unmatched }
 import ../profile { Profile, SlotId }
