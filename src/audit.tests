@@ -2,7 +2,7 @@ import random
 import ./generated
 import ./search/model
 import ./reading { Placement, Repair }
-import ./samples
+import ./fixtures
 
 const markers: List<Text> = [`\lx`, `\pl`, `\pl`, `\ge`]
 
@@ -48,16 +48,16 @@ fn damaged(layout: Profile, damage: Damage) -> Reading {
 }
 
 test "a reading that loses, repeats or misfiles a field is caught" {
-  layout = profile.parse(samples.profile_text)
+  layout = profile.parse(fixtures.plain_profile)
   expect holds_every_field(layout, markers, sound_reading(layout))
   expect not holds_every_field(layout, markers, damaged(layout, each(Damage.all)))
 }
 
-fn fits_sample(words: Str) -> Bool {
-  fits(profile.parse(samples.profile_text), "lx {words}".words().map(word => `\` + word))
+fn fits_plain(words: Str) -> Bool {
+  fits(profile.parse(fixtures.plain_profile), "lx {words}".words().map(word => `\` + word))
 }
 
-test fits_sample {
+test fits_plain {
   "ge"                            => true
   "pl cl sn ge ge xv xe xv xe ge" => true
   ""                              => false

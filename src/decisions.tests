@@ -1,11 +1,11 @@
-import ./samples
+import ./fixtures
 import ./settings_file { Mistake }
 
-fn parse_sample(lines: [Str]) -> Decisions {
-  parse(profile.parse(samples.profile_text), lines.join("\n"))
+fn parse_plain(lines: [Str]) -> Decisions {
+  parse(profile.parse(fixtures.plain_profile), lines.join("\n"))
 }
 
-expect parse_sample([]).preferences.is_empty()
+expect parse_plain([]).preferences.is_empty()
 
 test "preferences are kept in order, among blank lines and comments" {
   lines = [
@@ -15,7 +15,7 @@ test "preferences are kept in order, among blank lines and comments" {
     "  # and",
     "prefer field sense.number",
   ]
-  expect parse_sample(lines + ["prefer repair moved"]).preferences == [:missing, :field(5), :moved]
+  expect parse_plain(lines + ["prefer repair moved"]).preferences == [:missing, :field(5), :moved]
 }
 
 test "a field's name matches however its accents are encoded" {
@@ -25,7 +25,7 @@ test "a field's name matches however its accents are encoded" {
 
 test "only a field's full name will do" {
   name = each("sense.remark", "meaning", "sense", "entry", "Plural")
-  expect parse_sample(["", "prefer field {name}"]) fails Mistake {
+  expect parse_plain(["", "prefer field {name}"]) fails Mistake {
     line: 2,
     message: "the profile has no field whose full name is {name}",
   }
@@ -41,12 +41,12 @@ test "a malformed preference is refused at its line" {
     "like repair moved",
     "  prefer repair moved",
   )
-  expect parse_sample(["prefer field plural", line]) fails Mistake { line: 2, .. }
+  expect parse_plain(["prefer field plural", line]) fails Mistake { line: 2, .. }
 }
 
 // Where a file is refused, if its lines are listed as in "reading| headword: a".
 fn mistake_line(listed: Str) -> Size? {
-  _ = parse_sample(listed.split('|').list()) catch e { return e.line }
+  _ = parse_plain(listed.split('|').list()) catch e { return e.line }
   none
 }
 

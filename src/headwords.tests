@@ -1,8 +1,8 @@
-import ./samples
+import ./fixtures
 
 fn alike(lines: [Str], typed: Str) -> List<(Size, Text?)> {
   spelling = Table.empty()
-  index = Index(samples.nest_linked(lines), spelling)
+  index = Index(fixtures.nest_linked(lines), spelling)
   index.alike(Word(spelling, typed)).map(headword => (headword.line, headword.homonym))
 }
 

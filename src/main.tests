@@ -4,12 +4,12 @@ import random
 import server/scenarios { CommandResult, check_all_or_nothing, read_file, run_command, write_file }
 import ./generated
 import ./linked_model
-import ./samples
+import ./fixtures
 import ./typist
 
 // Runs a test's commands on a machine that has these lines in "words", and the sample profile.
 fn with_words(lines: [Str], scene: fn()) {
-  scenarios.run(main, autostart: false, files: [("profile", samples.profile_text)], () => {
+  scenarios.run(main, autostart: false, files: [("profile", fixtures.plain_profile)], () => {
     write_file("words", lines.map(line => "{line}\n").join(""))
     scene()
   })
@@ -60,7 +60,7 @@ test "a doubtful entry has its rivals" with scenarios {
 
 test "the shared spelling is written beside what was typed, for vernacular fields" with scenarios {
   with_words([`\lx nga1`, "\\pl be\u{301}", `\ge engine`], () => {
-    write_file("profile", samples.linked_profile_text)
+    write_file("profile", fixtures.linked_profile)
     write_file("table", "ng -> ŋ\ne -> ə\ntone 1 -> ◌́")
     doc = run_json("words -p profile -s table")
     fields = doc.at("entries").item(0).at("fields")
@@ -75,7 +75,7 @@ test "the shared spelling is written beside what was typed, for vernacular field
 test "references are written with their target, their candidates or their near misses"
     with scenarios {
   with_words([`\lx á`, `\hm 1`, `\lx á`, `\lx o`, `\ge g`, `\cf á 1, á, à`], () => {
-    write_file("profile", samples.linked_profile_text)
+    write_file("profile", fixtures.linked_profile)
     first = `{"line": 1, "headword": "á", "homonym": "1"}`
     both = "[{first}, " + `{"line": 3, "headword": "á"}]`
     expect json.equals(run_json("words -p profile").at("references").json(), """
@@ -313,7 +313,7 @@ test "a table may turn a digit into a letter, or drop a hyphen" with scenarios {
 
 test "a table that would merge two plurals is refused, and nothing is written" with scenarios {
   with_words([`\lx a`, `\pl baá`, `\lx o`, `\pl báa`], () => {
-    write_file("profile", samples.linked_profile_text)
+    write_file("profile", fixtures.linked_profile)
     write_file("table", "aá -> á\náa -> á")
     expect run_command("words -p profile -s table -o out{each("", " --review")}") == refusal(
       "words:4: báa differs only in tone from baá on line 2, but the spelling table makes both bá"
@@ -465,7 +465,7 @@ test "an input is never overwritten" with scenarios {
     write_file("table", "e -> ə")
     expect run_command("words -p profile -s table -o {each("words", "./profile", "table")}")
       == refusal("--out names one of the input files")
-    expect read_file("words") == "\\lx a\n" and read_file("profile") == samples.profile_text
+    expect read_file("words") == "\\lx a\n" and read_file("profile") == fixtures.plain_profile
     expect read_file("table") == "e -> ə"
   })
 }

@@ -1,7 +1,7 @@
-import ./samples
+import ./fixtures
 
 test "indentation nests the slots, and a suffix gives their count" {
-  profile = parse(samples.profile_text)
+  profile = parse(fixtures.plain_profile)
   expect range_of(profile).map(id => profile.full_name(id) + profile.slots[id].count.suffix) == [
     "entry",
     "headword",

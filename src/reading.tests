@@ -1,15 +1,15 @@
-import ./samples
+import ./fixtures
 
 // Each word is a marker, with a + in front for each group that it starts, or - to set a field
 // aside.
 fn sketch_of(plan: Str) -> Text {
-  layout = profile.parse(samples.profile_text)
+  layout = profile.parse(fixtures.plain_profile)
   placements: List<Placement?> = plan.words().map(word => {
     slot = try layout.slots_for(`\` + word.trim_chars("+")).first()
     Placement { slot, new_groups: word.count("+") }
   })
 
-  samples.sketch(layout, Reading(layout, placements))
+  fixtures.sketch(layout, Reading(layout, placements))
 }
 
 test "fields in the profile's order need no repair" {

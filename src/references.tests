@@ -1,5 +1,5 @@
 import random
-import ./samples
+import ./fixtures
 import ./spelling/spelling_table
 
 // Describes the references of an entry for "ko" that follows the given lines.
@@ -11,9 +11,9 @@ fn links_after(lines: [Str], typed: Str, table_text: Str = "") -> List<Text> {
 fn links_in(
   lines: [Str],
   table_text: Str = "",
-  profile_text: Str = samples.linked_profile_text,
+  profile_text: Str = fixtures.linked_profile,
 ) -> List<Text> {
-  nested = samples.nest_linked(lines, profile_text)
+  nested = fixtures.nest_linked(lines, profile_text)
   index = Index(nested, spelling_table.parse(table_text))
   resolve(nested, index).map(link => match link.status() {
     :resolved => "{link.targets[0].line} by {link.basis.name}"
@@ -133,7 +133,7 @@ test "a comma or a semicolon that's a tone stays on its word" {
 }
 
 test "whatever sign the table gives a meaning, references lead where they would without it" {
-  sign = each(samples.signs()).repeat(each(1, 2))
+  sign = each(fixtures.signs()).repeat(each(1, 2))
   (rule, meaning) = each(("tone {sign} -> ◌̀", "\u{300}"), ("{sign} -> ŋ", "ŋ"))
   separator = if sign.has(',') { "; " } else { ", " }
   headwords = [`\lx ba`, `\lx ba` + meaning, `\lx zo`]

@@ -2,12 +2,12 @@ import random
 import ./generated
 import ./profile
 import ./references
-import ./samples
+import ./fixtures
 import ./spelling/spelling_table { Table }
 import ./typist
 
 fn report_on(lines: [Str]) -> Text {
-  nested = samples.nest_linked(lines)
+  nested = fixtures.nest_linked(lines)
   index = Index(nested, Table.empty())
   report(nested, index, references.resolve(nested, index), [])
 }

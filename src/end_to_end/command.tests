@@ -2,12 +2,12 @@
 import json
 import server/scenarios { CommandResult, run_command }
 import ../main
-import ../samples
+import ../fixtures
 
 // A command's input files. On the machine, each has the name of its field.
 pub data Files {
   words: Text,
-  profile: Text = samples.profile_text,
+  profile: Text = fixtures.plain_profile,
   spelling: Text? = none,
   decisions: Text? = none,
 }

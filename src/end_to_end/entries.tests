@@ -1,7 +1,7 @@
 // Entries, their repairs and their rivals, and the leftovers, as they're written in the JSON.
 import json
 import server/scenarios
-import ../samples { lines }
+import ../fixtures { lines }
 import ./command { Files }
 
 with scenarios

@@ -1,6 +1,6 @@
 // Input files that are refused or only look odd, and where the output may be written.
 import server/scenarios
-import ../samples { lines }
+import ../fixtures { lines }
 import ./command { Files, refusal }
 
 with scenarios

@@ -1,6 +1,6 @@
 // The report that --review writes, and the summary.
 import server/scenarios
-import ../samples { lines }
+import ../fixtures { lines }
 import ./command { Files }
 
 with scenarios

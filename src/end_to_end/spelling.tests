@@ -1,6 +1,6 @@
 // The shared spelling, and the tables and dictionaries that are refused for the sake of tones.
 import server/scenarios
-import ../samples { lines }
+import ../fixtures { lines }
 import ./command { Files, refusal }
 
 with scenarios

@@ -1,7 +1,7 @@
 import random
 import ../generated
 import ../profile
-import ../samples
+import ../fixtures
 
 // The work that an entry takes, as the number of states that the search comes across.
 fn states_tried(layout: Profile, markers: [Text], crowd: Size = usual_crowd) -> Size {
@@ -25,7 +25,7 @@ test "whatever line is always lost, doubled or misplaced, more subentries don't 
 ) {
   set_time_limit(120s)
   var rng = random.new(seed)
-  layout = profile.parse(samples.full_profile_text())
+  layout = profile.parse(fixtures.full_profile())
   var body = "va ps nc pl sn ge gn rf xv xe xn cf nt et".words().map(word => `\` + word)
   at = rng.below(body.size)
   match rng.below(3) {

@@ -1,9 +1,9 @@
 import random
 import ../generated
-import ../samples
+import ../fixtures
 
 fn least_repairs(markers: Str) -> Int {
-  layout = profile.parse(samples.full_profile_text())
+  layout = profile.parse(fixtures.full_profile())
   Forecast(layout, Frozen.of(Chart(layout)), markers.words().map(word => `\` + word))
     .least_repairs()
 }

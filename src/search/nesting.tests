@@ -1,8 +1,8 @@
-import ../samples
+import ../fixtures
 
 // Takes the most natural step for each marker but the last, and describes the steps for that one.
 fn last_steps(markers: Str) -> List<Text> {
-  layout = profile.parse(samples.profile_text)
+  layout = profile.parse(fixtures.plain_profile)
   var state = State.after_headword(), steps = List<Step>()
   for marker in markers.words() {
     if steps.first() is some(step) { state = step.next }
@@ -27,7 +27,7 @@ test "a field is never set aside while there's room for it" {
 }
 
 test "a field that's in order replaces one that came early" {
-  layout = profile.parse(samples.profile_text)
+  layout = profile.parse(fixtures.plain_profile)
   class = layout.slots_for(`\nc`)
   early = State.after_headword().steps(layout, class)[1].next
   step = early.steps(layout, class)[0]

@@ -2,7 +2,7 @@ import random
 import ../generated
 import ./model
 import ../outline { Row }
-import ../samples
+import ../fixtures
 
 fn best_readings(edit finder: Finder, markers: [Text], wanted: Size) -> List<Reading> {
   ties = Ties(edit finder, markers)
@@ -11,13 +11,13 @@ fn best_readings(edit finder: Finder, markers: [Text], wanted: Size) -> List<Rea
 
 fn sketches(
   markers: Str,
-  profile_text: Str = samples.profile_text,
+  profile_text: Str = fixtures.plain_profile,
   wanted: Size = 9,
 ) -> List<Text> {
   layout = profile.parse(profile_text)
   var finder = Finder(layout)
   best_readings(edit finder, markers.words().map(word => `\` + word), wanted)
-    .map(found => samples.sketch(layout, found))
+    .map(found => fixtures.sketch(layout, found))
 }
 
 test "an entry that fits is nested as it stands" {
@@ -289,7 +289,7 @@ fn examples_in(layout: profile.Profile, found: Reading) -> List<List<Size>> {
 }
 
 test "however many texts come before their translations, each gets its own" (seed: u32) {
-  var rng = random.new(seed), finder = Finder(profile.parse(samples.profile_text))
+  var rng = random.new(seed), finder = Finder(profile.parse(fixtures.plain_profile))
   var markers: List<Text> = [`\ge`], pairs = List<List<Size>>()
   for _ in 0..=rng.below(3) {
     var texts = List<Size>()

@@ -1,7 +1,7 @@
-import ../samples
+import ../fixtures
 
 fn is_same(a: Str, b: Str) -> Bool {
-  spelling = spelling_table.parse(samples.french_keyboard_table)
+  spelling = spelling_table.parse(fixtures.french_keyboard_table)
   are_same(spelling, Word(spelling, a), Word(spelling, b))
 }
 
@@ -24,7 +24,7 @@ test "words that differ only in tone aren't the same" {
 }
 
 test "two words aren't the same if a rule hides where their tones were" {
-  spelling = spelling_table.parse(samples.french_keyboard_table)
+  spelling = spelling_table.parse(fixtures.french_keyboard_table)
   expect Word(spelling, "báaa").standard == Word(spelling, "baáa").standard
   expect not is_same("báaa", "baáa")
 }

@@ -2,7 +2,7 @@ import random
 import ../headwords
 import ../profile
 import ../references
-import ../samples
+import ../fixtures
 
 // Either tone on a long vowel ends up on a short one.
 const shortening = "aá -> á\náa -> á"
@@ -11,7 +11,7 @@ const shortening = "aá -> á\náa -> á"
 fn refusal(
   lines: [Str],
   table_text: Str = shortening,
-  profile_text: Str = samples.linked_profile_text,
+  profile_text: Str = fixtures.linked_profile,
 ) -> Text? {
   nested = dictionary.nest(profile.parse(profile_text), source.numbered_lines(lines.join("\n")), 3)
   _ = Respellings(nested, spelling_table.parse(table_text)) catch mistake {
@@ -61,7 +61,7 @@ test "a dash or a single guillemet does" {
 }
 
 test "whatever sign the table takes for a tone, the words of a sentence are compared" {
-  sign = each(samples.signs()).repeat(each(1, 2))
+  sign = each(fixtures.signs()).repeat(each(1, 2))
   table_text = shortening + "\ntone {sign} -> ◌́"
   sentence = each("ko WORD", "WORD ko", "ko{sign} WORD ko")
   other_tone = `\pl ` + sentence.replace("WORD", "ba{sign}a")
@@ -174,7 +174,7 @@ fn with_consonants(edit rng: random.Rng, a: Str, b: Str) -> (Text, Text) {
 
 fn is_found(reference: Str, headword: Str, table_text: Str) -> Bool {
   lines = [`\lx ` + headword, `\lx o`, `\ge g`, `\cf ` + reference]
-  nested = samples.nest_linked(lines.map(line => line[..]))
+  nested = fixtures.nest_linked(lines.map(line => line[..]))
   index = headwords.Index(nested, spelling_table.parse(table_text))
   references.resolve(nested, index)[0].status() is :resolved
 }

@@ -1,8 +1,8 @@
 import random
-import ../samples
+import ../fixtures
 import ./spelling_table { parse }
 
-fn standard(typed: Str) -> Text { Word(parse(samples.french_keyboard_table), typed).standard }
+fn standard(typed: Str) -> Text { Word(parse(fixtures.french_keyboard_table), typed).standard }
 
 test "the longest rule applies, once" {
   expect standard("ngan") == "ŋaɲ"
@@ -20,7 +20,7 @@ test "a compiler's signs for tones become tone marks" {
 }
 
 test "any word keeps its tones in the shared spelling" (typed: Text) {
-  word = Word(parse(samples.french_keyboard_table), typed)
+  word = Word(parse(fixtures.french_keyboard_table), typed)
   expect tone.melody(decomposed(word.standard)) == tone.melody(word.before_moves)
 }
 

@@ -4,7 +4,7 @@ import ./profile { Profile }
 import ./reading { Reading }
 import ./source
 
-pub const profile_text = """
+pub const plain_profile = """
   # The markers are those of MDF.
   headword \\lx
   plural?  \\pl
@@ -42,7 +42,7 @@ fn sketch_children(layout: Profile, found: Reading, group: reading.NodeId) -> Te
     .join(" ")
 }
 
-pub const linked_profile_text = """
+pub const linked_profile = """
   headword \\lx
   homonym? \\hm homonym
   plural?  \\pl vernacular
@@ -55,7 +55,7 @@ pub const linked_profile_text = """
     see*     \\cf reference
   """
 
-pub fn nest_linked(lines: [Str], layout: Str = linked_profile_text) -> dictionary.Dictionary {
+pub fn nest_linked(lines: [Str], layout: Str = linked_profile) -> dictionary.Dictionary {
   dictionary.nest(profile.parse(layout), source.numbered_lines(lines.join("\n")), 3)
 }
 
@@ -105,7 +105,7 @@ const full_body = """
   """
 
 // It nests five deep, and a subentry has all that an entry does.
-pub fn full_profile_text() -> Text {
+pub fn full_profile() -> Text {
   "headword \\lx\n{full_body}\nsubentry*\n  headword \\se\n  {full_body.replace("\n", "\n  ")}"
 }
 
