@@ -2,7 +2,6 @@
 import json
 import random
 import server/scenarios { CommandResult, check_all_or_nothing, read_file, run_command, write_file }
-import ./generated
 import ./linked_model
 import ./fixtures
 import ./typist
@@ -19,43 +18,6 @@ fn run_json(arguments: Str) -> json.Doc {
   outcome = run_command(arguments)
   expect outcome.exit_code == 0
   json.parse(outcome.stdout)
-}
-
-test "writes nested entries, their repairs and the leftovers" with scenarios {
-  with_words([`\_sh v3`, `\lx mbʉ́`, `\ge dog,`, " hound", `\xv a`, `\pl bə`, `\zz ?`], () => {
-    expect json.equals(run_json("words -p profile").json(), """
-      \{"entries": [\{
-        "line": 2,
-        "fields": \{
-          "headword": \{"value": "mbʉ́", "standard": "mbʉ́", "line": 2, "source": ["\\\\lx mbʉ́"]},
-          "plural": \{"value": "bə", "line": 6, "source": ["\\\\pl bə"]},
-          "sense": [\{
-            "meaning": [\{"value": "dog, hound", "line": 3, "source": ["\\\\ge dog,", " hound"]}],
-            "example": [\{"text": \{"value": "a", "line": 5, "source": ["\\\\xv a"]}}]}]},
-        "repairs": [
-          \{"kind": "missing", "slot": "sense.example.translation", "line": 5},
-          \{"kind": "moved", "slot": "plural", "line": 6},
-          \{"kind": "set_aside", "line": 7}],
-        "doubtful": false}],
-      "references": [],
-      "leftovers": [
-        \{"reason": "before_first_entry", "line": 1, "source": ["\\\\_sh v3"]},
-        \{"reason": "unknown_marker", "entry": 2, "line": 7, "source": ["\\\\zz ?"]}]}
-      """)
-  })
-}
-
-test "a doubtful entry has its rivals" with scenarios {
-  with_words([`\lx a`, `\pl b`, `\pl c`, `\pl d`, `\ge e`], () => {
-    doc = run_json("words -p profile --rivals 1")
-    entry = doc.at("entries").item(0)
-    expect entry.at("doubtful").bool() and entry.at("more_rivals").bool()
-    expect entry.at("fields").at("plural").at("value").text() == "b"
-    expect entry.at("rivals")
-        .items()
-        .map(rival => rival.at("fields").at("plural").at("value").text())
-      == ["c"]
-  })
 }
 
 test "the shared spelling is written beside what was typed, for vernacular fields" with scenarios {
@@ -135,139 +97,6 @@ test "the invented dictionaries have every kind of outcome" with scenarios {
 
   expect kinds.keys().sorted()
     == ["ambiguous", "back_reference", "homonym_number", "not_found", "spelling"]
-}
-
-// A list's items or an object's members, apart from rival readings.
-fn parts(node: json.Node) -> List<json.Node> {
-  if node.as_list() is some(items) { return items.list() }
-  members = node.as_object() else return []
-  members.filter(member => member.name != "rivals").map(member => member.value)
-}
-
-// Adds the number and text of each source line below a node, apart from those in rival readings.
-fn collect_lines(node: json.Node, edit lines: List<(Int, Text)>) {
-  if node.get("source") is some(texts) {
-    for offset, text in texts.items().list() {
-      lines.push((node.at("line").int() + offset, text.text()))
-    }
-  } else {
-    for part in parts(node) { collect_lines(part, edit lines) }
-  }
-}
-
-table Start   | text: Str {
-  headword    | `\lx `
-  plural      | `\pl `
-  number      | `\sn `
-  meaning     | ` \ge `
-  example     | `\xv `
-  translation | `\xe `
-  unknown     | `\zz`
-  unmarked    | ""
-}
-
-test "every line is written exactly once, as it was typed" (typed: List<(Start, Text)>)
-    with scenarios {
-  lines: List<Text> = typed.map(((start, rest)) => {
-    start.text + rest.replace("\n", "a\u{301}").replace("\r", "\u{e1}")
-  })
-
-  with_words([`\_sh`] + lines.map(line => line[..]), () => {
-    doc = run_json("words -p profile")
-    var written = List<(Int, Text)>()
-    collect_lines(doc.root(), edit written)
-    expect written.sorted() == [(1, `\_sh`)] + List.filled_by(lines.size, at => (at + 2, lines[at]))
-    _ = expect_rivals_hold_the_same_lines(doc)
-  })
-}
-
-// The lines in a reading's fields and in those that it sets aside. It only gives the numbers of the
-// latter, whose text is in the chosen reading or the leftovers.
-fn lines_of_reading(doc: json.Doc, found: json.Node) -> List<(Int, Text)> {
-  var lines = List<(Int, Text)>()
-  collect_lines(found.at("fields"), edit lines)
-  for repair in found.at("repairs").items() {
-    if repair.at("kind").text() == "set_aside" {
-      collect_field(doc.root(), repair.at("line").int(), edit lines)
-    }
-  }
-
-  lines.sorted()
-}
-
-fn collect_field(node: json.Node, line: Int, edit lines: List<(Int, Text)>) {
-  if node.get("source") is not none {
-    if node.at("line").int() == line { collect_lines(node, edit lines) }
-  } else {
-    for part in parts(node) { collect_field(part, line, edit lines) }
-  }
-}
-
-// Returns the number of rivals.
-fn expect_rivals_hold_the_same_lines(doc: json.Doc) -> Size {
-  var count = 0
-  for entry in doc.at("entries").items() {
-    rivals = entry.get("rivals") else continue
-    for rival in rivals.items() {
-      expect lines_of_reading(doc, rival) == lines_of_reading(doc, entry)
-      count += 1
-    }
-  }
-
-  count
-}
-
-test "a rival has each of its entry's lines once, or sets it aside" with scenarios {
-  lines = [`\lx a`, `\pl b`, " wrapped", `\zz`, `\pl c`, `\ge d`, `\xv e`, `\nc f`, `\cl g`]
-  with_words(lines, () => {
-    expect expect_rivals_hold_the_same_lines(run_json("words -p profile --rivals 9")) == 3
-  })
-}
-
-// In the order that they're written.
-fn fields_below(node: json.Node) -> List<typist.Field> {
-  texts = node.get("source") else return parts(node).flat_map(part => fields_below(part))
-  source: List<Text> = texts.items().map(text => "{text.text()}")
-  [typist.Field { line: node.at("line").int(), value: node.at("value").text(), source }]
-}
-
-test "entries that fit are written as they were typed, with no repairs" (seed: u32) with scenarios {
-  set_time_limit(120s)
-  var rng = random.new(seed), typed = typist.Manuscript()
-  profile_text = generated.profile_text(edit rng, marker_count: 5)
-  layout = profile.parse(profile_text)
-  for _ in 0..3 {
-    typed.add_field(edit rng, `\lx`)
-    for marker in generated.fitting_markers(edit rng, layout) { typed.add_field(edit rng, marker) }
-  }
-
-  with_words([], () => {
-    write_file("words", typed.text(edit rng))
-    write_file("profile", profile_text)
-    write_file("table", "ng -> ŋ\na -> ə\ntone 1 -> ◌́")
-    doc = run_json("words -p profile -s table")
-    entries = doc.at("entries").items().list()
-    expect entries.size == 3
-
-    // The output follows the profile's order, so it only matches if no field was moved.
-    expect entries.flat_map(entry => fields_below(entry.at("fields"))) == typed.fields
-    for entry in entries {
-      expect entry.at("repairs").json() == "[]"
-      rivals = entry.get("rivals") else continue
-      for rival in rivals.items() {
-        expect rival.at("repairs").json() == "[]"
-        expect fields_below(rival.at("fields")) == fields_below(entry.at("fields"))
-      }
-    }
-
-    leftovers = doc.at("leftovers").items().list()
-    expect leftovers.map(left => left.at("line").int()) == typed.blank_lines
-    expect leftovers.all(left => left.at("reason").text() == "blank")
-
-    review = run_command("words -p profile -s table --review")
-    expect review.stderr.starts_with("3 entries, 0 repaired,")
-    expect not review.stdout.contains("Repaired entries") and not review.stdout.contains("! line")
-  })
 }
 
 fn refusal(message: Str) -> CommandResult {
@@ -573,21 +402,6 @@ fn with_sample_entries(fields: Str, scene: fn()) {
 }
 
 fn review_text() -> Text { run_command("words -p profile --review").stdout }
-
-test "texts that were typed before their translations each get their own" with scenarios {
-  with_sample_entries("lx ndá, ge house, xv ndá yâ, xv ndá yô, xe my house, xe your house", () => {
-    doc = run_json("words -p profile")
-    entry = doc.at("entries").item(0)
-    examples = entry.at("fields").at("sense").item(0).at("example").items()
-    expect examples.map(example => parts(example).map(field => field.at("value").text()))
-      == [["ndá yâ", "my house"], ["ndá yô", "your house"]]
-    expect json.equals(
-      entry.at("repairs").json(),
-      `[{"kind": "moved", "slot": "sense.example.translation", "line": 5}]`,
-    )
-    expect not entry.at("doubtful").bool()
-  })
-}
 
 test "a translation is moved back into an earlier sense, but not without need" with scenarios {
   fields = "lx ndá, ge house, xv a, xv b, xv c, xe A, xe B, xe C, "

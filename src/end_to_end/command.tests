@@ -1,16 +1,22 @@
 // Runs the real main on a simulated machine, for the other tests in this folder.
 import json
-import server/scenarios { CommandResult, run_command }
+import server/scenarios { CommandResult, read_file, run_command }
 import ../main
-import ../fixtures
+
+const sample_words: Str = embed "../../sample/words.txt"
+pub const sample_spelling: Str = embed "../../sample/words.spelling"
+pub const sample_profile: Str = embed "../../sample/words.profile"
 
 // A command's input files. On the machine, each has the name of its field.
 pub data Files {
   words: Text,
-  profile: Text = fixtures.plain_profile,
+  profile: Text = sample_profile,
   spelling: Text? = none,
   decisions: Text? = none,
 }
+
+// The files in sample/, apart from the decisions.
+pub fn Files.sample() -> Files { Files { words: sample_words, spelling: sample_spelling } }
 
 // For a test that looks at the machine's files, or names the inputs itself.
 pub fn Files.on_machine(self, scene: fn()) {
@@ -47,4 +53,12 @@ pub fn Files.review(self, options: Str = "") -> Text { @output("--review {option
 
 pub fn refusal(message: Str) -> CommandResult {
   CommandResult { exit_code: 2, stderr: "fieldnest: {message}\n" }
+}
+
+// The run is refused, and doesn't write the file "out", which `options` may name.
+pub fn Files.expect_refused(self, options: Str, message: Str) {
+  @on_machine(() => {
+    expect run_command(@arguments(options)) == refusal(message)
+    expect read_file("out") is none
+  })
 }
