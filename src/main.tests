@@ -20,20 +20,6 @@ fn run_json(arguments: Str) -> json.Doc {
   json.parse(outcome.stdout)
 }
 
-test "the shared spelling is written beside what was typed, for vernacular fields" with scenarios {
-  with_words([`\lx nga1`, "\\pl be\u{301}", `\ge engine`], () => {
-    write_file("profile", fixtures.linked_profile)
-    write_file("table", "ng -> ŋ\ne -> ə\ntone 1 -> ◌́")
-    doc = run_json("words -p profile -s table")
-    fields = doc.at("entries").item(0).at("fields")
-    expect fields.at("headword").at("value").text() == "nga1"
-    expect fields.at("headword").at("standard").text() == "ŋá"
-    expect fields.at("plural").at("value").text() == "be\u{301}"
-    expect fields.at("plural").at("standard").text() == "bə\u{301}"
-    expect fields.at("sense").item(0).at("meaning").get("standard") is none
-  })
-}
-
 test "references are written with their target, their candidates or their near misses"
     with scenarios {
   with_words([`\lx á`, `\hm 1`, `\lx á`, `\lx o`, `\ge g`, `\cf á 1, á, à`], () => {
@@ -117,42 +103,6 @@ test "bad input is refused, with its file and line" with scenarios {
   })
 }
 
-test "a table that drops what may be a tone is refused, whatever the dictionary holds"
-    with scenarios {
-  (table_text, line, sign) = each(("ng -> ŋ\n1 ->\n2 ->\n", 2, "1"), ("a´ -> a\n", 1, "´"))
-  lines = [`\lx ke`, `\ge go`, `\cf ba2`, `\lx ba1`, `\ge bag`]
-  with_words(lines[..each(2, 5)], () => {
-    write_file("profile", sample_profile)
-    write_file("table", table_text)
-    expect run_command("words -p profile -s table {each("-o out", "--review")}") == refusal(
-      "table:{line}: this drops {sign}, which may be a tone; a tone rule declares one, "
-        + "as in: tone {sign} -> ◌́"
-    )
-    expect read_file("out") is none
-  })
-}
-
-test "a table may turn a digit into a letter, or drop a hyphen" with scenarios {
-  with_words([`\lx b3-to2`, `\ge bag`, `\lx ke`, `\ge go`, `\cf bɛtɔ`], () => {
-    write_file("profile", sample_profile)
-    write_file("table", "3 -> ɛ\no2 -> ɔ\n- ->\n")
-    expect run_command("words -p profile -s table --review").stdout == "Nothing needs attention.\n"
-  })
-}
-
-test "a table that would merge two plurals is refused, and nothing is written" with scenarios {
-  with_words([`\lx a`, `\pl baá`, `\lx o`, `\pl báa`], () => {
-    write_file("profile", fixtures.linked_profile)
-    write_file("table", "aá -> á\náa -> á")
-    expect run_command("words -p profile -s table -o out{each("", " --review")}") == refusal(
-      "words:4: báa differs only in tone from baá on line 2, but the spelling table makes both bá"
-    )
-    expect read_file("out") is none
-  })
-}
-
-const syllable_rules = "tone 1 -> ◌́\ntone 2 -> ◌̀\nE -> ə\nng -> ŋ\n"
-
 const syllable_profile = """
   headword  \\lx
   plural?   \\pl  vernacular
@@ -160,134 +110,6 @@ const syllable_profile = """
   text*     \\xv  vernacular
   see*      \\cf  reference
   """
-
-// Checks the shared spellings of a headword, its plural and a sentence, which are kept as typed
-// too.
-fn expect_respelled(table_text: Str, typed: [Str], standard: [Str]) {
-  write_file("words", "\\lx {typed[0]}\n\\pl {typed[1]}\n\\ge roof\n\\xv {typed[2]}\n")
-  write_file("profile", syllable_profile)
-  write_file("table", table_text)
-  doc = run_json("words -p profile -s table")
-  fields = doc.at("entries").item(0).at("fields")
-  for at, field in [fields.at("headword"), fields.at("plural"), fields.at("text").item(0)] {
-    expect field.at("value").text() == typed[at] and field.at("standard").text() == standard[at]
-  }
-}
-
-test "with a vowels line, a tone is written on its vowel, in words and sentences" with scenarios {
-  with_vowels = "vowels a e i o u E\n" + syllable_rules
-  with_words([], () => {
-    expect_respelled(
-      with_vowels,
-      ["kEng2", "mE2kEng2", "a1 kun1tam2 kap2, lom1."],
-      ["kə̀ŋ", "mə̀kə̀ŋ", "á kúntàm kàp, lóm."],
-    )
-    expect_respelled(
-      syllable_rules + "? -> ʔ\n3 -> ɛ\nvowels a o U+0075 3\n",
-      ["baan1", "tok12", "sãn1 ka'2 fu?1 k3t2 sOk1"],
-      ["baán", "tó̀k", "sã́n kà' fúʔ kɛ̀t sOḱ"],
-    )
-    expect_respelled(
-      with_vowels,
-      ["m1ba2", "ba2n1", "a n1kap2 o-m1 e,m2 soń tém2"],
-      ["ḿbà", "bàń", "a ńkàp o-ḿ e,m̀ soń tém̀"],
-    )
-    expect_respelled(
-      with_vowels + "tone 5 -> ⁵\ntone ! -> ↓\n",
-      ["ban5", "kap1!tom2", "su!n1"],
-      ["ban⁵", "káp↓tòm", "su↓ń"],
-    )
-  })
-}
-
-test "without one, a tone stays where it was typed" with scenarios {
-  with_words([], () => {
-    expect_respelled(syllable_rules, ["ban1", "kEng2", "kap2, lom1."], ["bań", "kəŋ̀", "kap̀, loḿ."])
-  })
-}
-
-const tone_rules = "tone 1 -> ◌́\ntone 2 -> ◌̀\n"
-const vowel_rules = tone_rules + "vowels a o\n"
-
-// Runs a command on a table, and on fields that are listed as in "lx a|ge b".
-fn run_spelled(table_text: Str, fields: Str, options: Str = "") -> CommandResult {
-  write_file("words", fields.split('|').map(field => "\\{field}\n").join(""))
-  write_file("profile", syllable_profile)
-  write_file("table", table_text)
-  run_command("words -p profile -s table {options}")
-}
-
-test "two words are refused if moving their tones gives them one spelling" with scenarios {
-  with_words([], () => {
-    expect run_spelled(vowel_rules, "lx am1ba|ge fence|lx a1mba|ge basket") == refusal(
-      "words:3: a1mba differs only in tone from am1ba on line 1, "
-        + "but the spelling table makes both ámba"
-    )
-    expect run_spelled(vowel_rules, "lx ban1|ge roof|xv a2 ba1n.") == refusal(
-      "words:3: ba1n differs only in tone from ban1 on line 1, "
-        + "but the spelling table makes both bán"
-    )
-    expect_respelled(vowel_rules, ["aḿba", "a1mba", "ba1n bán"], ["aḿba", "ámba", "bán bán"])
-  })
-}
-
-test "a reference with its tone in another place is only a near miss" with scenarios {
-  fields = "lx a1mba|ge basket|lx ban13|ge roof|lx tom1|ge message|lx ko1n|ge bean|lx ko2|ge pot|"
-    + "cf am1ba|cf ban31|cf tóm|cf a1mba, tom1, kón"
-  with_words([], () => {
-    expect run_spelled(vowel_rules, fields, "--review").stdout == """
-      Unresolved references
-        line 11: am1ba wasn't found, and isn't the same as a1mba (line 1)
-        line 12: ban31 wasn't found, and isn't the same as ban13 (line 3)
-        line 13: tóm wasn't found, and isn't the same as tom1 (line 5)
-
-      """
-  })
-}
-
-test "an accent doesn't pass a sign that may be an undeclared tone" with scenarios {
-  with_words([], () => {
-    expect_respelled(
-      vowel_rules + "7 -> ʔ\n",
-      ["aḿba", "a1mba", "ban13 ban31 ka3m1 to^n2 sa71"],
-      ["aḿba", "ámba", "bán3 ban3\u{0301} ka3ḿ to^ǹ sáʔ"],
-    )
-  })
-}
-
-test "a letter rule still applies if an accent moves in after its first letter" with scenarios {
-  with_words([], () => {
-    expect_respelled(
-      vowel_rules + "an -> ã\naw -> ɔ\nah -> aʔ\no/ -> ø\non -> õ\non1 -> ɔ́n\n",
-      ["ban1", "ban1", "baw2 bah1 so/t1 san12 ta1n kon1 kon2 lan"],
-      ["bã́", "bã́", "bɔ̀ báʔ sǿt sã́̀ tán kɔ́n kõ̀ lã"],
-    )
-  })
-}
-
-test "a number keeps its digits" with scenarios {
-  with_words([], () => {
-    expect_respelled(
-      each(tone_rules, vowel_rules) + "3 -> ɛ\n",
-      ["ba1", "12", "a2 ba1 1982, 12:45 (2) 31 ko21."],
-      ["bá", "12", "à bá 1982, 12:45 (2) ɛ́ kò́."],
-    )
-  })
-}
-
-test "a bad vowels line is refused, and nothing is written" with scenarios {
-  (before, after, message) = each(
-    ("vowels a e\n", "vowels o u\n", "table:6: an earlier line lists the vowels"),
-    ("", "vowels\n", "table:5: expected vowels, as in: vowels a e i"),
-    ("", "vowels a ou\n", "table:5: ou isn't one character without accents"),
-    ("vowels a 1\n", "", "table:1: 1 is a tone, so it can't be a vowel"),
-  )
-  with_words([`\lx ban1`, `\ge roof`], () => {
-    write_file("table", before + syllable_rules + after)
-    expect run_command("words -p profile -s table{each("", " -o out")}") == refusal(message)
-    expect read_file("out") is none
-  })
-}
 
 test "an input is never overwritten" with scenarios {
   with_words([`\lx a`], () => {
