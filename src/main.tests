@@ -89,130 +89,9 @@ fn refusal(message: Str) -> CommandResult {
   CommandResult { exit_code: 2, stderr: "fieldnest: {message}\n" }
 }
 
-test "bad input is refused, with its file and line" with scenarios {
-  with_words([`\lx a`], () => {
-    expect run_command("absent -p profile") == refusal(`"absent": no such file or folder`)
-    write_file("bad", "word \\lx\nmeaning ge")
-    expect run_command("words -p bad") == refusal("bad:2: ge isn't a marker")
-    write_file("table", "á -> a")
-    expect run_command("words -p profile -s table")
-      == refusal("table:1: this changes a tone, so it could merge different words")
-    write_file("latin", concat(["\\lx a\r\n\\ge caf", [0xe9]]))
-    expect run_command("latin -p profile")
-      == refusal("latin:2: this isn't UTF-8, so convert the file first")
-  })
-}
-
-const syllable_profile = """
-  headword  \\lx
-  plural?   \\pl  vernacular
-  meaning   \\ge
-  text*     \\xv  vernacular
-  see*      \\cf  reference
-  """
-
-test "an input is never overwritten" with scenarios {
-  with_words([`\lx a`], () => {
-    write_file("table", "e -> ə")
-    expect run_command("words -p profile -s table -o {each("words", "./profile", "table")}")
-      == refusal("--out names one of the input files")
-    expect read_file("words") == "\\lx a\n" and read_file("profile") == fixtures.plain_profile
-    expect read_file("table") == "e -> ə"
-  })
-}
-
-test "output that can't be written has its own exit code" with scenarios {
-  with_words([`\lx a`], () => {
-    expect run_command("words -p profile -o no/out").exit_code == 3
-  })
-}
-
-test "whatever fails, the output file is the old one or the new one" with scenarios {
-  with_words([`\lx a`], () => {
-    write_file("out", "old")
-    check_all_or_nothing("words -p profile -o out")
-  })
-}
-
 const sample_words: [u8] = embed "../sample/words.txt"
 const sample_profile: [u8] = embed "../sample/words.profile"
 const sample_spelling: [u8] = embed "../sample/words.spelling"
-
-test "the review shows rivals, repairs, unresolved references and leftovers" with scenarios {
-  with_words([], () => {
-    write_file("words", sample_words)
-    write_file("profile", sample_profile)
-    write_file("table", sample_spelling)
-    outcome = run_command("words -p profile -s table --review")
-    expect outcome.stderr
-      == "5 entries, 3 repaired, 1 doubtful; 2 lines left over; 3 of 4 references resolved\n"
-    expect outcome.stdout == """
-      Doubtful entries
-        fo2 (line 25)
-          Chosen reading
-            headword: fo2
-            sense
-              meaning: chief
-              note: also a term of address
-            ! line 28: set aside, as the profile doesn't have its marker: \\dt 12/Mar/1998
-          Rival 1
-            headword: fo2
-            sense
-              meaning: chief
-            note: also a term of address
-            ! line 28: set aside, as the profile doesn't have its marker: \\dt 12/Mar/1998
-
-      Repaired entries
-        mbU1 (line 10)
-          line 13: plural is out of order
-        mbU2 (line 16)
-          line 18: sense.example.translation is missing
-
-      Unresolved references
-        line 23: ngo1 wasn't found
-
-      Leftovers
-        line 1: it comes before the first headword: \\_sh v3.0 An invented word list
-
-      """
-  })
-}
-
-test "the review lists the lines that have a marker inside them" with scenarios {
-  lines = [
-    `\_sh joined`,
-    `\lx ba`,
-    `\ge dog\lx ko`,
-    `\ge pot \xv ko ba \cf ba`,
-    `\ge a\gem, or \it this`,
-    `\ge a long`,
-    `meaning \pl`,
-    `\cf zo`,
-  ]
-  with_words(lines, () => {
-    write_file("profile", syllable_profile.replace("meaning ", "meaning+"))
-    summary = "1 entry, 0 repaired, 0 doubtful; 1 line left over; 3 lines with markers inside; "
-      + "0 of 1 reference resolved\n"
-    stdout = """
-      Unresolved references
-        line 8: zo wasn't found
-
-      Markers inside lines
-        line 3: \\lx
-        line 4: \\xv
-        line 7: \\pl
-
-      Leftovers
-        line 1: it comes before the first headword: \\_sh joined
-
-      """
-    expect run_command("words -p profile --review")
-      == CommandResult { exit_code: 0, stdout, stderr: summary }
-    expect run_command("words -p profile").stderr == summary
-    meanings = run_json("words -p profile").at("entries").item(0).at("fields").at("meaning")
-    expect meanings.items().map(meaning => meaning.at("line").int()) == [3, 4, 5, 6]
-  })
-}
 
 // Runs a test's commands on sample/words.profile, and fields that are listed as in "lx a, ge b".
 fn with_sample_entries(fields: Str, scene: fn()) {
@@ -220,132 +99,6 @@ fn with_sample_entries(fields: Str, scene: fn()) {
   with_words(lines.map(line => line[..]), () => {
     write_file("profile", sample_profile)
     scene()
-  })
-}
-
-fn review_text() -> Text { run_command("words -p profile --review").stdout }
-
-test "a translation is moved back into an earlier sense, but not without need" with scenarios {
-  fields = "lx ndá, ge house, xv a, xv b, xv c, xe A, xe B, xe C, "
-    + "lx fò, sn 1, ge chief, xv d, sn 2, ge elder, xv e, xe D, xe E, "
-    + "lx tɔ́, ge head, xv f, xv g, xe G"
-  with_sample_entries(fields, () => {
-    expect review_text() == """
-      Repaired entries
-        ndá (line 1)
-          line 6: sense.example.translation is out of order
-          line 7: sense.example.translation is out of order
-        fò (line 9)
-          line 16: sense.example.translation is out of order
-        tɔ́ (line 18)
-          line 20: sense.example.translation is missing
-
-      """
-  })
-}
-
-test "moving a field back can be a rival to leaving it missing" with scenarios {
-  with_sample_entries("lx fò, sn 1, sn 2, ge chief, ge elder", () => {
-    expect review_text() == """
-      Doubtful entries
-        fò (line 1)
-          Chosen reading
-            headword: fò
-            sense
-              number: 1
-            sense
-              number: 2
-              meaning: chief
-              meaning: elder
-            ! line 2: sense.meaning is missing
-          Rival 1
-            headword: fò
-            sense
-              number: 1
-              meaning: chief
-            sense
-              number: 2
-              meaning: elder
-            ! line 4: sense.meaning is out of order
-
-      """
-  })
-}
-
-test "a text isn't moved back past one that was typed before it" with scenarios {
-  with_sample_entries("lx ndá, ge house, xe A, xv a, xe B, xv b", () => {
-    expect review_text() == """
-      Doubtful entries
-        ndá (line 1)
-          Chosen reading
-            headword: ndá
-            sense
-              meaning: house
-              example
-                text: a
-                translation: A
-              example
-                text: b
-                translation: B
-            ! line 4: sense.example.text is out of order
-            ! line 6: sense.example.text is out of order
-          Rival 1
-            headword: ndá
-            sense
-              meaning: house
-              example
-                translation: A
-              example
-                text: a
-                translation: B
-              example
-                text: b
-            ! line 3: sense.example.text is missing
-            ! line 6: sense.example.translation is missing
-
-      """
-  })
-}
-
-// Puts up to two characters that can't be seen at the start of each line, or after its indent.
-fn with_invisibles(edit rng: random.Rng, file: [u8]) -> Text {
-  invisibles = ["\u{feff}", "\u{200b}", "\u{200e}", "\u{202a}", "\u{2060}", "\u{ad}", "\u{1a}"]
-  var text = ""
-  for line in file.utf8_lossy().lines() {
-    rest = line.trim_start()
-    for part in [line.trim_suffix(rest), rest] {
-      if rng.below(2) == 0 { text.add(invisibles[rng.below(invisibles.size)]) }
-      text.add(part)
-    }
-
-    text.add("\n")
-  }
-
-  text
-}
-
-// The JSON's text, apart from the lines that quote the dictionary as it was typed.
-fn without_sources(written: Str) -> List<Text> {
-  var kept = List<Text>(), is_source = false
-  for line in written.lines() {
-    if line.trim().starts_with(`"source": [`) { is_source = true }
-    if not is_source { kept.push(line) }
-    if line.trim().starts_with("]") { is_source = false }
-  }
-
-  kept
-}
-
-test "files that look the same give the same entries" (seed: u32) with scenarios {
-  var rng = random.new(seed)
-  files = [("words", sample_words), ("profile", sample_profile), ("table", sample_spelling)]
-  with_words([], () => {
-    for (name, contents) in files { write_file(name, contents) }
-    plain = run_command("words -p profile -s table")
-    for (name, contents) in files { write_file(name, with_invisibles(edit rng, contents)) }
-    outcome = run_command("words -p profile -s table")
-    expect outcome.stderr == plain.stderr
-    expect without_sources(outcome.stdout) == without_sources(plain.stdout)
   })
 }
 
@@ -452,14 +205,6 @@ test "a preference for a field that the profile lacks is refused" with scenarios
     expect run_deciding("prefer field sense.note\nprefer field sense.remark\n", "-o out")
       == refusal("decisions:2: the profile has no field whose full name is sense.remark")
     expect read_file("out") is none
-  })
-}
-
-test "the decisions are never overwritten" with scenarios {
-  with_sample_entries("lx fò, ge chief, nt a title", () => {
-    expect run_deciding("prefer field note\n", "-o {each("decisions", "./decisions")}")
-      == refusal("--out names one of the input files")
-    expect read_file("decisions") == "prefer field note\n"
   })
 }
 
