@@ -55,6 +55,21 @@ pub const linked_profile = """
     see*     \\cf reference
   """
 
+pub const french_profile = """
+  headword  \\lx
+  homonym?  \\hm  homonym
+  sense+
+    number?   \\sn
+    meaning+  \\ge
+    french*   \\gn
+    example*
+      text         \\xv  vernacular
+      translation  \\xe
+    note?     \\nt
+  note?     \\nt
+  see*      \\cf  reference
+  """
+
 pub fn nest_linked(lines: [Str], layout: Str = linked_profile) -> dictionary.Dictionary {
   dictionary.nest(profile.parse(layout), source.numbered_lines(lines.join("\n")), 3)
 }

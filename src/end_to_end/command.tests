@@ -62,3 +62,11 @@ pub fn Files.expect_refused(self, options: Str, message: Str) {
     expect read_file("out") is none
   })
 }
+
+// The names of each entry's members after `repairs`.
+pub fn verdicts(doc: json.Doc) -> List<Text> {
+  doc.at("entries").items().map(entry => {
+    members = entry.as_object() else panic("an entry is an object")
+    members.map(member => "{member.name}")[3..].join(" ")
+  })
+}
