@@ -54,7 +54,7 @@ test "a reading that loses, repeats or misfiles a field is caught" {
 }
 
 fn fits_plain(words: Str) -> Bool {
-  fits(profile.parse(fixtures.plain_profile), "lx {words}".words().map(word => `\` + word))
+  fits(profile.parse(fixtures.plain_profile), fixtures.markers("lx {words}"))
 }
 
 test fits_plain {
@@ -77,7 +77,7 @@ test "an entry fits exactly when the model needs no repair for it" (seed: u32) {
   fitting = generated.fitting_markers(edit rng, layout)
   expect fits(layout, ["\\lx"] + fitting)
 
-  typed = generated.with_mistakes(edit rng, layout, fitting.first_items(6), rng.below(2))
+  typed = generated.spoiled(edit rng, layout, fitting.first_items(6), mistakes: (0, 1))
   solutions =
     model.with_fewest_repairs(layout, typed, Int.max_value()) else panic("there's no limit")
   expect fits(layout, ["\\lx"] + typed) == solutions[0].repairs.is_empty()

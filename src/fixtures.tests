@@ -126,3 +126,6 @@ pub fn full_profile() -> Text {
 
 // A file whose lines are listed with bars between them, as in `\lx a|\ge b`.
 pub fn lines(listed: Str) -> Text { listed.replace("|", "\n") + "\n" }
+
+// The markers that are listed without their backslashes, as in "ge nt".
+pub fn markers(listed: Str) -> List<Text> { listed.words().map(word => `\` + word) }

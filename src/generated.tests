@@ -2,6 +2,8 @@
 import random
 import ./profile { Profile, SlotId }
 
+pub fn pick<T: Copy>(edit rng: random.Rng, choices: [T]) -> T { choices[rng.below(choices.size)] }
+
 // The fewer the markers, the more of them could fill several slots.
 pub fn profile_text(edit rng: random.Rng, marker_count: Int) -> Text {
   `word \lx` + slots_text(edit rng, marker_count, 0)
@@ -26,7 +28,7 @@ fn slots_text(edit rng: random.Rng, marker_count: Int, depth: Int) -> Text {
 // Any marker but the headword's. Now and then it's one that the profile doesn't have.
 pub fn marker(edit rng: random.Rng, layout: Profile) -> Text {
   used = layout.slots[2..].flat_map(slot => slot.markers)
-  if rng.below(8) == 0 { `\zz` } else { used[rng.below(used.size)] }
+  if rng.below(8) == 0 { `\zz` } else { pick(edit rng, used) }
 }
 
 // The markers after the headword, of an entry that fits the profile.
@@ -42,7 +44,7 @@ fn fitting_group(edit rng: random.Rng, layout: Profile, group: SlotId) -> List<T
     most = if slot.count is :any_number | :one_or_more { 3 } else { 1 }
     for _ in 0..least + rng.below(most - least + 1) {
       var inner = List<Text>()
-      if not slot.is_group() { inner.push(slot.markers[rng.below(slot.markers.size)]) }
+      if not slot.is_group() { inner.push(pick(edit rng, slot.markers)) }
       while inner.is_empty() { inner = fitting_group(edit rng, layout, id) }
       markers.append(inner)
     }
@@ -51,8 +53,23 @@ fn fitting_group(edit rng: random.Rng, layout: Profile, group: SlotId) -> List<T
   markers
 }
 
+// The least and the most of something, for drawing how many.
+pub type Span = (Int, Int)
+
+// Spoils an entry that fits, by typing some of its required lines late and then making mistakes.
+pub fn spoiled(
+  edit rng: random.Rng,
+  layout: Profile,
+  fitting: [Text],
+  mistakes: Span,
+  late_lines: Span = (0, 0),
+) -> List<Text> {
+  late = with_late_lines(edit rng, layout, fitting, rng.between(late_lines.0, late_lines.1))
+  with_mistakes(edit rng, layout, late, rng.between(mistakes.0, mistakes.1))
+}
+
 // Each of `count` times, a line that some group requires is typed later than it should be.
-pub fn with_late_lines(
+fn with_late_lines(
   edit rng: random.Rng,
   layout: Profile,
   markers: [Text],
@@ -73,12 +90,7 @@ pub fn with_late_lines(
 }
 
 // Each mistake loses a line, adds one or types one in the wrong place.
-pub fn with_mistakes(
-  edit rng: random.Rng,
-  layout: Profile,
-  markers: [Text],
-  count: Int,
-) -> List<Text> {
+fn with_mistakes(edit rng: random.Rng, layout: Profile, markers: [Text], count: Int) -> List<Text> {
   var typed = copy markers
   for _ in 0..count {
     is_added = typed.is_empty() or rng.below(3) == 0

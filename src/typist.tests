@@ -1,6 +1,7 @@
 // Types out entries with the habits that have no bearing on whether they fit: indents, tabs,
 // wrapped lines, blank lines, empty fields and any kind of line ending.
 import random
+import ./generated { pick }
 
 // What the output has to say of a field.
 pub data Field { line: Int, value: Text, source: List<Text> }
@@ -27,8 +28,6 @@ const words: List<Str> = [
   "#",
   "\u{1}",
 ]
-
-fn pick(edit rng: random.Rng, choices: [Str]) -> Text { choices[rng.below(choices.size)] }
 
 fn phrase(edit rng: random.Rng) -> Text {
   List.filled_by(1 + rng.below(3), _ => pick(edit rng, words)).join(pick(edit rng, [" ", "  "]))

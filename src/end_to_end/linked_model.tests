@@ -2,6 +2,7 @@
 // be worked out without reading any text.
 import random
 import unicode
+import ../generated { pick }
 
 pub const profile_text = """
   headword \\lx
@@ -56,8 +57,6 @@ pub data Outcome {
   basis: Text? = none,
   headwords: List<Int>,
 }
-
-fn pick<T: Copy>(edit rng: random.Rng, choices: [T]) -> T { choices[rng.below(choices.size)] }
 
 // Most words are high, so that there are plenty of homographs.
 fn random_word(edit rng: random.Rng) -> Word {

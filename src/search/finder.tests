@@ -14,7 +14,7 @@ test "unknown markers don't widen the search, wherever they are" (seed: u32) {
   var rng = random.new(seed)
   layout = profile.parse(generated.profile_text(edit rng, marker_count: 5))
   fitting = generated.fitting_markers(edit rng, layout).first_items(20)
-  markers = generated.with_mistakes(edit rng, layout, fitting, rng.below(3))
+  markers = generated.spoiled(edit rng, layout, fitting, mistakes: (0, 2))
   var cluttered = copy markers
   for _ in 0..=rng.below(8) { cluttered.insert(rng.below(cluttered.size + 1), `\zz`) }
   expect states_tried(layout, cluttered) == states_tried(layout, markers)
@@ -26,7 +26,7 @@ test "whatever line is always lost, doubled or misplaced, more subentries don't 
   set_time_limit(120s)
   var rng = random.new(seed)
   layout = profile.parse(fixtures.full_profile())
-  var body = "va ps nc pl sn ge gn rf xv xe xn cf nt et".words().map(word => `\` + word)
+  var body = fixtures.markers("va ps nc pl sn ge gn rf xv xe xn cf nt et")
   at = rng.below(body.size)
   match rng.below(3) {
     0 => _ = body.remove(at)

@@ -4,8 +4,7 @@ import ../fixtures
 
 fn least_repairs(markers: Str) -> Int {
   layout = profile.parse(fixtures.full_profile())
-  Forecast(layout, Frozen.of(Chart(layout)), markers.words().map(word => `\` + word))
-    .least_repairs()
+  Forecast(layout, Frozen.of(Chart(layout)), fixtures.markers(markers)).least_repairs()
 }
 
 test least_repairs {
@@ -69,8 +68,7 @@ test "whatever the prices, no reading takes fewer repairs than the bound at any 
   chart = Frozen.of(Chart(layout))
   for _ in 0..10 {
     fitting = generated.fitting_markers(edit rng, layout).first_items(12)
-    late = generated.with_late_lines(edit rng, layout, fitting, rng.below(3))
-    fields = generated.with_mistakes(edit rng, layout, late, rng.below(3))
+    fields = generated.spoiled(edit rng, layout, fitting, mistakes: (0, 2), late_lines: (0, 2))
       .map(marker => layout.slots_for(marker))
     forecast = Forecast.at_prices(chart, fields, random_prices(edit rng, layout))
     var state = State.after_headword()

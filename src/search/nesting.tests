@@ -4,9 +4,9 @@ import ../fixtures
 fn last_steps(markers: Str) -> List<Text> {
   layout = profile.parse(fixtures.plain_profile)
   var state = State.after_headword(), steps = List<Step>()
-  for marker in markers.words() {
+  for marker in fixtures.markers(markers) {
     if steps.first() is some(step) { state = step.next }
-    steps = state.steps(layout, layout.slots_for(`\` + marker))
+    steps = state.steps(layout, layout.slots_for(marker))
   }
 
   steps.map(step => {

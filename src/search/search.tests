@@ -16,7 +16,7 @@ fn sketches(
 ) -> List<Text> {
   layout = profile.parse(profile_text)
   var finder = Finder(layout)
-  best_readings(edit finder, markers.words().map(word => `\` + word), wanted)
+  best_readings(edit finder, fixtures.markers(markers), wanted)
     .map(found => fixtures.sketch(layout, found))
 }
 
@@ -214,46 +214,49 @@ test "and does so for every entry of up to four fields" {
   }
 }
 
-test "and does so for long entries that have a few mistakes" (seed: u32) {
+// A random profile that has so many markers, or else the one above.
+fn draw_profile(edit rng: random.Rng, is_random: Bool, marker_count: Int) -> Profile {
+  profile.parse(
+    if is_random { generated.profile_text(edit rng, marker_count) } else { shared_markers_profile }
+  )
+}
+
+// Draws profiles until one gives an entry that fits it and has so many fields.
+fn draw_fitting(
+  edit rng: random.Rng,
+  is_random: Bool,
+  marker_count: Int,
+  fields: generated.Span,
+) -> (Profile, List<Text>) {
+  loop {
+    layout = draw_profile(edit rng, is_random, marker_count)
+    fitting = generated.fitting_markers(edit rng, layout)
+    if fields.0 <= fitting.size <= fields.1 { return (layout, fitting) }
+  }
+}
+
+test "the search agrees with the model on long entries that have a few mistakes" (seed: u32) {
   set_time_limit(120s)
   var rng = random.new(seed)
   is_random = rng.below(2) == 0
   loop {
-    layout = profile.parse(
-      if is_random {
-        generated.profile_text(edit rng, marker_count: 9)
-      } else {
-        shared_markers_profile
-      }
-    )
-    fitting = generated.fitting_markers(edit rng, layout)
-    if fitting.size < 9 or fitting.size > 16 { continue }
+    (layout, fitting) = draw_fitting(edit rng, is_random, marker_count: 9, fields: (9, 16))
+    markers = generated.spoiled(edit rng, layout, fitting, mistakes: (1, 4))
 
     // If an entry has too many trees for the model, another is drawn.
-    markers = generated.with_mistakes(edit rng, layout, fitting, 1 + rng.below(4))
     solutions = model.with_fewest_repairs(layout, markers, max_trees: 3000) else continue
     var finder = Finder(layout)
     return expect_readings(edit finder, markers, solutions)
   }
 }
 
-test "and for entries whose required lines come late" (seed: u32) {
+test "the search agrees with the model on entries whose required lines come late" (seed: u32) {
   set_time_limit(120s)
   var rng = random.new(seed)
   is_random = rng.below(3) > 0
   loop {
-    layout = profile.parse(
-      if is_random {
-        generated.profile_text(edit rng, marker_count: 6)
-      } else {
-        shared_markers_profile
-      }
-    )
-    fitting = generated.fitting_markers(edit rng, layout)
-    if fitting.size < 5 or fitting.size > 12 { continue }
-
-    late = generated.with_late_lines(edit rng, layout, fitting, 2 + rng.below(3))
-    markers = generated.with_mistakes(edit rng, layout, late, rng.below(2))
+    (layout, fitting) = draw_fitting(edit rng, is_random, marker_count: 6, fields: (5, 12))
+    markers = generated.spoiled(edit rng, layout, fitting, mistakes: (0, 1), late_lines: (2, 4))
     solutions = model.with_fewest_repairs(layout, markers, max_trees: 3000) else continue
     if solutions[0].repairs.is_empty() { continue }
 
@@ -265,18 +268,11 @@ test "and for entries whose required lines come late" (seed: u32) {
 test "a forecast changes no reading, and not their order" (seed: u32) {
   set_time_limit(120s)
   var rng = random.new(seed)
-  layout = profile.parse(
-    if rng.below(4) > 0 {
-      generated.profile_text(edit rng, marker_count: 3 + rng.below(6))
-    } else {
-      shared_markers_profile
-    }
-  )
+  layout = draw_profile(edit rng, is_random: rng.below(4) > 0, marker_count: 3 + rng.below(6))
   var always = Finder(layout, crowd: 0), without = Finder(layout, crowd: Size.largest())
   for _ in 0..5 {
     fitting = generated.fitting_markers(edit rng, layout).first_items(14)
-    late = generated.with_late_lines(edit rng, layout, fitting, rng.below(3))
-    markers = generated.with_mistakes(edit rng, layout, late, rng.below(5))
+    markers = generated.spoiled(edit rng, layout, fitting, mistakes: (0, 4), late_lines: (0, 2))
     expect best_readings(edit always, markers, 50) == best_readings(edit without, markers, 50)
   }
 }
@@ -323,19 +319,9 @@ data Doubt { layout: Profile, field_count: Size, ties: Ties, readings: List<Read
 fn random_doubt(edit rng: random.Rng) -> Doubt {
   loop {
     is_random = rng.below(3) > 0
-    layout = profile.parse(
-      if is_random {
-        generated.profile_text(edit rng, marker_count: 4)
-      } else {
-        shared_markers_profile
-      }
-    )
-    fitting = generated.fitting_markers(edit rng, layout)
-    if fitting.size > 10 { continue }
-
-    late = generated.with_late_lines(edit rng, layout, fitting, rng.below(3))
+    (layout, fitting) = draw_fitting(edit rng, is_random, marker_count: 4, fields: (0, 10))
+    markers = generated.spoiled(edit rng, layout, fitting, mistakes: (0, 3), late_lines: (0, 2))
     var finder = Finder(layout)
-    markers = generated.with_mistakes(edit rng, layout, late, rng.below(4))
     ties = Ties(edit finder, markers)
     readings = ties.first_readings(layout, 100_000)
     if readings.size > 1 {
@@ -380,7 +366,7 @@ test "preferences keep what counting in every reading would, in the same order" 
 test "a preference finds the last of a million million readings" {
   layout = profile.parse("w \\lx\nsense+\n ge \\ge\n inner? \\nt\n outer? \\nt")
   var finder = Finder(layout)
-  var ties = Ties(edit finder, "ge nt ".repeat(40).words().map(word => `\` + word))
+  var ties = Ties(edit finder, fixtures.markers("ge nt ".repeat(40)))
   expect ties.prefer(:field(5))
   [only] = ties.first_readings(layout, 2) else panic("one reading is left")
   expect count_in(only, :field(5)) == 40
@@ -427,7 +413,7 @@ test "an outline finds the first reading that has it, or none" (seed: u32) {
 test "an outline is found among a million million readings, even if all the values are the same" {
   layout = profile.parse("w \\lx\nsense+\n ge \\ge\n inner? \\nt\n outer? \\nt")
   var finder = Finder(layout), rows: List<Row> = [Row { slot: 1, value: Quote("a") }]
-  ties = Ties(edit finder, "ge nt ".repeat(40).words().map(word => `\` + word))
+  ties = Ties(edit finder, fixtures.markers("ge nt ".repeat(40)))
   for sense in 0..40 {
     rows.push(Row { slot: 2, value: none })
     for slot in [3, 4 + sense % 2] { rows.push(Row { slot, value: Quote("a") }) }

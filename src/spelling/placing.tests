@@ -1,6 +1,7 @@
 // Compares the shared spelling with a model that moves accents by hand, one at a time.
 import random
 import unicode
+import ../generated { pick }
 import ./shared_spelling { Word }
 import ./spelling_table
 import ./tone
@@ -119,8 +120,6 @@ test "whatever is typed, no letter changes, and each word keeps its own tones" (
   expect moved.filter(c => tone.is_mark(c) or c == ' ')
     == unmoved.filter(c => tone.is_mark(c) or c == ' ')
 }
-
-fn pick(edit rng: random.Rng, choices: [Str]) -> Text { choices[rng.below(choices.size)] }
 
 // A vowel and any consonants after it.
 fn random_rime(edit rng: random.Rng) -> Text {

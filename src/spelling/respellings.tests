@@ -1,6 +1,5 @@
 import random
 import ../headwords
-import ../profile
 import ../references
 import ../fixtures
 
@@ -13,7 +12,7 @@ fn refusal(
   table_text: Str = shortening,
   profile_text: Str = fixtures.linked_profile,
 ) -> Text? {
-  nested = dictionary.nest(profile.parse(profile_text), source.numbered_lines(lines.join("\n")), 3)
+  nested = fixtures.nest_linked(lines, profile_text)
   _ = Respellings(nested, spelling_table.parse(table_text)) catch mistake {
     return "{mistake.line}: {mistake.message}"
   }
