@@ -23,7 +23,7 @@ test "a field's name matches however its accents are encoded" {
   expect parse(layout, "prefer field de\u{301}f").preferences == [:field(2)]
 }
 
-test "only a field's full name will do" {
+test "a preference has to give a field's full name" {
   name = each("sense.remark", "meaning", "sense", "entry", "Plural")
   expect parse_plain(["", "prefer field {name}"]) fails Mistake {
     line: 2,

@@ -1,8 +1,8 @@
-test "neither an accent's encoding nor the amount of white space matters" {
+test "in a quote, neither an accent's encoding nor the amount of white space matters" {
   expect Quote("b\u{e1} ko").means(each("ba\u{301} ko", "ba\u{341}\t ko", " b\u{e1}\u{a0}ko "))
 }
 
-test "tones, case and whether there's a space all do" {
+test "in a quote, tones, case and whether there's a space all matter" {
   expect not Quote("bá ko").means(each("bà ko", "ba ko", "bá kó", "Bá ko", "báko", "bá"))
 }
 

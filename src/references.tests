@@ -43,7 +43,7 @@ test "a word with another tone, or none, is only a hint" {
   expect links_after([`\lx bà`], each("bá", "ba", "ꜜbà")) == ["none, but near [1]"]
 }
 
-test "so is one whose tone the table hides, even if it's spelled another way" {
+test "a word whose tone the table hides is only a hint, even if it's spelled another way" {
   expect links_after([`\lx ŋbáa`], "ngbaá", "ng -> ŋ\naá -> á\náa -> á") == ["none, but near [1]"]
 }
 

@@ -22,7 +22,7 @@ test "an unresolved reference is shown with the words that it might mean" {
   ]
 }
 
-test "it says when there are more rivals than it shows" {
+test "the review says when there are more rivals than it shows" {
   expect report_on([`\lx a`, `\pl b`, `\pl c`, `\pl d`, `\pl e`, `\pl f`])
     .ends_with("Raise --rivals to see more readings that are as good.\n")
 }

@@ -10,7 +10,7 @@ import ./command { Files }
 
 with scenarios
 
-test "writes nested entries, their repairs and the leftovers" {
+test "the JSON has nested entries, their repairs and the leftovers" {
   files = Files {
     words: lines(`\_sh v3|\lx mbʉ́|\ge dog,| hound|\xv a|\pl bə|\zz ?`),
     profile: plain_profile,

@@ -20,10 +20,15 @@ fn last_steps(markers: Str) -> List<Text> {
   })
 }
 
-test "a field is never set aside while there's room for it" {
+test "a field isn't set aside while there's room for it in a slot that can't have gaps" {
   expect last_steps("pl") == ["starts 0 costs 0", "starts 0 costs 1"]
   expect last_steps("ge pl") == ["starts 0 costs 1"]
   expect last_steps(each("pl pl", "zz")) == ["aside costs 1"]
+}
+
+test "a field may be set aside though there's room for it, if its slot can have gaps" {
+  expect last_steps("ge xv xe").has("starts 0 costs 0")
+  expect last_steps("ge xv xe").has("aside costs 1")
 }
 
 test "a field that's in order replaces one that came early" {

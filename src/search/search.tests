@@ -126,7 +126,7 @@ test "senses whose thirty pairs of fields are all swapped don't take forever" {
   expect sketches(sense.repeat(2), profile_text)[0].count("|") == 60
 }
 
-test "nor do thirty groups that each may or may not have left a gap" {
+test "thirty groups that each may or may not have left a gap don't take forever" {
   var profile_text = "w \\lx\nsense+\n number \\sn", untidy = "sn", tidy = " sn"
   for pair in 0..30 {
     profile_text.add("\n pair{pair}*\n  english \\e{pair}\n  french \\f{pair}")
@@ -172,7 +172,7 @@ fn expect_modeled(edit finder: Finder, markers: [Text]) {
   expect_readings(edit finder, markers, solutions)
 }
 
-test "finds the readings that trying every tree does" (seed: u32) {
+test "the search agrees with the model on short random entries" (seed: u32) {
   set_time_limit(120s)
   var rng = random.new(seed)
   layout = profile.parse(generated.profile_text(edit rng, marker_count: 5))
@@ -204,7 +204,7 @@ const shared_markers_profile = """
   note? \\nt
   """
 
-test "and does so for every entry of up to four fields" {
+test "the search agrees with the model on every entry of up to four fields" {
   set_time_limit(120s)
   var finder = Finder(profile.parse(shared_markers_profile)), entries: List<List<Text>> = [[]]
   all: List<Text> = [`\pl`, `\sn`, `\ge`, `\xv`, `\xe`, `\nt`, `\se`, `\zz`]

@@ -87,7 +87,7 @@ test "every text of three keys, before a tone sign, is spelled as the model says
   }
 }
 
-test "so is a random sentence" (seed: u32) {
+test "a random sentence is spelled as the model says" (seed: u32) {
   var rng = random.new(seed)
   common: List<Key> = [:a, :n, :g, :high, :low]
   keys = List.filled_by(rng.below(30), _ => {

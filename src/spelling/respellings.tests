@@ -30,7 +30,7 @@ test "a table that would give two tones one spelling is refused" {
     == "2: baáa differs only in tone from báaa on line 1, but the spelling table makes both báa"
 }
 
-test "so is one that does it to two spellings of the same letters" {
+test "a table that would merge two tones is refused though the letters were typed differently" {
   expect refusal([`\lx ngbaá`, `\lx ŋbáa`], shortening + "\nng -> ŋ")
     == "2: ŋbáa differs only in tone from ngbaá on line 1, but the spelling table makes both ŋbá"
 }
@@ -41,7 +41,7 @@ test "any two fields that are respelled are compared" {
   expect refusal([`\lx a`, first[..], `\lx o`, second[..]]) == merger(2, 4)
 }
 
-test "so are the words of a sentence, without their punctuation" {
+test "the words of a sentence are compared, without their punctuation" {
   sentence = `\pl ` + each("ko báa", "báa, ko", "«báa»", "ko/báa?", "ko\n  báa.")
   expect refusal([`\lx baá`, sentence[..]]) == merger(1, 2)
   expect refusal([`\lx baá báa`]) == merger(1, 1)
@@ -55,7 +55,7 @@ test "a tone sign that's made of punctuation doesn't end a word" {
     == "2: ba..a differs only in tone from baá on line 1, but the spelling table makes both bá"
 }
 
-test "a dash or a single guillemet does" {
+test "a dash or a single guillemet ends a word" {
   expect refusal([`\lx baá`, `\pl ` + each("‹báa›", "ko—báa", "báa–ko", "„báa“")]) == merger(1, 2)
 }
 
@@ -75,7 +75,7 @@ test "a sign that's part of a word doesn't end it" {
   expect refusal([`\lx baá`, `\pl báa?`], shortening + each("\n? -> ʔ", "\ntone ? -> ꜜ")) is none
 }
 
-test "whole fields are compared too, since a rule can reach from one word into the next" {
+test "whole fields are compared, since a rule can reach from one word into the next" {
   expect refusal([`\lx a.á`, `\lx á.a`], "a.á -> á\ná.a -> á")
     == "2: á.a differs only in tone from a.á on line 1, but the spelling table makes both á"
 }
@@ -178,7 +178,9 @@ fn is_found(reference: Str, headword: Str, table_text: Str) -> Bool {
   references.resolve(nested, index)[0].status() is :resolved
 }
 
-test "how the other letters were typed has no bearing on whether tones are kept apart" (seed: u32) {
+test "how a word's consonants were typed has no bearing on whether tones are kept apart" (
+  seed: u32,
+) {
   var rng = random.new(seed)
   table_text = habits + random_table(edit rng)
   spelling = spelling_table.parse(table_text)
@@ -195,7 +197,7 @@ test "how the other letters were typed has no bearing on whether tones are kept 
   }
 }
 
-test "nor has how the vowel that bears the tone was typed" {
+test "how a tone's vowel was typed has no bearing on whether tones are kept apart" {
   table_text = "E -> ə\nÉE -> ə́\nEÉ -> ə́\nə́ə -> ə́\nəə́ -> ə́"
   words = ["bÉE", "bə́ə", "bEÉ", "bəə́"]
   a = each(0..4)
