@@ -1,9 +1,6 @@
 #!/usr/bin/env python3
 """Runs the built program with many decisions, and on entries that have a million equal readings."""
-import json
-import os
-import subprocess
-import time
+import harness
 
 PROFILE = [
     r"headword \lx", r"sense+", r" meaning+ \ge", r" example*", r"  text \xv vernacular",
@@ -12,15 +9,7 @@ PROFILE = [
 
 
 def run(name, words, decisions, profile=PROFILE):
-    for path, lines in [("words", words), ("profile", profile), ("decisions", decisions)]:
-        with open(path, "w", encoding="utf-8") as file:
-            file.write("".join(line + "\n" for line in lines))
-    start = time.monotonic()
-    command = [os.environ["PROGRAM"], "words", "-p", "profile", "-d", "decisions", "-o", "out"]
-    subprocess.run(command, check=True, timeout=30)
-    print(f"{name} took {time.monotonic() - start:.1f} s", flush=True)
-    with open("out", encoding="utf-8") as file:
-        return json.load(file)
+    return harness.nest(name, words, time_limit=30, profile=profile, decisions=decisions)
 
 
 def only_entry(nested):

@@ -1,9 +1,6 @@
 #!/usr/bin/env python3
 """Runs the built program on long entries that repeat one habit, on a profile that nests deeply."""
-import json
-import os
-import subprocess
-import time
+import harness
 
 BODY = [
     r"variant*", r" form \va", r"part+", r" pos \ps", r" noun?", r"  class \nc", r"  plural? \pl",
@@ -16,21 +13,11 @@ PROFILE = [r"headword \lx"] + BODY + ["subentry*", r" headword \se"] + [" " + sl
 TIDY = "va ps nc pl sn ge gn rf xv xe xn cf nt et"
 
 
-def write(name, lines):
-    with open(name, "w", encoding="utf-8") as file:
-        file.write("".join(line + "\n" for line in lines))
-
-
 def nest(name, bodies):
     """The first body is the entry's own, and each of the others is a subentry's."""
     markers = ("lx " + " se ".join(bodies)).split()
-    write("words", [f"\\{marker} x" for marker in markers])
-    start = time.monotonic()
-    command = [os.environ["PROGRAM"], "words", "-p", "profile", "-o", "out"]
-    subprocess.run(command, check=True, timeout=20)
-    print(f"{name}, {len(markers)} lines, took {time.monotonic() - start:.1f} s", flush=True)
-    with open("out", encoding="utf-8") as file:
-        [entry] = json.load(file)["entries"]
+    words = [f"\\{marker} x" for marker in markers]
+    [entry] = harness.nest(name, words, time_limit=20, profile=PROFILE)["entries"]
     return entry
 
 
@@ -41,8 +28,6 @@ def repairs(reading):
 def sense(number):
     return "subentry.part.sense" if number else "part.sense"
 
-
-write("profile", PROFILE)
 
 for size in [12, 200]:
     entry = nest(f"{size} subentries with no French", [TIDY.replace(" xn", "")] * (size + 1))

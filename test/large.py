@@ -1,10 +1,8 @@
 #!/usr/bin/env python3
 """Runs the built program on large, untidy dictionaries, and checks that it keeps every line."""
-import json
-import os
 import random
-import subprocess
-import time
+
+import harness
 
 
 def sense(indent):
@@ -86,16 +84,7 @@ def lines_of_reading(reading, lines):
 
 def check(name, entries, time_limit=None):
     lines = [line for each in entries for line in each]
-    with open("words", "w", encoding="utf-8") as file:
-        file.write("".join(line + "\n" for line in lines))
-    print(f"{name}, {len(lines)} lines", flush=True)
-    start = time.monotonic()
-    command = [os.environ["PROGRAM"], "words", "-p", "profile", "-o", "out"]
-    subprocess.run(command, check=True, timeout=time_limit)
-    print(f"took {time.monotonic() - start:.1f} s", flush=True)
-
-    with open("out", encoding="utf-8") as file:
-        nested = json.load(file)
+    nested = harness.nest(name, lines, time_limit, profile=PROFILE)
     kept = source_lines([each["fields"] for each in nested["entries"]] + nested["leftovers"])
     assert sorted(kept) == list(enumerate(lines, 1)), name
     for each in nested["entries"]:
@@ -103,9 +92,6 @@ def check(name, entries, time_limit=None):
             assert lines_of_reading(rival, lines) == lines_of_reading(each, lines), name
     return nested["entries"]
 
-
-with open("profile", "w", encoding="utf-8") as file:
-    file.write("\n".join(PROFILE))
 
 tidy = check("tidy", [entry(rng.randint(0, 1), 0) for _ in range(2000)])
 assert not any(each["repairs"] for each in tidy)

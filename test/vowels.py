@@ -1,20 +1,15 @@
 #!/usr/bin/env python3
 """Runs the built program on large dictionaries whose tones were typed after each syllable."""
-import json
-import os
 import random
-import subprocess
-import time
 import unicodedata
 
+import harness
+
+PROFILE = [r"headword \lx", r"text \xv vernacular", r"see \cf reference"]
+SPELLING = ["vowels a E o u", "tone 1 -> ◌́", "tone 2 -> ◌̀", "E -> ə", "ng -> ŋ"]
 MARKS = {"1": "\u0301", "2": "\u0300"}
 
 rng = random.Random(1)
-
-
-def write(name, lines):
-    with open(name, "w", encoding="utf-8") as file:
-        file.write("".join(line + "\n" for line in lines))
 
 
 def syllable(onset, vowel, coda, tones):
@@ -43,14 +38,7 @@ def check(name, entries):
     for at, (headword, text) in enumerate(entries):
         reference = entries[at - 1][0][0].replace("ng", "ŋ")
         lines += ["\\lx " + headword[0], "\\xv " + text[0], "\\cf " + reference]
-    write("words", lines)
-    start = time.monotonic()
-    command = [os.environ["PROGRAM"], "words", "-p", "profile", "-s", "table", "-o", "out"]
-    subprocess.run(command, check=True, timeout=60)
-    print(f"{name} took {time.monotonic() - start:.1f} s", flush=True)
-
-    with open("out", encoding="utf-8") as file:
-        nested = json.load(file)
+    nested = harness.nest(name, lines, time_limit=60, profile=PROFILE, spelling=SPELLING)
     assert len(nested["entries"]) == len(nested["references"]) == len(entries), name
     for written, entry in zip(nested["entries"], entries):
         for key, (typed, standard) in zip(["headword", "text"], entry):
@@ -60,9 +48,6 @@ def check(name, entries):
     for at, reference in enumerate(nested["references"]):
         assert reference["target"]["headword"] == entries[at - 1][0][0], name
 
-
-write("profile", [r"headword \lx", r"text \xv vernacular", r"see \cf reference"])
-write("table", ["vowels a E o u", "tone 1 -> ◌́", "tone 2 -> ◌̀", "E -> ə", "ng -> ŋ"])
 
 headwords = dict(word() for _ in range(30000))
 check(f"{len(headwords)} entries", [(headword, sentence(6)) for headword in headwords.items()])
