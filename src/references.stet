@@ -1,13 +1,11 @@
 // Works out which headword each cross-reference means.
-import unicode
 import ./dictionary { Dictionary, Entry }
 import ./headwords { Headword, Index }
 import ./reading { NodeId }
+import ./reference_text
 import ./spelling/merging
 import ./spelling/shared_spelling { Word }
-import ./spelling/spelling_table { Table }
 import ./spelling/tone
-import ./spelling/word_ends
 
 // What narrowed a reference down to its targets.
 pub type Basis = spelling | homonym_number | back_reference | decision
@@ -89,13 +87,18 @@ pub fn Link.near_misses(self, index: Index) -> List<Headword> {
 pub fn resolve(nested: Dictionary, index: Index) -> List<Link> {
   claim every link in result { has_right_targets(index, result, link) }
 
-  var mentions = List<Mention>()
+  var fields = List<Mention>()  // each with its whole text
   for entry in nested.entries {
-    collect_mentions(nested, entry, reading.root, entry.line_number(), edit mentions)
+    collect_mentions(nested, entry, reading.root, entry.line_number(), edit fields)
   }
 
-  mentions.sort_by(mention => mention.line)
-  link_all(index, mentions.flat_map(mention => items(index, mention)))
+  fields.sort_by(field => field.line)
+  mentions = fields.flat_map(field => {
+    reference_text.items(index, field.typed)
+      .map(typed => Mention { line: field.line, owner: field.owner, typed })
+  })
+
+  link_all(index, mentions)
 }
 
 fn link_all(index: Index, mentions: [Mention]) -> List<Link> {
@@ -160,80 +163,11 @@ fn collect_mentions(
   for child in group.children { collect_mentions(nested, entry, child, owner, edit mentions) }
 }
 
-// A field may list several words, unless all of it is one headword, such as a proverb.
-fn items(index: Index, mention: Mention) -> List<Mention> {
-  if mention.typed.is_empty() { return [] }
-  if is_headword(index, mention.typed) { return [mention] }
-
-  list_items(index, mention.typed).filter_map(part => {
-    typed = unicode.trim(part)
-    if typed.is_empty() { none } else { Mention { ..mention, typed } }
-  })
-}
-
-fn is_headword(index: Index, typed: Str) -> Bool {
-  index.defines(split_homonym(index, unicode.trim(typed)).0)
-}
-
-// Splits at semicolons, and then at the commas in each part that isn't a headword.
-fn list_items(index: Index, list: Str) -> List<Str> {
-  var found = List<Str>(), pieces = List<Str>(), part_start = 0, piece_start = 0
-  for end in separators(index.spelling, list) + [list.size] {
-    pieces.push(list[piece_start..end])
-    piece_start = end + 1
-    if list.get(end) == ',' { continue }
-
-    part = list[part_start..end]
-    if pieces.size > 1 and is_headword(index, part) {
-      found.push(part)
-    } else {
-      found.extend(pieces)
-    }
-
-    pieces.clear()
-    part_start = end + 1
-  }
-
-  found
-}
-
-// Where a comma or a semicolon ends a word, unless the table makes it a tone or a letter.
-fn separators(spelling: Table, list: Str) -> List<Size> {
-  var found = List<Size>()
-  for (at, c) in unicode.char_indices(list) {
-    if c is not ',' | ';' { continue }
-    if list[at + 1..].chars.first() is some(next) and not next.is_space() { continue }
-
-    (_, word) = unicode.split_suffix_where(list[..at + 1], before => not before.is_space())
-    if word_ends.ends_in_punctuation(spelling, word) { found.push(at) }
-  }
-
-  found
-}
-
-// Separates "bá 2" or "bá2" into a word and its homonym number, unless that's itself a headword.
-fn split_homonym(index: Index, typed: Str) -> (Word, Text?) {
-  whole = Word(index.spelling, typed)
-  if index.defines(whole) { return (whole, none) }
-
-  (before_label, label) = unicode.split_suffix_where(typed, c => not c.is_space())
-  if not before_label.is_empty() and index.is_homonym_label(label) {
-    return (Word(index.spelling, before_label), label)
-  }
-
-  // Digits that the table gives a meaning don't count. If headwords have others too, they may be
-  // tones that it doesn't mention.
-  (_, digits) = unicode.split_suffix_where(whole.standard, c => index.spelling.is_plain_digit(c))
-  if digits.is_empty() or index.has_digits_in_headwords { return (whole, none) }
-  before = typed.strip_suffix(digits) else return (whole, none)
-  (Word(index.spelling, before), digits)
-}
-
 fn link_for(index: Index, mention: Mention) -> Link {
   claim result.mention == mention and result.targets == candidates(index, result)
   claim result.basis == if result.homonym is none { :spelling } else { :homonym_number }
 
-  (word, homonym) = split_homonym(index, mention.typed)
+  (word, homonym) = reference_text.split_homonym(index, mention.typed)
   basis: Basis = if homonym is none { :spelling } else { :homonym_number }
   link = Link { mention, word, homonym, basis, targets: [] }
   Link { ..link, targets: link.possible_targets(index) }
