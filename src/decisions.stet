@@ -13,21 +13,24 @@ pub type Kind = reading | link
 pub data Heading { line: Size, kind: Kind }
 
 pub type Decisions {
+  // The output only speaks of unused decisions if there's a file, even an empty one.
+  pub readonly has_file: Bool,
   pub readonly preferences: List<Preference> = [],  // in the file's order
   pub readonly readings: RecordedReadings = RecordedReadings(),
   pub readonly links: List<RecordedLink> = [],
-  headings: List<Heading> = [],
+  pub readonly unused: List<Heading> = [],  // those that aren't marked as applied, in that order
 }
 
-pub fn Decisions.empty() -> Decisions { Decisions {} }
+pub fn Decisions.without_file() -> Decisions { Decisions { has_file: false } }
 
-// In the file's order, given the lines of those that were applied.
-pub fn Decisions.unused(self, applied: Set<Size>) -> List<Heading> {
-  @headings.filter(heading => not applied.has(heading.line))
+// `lines` are where the readings and links that were applied begin.
+pub fn Decisions.mark_applied(edit self, lines: [Size]) {
+  applied = Set.of(lines)
+  @unused.retain(heading => not applied.has(heading.line))
 }
 
 pub fn parse(layout: Profile, text: Str) -> Decisions {
-  var decisions = Decisions {}
+  var decisions = Decisions { has_file: true }
   for (first, body) in settings_file.sections(text) {
     line = first.line
     match first.words[..] {
@@ -37,11 +40,11 @@ pub fn parse(layout: Profile, text: Str) -> Decisions {
         if body.first() is some(extra) { fail extra.mistake("nothing goes under a preference") }
       }
       ["reading"] => {
-        decisions.headings.push(Heading { line, kind: :reading })
+        decisions.unused.push(Heading { line, kind: :reading })
         if parse_outline(layout, first, body) is some(found) { decisions.readings.add(line, found) }
       }
       ["link"] => {
-        decisions.headings.push(Heading { line, kind: :link })
+        decisions.unused.push(Heading { line, kind: :link })
         decisions.links.push(parse_link(first, body))
       }
       else => fail first.mistake("expected a preference, or just the word reading or link")

@@ -42,7 +42,7 @@ pub fn nest(
   layout: Profile,
   lines: [Line],
   max_rivals: u16,
-  decided: Decisions = Decisions.empty(),
+  decided: Decisions = Decisions.without_file(),
 ) -> Dictionary {
   // Every line is in exactly one field or in the leftovers, as it was typed.
   claim if succeeds { result.held_lines() == lines }

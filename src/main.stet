@@ -73,7 +73,7 @@ fn read_spelling(named: cli.File?) -> Table {
 }
 
 fn read_decisions(named: cli.File?, layout: profile.Profile) -> Decisions {
-  file = named else return Decisions.empty()
+  file = named else return Decisions.without_file()
   text = read_text(file)
   decisions.parse(layout, text) catch e { fail located(file, e) }
 }
@@ -103,7 +103,7 @@ fn run(options: Options) {
 
   layout = read_profile(options.profile)
   spelling = read_spelling(options.spelling)
-  decided = read_decisions(options.decisions, layout)
+  var decided = read_decisions(options.decisions, layout)
   lines = source.numbered_lines(read_text(options.dictionary))
   nested = dictionary.nest(layout, lines, options.rivals, decided) catch e {
     fail disagreement(options, e)
@@ -116,19 +116,18 @@ fn run(options: Options) {
     fail disagreement(options, e)
   }
 
-  applied = Set.of(nested.entries.flat_map(entry => entry.recorded_at) + linked_at)
-  unused = if options.decisions is none { none } else { decided.unused(applied) }
+  decided.mark_applied(nested.entries.flat_map(entry => entry.recorded_at) + linked_at)
   io.save_or_print(options.out?.path(), add => {
     if options.review {
-      add(review.report(nested, index, links, unused else []))
+      add(review.report(nested, index, links, decided.unused))
     } else {
-      output.write_json(nested, respellings, index, links, unused, add)
+      output.write_json(nested, respellings, index, links, decided, add)
     }
   }) catch e {
     fail Failure.write_failed("couldn't write the output: {e}")
   }
 
-  io.print_error(review.summary(nested, links, unused))
+  io.print_error(review.summary(nested, links, decided))
 }
 
 // Prints the message on standard error, with any control characters escaped, and returns the code.

@@ -1,6 +1,6 @@
 // Writes a nested dictionary as JSON, with the profile's names as keys.
 import json { Encoder, Json }
-import ./decisions { Heading }
+import ./decisions { Decisions }
 import ./dictionary { Dictionary, Entry, Leftover }
 import ./headwords { Headword, Index }
 import ./profile { Slot }
@@ -32,13 +32,12 @@ data LinkJson is Json {
 data Context { nested: read Dictionary, respellings: read Respellings, entry: read Entry }
 
 // Passes the JSON to `add` an item at a time, since it's many times the size of the dictionary.
-// `unused` is none if there's no decisions file.
 pub fn write_json<E>(
   nested: Dictionary,
   respellings: Respellings,
   index: Index,
   links: [Link],
-  unused: List<Heading>?,
+  decided: Decisions,
   add: fn([u8]) fails E,
 ) {
   add("\{\n")
@@ -52,9 +51,9 @@ pub fn write_json<E>(
   write_list("references", links, add, link => json.encode(link_json(index, link)))
   add(",\n")
   write_list("leftovers", nested.leftovers(), add, left => json.encode(leftover_json(left)))
-  if unused is some(headings) {
+  if decided.has_file {
     add(",\n")
-    write_list("unused_decisions", headings, add, heading => json.encode(heading.line))
+    write_list("unused_decisions", decided.unused, add, heading => json.encode(heading.line))
   }
 
   add("\n}\n")

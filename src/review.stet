@@ -1,5 +1,5 @@
 // A report for a person, of just the things that may need their attention.
-import ./decisions { Heading }
+import ./decisions { Decisions, Heading }
 import ./dictionary { Dictionary, Entry }
 import ./headwords { Headword, Index }
 import ./quoting
@@ -7,26 +7,27 @@ import ./reading { Reading, Repair }
 import ./references { Link }
 import ./source { Block }
 
-// `unused` is none if there's no decisions file.
-pub fn summary(nested: Dictionary, links: [Link], unused: List<Heading>?) -> Text {
+pub fn summary(nested: Dictionary, links: [Link], decided: Decisions) -> Text {
   repaired = nested.entries.count(entry => not entry.best.repairs.is_empty())
   doubtful = nested.entries.count(entry => entry.is_doubtful())
   left = nested.leftovers().filter(leftover => leftover.reason is not :blank)
+  var parts: List<Text> = [
+    "{nested.entries.size.with_noun("entry", "entries")}, {repaired} repaired, {doubtful} doubtful",
+    "{left.sum(leftover => leftover.block.lines.size).with_noun("line", "lines")} left over",
+  ]
+
   inner = nested.inner_markers.size
+  if inner > 0 {
+    parts.push("{inner.with_noun("line with a marker", "lines with markers")} inside")
+  }
+
   resolved = links.count(link => link.status() is :resolved)
-  "{nested.entries.size.with_noun("entry", "entries")}, {repaired} repaired, {doubtful} doubtful; "
-    + "{left.sum(leftover => leftover.block.lines.size).with_noun("line", "lines")} left over; "
-    + (if inner == 0 {
-      ""
-    } else {
-      "{inner.with_noun("line with a marker", "lines with markers")} inside; "
-    })
-    + "{resolved} of {links.size.with_noun("reference", "references")} resolved"
-    + if unused is some(all) {
-      "; {all.size.with_noun("decision", "decisions")} unused"
-    } else {
-      ""
-    }
+  parts.push("{resolved} of {links.size.with_noun("reference", "references")} resolved")
+  if decided.has_file {
+    parts.push("{decided.unused.size.with_noun("decision", "decisions")} unused")
+  }
+
+  parts.join("; ")
 }
 
 pub fn report(nested: Dictionary, index: Index, links: [Link], unused: [Heading]) -> Text {
