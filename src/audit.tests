@@ -1,8 +1,8 @@
 import random
-import ./generated
-import ./search/model
-import ./reading { Placement, Repair }
 import ./fixtures
+import ./generated
+import ./reading { Placement, Repair }
+import ./search/model
 
 const markers: List<Text> = [`\lx`, `\pl`, `\pl`, `\ge`]
 

@@ -11,10 +11,10 @@ import ./output
 import ./profile
 import ./recorded_links
 import ./references
-import ./spelling/respellings { Respellings }
 import ./review
 import ./settings_file { Mistake }
 import ./source
+import ./spelling/respellings { Respellings }
 import ./spelling/spelling_table { Table }
 
 // The output is the only file that's written, and only `run` writes it.

@@ -6,8 +6,8 @@ import ./headwords { Headword, Index }
 import ./profile { Slot }
 import ./reading { NodeId, Reading, Repair }
 import ./references { Link }
-import ./spelling/respellings { Respellings }
 import ./source { Block }
+import ./spelling/respellings { Respellings }
 
 data FieldJson is Json { value: Text, standard: Text?, line: Size, source: List<Text> }
 

@@ -1,8 +1,8 @@
 import random
+import ./fixtures
 import ./generated
 import ./profile
 import ./references
-import ./fixtures
 import ./spelling/spelling_table { Table }
 import ./typist
 

@@ -3,8 +3,8 @@
 // It only follows what comes in order. A field that doesn't is a stray, and leaves no trace. After
 // a group that was moved, it forgets how far the group around it had come. So every reading has a
 // way through the chart, but not every way is a reading.
-import ./nesting { State }
 import ../profile { Profile, Slot, SlotId }
+import ./nesting { State }
 
 // Each level doubles the spots. A deeper group ends as a moved one does, which only adds ways.
 const exact_depth = 6

@@ -1,7 +1,7 @@
 import random
+import ../fixtures
 import ../generated
 import ../profile
-import ../fixtures
 
 // The work that an entry takes, as the number of states that the search comes across.
 fn states_tried(layout: Profile, markers: [Text], crowd: Size = usual_crowd) -> Size {

@@ -3,10 +3,10 @@
 // It's the cost of the cheapest way through the ./chart. Any ./pricing give a true bound, so the
 // hunt for those that give the highest only bears on the search's speed, and never on its answer.
 // This is a Lagrangian relaxation, with the prices as its multipliers.
+import ../profile { Profile, SlotId }
 import ./chart { Chart, Exit }
 import ./nesting { State }
 import ./pricing { Bill, Prices, whole_repair }
-import ../profile { Profile, SlotId }
 
 // This is far above any real cost, and far below an overflow.
 const impossible = 1 << 60

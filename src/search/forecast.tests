@@ -1,6 +1,6 @@
 import random
-import ../generated
 import ../fixtures
+import ../generated
 
 fn least_repairs(markers: Str) -> Int {
   layout = profile.parse(fixtures.full_profile())

@@ -2,8 +2,8 @@
 //
 // A gap is a required field that a group ended without, and is named by its slot. It has cost one
 // repair, and it saves at most one, since a field that's moved back could be set aside instead.
-import ./pricing { Prices, whole_repair }
 import ../profile { Profile, SlotId }
+import ./pricing { Prices, whole_repair }
 
 // A Bound tells this many kinds of gap apart. Pools that share a kind only make it looser.
 const kinds = 4

@@ -22,13 +22,13 @@
 // - ./chart is a much smaller map of the profile, which has a way for every reading.
 // - ./pricing shares a repair between a stray field and the slot that was passed without it.
 // - ./forecast finds the cheapest way through the chart, at the prices that make it dearest.
-import ./nesting { State, Step, Strain }
 import ../outline { Outline, Unmatched }
 import ../profile { Profile, SlotId }
 import ../quoting { Quote }
 import ../reading { Placement, Reading }
 import ./coarse_states { CoarseStates }
 import ./finder { Finder }
+import ./nesting { State, Step, Strain }
 import ./routes { Routes }
 
 // `to` is a position among the states after the field.

@@ -1,8 +1,8 @@
 import random
-import ../generated
-import ./model
-import ../outline { Row }
 import ../fixtures
+import ../generated
+import ../outline { Row }
+import ./model
 
 fn best_readings(edit finder: Finder, markers: [Text], wanted: Size) -> List<Reading> {
   ties = Ties(edit finder, markers)

@@ -1,7 +1,7 @@
 import random
+import ../fixtures
 import ../headwords
 import ../references
-import ../fixtures
 
 // Either tone on a long vowel ends up on a short one.
 const shortening = "aá -> á\náa -> á"
