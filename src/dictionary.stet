@@ -83,6 +83,8 @@ fn markers_of(fields: [Block]) -> List<Text> {
 }
 
 fn Entry.new(edit finder: Finder, fields: [Block], max_rivals: Size, decided: Decisions) -> Entry {
+  claim if decided.readings.is_empty() { succeeds }
+
   var ties = Ties(edit finder, markers_of(fields[1..])), is_decided = false
   if decided.readings.settle(finder.layout(), fields, ties) is some(settled) {
     return Entry {
