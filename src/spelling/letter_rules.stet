@@ -48,7 +48,12 @@ fn LetterRule.left_side(self, stage: Stage) -> [Char] {
 
 // Divides a text among the longest rules that match at each point, so that what one produces is
 // never rewritten. A character that has no rule is a piece that stays as it is.
-fn divide(rules: [LetterRule], stage: Stage, text: [Char], local: LocalPieces) -> List<Piece> {
+inline fn divide(
+  rules: [LetterRule],
+  stage: Stage,
+  text: [Char],
+  local: LocalPieces,
+) -> List<Piece> {
   spec keeps_tones = stage is :after_moves and keep_tones(rules) and all_keep_tones(local)
   claim if keeps_tones { tones_written(result) == tone.melody(text) }
 
@@ -70,7 +75,8 @@ fn divide(rules: [LetterRule], stage: Stage, text: [Char], local: LocalPieces) -
   found
 }
 
-fn longest_rule(rules: [LetterRule], stage: Stage, rest: [Char]) -> Piece? {
+// This and `divide` are inline so that the stage isn't tested for each rule, in a large table.
+inline fn longest_rule(rules: [LetterRule], stage: Stage, rest: [Char]) -> Piece? {
   claim if result is some(piece) {
     rest.first_items(piece.from.size) == piece.from
       and any rule in rules { rule.left_side(stage) == piece.from and rule.to == piece.to }
