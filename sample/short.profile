@@ -1,0 +1,4 @@
+headword  \lx
+plural?   \pl
+sense+
+  meaning  \ge

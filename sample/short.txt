@@ -1,0 +1,3 @@
+\lx fò
+\ge chief
+\pl bəfò
